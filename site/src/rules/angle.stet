@@ -1,0 +1,41 @@
+// Angles are whole degrees, so that no amount of turning can build up an error.
+
+pub type Angle = Int where 0 <= it < 360
+
+pub const every_angle: List<Angle> = List.filled_by(360, degrees => degrees)
+
+// What `sine` and `cosine` give in place of 1.
+pub const unit = 1_000_000
+
+type Ratio = Int where -unit <= it <= unit
+
+const sines: List<Ratio> = List.filled_by(360, degrees => {
+  (F64(degrees).to_radians().sin() * F64(unit)).round().to_int_clamped(-unit, unit)
+})
+
+pub fn turned(angle: Angle, degrees: Int) -> Angle {
+  claim (result - angle - degrees) % 360 == 0
+
+  (angle + degrees.floor_mod(360)) % 360
+}
+
+// The turn that takes `from` to `to` by the shorter way round. Forward is positive.
+pub fn shortest_turn(from: Angle, to: Angle) -> Int {
+  claim -180 < result <= 180
+  claim turned(from, result) == to
+
+  forward = (to - from).floor_mod(360)
+  if forward > 180 { forward - 360 } else { forward }
+}
+
+pub fn sine(angle: Angle) -> Ratio { sines[angle] }
+pub fn cosine(angle: Angle) -> Ratio { sine(turned(angle, 90)) }
+
+pub proof fn turns_add_up(angle: Angle, first: i32, second: i32, whole_turns: i32) {
+  claim turned(angle, 360 * Int(whole_turns)) == angle
+  claim turned(turned(angle, first), second) == turned(angle, Int(first) + second)
+}
+
+expect turned(350, 20) == 10 and turned(10, -20) == 350 and turned(7, -720) == 7
+expect shortest_turn(350, 10) == 20 and shortest_turn(10, 350) == -20
+expect sine(30) == 500_000 and sine(270) == -unit and cosine(180) == -unit
