@@ -9,7 +9,8 @@ pub const unit = 1_000_000
 
 type Ratio = Int where -unit <= it <= unit
 
-const sines: List<Ratio> = List.filled_by(360, degrees => {
+// The second half of a turn mirrors the first, so only the first is kept.
+const sines: List<Ratio> = List.filled_by(180, degrees => {
   (F64(degrees).to_radians().sin() * F64(unit)).round().to_int_clamped(-unit, unit)
 })
 
@@ -28,7 +29,10 @@ pub fn shortest_turn(from: Angle, to: Angle) -> Int {
   if forward > 180 { forward - 360 } else { forward }
 }
 
-pub fn sine(angle: Angle) -> Ratio { sines[angle] }
+pub fn sine(angle: Angle) -> Ratio {
+  if angle < 180 { sines[angle] } else { -sines[angle - 180] }
+}
+
 pub fn cosine(angle: Angle) -> Ratio { sine(turned(angle, 90)) }
 
 pub proof fn turns_add_up(angle: Angle, first: i32, second: i32, whole_turns: i32) {

@@ -9,14 +9,8 @@ pub const crank_throw = 20_000
 pub const connecting_rod = 80_000
 pub const stroke = 2 * crank_throw
 
+// The eccentric runs in a slotted yoke on the valve rod, so the rod moves just as its center does.
 pub const eccentric_throw = 5_000
-pub const eccentric_rod = 92_000
-
-// How far above the shaft the valve rod slides.
-pub const valve_rod_height = 29_000
-
-// How far from the shaft the valve rod's joint is when a rod of the drawn length centers the valve.
-pub const joint_at_center = 87_200
 
 // The valve rod is adjusted in notches of 0.05 mm, and has thread for 30 of them each way.
 pub const notch = 50
@@ -50,42 +44,37 @@ pub fn eccentric_center(eccentric: Angle, crank: Angle) -> Pin {
   pin(eccentric_throw, turned(crank, eccentric))
 }
 
-// Whether a rod of this length, to within a micrometer, joins the pin to a point on the cylinder's
-// side of it.
-spec fn spans(length: Int, from: Pin, along: Int, up: Int) -> Bool {
-  (run, rise) = (along - from.along, up - from.up)
-  run >= 0 and run * run + rise * rise <= length * length < (run + 1) * (run + 1) + rise * rise
-}
-
-// How far from the shaft a rod's far end is, when that end slides along a level guide.
-fn slider(from: Pin, length: Int, height: Int) -> Int {
-  rise = height - from.up
-  from.along + (length * length - rise * rise).isqrt()
+// Whether the connecting rod, to within a micrometer, joins the pin to a crosshead that's this far
+// from the shaft.
+spec fn rod_reaches(from: Pin, crosshead: Int) -> Bool {
+  (run, rise) = (crosshead - from.along, from.up)
+  length_squared = connecting_rod * connecting_rod
+  run >= 0 and run * run + rise * rise <= length_squared < (run + 1) * (run + 1) + rise * rise
 }
 
 // How far the piston is from the head end of its stroke.
 pub fn piston(crank: Angle) -> Int {
-  claim spans(connecting_rod, crank_pin(crank), crank_throw + connecting_rod - result, 0)
+  claim rod_reaches(crank_pin(crank), crank_throw + connecting_rod - result)
 
-  crank_throw + connecting_rod - slider(crank_pin(crank), connecting_rod, 0)
-}
-
-// How far from the shaft the joint between the eccentric rod and the valve rod is.
-pub fn joint(eccentric: Angle, crank: Angle) -> Int {
-  claim spans(eccentric_rod, eccentric_center(eccentric, crank), result, valve_rod_height)
-
-  slider(eccentric_center(eccentric, crank), eccentric_rod, valve_rod_height)
+  Pin { along, up } = crank_pin(crank)
+  crosshead = along + (connecting_rod * connecting_rod - up * up).isqrt()
+  crank_throw + connecting_rod - crosshead
 }
 
 // How far the valve is from the middle of its ports, toward the crank end. A longer rod pushes it
 // the other way.
 pub fn valve(setting: Setting, crank: Angle) -> Int {
-  joint_at_center - joint(setting.eccentric, crank) - setting.rod * notch
+  -eccentric_center(setting.eccentric, crank).along - setting.rod * notch
 }
 
 pub proof fn whole_turns_return_both(setting: Setting, crank: Angle, whole_turns: i32) {
   claim piston(turned(crank, 360 * Int(whole_turns))) == piston(crank)
   claim valve(setting, turned(crank, 360 * Int(whole_turns))) == valve(setting, crank)
+}
+
+// Half a turn swings the valve just as far the other way, about a middle that only the rod sets.
+pub proof fn swings_evenly(setting: Setting, crank: Angle) {
+  claim valve(setting, crank) + valve(setting, turned(crank, 180)) == -2 * setting.rod * notch
 }
 
 // The dead centers are the piston's two end positions, and it reaches them nowhere else.

@@ -8,11 +8,10 @@ test "the piston follows the slider-crank formula at every degree" {
   }
 }
 
-test "the valve follows the offset slider-crank formula" (setting: Setting) {
+test "the valve follows the eccentric's center, less the rod's extra length" (setting: Setting) {
   for crank in 0..360 {
     radians = F64(crank + setting.eccentric).to_radians()
-    reach = 5.0 * radians.cos() + (92.0 * 92.0 - (29.0 - 5.0 * radians.sin()).powi(2)).sqrt()
-    expected = 87.2 - reach - 0.05 * F64(setting.rod)
+    expected = -5.0 * radians.cos() - 0.05 * F64(setting.rod)
     expect (F64(valve(setting, crank)) / 1000.0).is_near(expected, 0.003)
   }
 }
