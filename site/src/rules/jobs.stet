@@ -1,0 +1,58 @@
+// The engines that there are to set.
+import ./angle { Angle }
+import ./linkage { Setting }
+import ./verdict { Limits, judge, leads }
+
+const running = Limits { least: 25, most: 70, apart: 10 }
+const close = Limits { least: 40, most: 55, apart: 5 }
+const exhibition = Limits { least: 40, most: 50, apart: 5 }
+
+pub table Job | title: Str             | limits: Limits {
+  limp        | "The limp"             | running
+  sluggard    | "The sluggard"         | running
+  fresh       | "Fresh from the bench" | close
+  contrary    | "The contrary engine"  | close
+  show        | "Show day"             | exhibition
+}
+
+pub table story(job: Job) -> Str {
+  :limp     => "A year's work, and it runs: a big puff, then a little one. Find out why."
+  :sluggard => "The beat is even, but each stroke starts before its air arrives."
+  :fresh    => "Just put together, with the rod and the eccentric both set by guess."
+  :contrary => "A friend swears that the gaps are right. Watch which way the valve moves."
+  :show     => "A different engine each time, and a judge with a very good gauge."
+}
+
+pub fn Job.next(self) -> Job? { Job.all.get(Int(self) + 1).map(job => job) }
+
+// An engine as it arrives. The flywheel is keyed on anyhow, so its scale doesn't give away the dead
+// centers: `wheel_zero` is what it reads at the head end's.
+pub data Engine { job: Job, setting: Setting, wheel_zero: Angle, crank: Angle }
+
+pub const lucky_draws = 360 * 16 * 16
+pub type Luck = Int where 0 <= it < lucky_draws
+
+// Only the engine for show day depends on luck.
+pub fn engine_for(job: Job, luck: Luck) -> Engine {
+  (rod, eccentric, wheel_zero, crank) = match job {
+    :limp => (-16, 126, 37, 70)
+    :sluggard => (0, 108, 292, 240)
+    :fresh => (11, 137, 153, 110)
+    :contrary => (-4, 234, 71, 285)
+    :show => (astray(luck % 16), 126 + astray(luck / 16 % 16), luck / 256, 95)
+  }
+
+  Engine { job, setting: Setting { rod, eccentric }, wheel_zero, crank }
+}
+
+// Spreads a draw from 0 to 15 over 5 to 12 steps in either direction.
+fn astray(draw: Int) -> Int {
+  if draw < 8 { draw - 12 } else { draw - 3 }
+}
+
+// Every job can be passed.
+claim every job: Job { can_be_passed.has(job) }
+
+const can_be_passed: List<Job> = Job.all.filter(job => {
+  judge(leads(Setting { rod: 0, eccentric: 126 }), job.limits).passes
+})

@@ -1,0 +1,27 @@
+import ./helpers { every_setting }
+import ./verdict { Balance, Timing }
+
+fn faults(job: Job, luck: Luck = 0) -> (Balance, Timing) {
+  found = judge(leads(engine_for(job, luck).setting), job.limits)
+  (found.balance, found.timing)
+}
+
+test "each engine arrives with the faults that its story hints at" {
+  expect faults(:limp) == (:wider_at(:head), :on_time)
+  expect faults(:sluggard) == (:equal, :late)
+  expect faults(:fresh) == (:wider_at(:crank), :early)
+  expect faults(:contrary) == (:wider_at(:head), :reversed)
+}
+
+test "an engine for show day always has both faults" (luck: Luck) {
+  (balance, timing) = faults(:show, luck: luck)
+  expect balance != :equal and timing is :late | :early
+}
+
+test "under each job's limits, a setting passes just when it has neither fault" {
+  job = each(Job.limp, Job.sluggard, Job.fresh, Job.contrary, Job.show)
+  for setting in every_setting() {
+    found = judge(leads(setting), job.limits)
+    expect found.passes == (found.balance == :equal and found.timing == :on_time)
+  }
+}

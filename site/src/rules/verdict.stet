@@ -1,0 +1,94 @@
+// Judges a valve by its lead, which is how far a port is open as the piston starts from that end.
+//
+// The rod moves lead from one end to the other, and the eccentric adds to both or takes from both.
+// So the difference between the two leads is the rod's doing, and their sum is the eccentric's.
+import ./angle { Angle, turned }
+import ./linkage { End, Notches, Setting }
+import ./ports { steam_gap }
+
+// The gauge reads to a hundredth of a millimeter. An engine is judged on what a gauge would read,
+// so a figure on the page never looks as if it's inside a limit that it failed.
+pub type Hundredths = Int where -1_000 <= it <= 1_000
+
+// A port's gap, and whether it grows as the wheel goes forward.
+pub data Reading { gap: Hundredths, is_opening: Bool }
+
+pub fn gauge(setting: Setting, crank: Angle, end: End) -> Reading {
+  claim -5 <= steam_gap(setting, crank, end) - 10 * result.gap < 5
+
+  gap = steam_gap(setting, crank, end)
+  Reading {
+    gap: (gap + 5).floor_div(10),
+    is_opening: steam_gap(setting, turned(crank, 1), end) > gap,
+  }
+}
+
+pub data Leads { head: Reading, crank: Reading }
+
+pub fn Leads.at(self, end: End) -> Reading {
+  if end == :head { @head } else { @crank }
+}
+
+// The true leads, taken at the true dead centers.
+pub fn leads(setting: Setting) -> Leads {
+  Leads { head: gauge(setting, 0, :head), crank: gauge(setting, 180, :crank) }
+}
+
+// Each lead has to be from `least` to `most`, and the two no more than `apart` from each other.
+pub data Limits { least: Hundredths, most: Hundredths, apart: Hundredths }
+
+pub fn Limits.allow(self, lead: Reading) -> Bool { lead.is_opening and @least <= lead.gap <= @most }
+
+pub type Balance = equal | wider_at(End)
+pub type Timing = on_time | late | early | reversed
+
+pub data Verdict { balance: Balance, timing: Timing, passes: Bool }
+
+pub fn judge(found: Leads, limits: Limits) -> Verdict {
+  claim result.passes
+    == (found.head.is_opening
+      and found.crank.is_opening
+      and limits.least <= min(found.head.gap, found.crank.gap)
+      and max(found.head.gap, found.crank.gap) <= limits.most
+      and (found.head.gap - found.crank.gap).abs() <= limits.apart)
+
+  // Nobody is failed without being told of a fault.
+  claim result.passes or result.balance != :equal or result.timing != :on_time
+  claim if result.balance is :wider_at(end) and limits.apart >= 0 {
+    found.at(end).gap > found.at(end.other()).gap + limits.apart
+  }
+
+  balance = balance_of(found, limits)
+  Verdict {
+    balance,
+    timing: timing_of(found, limits),
+    passes: limits.allow(found.head) and limits.allow(found.crank) and balance == :equal,
+  }
+}
+
+fn balance_of(found: Leads, limits: Limits) -> Balance {
+  difference = found.head.gap - found.crank.gap
+  if difference.abs() <= limits.apart { return :equal }
+  :wider_at(if difference > 0 { :head } else { :crank })
+}
+
+// The timing is right if both leads would be inside the limits under any balance that's allowed.
+fn timing_of(found: Leads, limits: Limits) -> Timing {
+  if not (found.head.is_opening and found.crank.is_opening) { return :reversed }
+  sum = found.head.gap + found.crank.gap
+  if sum < 2 * limits.least + limits.apart { return :late }
+  if sum > 2 * limits.most - limits.apart { return :early }
+  :on_time
+}
+
+// A wrong eccentric is never blamed on the rod.
+pub proof fn balance_ignores_the_eccentric(setting: Setting, eccentric: Angle, limits: Limits) {
+  claim judge(leads(Setting { ..setting, eccentric }), limits).balance
+    == judge(leads(setting), limits).balance
+}
+
+// A wrong rod is never blamed on the eccentric.
+pub proof fn timing_ignores_the_rod(setting: Setting, rod: Notches, limits: Limits) {
+  claim judge(leads(Setting { ..setting, rod }), limits).timing
+    == judge(leads(setting), limits).timing
+}
