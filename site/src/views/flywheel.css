@@ -1,0 +1,22 @@
+.spoke { fill: var(--enamel); }
+.web { fill: none; stroke: var(--enamel); stroke-width: 3.5; }
+.rim { fill: none; stroke: #cdd5d6; stroke-width: 8; }
+.tick { stroke: #263338; stroke-width: 0.3; }
+.degrees { fill: #263338; font-size: 3.4px; font-weight: 600; text-anchor: middle; }
+.pointer { fill: var(--brass); }
+
+/* These follow the engine's viewBox, in which the wheel is 96 of 250 mm across. */
+.handle {
+  position: absolute;
+  top: 50%;
+  left: 78%;
+  width: 38.4%;
+  aspect-ratio: 1;
+  translate: -50% -50%;
+  border-radius: 50%;
+  cursor: grab;
+  touch-action: none;
+}
+
+.handle:hover, .held { box-shadow: 0 0 1.5rem #ffe9a840; }
+.held { cursor: grabbing; }
