@@ -13,6 +13,7 @@
   --enamel: #a8352e;
   --admission: #e8702a;
   --exhaust: #5fb2e0;
+  --scribe: #e5379b;
   --shut: #2b3a40;
 }
 
@@ -57,3 +58,30 @@ main { display: grid; grid-template-columns: minmax(0, 1fr) 25rem; gap: 1rem; al
 .legend .admission { --swatch: var(--admission); }
 .legend .exhaust { --swatch: var(--exhaust); }
 .legend .shut { --swatch: var(--shut); }
+
+.instrument { margin: 0; padding: 0.75rem 1rem; }
+.instrument svg { display: block; width: 100%; user-select: none; }
+.instrument figcaption {
+  display: flex;
+  flex-wrap: wrap;
+  align-items: baseline;
+  justify-content: space-between;
+  gap: 0 1rem;
+  margin: 0 0 0.4rem;
+  color: inherit;
+}
+.instrument h3 { font-size: 1.05rem; }
+.instrument b { color: var(--brass); font-size: 1.4rem; font-variant-numeric: tabular-nums; }
+
+.panel { display: grid; gap: 0.75rem; padding: 1rem 1.25rem 1.25rem; border: 1px solid var(--border); border-radius: 12px; background: var(--card); }
+.step { display: grid; gap: 0.85rem; }
+.step p { margin: 0; }
+dfn { font-weight: 600; }
+
+.prompt {
+  min-height: 4.2rem;
+  padding: 0.6rem 0.8rem;
+  border-radius: var(--radius);
+  background: light-dark(#f8edcb, #352d15);
+  font-weight: 500;
+}

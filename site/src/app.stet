@@ -1,5 +1,7 @@
 // A page for practicing the last adjustment of a model steam engine.
 import ./views/engine { EnginePicture }
+import ./views/find_ends { FindEnds }
+import ./views/piston_rule { PistonRule }
 import ./views/turning { Turning }
 import ./workshop
 
@@ -17,6 +19,10 @@ view Page() {
           </ul>
           <Turning bench={workshop.bench}/>
         </div>
+        <PistonRule bench={workshop.bench}/>
+      </section>
+      <section class="panel" aria-label="The job">
+        <div class="step"><FindEnds bench={workshop.bench}/></div>
       </section>
     </main>
   </div>

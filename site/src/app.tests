@@ -1,8 +1,7 @@
 import test_tabs { BrowserTab, css, open_tab }
+import ./helpers { wheel }
 
 with test_tabs
-
-fn wheel(tab: BrowserTab) -> Text { tab.texts(css("#wheel-reading")).join("") }
 
 fn placed(tab: BrowserTab, part: Str) -> Text {
   tab.attribute(css(".engine {part}"), "transform") else panic("{part} isn't placed")

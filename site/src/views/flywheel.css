@@ -3,6 +3,9 @@
 .rim { fill: none; stroke: #cdd5d6; stroke-width: 8; }
 .tick { stroke: #263338; stroke-width: 0.3; }
 .degrees { fill: #263338; font-size: 3.4px; font-weight: 600; text-anchor: middle; }
+.scribe { stroke: var(--scribe); stroke-width: 0.9; }
+.mark path { fill: #2c3f9e; }
+.mark text { fill: white; font-size: 4.6px; font-weight: 700; text-anchor: middle; }
 .pointer { fill: var(--brass); }
 
 /* These follow the engine's viewBox, in which the wheel is 96 of 250 mm across. */

@@ -1,6 +1,7 @@
 // The flywheel's picture, and the handle that lies over it to turn it.
 import ../rules/angle { Angle, shortest_turn, turned }
 import ../rules/bench { Bench }
+import ../rules/linkage { End }
 import ../workshop
 
 pub view Flywheel(bench: Bench) {
@@ -18,6 +19,18 @@ pub view Flywheel(bench: Bench) {
       <g transform="rotate({-5 * tick})">
         <path class="tick" d="M 0 -46.5 v {if tick % 2 == 0 { 2.4 } else { 1.3 }}"/>
         if tick % 6 == 0 { <text class="degrees" y="-40">"{5 * tick}"</text> }
+      </g>
+    }
+    if bench.scribe is some(first) {
+      <path class="scribe" transform="rotate({-bench.on_scale(first)})" d="M 0 -46.5 v 8"/>
+    }
+    for end in End.all {
+      mark = bench.mark(end) else continue
+      <g class="mark {end.name}" transform="rotate({-bench.on_scale(mark.crank)})">
+        <path d="M 0 -46.5 l 3 3.2 v 6.3 h -6 v -6.3 z"/>
+        <text y="-38.6">
+          if end == :head { "H" } else { "C" }
+        </text>
       </g>
     }
   </g>

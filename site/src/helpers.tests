@@ -1,0 +1,23 @@
+// The things that a person does at the bench, for the page's tests.
+import test_tabs { BrowserTab, css }
+
+pub fn text(tab: BrowserTab, selector: Str) -> Text { tab.texts(css(selector)).join("|") }
+
+pub fn wheel(tab: BrowserTab) -> Text { text(tab, "#wheel-reading") }
+
+// Presses the buttons until the flywheel's scale reads `degrees`.
+pub fn turn_to(tab: BrowserTab, degrees: Int) {
+  now = wheel(tab).replace("°", "").to_int() else panic("the wheel has no reading")
+  turn = (degrees - now + 180).floor_mod(360) - 180
+  way = if turn < 0 { "Back" } else { "Forward" }
+  for _ in 0..turn.abs() / 10 { tab.click("{way} 10°") }
+  for _ in 0..turn.abs() % 10 { tab.click("{way} 1°") }
+}
+
+// Scribes 40° before and after each dead center, given what the scale reads at the head end's.
+pub fn scribe_both_ends(tab: BrowserTab, head_end: Int) {
+  for offset in [40, -40, 220, 140] {
+    turn_to(tab, head_end + offset)
+    tab.click("Scribe the flywheel")
+  }
+}
