@@ -4,6 +4,7 @@
 
 :root {
   --font-heading: "Iowan Old Style", "Palatino Linotype", Palatino, Georgia, serif;
+  --font-size: 15px;
   --radius: 8px;
 
   /* The stage is dark in either scheme, so the drawings on it have one set of colors. */

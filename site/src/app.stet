@@ -1,9 +1,12 @@
 // A page for practicing the last adjustment of a model steam engine.
+import widgets/tabs
+import ./views/close_up { CloseUp }
 import ./views/engine { EnginePicture }
 import ./views/find_ends { FindEnds }
 import ./views/piston_rule { PistonRule }
+import ./views/set_valve { SetValve }
 import ./views/turning { Turning }
-import ./workshop
+import ./workshop { Step }
 
 view Page() {
   <div class="page">
@@ -19,10 +22,27 @@ view Page() {
           </ul>
           <Turning bench={workshop.bench}/>
         </div>
-        <PistonRule bench={workshop.bench}/>
+        match workshop.step {
+          :find => <PistonRule bench={workshop.bench}/>
+          :set => <CloseUp bench={workshop.bench}/>
+        }
       </section>
       <section class="panel" aria-label="The job">
-        <div class="step"><FindEnds bench={workshop.bench}/></div>
+        <tabs.Tabs
+          id="steps"
+          aria-label="Steps"
+          items={Step.all}
+          selected={workshop.step}
+          on.select={workshop.go_to(value)}
+        >
+          view label(step) { "{Int(step) + 1}. {step.title}" }
+        </tabs.Tabs>
+        <tabs.Panel id="steps" class="step">
+          match workshop.step {
+            :find => <FindEnds bench={workshop.bench}/>
+            :set => <SetValve bench={workshop.bench}/>
+          }
+        </tabs.Panel>
       </section>
     </main>
   </div>

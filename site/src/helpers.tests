@@ -1,5 +1,5 @@
 // The things that a person does at the bench, for the page's tests.
-import test_tabs { BrowserTab, css }
+import test_tabs { BrowserTab, css, open_tab, wait }
 
 pub fn text(tab: BrowserTab, selector: Str) -> Text { tab.texts(css(selector)).join("|") }
 
@@ -20,4 +20,21 @@ pub fn scribe_both_ends(tab: BrowserTab, head_end: Int) {
     turn_to(tab, head_end + offset)
     tab.click("Scribe the flywheel")
   }
+}
+
+pub fn measure_both_ends(tab: BrowserTab) {
+  for end in ["head end", "crank end"] {
+    tab.click("Turn to the {end} mark")
+    wait(1s)
+    tab.click("Measure the {end} port")
+  }
+}
+
+// Opens the first engine, and goes as far as having both of its leads.
+pub fn open_and_measure() -> BrowserTab {
+  tab = open_tab("/")
+  scribe_both_ends(tab, 37)
+  tab.click("Next: set the valve")
+  measure_both_ends(tab)
+  tab
 }

@@ -2,7 +2,11 @@
 import ./angle { Angle, turned }
 import ./dead_centers { Mark, by_eye, check_first_scribe, halfway }
 import ./jobs { Engine }
-import ./linkage { End, Setting }
+import ./linkage { End, Notches, Setting }
+import ./verdict { Leads, Reading, gauge }
+
+// A reading, with the state of the engine when it was taken.
+pub data Note { setting: Setting, crank: Angle, end: End, reading: Reading }
 
 pub type Bench {
   pub readonly engine: Engine,
@@ -12,7 +16,9 @@ pub type Bench {
   pub readonly scribe: Angle? = none,
   head_mark: Mark? = none,
   crank_mark: Mark? = none,
+  pub readonly notes: List<Note> = [],
 }
+  claim every note in @notes { note.reading == gauge(note.setting, note.crank, note.end) }
 
 pub fn Bench.new(engine: Engine) -> Bench {
   Bench { engine, crank: engine.crank, setting: engine.setting }
@@ -57,4 +63,55 @@ pub fn Bench.mark_by_eye(edit self) {
 fn Bench.set_mark(edit self, mark: Mark) {
   if mark.end == :head { @head_mark = mark } else { @crank_mark = mark }
   @scribe = none
+}
+
+pub fn Bench.is_at_mark(self, end: End) -> Bool { @mark(end)?.crank == @crank }
+
+// Measures a port, if the wheel is at that end's mark and the notes don't have that reading yet.
+pub fn Bench.measure(edit self, end: End) {
+  claim identical(self, Bench { ..old self, notes: @notes })
+
+  if not @is_at_mark(end) { return }
+  note = Note { setting: @setting, crank: @crank, end, reading: gauge(@setting, @crank, end) }
+  if @notes.last() != note { @notes.push(note) }
+}
+
+// The lead that has been measured at this end, unless an adjustment or a new mark has outdated it.
+pub fn Bench.lead(self, end: End) -> Reading? {
+  claim if result is some(reading) {
+    @mark(end) is some(mark) and reading == gauge(@setting, mark.crank, end)
+  }
+
+  mark = try @mark(end)
+  found = try @notes.last_where(note => {
+    note.end == end and note.setting == @setting and note.crank == mark.crank
+  })
+
+  found.reading
+}
+
+pub fn Bench.measured_leads(self) -> Leads? {
+  Leads { head: try @lead(:head), crank: try @lead(:crank) }
+}
+
+pub fn Bench.has_thread_for(self, notches: i8) -> Bool {
+  Notches.of(@setting.rod + notches) is not none
+}
+
+// Does nothing if the rod would run out of thread.
+pub fn Bench.lengthen_rod(edit self, notches: i8) {
+  claim @setting.rod == old @setting.rod + (if old @has_thread_for(notches) { notches } else { 0 })
+  claim identical(self, Bench {
+    ..old self,
+    setting: Setting { ..old @setting, rod: @setting.rod },
+  })
+
+  @setting.rod = Notches.of(@setting.rod + notches) else return
+}
+
+pub fn Bench.advance_eccentric(edit self, degrees: Int) {
+  spec eccentric = turned(old @setting.eccentric, degrees)
+  claim identical(self, Bench { ..old self, setting: Setting { ..old @setting, eccentric } })
+
+  @setting.eccentric = turned(@setting.eccentric, degrees)
 }

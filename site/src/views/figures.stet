@@ -1,6 +1,37 @@
 // How lengths and angles are written and drawn.
+import ../rules/angle { shortest_turn }
+import ../rules/linkage { Setting, notch }
+import ../rules/verdict { Limits }
 
 // The drawings are in millimeters, and the rules are in micrometers.
 pub fn mm(micrometers: Int) -> F64 { F64(micrometers) / 1000.0 }
 
 pub fn tenths(length: Int) -> Text { "{(F64(length) / 10.0).to_fixed(1)} mm" }
+
+// Writes a true minus sign, and `plus` before a number that's over zero.
+fn signed(number: Int, digits: Str, plus: Str) -> Text {
+  if number < 0 { "−{digits}" } else if number > 0 { "{plus}{digits}" } else { "{digits}" }
+}
+
+pub fn hundredths(length: Int, plus: Str = "") -> Text {
+  signed(length, "{length.abs() / 100}.{(length.abs() % 100).zero_pad(2)} mm", plus)
+}
+
+pub fn rod_length(notches: Int, plus: Str = "") -> Text {
+  hundredths(notches * notch / 10, plus: plus)
+}
+
+pub fn degrees(turn: Int, plus: Str = "") -> Text { signed(turn, "{turn.abs()}°", plus) }
+
+// How the rod and the eccentric differ from the way that they were found.
+pub fn changes(found: Setting, now: Setting) -> (Text, Text) {
+  turn = shortest_turn(found.eccentric, now.eccentric)
+  (rod_length(now.rod - found.rod, plus: "+"), degrees(turn, plus: "+"))
+}
+
+pub fn limits_text(limits: Limits) -> Text {
+  "from {hundredths(limits.least).replace(" mm", "")} to {hundredths(limits.most)}"
+}
+
+expect hundredths(-6) == "−0.06 mm" and hundredths(124) == "1.24 mm"
+expect rod_length(16, plus: "+") == "+0.80 mm" and degrees(0, plus: "+") == "0°"

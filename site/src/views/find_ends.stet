@@ -39,6 +39,9 @@ pub view FindEnds(bench: Bench) {
       </li>
     }
   </ul>
+  if bench.has_both_marks() {
+    <button class="primary" on.click={workshop.go_to(:set)}>"Next: set the valve"</button>
+  }
 }
 
 fn prompt(bench: Bench) -> Text {
