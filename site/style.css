@@ -74,7 +74,8 @@ main { display: grid; grid-template-columns: minmax(0, 1fr) 25rem; gap: 1rem; al
 .instrument h3 { font-size: 1.05rem; }
 .instrument b { color: var(--brass); font-size: 1.4rem; font-variant-numeric: tabular-nums; }
 
-.panel { display: grid; gap: 0.75rem; padding: 1rem 1.25rem 1.25rem; border: 1px solid var(--border); border-radius: 12px; background: var(--card); }
+.desk { display: grid; gap: 0.75rem; }
+.panel { display: grid; grid-template-columns: minmax(0, 1fr); gap: 0.75rem; padding: 1rem 1.25rem 1.25rem; border: 1px solid var(--border); border-radius: 12px; background: var(--card); }
 .step { display: grid; gap: 0.85rem; }
 .step p { margin: 0; }
 dfn { font-weight: 600; }

@@ -3,6 +3,7 @@ import widgets/tabs
 import ./views/close_up { CloseUp }
 import ./views/engine { EnginePicture }
 import ./views/find_ends { FindEnds }
+import ./views/notebook { Notebook }
 import ./views/piston_rule { PistonRule }
 import ./views/set_valve { SetValve }
 import ./views/turning { Turning }
@@ -27,23 +28,30 @@ view Page() {
           :set => <CloseUp bench={workshop.bench}/>
         }
       </section>
-      <section class="panel" aria-label="The job">
-        <tabs.Tabs
-          id="steps"
-          aria-label="Steps"
-          items={Step.all}
-          selected={workshop.step}
-          on.select={workshop.go_to(value)}
-        >
-          view label(step) { "{Int(step) + 1}. {step.title}" }
-        </tabs.Tabs>
-        <tabs.Panel id="steps" class="step">
-          match workshop.step {
-            :find => <FindEnds bench={workshop.bench}/>
-            :set => <SetValve bench={workshop.bench}/>
-          }
-        </tabs.Panel>
-      </section>
+      <div class="desk">
+        <Steps/>
+        if workshop.step == :set { <Notebook bench={workshop.bench}/> }
+      </div>
     </main>
   </div>
+}
+
+view Steps() {
+  <section class="panel" aria-label="The job">
+    <tabs.Tabs
+      id="steps"
+      aria-label="Steps"
+      items={Step.all}
+      selected={workshop.step}
+      on.select={workshop.go_to(value)}
+    >
+      view label(step) { "{Int(step) + 1}. {step.title}" }
+    </tabs.Tabs>
+    <tabs.Panel id="steps" class="step">
+      match workshop.step {
+        :find => <FindEnds bench={workshop.bench}/>
+        :set => <SetValve bench={workshop.bench}/>
+      }
+    </tabs.Panel>
+  </section>
 }

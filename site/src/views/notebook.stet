@@ -1,0 +1,80 @@
+// The readings so far, and what to make of them.
+import fields
+import extra/data_table
+import ../rules/advice { advise }
+import ../rules/angle { shortest_turn, turned }
+import ../rules/bench { Bench }
+import ../rules/linkage { Setting }
+import ../rules/notebook { Line, lines, working_pair }
+import ../rules/verdict { Leads, Reading, judge }
+import ./figures { changes, degrees, hundredths, rod_length }
+
+data Row { rod: Text, eccentric: Text, head: Text, crank: Text }
+Row is fields.Fields
+
+fn row(found: Setting, line: Line) -> Row {
+  (rod, eccentric) = changes(found, line.setting)
+  Row { rod, eccentric, head: cell(line.head), crank: cell(line.crank) }
+}
+
+fn cell(reading: Reading?) -> Text {
+  taken = reading else return "–"
+  if taken.is_opening { hundredths(taken.gap) } else { "{hundredths(taken.gap)}, closing" }
+}
+
+pub view Notebook(bench: Bench) {
+  live rows = lines(bench).map(line => row(bench.engine.setting, line))
+  live columns = [
+    ("rod", "Rod"), ("eccentric", "Eccentric"), ("head", "Head end"), ("crank", "Crank end"),
+  ].map(((field, label)) => data_table.column(field, label, sortable: false, numeric: true))
+  live table = data_table.table(@rows, row => "{row.rod} {row.eccentric}", @columns)
+
+  <section class="panel notebook" aria-label="Notebook">
+    <h2>"Notebook"</h2>
+    if @rows.is_empty() {
+      <p class="muted">
+        "Turn to each mark and measure its port. The readings are written down here."
+      </p>
+    } else {
+      <data_table.Table table={@table} label="Readings" cards={false} style.max-height="14rem"/>
+      if @table.page_count > 1 { <data_table.Footer table={@table}/> }
+    }
+    if working_pair(bench) is some((setting, leads)) {
+      <details>
+        <summary>"What do the readings say?"</summary>
+        <Working bench={bench} setting={setting} leads={leads}/>
+      </details>
+    }
+  </section>
+}
+
+// The targets are given as the adjusters show them, so they stay put while those are being moved.
+view Working(bench: Bench, setting: Setting, leads: Leads) {
+  live limits = bench.engine.job.limits
+  live verdict = judge(leads, @limits)
+  live advice = advise(leads, @limits)
+  live found = bench.engine.setting
+  live rod = rod_length(setting.rod + @advice.rod - @found.rod, plus: "+")
+  live turn = shortest_turn(@found.eccentric, turned(setting.eccentric, @advice.eccentric))
+  live average = hundredths((leads.head.gap + leads.crank.gap) / 2)
+
+  <p id="rod-advice">
+    "The leads differ by {hundredths((leads.head.gap - leads.crank.gap).abs())}"
+    if @verdict.balance == :equal {
+      ", so leave the rod alone."
+    } else {
+      ". Move the rod by half of that, " <b>"to {@rod}"</b> "."
+    }
+  </p>
+  <p id="eccentric-advice">
+    match @verdict.timing {
+      :on_time => "They average {@average}, so leave the eccentric alone."
+      :late => "They average {@average}, which is late. "
+      :early => "They average {@average}, which is early. "
+      :reversed => "The valve is moving to close when it should be opening. "
+    }
+    if @verdict.timing != :on_time {
+      "Turn the eccentric " <b>"to {degrees(@turn, plus: "+")}"</b> "."
+    }
+  </p>
+}

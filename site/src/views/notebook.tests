@@ -1,0 +1,39 @@
+import test_tabs { css, open_tab }
+import ../helpers { measure_both_ends, open_and_measure, text }
+
+with test_tabs
+
+test "the notebook has one line for each setting, however often it's measured" {
+  tab = open_and_measure()
+  measure_both_ends(tab)
+  tab.click("Lengthen the rod 0.25 mm")
+  tab.click("Measure the crank end port")
+  expect tab.texts(css(".notebook td"))
+    == ["0.00 mm", "0°", "1.24 mm", "−0.36 mm", "+0.25 mm", "0°", "–", "−0.11 mm"]
+}
+
+test "the advice keeps its target while the rod is being moved" {
+  tab = open_and_measure()
+  tab.click("What do the readings say?")
+  advice = "The leads differ by 1.60 mm. Move the rod by half of that, to +0.80 mm."
+  expect text(tab, "#rod-advice") == advice
+  expect text(tab, "#eccentric-advice") == "They average 0.44 mm, so leave the eccentric alone."
+  tab.click("Lengthen the rod 0.25 mm")
+  expect text(tab, "#rod-advice") == advice
+}
+
+test "an eccentric that was advanced for nothing is sent back" {
+  tab = open_and_measure()
+  tab.click("Advance the eccentric 10°")
+  measure_both_ends(tab)
+  tab.click("What do the readings say?")
+  expect text(tab, "#eccentric-advice")
+    == "They average 1.10 mm, which is early. Turn the eccentric to 0°."
+}
+
+test "an empty notebook says how to fill it, and gives no advice" {
+  tab = open_tab("/")
+  tab.click("2. Set the valve")
+  expect tab.has_text(css(".notebook"), "Turn to each mark")
+  expect not tab.is_visible("What do the readings say?")
+}
