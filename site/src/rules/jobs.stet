@@ -38,7 +38,7 @@ pub fn engine_for(job: Job, luck: Luck) -> Engine {
     :limp => (-16, 126, 37, 70)
     :sluggard => (0, 108, 292, 240)
     :fresh => (11, 137, 153, 110)
-    :contrary => (-4, 234, 71, 285)
+    :contrary => (0, 234, 71, 285)
     :show => (astray(luck % 16), 126 + astray(luck / 16 % 16), luck / 256, 95)
   }
 

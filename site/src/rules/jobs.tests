@@ -10,7 +10,7 @@ test "each engine arrives with the faults that its story hints at" {
   expect faults(:limp) == (:wider_at(:head), :on_time)
   expect faults(:sluggard) == (:equal, :late)
   expect faults(:fresh) == (:wider_at(:crank), :early)
-  expect faults(:contrary) == (:wider_at(:head), :reversed)
+  expect faults(:contrary) == (:equal, :reversed)
 }
 
 test "an engine for show day always has both faults" (luck: Luck) {

@@ -1,0 +1,39 @@
+const well_set = Setting { rod: 0, eccentric: 126 }
+
+test "the speed that's reported is the speed at which the wheel is shown to turn" {
+  run = run_on_air(Setting { ..well_set, rod: each(0, -16) })
+  end = run.progress[run_ms]
+  turn_began = run.progress.find_where(degrees => degrees >= end - 360) else panic("no turn")
+  expect (60_000 / (run_ms - turn_began) - run.rpm()).abs() <= 1
+}
+
+test "the work that the air does is the work that friction and drag take" {
+  run = run_on_air(well_set)
+  taken = run.last_turn.sum(sample => {
+    (friction + drag * (6.0 * sample.rpm).to_radians()) * 1.0.to_radians()
+  })
+
+  expect (run.work(:head) + run.work(:crank)).is_near(taken, taken / 50.0)
+}
+
+test "the end with the wider opening does more of the work" {
+  expect run_on_air(Setting { ..well_set, rod: -16 }).share(:head) > 55
+  expect run_on_air(Setting { ..well_set, rod: 16 }).share(:crank) > 55
+}
+
+test "a mirrored eccentric runs just as fast, but backward" {
+  (ahead, astern) = (run_on_air(well_set), run_on_air(Setting { ..well_set, eccentric: 234 }))
+  expect ahead.gait == :forward and astern.gait == :backward and ahead.rpm() == astern.rpm()
+}
+
+test "an eccentric that's far too early stops the engine" {
+  expect run_on_air(Setting { ..well_set, eccentric: 180 }).gait == :stalled
+}
+
+// A degree that was jumped would leave a stale sample in the last turn.
+test "no setting turns the wheel more than a degree in a step" (setting: Setting) {
+  progress = run_on_air(setting).progress
+  for ms in 0..run_ms {
+    expect (progress[ms + 1] - progress[ms]).abs() <= steps_per_ms
+  }
+}

@@ -1,0 +1,42 @@
+// All that a run on air finds out about a setting.
+import ./air { Run, run_on_air }
+import ./linkage { End, Setting }
+import ./ports { steam_gap }
+import ./verdict { Leads, Limits, Verdict, judge, leads }
+
+// An end that does this much of the work, in percent, can be heard to.
+const limping_share = 54
+
+pub type Cause = rod | timing
+pub type Beat = even | limp(strong: End, cause: Cause) | backward | stalled
+
+pub type Debrief {
+  pub readonly setting: Setting,
+  pub readonly limits: Limits,
+  pub readonly leads: Leads,
+  pub readonly verdict: Verdict,
+  pub readonly run: Run,
+}
+  // The verdict comes from the true dead centers, wherever the marks on the flywheel were put.
+  claim @leads == leads(@setting) and @verdict == judge(@leads, @limits)
+
+pub fn Debrief.new(setting: Setting, limits: Limits) -> Debrief {
+  claim result.setting == setting and result.limits == limits
+
+  // No engine passes with either port really outside the limits by more than the gauge can see.
+  claim if result.verdict.passes {
+    every end: End {
+      10 * limits.least - 5 <= steam_gap(setting, end.dead_center, end) < 10 * limits.most + 5
+    }
+  }
+
+  found = leads(setting)
+  Debrief { setting, limits, leads: found, verdict: judge(found, limits), run: run_on_air(setting) }
+}
+
+pub fn Debrief.beat(self) -> Beat {
+  if @run.gait == :stalled { return :stalled }
+  if @run.gait == :backward { return :backward }
+  strong = End.all.first_where(end => @run.share(end) >= limping_share) else return :even
+  :limp(strong, if @verdict.balance == :wider_at(strong) { :rod } else { :timing })
+}

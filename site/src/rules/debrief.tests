@@ -1,0 +1,34 @@
+import ./helpers { every_setting }
+import ./jobs { Job, engine_for }
+
+fn beat_as_found(job: Job) -> Beat { Debrief(engine_for(job, 0).setting, job.limits).beat() }
+
+test "each engine first runs as its story says" {
+  expect beat_as_found(:limp) == :limp(:head, :rod)
+  expect beat_as_found(:sluggard) == :even
+  expect beat_as_found(:fresh) == :limp(:crank, :rod)
+  expect beat_as_found(:contrary) == :backward
+}
+
+test "every setting that passes runs forward with an even beat" {
+  job = each(Job.limp, Job.fresh, Job.show)
+  passing = every_setting().filter(setting => judge(leads(setting), job.limits).passes)
+  expect not passing.is_empty()
+  for setting in passing { expect Debrief(setting, job.limits).beat() == :even }
+}
+
+// The page says that such a limp comes from late timing, and favors the crank end.
+test "a limp that isn't the rod's comes only with late timing" {
+  set_time_limit(120s)
+  var seen = 0
+  for eccentric in 0..360 by 6 {
+    for rod in [-8, -4, -1, 0, 1, 4] {
+      debrief = Debrief(Setting { rod, eccentric }, Job.limp.limits)
+      :limp(strong, :timing) = debrief.beat() else continue
+      expect debrief.verdict.timing == :late and strong == :crank
+      seen += 1
+    }
+  }
+
+  expect seen > 0
+}
