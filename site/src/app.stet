@@ -1,5 +1,6 @@
 // A page for practicing the last adjustment of a model steam engine.
 import widgets/tabs
+import ./views/air_run { AirRun }
 import ./views/close_up { CloseUp }
 import ./views/engine { EnginePicture }
 import ./views/find_ends { FindEnds }
@@ -25,7 +26,7 @@ view Page() {
         </div>
         match workshop.step {
           :find => <PistonRule bench={workshop.bench}/>
-          :set => <CloseUp bench={workshop.bench}/>
+          :set | :run => <CloseUp bench={workshop.bench}/>
         }
       </section>
       <div class="desk">
@@ -51,6 +52,7 @@ view Steps() {
       match workshop.step {
         :find => <FindEnds bench={workshop.bench}/>
         :set => <SetValve bench={workshop.bench}/>
+        :run => <AirRun bench={workshop.bench}/>
       }
     </tabs.Panel>
   </section>

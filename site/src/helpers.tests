@@ -38,3 +38,16 @@ pub fn open_and_measure() -> BrowserTab {
   measure_both_ends(tab)
   tab
 }
+
+pub fn run_on_air(tab: BrowserTab) {
+  tab.click("3. Run on air")
+  tab.click("Turn on the air")
+  tab.click("Shut off the air")
+}
+
+// Cures the first engine, whose rod is 0.8 mm short.
+pub fn cure_the_limp(tab: BrowserTab) {
+  tab.click("2. Set the valve")
+  for _ in 0..3 { tab.click("Lengthen the rod 0.25 mm") }
+  tab.click("Lengthen the rod 0.05 mm")
+}

@@ -1,13 +1,16 @@
 // The page's state, and everything that a person can do to it.
+import ./rules/air { Run, run_ms, starting_crank }
 import ./rules/angle { Angle, shortest_turn }
 import ./rules/bench { Bench }
 import ./rules/dead_centers { Refusal }
+import ./rules/debrief { Debrief }
 import ./rules/jobs { engine_for }
 import ./rules/linkage { End }
 
 pub table Step | title: Str {
   find         | "Find the ends"
   set          | "Set the valve"
+  run          | "Run on air"
 }
 
 pub var step = Step.find
@@ -17,12 +20,19 @@ pub var bench = Bench(engine_for(:limp, 0))
 // Why the last scribe or mark was refused. It lasts until the next thing is done.
 pub var refusal: Refusal? = none
 
+// The latest run. Its debrief shows only while the engine is still set as it was then.
+var trial: Debrief? = none
+pub live is_on_air = turn_on_air.running
+pub live debrief = if not @is_on_air and @trial?.setting == @bench.setting { @trial } else { none }
+
 pub fn go_to(step: Step) {
+  if step != :run { shut_off_air() }
   @refusal = none
   @step = step
 }
 
 pub fn turn(degrees: Int) {
+  if @is_on_air { return }
   turn_to_mark.stop()
   @refusal = none
   @bench.turn(degrees)
@@ -64,3 +74,30 @@ pub fn measure(end: End) { @bench.measure(end) }
 pub fn lengthen_rod(notches: i8) { @bench.lengthen_rod(notches) }
 
 pub fn advance_eccentric(degrees: Int) { @bench.advance_eccentric(degrees) }
+
+pub action turn_on_air() {
+  skip if running
+
+  turn_to_mark.stop()
+  started = Debrief(@bench.setting, @bench.engine.job.limits)
+  @trial = started
+  await wind_to(starting_crank)
+  await play(started.run)
+}
+
+pub fn shut_off_air() { turn_on_air.stop() }
+
+// Plays a run back, slowing to a halt at its end. A stalled engine is soon given up on.
+fn play(run: Run) {
+  length = F64(if run.gait == :stalled { 2_500 } else { run_ms })
+  var played = 0.0, last_frame = await Window.next_frame()
+  while played < length {
+    now = await Window.next_frame()
+    pace = ((length - played) / 500.0).clamp(0.1, 1.0)
+
+    // A hidden tab gets no frames, so a long gap counts as a short one.
+    played += pace * min(now - last_frame, 50.0)
+    last_frame = now
+    @bench.turn(shortest_turn(@bench.crank, run.crank_at(played.to_int_clamped(0, run_ms))))
+  }
+}

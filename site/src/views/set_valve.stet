@@ -2,12 +2,13 @@
 import icons { Icon }
 import ../rules/bench { Bench }
 import ../rules/linkage { End }
-import ../rules/verdict { Limits, Reading }
+import ../rules/verdict { Limits, Reading, judge }
 import ../workshop
 import ./figures { changes, degrees, hundredths, limits_text, rod_length }
 
 pub view SetValve(bench: Bench) {
   live limits = bench.engine.job.limits
+  live looks_right = bench.measured_leads() is some(leads) and judge(leads, @limits).passes
 
   <p id="limits">
     "The " <dfn>"lead"</dfn> " is how far a port is open at dead center. Make both "
@@ -20,6 +21,9 @@ pub view SetValve(bench: Bench) {
     for end in End.all { <Lead bench={bench} end={end}/> }
   </div>
   <Adjustments bench={bench}/>
+  <button class.primary={@looks_right} on.click={workshop.go_to(:run)}>
+    "Next: run it on air"
+  </button>
 }
 
 view Lead(bench: Bench, end: End) {

@@ -1,0 +1,101 @@
+import test_tabs { css, open_tab, wait }
+import ../helpers { cure_the_limp, run_on_air, text, turn_to, wheel }
+
+with test_tabs
+
+// With the rod 0.8 mm short, the head port opens while sin > 1.7/5, and the other while sin >
+// 3.3/5.
+test "the engine runs by itself, and the debrief explains its limp" {
+  tab = open_tab("/")
+  tab.click("3. Run on air")
+  tab.click("Turn on the air")
+  wait(2s)
+  earlier = wheel(tab)
+  wait(100ms)
+  expect wheel(tab) != earlier and tab.is_disabled("Forward 1°")
+  expect tab.count(css("#verdict")) == 0
+  wait(8s)
+  expect text(tab, "#verdict") == "Not set yet" and not tab.is_disabled("Forward 1°")
+  expect text(tab, "#beat").starts_with(
+    "It limps at 61 rpm. The head end takes air for 141° of each turn and the crank end for only 97°, "
+      + "so the head end does 59% of the work."
+  )
+  expect text(tab, "#true-leads .danger") == "Head end 1.24 mm|Crank end −0.36 mm"
+  expect text(tab, ".finding b") == "Openings: unequal|Timing: right"
+  expect text(tab, "#finding-balance p")
+    == "The head end has 1.60 mm more, where 0.10 mm is allowed. Lengthen the valve rod."
+}
+
+test "a cured engine passes" {
+  tab = open_tab("/")
+  cure_the_limp(tab)
+  run_on_air(tab)
+  expect text(tab, "#verdict") == "Passed at both ends"
+  expect text(tab, "#beat") == "It runs at 68 rpm with an even beat."
+  expect text(tab, ".finding.good b") == "Openings: equal|Timing: right"
+}
+
+test "one end inside the limits isn't a pass, and both faults are named" {
+  tab = open_tab("/")
+  tab.click("2. Set the valve")
+  tab.click("Advance the eccentric 10°")
+  run_on_air(tab)
+  expect text(tab, "#verdict") == "Not set yet"
+  expect text(tab, "#true-leads .success") == "Crank end 0.30 mm"
+  expect text(tab, ".finding b") == "Openings: unequal|Timing: early"
+  expect text(tab, "#finding-timing p").ends_with("Retard the eccentric.")
+}
+
+// 5 sin 26° - 2.5 is -0.31.
+test "late timing isn't blamed on the rod" {
+  tab = open_tab("/")
+  cure_the_limp(tab)
+  tab.click("Retard the eccentric 10°")
+  run_on_air(tab)
+  expect text(tab, ".finding b") == "Openings: equal|Timing: late"
+  expect text(tab, "#finding-timing p")
+    == "The leads average −0.31 mm, so the air comes too late. Advance the eccentric."
+}
+
+test "an engine that stalls is said to" {
+  tab = open_tab("/")
+  tab.click("2. Set the valve")
+  for _ in 0..5 { tab.click("Advance the eccentric 10°") }
+  tab.click("3. Run on air")
+  tab.click("Turn on the air")
+  wait(5s)
+  expect text(tab, "#beat").starts_with("It won't keep going.")
+}
+
+test "a pass doesn't outlive the setting that earned it" {
+  tab = open_tab("/")
+  cure_the_limp(tab)
+  run_on_air(tab)
+  tab.click("2. Set the valve")
+  tab.click("Advance the eccentric 10°")
+  tab.click("3. Run on air")
+  expect tab.count(css("#verdict")) == 0
+}
+
+test "going back to the valve shuts off the air" {
+  tab = open_tab("/")
+  tab.click("3. Run on air")
+  tab.click("Turn on the air")
+  wait(2s)
+  tab.click("2. Set the valve")
+  stopped_at = wheel(tab)
+  wait(1s)
+  expect wheel(tab) == stopped_at
+}
+
+// Three degrees short, the valve is 5 sin 33° - 2.5 + 0.8 open.
+test "the debrief points out a careless mark, and judges by the true dead center" {
+  tab = open_tab("/")
+  turn_to(tab, 34)
+  tab.click("Mark by eye")
+  run_on_air(tab)
+  expect text(tab, ".alert").starts_with(
+    "Your head end mark is 3° short of dead center, so the gauge reads 1.02 mm there instead of 1.24 mm."
+  )
+  expect text(tab, "#true-leads .danger").starts_with("Head end 1.24 mm")
+}

@@ -1,0 +1,82 @@
+// The debrief's sentences.
+import ../rules/bench { Bench }
+import ../rules/debrief { Debrief }
+import ../rules/linkage { End }
+import ../rules/ports { cycle }
+import ../rules/verdict { gauge, leads }
+import ./figures { hundredths }
+
+pub fn beat_story(debrief: Debrief) -> Text {
+  rpm = debrief.run.rpm()
+  match debrief.beat() {
+    :stalled =>
+      "It won't keep going. The air doesn't carry the piston through both ends of its stroke."
+    :backward => "It runs backward, at {rpm} rpm."
+    :even => "It runs at {rpm} rpm with an even beat.{even_but(debrief)}"
+    :limp(strong, :rod) => "It limps at {rpm} rpm. " + limp_from_rod(debrief, strong)
+    :limp(strong, :timing) => "It limps at {rpm} rpm. " + limp_from_timing(debrief, strong)
+  }
+}
+
+fn even_but(debrief: Debrief) -> Str {
+  if debrief.verdict.balance != :equal { return " The openings differ, though too little to hear." }
+  if debrief.verdict.timing != :on_time { return " Wrong timing hurts both strokes alike." }
+  ""
+}
+
+fn limp_from_rod(debrief: Debrief, strong: End) -> Text {
+  weak = strong.other()
+  long = cycle(debrief.setting, strong).admission.degrees()
+  short = cycle(debrief.setting, weak).admission.degrees()
+  "The {strong.label} takes air for {long}° of each turn and the {weak.label} for only {short}°, "
+    + "so the {strong.label} does {debrief.run.share(strong)}% of the work. "
+    + "The wheel surges on one stroke and drags on the other."
+}
+
+fn limp_from_timing(debrief: Debrief, strong: End) -> Text {
+  "The {strong.label} does {debrief.run.share(strong)}% of the work, and the valve rod isn't why. "
+    + "The connecting rod's slant takes the piston away from the head end faster, "
+    + "so late air wastes more of that stroke."
+}
+
+// A finding is a headline and its explanation.
+pub fn balance_finding(debrief: Debrief) -> (Text, Text) {
+  apart = hundredths((debrief.leads.head.gap - debrief.leads.crank.gap).abs())
+  allowed = hundredths(debrief.limits.apart)
+  :wider_at(end) = debrief.verdict.balance
+    else return (
+      "Openings: equal",
+      "They differ by {apart}, where {allowed} is allowed. The rod is right.",
+    )
+
+  cure = if end == :head { "Lengthen" } else { "Shorten" }
+  (
+    "Openings: unequal",
+    "The {end.label} has {apart} more, where {allowed} is allowed. {cure} the valve rod.",
+  )
+}
+
+pub fn timing_finding(debrief: Debrief) -> (Text, Text) {
+  average = "The leads average {hundredths((debrief.leads.head.gap + debrief.leads.crank.gap) / 2)}"
+  match debrief.verdict.timing {
+    :on_time => ("Timing: right", "{average}. The eccentric is right.")
+    :late => ("Timing: late", "{average}, so the air comes too late. Advance the eccentric.")
+    :early =>
+      ("Timing: early", "{average}, so the air meets the piston too soon. Retard the eccentric.")
+    :reversed => (
+      "Timing: reversed",
+      "As each stroke starts, the valve is moving to close its port. Swing the eccentric round until it leads the crank.",
+    )
+  }
+}
+
+// Says why a person's own readings disagree with the true leads.
+pub fn mark_warning(bench: Bench, end: End) -> Text? {
+  mark = try bench.mark(end)
+  if mark.error() == 0 { return none }
+  side = if mark.error() > 0 { "past" } else { "short of" }
+  at_mark = hundredths(gauge(bench.setting, mark.crank, end).gap)
+  truly = hundredths(leads(bench.setting).at(end).gap)
+  "Your {end.label} mark is {mark.error().abs()}° {side} dead center, "
+    + "so the gauge reads {at_mark} there instead of {truly}. Scribe that end from both sides."
+}
