@@ -7,6 +7,7 @@ import ./views/find_ends { FindEnds }
 import ./views/notebook { Notebook }
 import ./views/piston_rule { PistonRule }
 import ./views/set_valve { SetValve }
+import ./views/turn_chart { TurnChart }
 import ./views/turning { Turning }
 import ./workshop { Step }
 
@@ -24,10 +25,7 @@ view Page() {
           </ul>
           <Turning bench={workshop.bench}/>
         </div>
-        match workshop.step {
-          :find => <PistonRule bench={workshop.bench}/>
-          :set | :run => <CloseUp bench={workshop.bench}/>
-        }
+        <Instrument/>
       </section>
       <div class="desk">
         <Steps/>
@@ -35,6 +33,17 @@ view Page() {
       </div>
     </main>
   </div>
+}
+
+// Under the engine is whatever the present step is read from.
+view Instrument() {
+  if workshop.step == :find {
+    <PistonRule bench={workshop.bench}/>
+  } else if workshop.step == :run and workshop.debrief is some(debrief) {
+    <TurnChart debrief={debrief} crank={workshop.bench.crank}/>
+  } else {
+    <CloseUp bench={workshop.bench}/>
+  }
 }
 
 view Steps() {

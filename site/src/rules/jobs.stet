@@ -3,6 +3,8 @@ import ./angle { Angle }
 import ./linkage { Setting }
 import ./verdict { Limits, judge, leads }
 
+pub const well_set = Setting { rod: 0, eccentric: 126 }
+
 const running = Limits { least: 25, most: 70, apart: 10 }
 const close = Limits { least: 40, most: 55, apart: 5 }
 const exhibition = Limits { least: 40, most: 50, apart: 5 }
@@ -53,6 +55,5 @@ fn astray(draw: Int) -> Int {
 // Every job can be passed.
 claim every job: Job { can_be_passed.has(job) }
 
-const can_be_passed: List<Job> = Job.all.filter(job => {
-  judge(leads(Setting { rod: 0, eccentric: 126 }), job.limits).passes
-})
+const can_be_passed: List<Job> =
+  Job.all.filter(job => { judge(leads(well_set), job.limits).passes })

@@ -1,4 +1,4 @@
-h2 { display: flex; align-items: center; gap: 0.4rem; font-size: 1.35rem; }
+h2 { display: flex; margin: 0; align-items: center; gap: 0.4rem; font-size: 1.35rem; }
 
 #true-leads { display: flex; flex-wrap: wrap; gap: 0.3rem 0.5rem; }
 #true-leads .badge { font-size: 0.9rem; }

@@ -11,3 +11,4 @@
 .adjust p { display: flex; grid-column: 1 / -1; align-items: baseline; justify-content: space-between; }
 .adjust button { min-width: 0; padding-inline: 0; touch-action: manipulation; }
 output { font-weight: 600; font-variant-numeric: tabular-nums; text-align: center; white-space: nowrap; }
+#limits b { white-space: nowrap; }

@@ -1,0 +1,122 @@
+// Both ports' openings and the flywheel's speed, round a full turn. Dragging across it turns the
+// engine.
+import ../rules/angle { Angle, shortest_turn, turned }
+import ../rules/debrief { Debrief }
+import ../rules/jobs { well_set }
+import ../rules/linkage { End, Setting }
+import ../rules/ports { Flow, flow, openings }
+import ../workshop
+import ./figures { mm }
+
+// The chart starts a little before the head end, so that the lead at both ends is in full view.
+const first_degree = -45
+const width = 800.0
+const left = 70.0
+const per_degree = 2.0
+
+fn x_of(degree: Int) -> F64 { left + per_degree * F64(degree - first_degree) }
+
+// The points of a curve over the whole turn, in degrees and the curve's own unit.
+fn curve(height: fn(Angle) -> F64) -> Text {
+  List
+    .filled_by(361, i => "{first_degree + i},{height(turned(i % 360, first_degree)).to_fixed(2)}")
+    .join(" ")
+}
+
+// Admission is drawn above the line, and exhaust below it.
+fn opening(setting: Setting, end: End, kind: Flow) -> Text {
+  points = curve(crank => {
+    open = openings(setting, crank, end)
+    mm(if kind == :admission { open.admission } else { -open.exhaust })
+  })
+
+  "{first_degree},0 {points} {first_degree + 360},0"
+}
+
+table doing(state: Flow) -> Str {
+  :admission => "takes air"
+  :shut      => "is shut"
+  :exhaust   => "exhausts"
+}
+
+pub view TurnChart(debrief: Debrief, crank: Angle) {
+  var is_held = false
+
+  fn scrub(event: PointerEvent) {
+    if not @is_held { return }
+    along = ((event.x * width / event.width - left) / per_degree).round().to_int_clamped(0, 359)
+    workshop.turn(shortest_turn(workshop.bench.crank, turned(along, first_degree)))
+  }
+
+  <figure class="instrument">
+    <figcaption>
+      <h3>"Round a full turn"</h3>
+      <small id="chart-reading">
+        "{crank}° after the head end: the head end {doing(flow(debrief.setting, crank, :head))}, "
+        "and the crank end {doing(flow(debrief.setting, crank, :crank))}."
+      </small>
+    </figcaption>
+    <svg
+      id="turn-chart"
+      viewBox="0 0 {width} 232"
+      role="img"
+      aria-label="Admission and exhaust at both ends, round a full turn"
+      on.pointerdown={
+        @is_held = event.button == 0
+        scrub(event)
+      }
+      on.pointermove={scrub(event)}
+      on.pointerup={@is_held = false}
+      on.pointercancel={@is_held = false}
+    >
+      <Axis/>
+      <Lane setting={debrief.setting} end={:head} y={36}/>
+      <Lane setting={debrief.setting} end={:crank} y={110}/>
+      <Speed debrief={debrief}/>
+      <path class="cursor" d="M {x_of(turned(crank, -first_degree) + first_degree)} 0 V 208"/>
+    </svg>
+    <small>"Dashed lines show a well-set valve. Drag across the chart to turn the engine."</small>
+  </figure>
+}
+
+view Axis() {
+  for (degree, label) in [(0, "Head end"), (90, "90°"), (180, "Crank end"), (270, "270°")]
+      key degree {
+    <path class="grid" class.dead-center={degree % 180 == 0} d="M {x_of(degree)} 0 V 208"/>
+    <text class="axis" x={x_of(degree)} y="226">{label}</text>
+  }
+}
+
+view Lane(setting: Setting, end: End, y: Int) {
+  <text x="0" y={y}>
+    if end == :head { "Head" } else { "Crank" }
+  </text>
+  <text x="0" y={y} dy="1.1em">"port"</text>
+  <g class="lane {end.name}" transform="translate({x_of(0)} {y}) scale({per_degree} -11)">
+    for kind in [Flow.admission, Flow.exhaust] {
+      <polygon class="open {kind.name}" points={opening(setting, end, kind)}/>
+      <polyline class="ideal" points={opening(well_set, end, kind)}/>
+    }
+  </g>
+}
+
+view Speed(debrief: Debrief) {
+  live samples = debrief.run.last_turn
+
+  <text x="0" y="185">"Speed"</text>
+  if debrief.run.gait == :stalled {
+    <text class="axis" x={x_of(135)} y="185">"It stalled."</text>
+  } else {
+    slowest = @samples.map(sample => sample.rpm).min() else 0.0
+    fastest = @samples.map(sample => sample.rpm).max() else 0.0
+    <g transform="translate({x_of(0)} 208) scale({per_degree} -0.62)">
+      <polygon
+        class="speed"
+        points="{first_degree},0 {curve(crank => @samples[crank].rpm)} {first_degree + 360},0"
+      />
+    </g>
+    <text id="speed-range" class="axis" x={x_of(135)} y="202">
+      "{slowest.to_fixed(0)} to {fastest.to_fixed(0)} rpm"
+    </text>
+  }
+}
