@@ -3,6 +3,7 @@ import widgets/tabs
 import ./views/air_run { AirRun }
 import ./views/close_up { CloseUp }
 import ./views/engine { EnginePicture }
+import ./views/events { Events }
 import ./views/find_ends { FindEnds }
 import ./views/notebook { Notebook }
 import ./views/piston_rule { PistonRule }
@@ -31,6 +32,9 @@ view Page() {
         <Steps/>
         if workshop.step == :set { <Notebook bench={workshop.bench}/> }
       </div>
+      if workshop.debrief is some(debrief) {
+        <Events debrief={debrief} crank={workshop.bench.crank}/>
+      }
     </main>
   </div>
 }
@@ -39,7 +43,7 @@ view Page() {
 view Instrument() {
   if workshop.step == :find {
     <PistonRule bench={workshop.bench}/>
-  } else if workshop.step == :run and workshop.debrief is some(debrief) {
+  } else if workshop.debrief is some(debrief) {
     <TurnChart debrief={debrief} crank={workshop.bench.crank}/>
   } else {
     <CloseUp bench={workshop.bench}/>

@@ -23,7 +23,8 @@ pub var refusal: Refusal? = none
 // The latest run. Its debrief shows only while the engine is still set as it was then.
 var trial: Debrief? = none
 pub live is_on_air = turn_on_air.running
-pub live debrief = if not @is_on_air and @trial?.setting == @bench.setting { @trial } else { none }
+live has_debrief = @step == :run and not @is_on_air and @trial?.setting == @bench.setting
+pub live debrief = if @has_debrief { @trial } else { none }
 
 pub fn go_to(step: Step) {
   if step != :run { shut_off_air() }

@@ -1,0 +1,61 @@
+// The first engine's valve is at 5 sin(crank + 36°) + 0.8, with laps of 2.5 and 0.3. So the head
+// port admits from -16.1° to 124.1° and exhausts from 156.7° to 311.3°. The crank port admits from
+// 185.3° to 282.7°, and exhausts from 318.3° to 149.7°. An event shows at the first whole degree
+// after it.
+import test_tabs { css, open_tab }
+import ../helpers { run_on_air, text }
+
+with test_tabs
+
+test "the table counts each end's events from its own dead center" {
+  tab = open_tab("/")
+  run_on_air(tab)
+  expect tab.texts(css(".events td")).chunks(4).map(row => row.join(", ")) == [
+    "Admission, 16° before, 6° after, 5° before",
+    "Cut-off, 125° after, 103° after, 114° after",
+    "Release, 157° after, 139° after, 148° after",
+    "Compression, 48° before, 30° before, 39° before",
+  ]
+}
+
+test "the rings run between those events, by the long way where they should" {
+  tab = open_tab("/")
+  run_on_air(tab)
+  head = tab.attribute(css(".ring.head .admission"), "d") else ""
+  expect head.starts_with("M -96.1 27.6 A") and head.ends_with(" 0 0 1 57.4 -81.9")
+  crank = tab.attribute(css(".ring.crank .exhaust"), "d") else ""
+  expect crank.starts_with("M -54.3 47.2 A") and crank.ends_with(" 0 1 1 62.4 -36.0")
+}
+
+// The area inside a polygon's points, by the shoelace formula.
+fn area(points: Text?) -> F64 {
+  corners = (points else "").words().list().filter_map(point => {
+    (x, y) = point.cut(',')
+    some((try x.to_float(), try (try y).to_float()))
+  })
+
+  var twice = 0.0
+  for i, (x, y) in corners {
+    next = corners[(i + 1) % corners.size]
+    twice += x * next.1 - next.0 * y
+  }
+
+  twice.abs() / 2.0
+}
+
+test "the indicator's loops have the areas that their labels give" {
+  tab = open_tab("/")
+  run_on_air(tab)
+  expect text(tab, ".loop text") == "Head end 59%|Crank end 41%"
+  head = area(tab.attribute(css(".loop.head polygon"), "points"))
+  crank = area(tab.attribute(css(".loop.crank polygon"), "points"))
+  expect (head / (head + crank)).is_near(0.59, 0.006)
+}
+
+test "an engine that stalls has no indicator diagram" {
+  tab = open_tab("/")
+  tab.click("2. Set the valve")
+  for _ in 0..5 { tab.click("Advance the eccentric 10°") }
+  run_on_air(tab)
+  expect tab.count(css("#indicator")) == 0 and tab.count(css("#rings")) == 1
+}
