@@ -1,4 +1,5 @@
 // A page for practicing the last adjustment of a model steam engine.
+import widgets/dialog
 import widgets/tabs
 import ./views/air_run { AirRun }
 import ./views/close_up { CloseUp }
@@ -8,13 +9,17 @@ import ./views/find_ends { FindEnds }
 import ./views/notebook { Notebook }
 import ./views/piston_rule { PistonRule }
 import ./views/set_valve { SetValve }
+import ./views/shelf { JobCard, Shelf }
 import ./views/turn_chart { TurnChart }
 import ./views/turning { Turning }
 import ./workshop { Step }
 
 view Page() {
   <div class="page">
-    <header class="masthead"><h1>"Setting a Slide Valve"</h1></header>
+    <header class="masthead">
+      <h1>"Setting a Slide Valve"</h1>
+      <Shelf chosen={workshop.bench.engine.job}/>
+    </header>
     <main>
       <section class="stage dark" aria-label="The engine">
         <EnginePicture bench={workshop.bench}/>
@@ -36,6 +41,7 @@ view Page() {
         <Events debrief={debrief} crank={workshop.bench.crank}/>
       }
     </main>
+    <dialog.ConfirmDialog/>
   </div>
 }
 
@@ -52,6 +58,7 @@ view Instrument() {
 
 view Steps() {
   <section class="panel" aria-label="The job">
+    <JobCard job={workshop.bench.engine.job}/>
     <tabs.Tabs
       id="steps"
       aria-label="Steps"

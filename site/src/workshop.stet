@@ -1,10 +1,11 @@
 // The page's state, and everything that a person can do to it.
+import ./logbook
 import ./rules/air { Run, run_ms, starting_crank }
 import ./rules/angle { Angle, shortest_turn }
 import ./rules/bench { Bench }
 import ./rules/dead_centers { Refusal }
 import ./rules/debrief { Debrief }
-import ./rules/jobs { engine_for }
+import ./rules/jobs { Job, engine_for, lucky_draws }
 import ./rules/linkage { End }
 
 pub table Step | title: Str {
@@ -15,7 +16,10 @@ pub table Step | title: Str {
 
 pub var step = Step.find
 
-pub var bench = Bench(engine_for(:limp, 0))
+pub var bench = new_bench(logbook.first_to_do())
+
+// The engines that have been put aside, each as it was left.
+var shelf = Map<Job, Bench>()
 
 // Why the last scribe or mark was refused. It lasts until the next thing is done.
 pub var refusal: Refusal? = none
@@ -25,6 +29,23 @@ var trial: Debrief? = none
 pub live is_on_air = turn_on_air.running
 live has_debrief = @step == :run and not @is_on_air and @trial?.setting == @bench.setting
 pub live debrief = if @has_debrief { @trial } else { none }
+
+fn new_bench(job: Job) -> Bench { Bench(engine_for(job, Random.below(lucky_draws))) }
+
+pub fn choose(job: Job) {
+  if job == @bench.engine.job { return }
+  @shelf[@bench.engine.job] = @bench
+  put_on_bench(@shelf.swap_remove(job) else new_bench(job))
+}
+
+pub fn start_over() { put_on_bench(new_bench(@bench.engine.job)) }
+
+fn put_on_bench(next: Bench) {
+  turn_to_mark.stop()
+  go_to(if next.has_both_marks() { :set } else { :find })
+  @trial = none
+  @bench = next
+}
 
 pub fn go_to(step: Step) {
   if step != :run { shut_off_air() }
@@ -84,9 +105,19 @@ pub action turn_on_air() {
   @trial = started
   await wind_to(starting_crank)
   await play(started.run)
+  log_result()
 }
 
-pub fn shut_off_air() { turn_on_air.stop() }
+// A run that's cut short has the same verdict as one that's watched to its end.
+pub fn shut_off_air() {
+  if not @is_on_air { return }
+  turn_on_air.stop()
+  log_result()
+}
+
+fn log_result() {
+  if @trial is some(ended) and ended.verdict.passes { logbook.record_pass(@bench.engine.job) }
+}
 
 // Plays a run back, slowing to a halt at its end. A stalled engine is soon given up on.
 fn play(run: Run) {

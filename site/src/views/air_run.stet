@@ -2,6 +2,7 @@
 import icons { Icon }
 import ../rules/bench { Bench }
 import ../rules/debrief { Debrief }
+import ../rules/jobs { Job }
 import ../rules/linkage { End }
 import ../workshop
 import ./figures { hundredths, limits_text }
@@ -22,9 +23,6 @@ pub view AirRun(bench: Bench) {
     }
   </div>
   <div class="row">
-    if workshop.debrief is some(debrief) and not debrief.verdict.passes {
-      <button class="primary" on.click={workshop.go_to(:set)}>"Back to the valve"</button>
-    }
     // One button does both jobs, so that it keeps the focus.
     <button
       class.primary={workshop.debrief is none}
@@ -33,7 +31,20 @@ pub view AirRun(bench: Bench) {
       <Icon name={if workshop.is_on_air { icons.square } else { icons.wind }}/>
       if workshop.is_on_air { "Shut off the air" } else { "Turn on the air" }
     </button>
+    if workshop.debrief is some(debrief) {
+      <WhatNext job={bench.engine.job} has_passed={debrief.verdict.passes}/>
+    }
   </div>
+}
+
+view WhatNext(job: Job, has_passed: Bool) {
+  if not has_passed {
+    <button class="primary" on.click={workshop.go_to(:set)}>"Back to the valve"</button>
+  } else if job.next() is some(next) {
+    <button class="primary" on.click={workshop.choose(next)}>"Next engine"</button>
+  } else {
+    <button class="primary" on.click={workshop.start_over()}>"Another engine"</button>
+  }
 }
 
 view Verdict(debrief: Debrief, bench: Bench) {
