@@ -1,11 +1,14 @@
 // A page for practicing the last adjustment of a model steam engine.
+import icons { Icon }
 import widgets/dialog
+import widgets/shortcuts
 import widgets/tabs
 import ./views/air_run { AirRun }
 import ./views/close_up { CloseUp }
 import ./views/engine { EnginePicture }
 import ./views/events { Events }
 import ./views/find_ends { FindEnds }
+import ./views/help { Help }
 import ./views/notebook { Notebook }
 import ./views/piston_rule { PistonRule }
 import ./views/set_valve { SetValve }
@@ -15,10 +18,22 @@ import ./views/turning { Turning }
 import ./workshop { Step }
 
 view Page() {
-  <div class="page">
+  var listener = shortcuts.Listener()
+  var shows_help = false
+
+  fn hear(event: KeyEvent) {
+    if @listener.press(event, help.commands(workshop.step)) is some(shortcut) {
+      help.obey(shortcut)
+    }
+  }
+
+  <div class="page" on.keydown={hear(event)}>
     <header class="masthead">
       <h1>"Setting a Slide Valve"</h1>
       <Shelf chosen={workshop.bench.engine.job}/>
+      <button class="ghost icon" aria-label="How it works" on.click={@shows_help = true}>
+        <Icon name={icons.circle_question_mark}/>
+      </button>
     </header>
     <main>
       <section class="stage dark" aria-label="The engine">
@@ -41,6 +56,7 @@ view Page() {
         <Events debrief={debrief} crank={workshop.bench.crank}/>
       }
     </main>
+    if @shows_help { <Help on.close={@shows_help = false}/> }
     <dialog.ConfirmDialog/>
   </div>
 }
@@ -65,6 +81,8 @@ view Steps() {
       items={Step.all}
       selected={workshop.step}
       on.select={workshop.go_to(value)}
+      on.keydown.left={event.stop_propagation()}
+      on.keydown.right={event.stop_propagation()}
     >
       view label(step) { "{Int(step) + 1}. {step.title}" }
     </tabs.Tabs>

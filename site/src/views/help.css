@@ -1,0 +1,2 @@
+.help { width: 36rem; }
+h2 { outline: none; }
