@@ -3,6 +3,7 @@ import icons { Icon }
 import widgets/dialog
 import widgets/shortcuts
 import widgets/tabs
+import ./sound
 import ./views/air_run { AirRun }
 import ./views/close_up { CloseUp }
 import ./views/engine { EnginePicture }
@@ -31,6 +32,13 @@ view Page() {
     <header class="masthead">
       <h1>"Setting a Slide Valve"</h1>
       <Shelf chosen={workshop.bench.engine.job}/>
+      <button
+        class="ghost icon"
+        aria-label={if sound.is_on { "Mute the exhaust" } else { "Hear the exhaust" }}
+        on.click={sound.toggle()}
+      >
+        <Icon name={if sound.is_on { icons.volume_2 } else { icons.volume_x }}/>
+      </button>
       <button class="ghost icon" aria-label="How it works" on.click={@shows_help = true}>
         <Icon name={icons.circle_question_mark}/>
       </button>

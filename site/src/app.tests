@@ -1,4 +1,4 @@
-import test_tabs { BrowserTab, css, open_tab }
+import test_tabs { BrowserTab, css, open_tab, wait }
 import ./helpers { wheel }
 
 with test_tabs
@@ -37,4 +37,16 @@ test "the wheel follows a drag round its shaft, until it's let go" {
   tab.pointer_up()
   tab.point_at("Flywheel", size / 2.0, size * 0.9)
   expect wheel(tab) == "197°"
+}
+
+test "the exhaust can be muted and heard again, even during a run" {
+  tab = open_tab("/")
+  tab.click("3. Run on air")
+  tab.click("Turn on the air")
+  wait(2s)
+  tab.click("Mute the exhaust")
+  wait(1s)
+  tab.click("Hear the exhaust")
+  wait(7s)
+  expect tab.is_visible("Mute the exhaust") and tab.is_visible("Not set yet")
 }

@@ -1,12 +1,13 @@
 // The page's state, and everything that a person can do to it.
 import ./logbook
-import ./rules/air { Run, run_ms, starting_crank }
+import ./rules/air { run_ms, starting_crank }
 import ./rules/angle { Angle, shortest_turn }
 import ./rules/bench { Bench }
 import ./rules/dead_centers { Refusal }
 import ./rules/debrief { Debrief }
 import ./rules/jobs { Job, engine_for, lucky_draws }
 import ./rules/linkage { End }
+import ./sound
 
 pub table Step | title: Str {
   find         | "Find the ends"
@@ -101,10 +102,11 @@ pub action turn_on_air() {
   skip if running
 
   turn_to_mark.stop()
+  sound.wake()
   started = Debrief(@bench.setting, @bench.engine.job.limits)
   @trial = started
   await wind_to(starting_crank)
-  await play(started.run)
+  await play(started)
   log_result()
 }
 
@@ -120,7 +122,8 @@ fn log_result() {
 }
 
 // Plays a run back, slowing to a halt at its end. A stalled engine is soon given up on.
-fn play(run: Run) {
+fn play(started: Debrief) {
+  run = started.run
   length = F64(if run.gait == :stalled { 2_500 } else { run_ms })
   var played = 0.0, last_frame = await Window.next_frame()
   while played < length {
@@ -130,6 +133,11 @@ fn play(run: Run) {
     // A hidden tab gets no frames, so a long gap counts as a short one.
     played += pace * min(now - last_frame, 50.0)
     last_frame = now
-    @bench.turn(shortest_turn(@bench.crank, run.crank_at(played.to_int_clamped(0, run_ms))))
+    crank = run.crank_at(played.to_int_clamped(0, run_ms))
+    for end in End.all {
+      if started.puff(end, @bench.crank, crank) is some(strength) { sound.puff(strength) }
+    }
+
+    @bench.turn(shortest_turn(@bench.crank, crank))
   }
 }

@@ -1,7 +1,8 @@
 // All that a run on air finds out about a setting.
-import ./air { Run, run_on_air }
+import ./air { Run, run_on_air, supply }
+import ./angle { Angle }
 import ./linkage { End, Setting }
-import ./ports { steam_gap }
+import ./ports { flow, steam_gap }
 import ./verdict { Leads, Limits, Verdict, judge, leads }
 
 // An end that does this much of the work, in percent, can be heard to.
@@ -39,4 +40,10 @@ pub fn Debrief.beat(self) -> Beat {
   if @run.gait == :backward { return :backward }
   strong = End.all.first_where(end => @run.share(end) >= limping_share) else return :even
   :limp(strong, if @verdict.balance == :wider_at(strong) { :rod } else { :timing })
+}
+
+// How hard an end puffs, from 0 to 1, if its port opens to the exhaust between these two angles.
+pub fn Debrief.puff(self, end: End, from: Angle, to: Angle) -> F64? {
+  if flow(@setting, from, end) == :exhaust or flow(@setting, to, end) != :exhaust { return none }
+  (2.0 * (@run.last_turn[from].pressure(end) - 1.0) / (supply - 1.0)).clamp(0.0, 1.0)
 }

@@ -1,3 +1,4 @@
+import ./angle { every_angle, turned }
 import ./helpers { every_setting }
 import ./jobs { Job, engine_for }
 
@@ -31,4 +32,11 @@ test "a limp that isn't the rod's comes only with late timing" {
   }
 
   expect seen > 0
+}
+
+test "a limping engine gives one big puff and one little one in each turn" {
+  debrief = Debrief(engine_for(:limp, 0).setting, Job.limp.limits)
+  head = every_angle.filter_map(crank => debrief.puff(:head, crank, turned(crank, 1)))
+  other = every_angle.filter_map(crank => debrief.puff(:crank, crank, turned(crank, 1)))
+  expect head.size == 1 and other.size == 1 and head[0] > 1.5 * other[0]
 }

@@ -11,7 +11,9 @@ import ./findings { balance_finding, beat_story, mark_warning, timing_finding }
 pub view AirRun(bench: Bench) {
   <div class="step" aria-live="polite">
     if workshop.is_on_air {
-      <p class="prompt">"Watch the flywheel. A well-set engine takes both strokes alike."</p>
+      <p class="prompt">
+        "Watch the flywheel, and listen to the exhaust. A well-set engine takes both strokes alike."
+      </p>
     } else if workshop.debrief is some(debrief) {
       <Verdict debrief={debrief} bench={bench}/>
     } else {
