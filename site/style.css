@@ -22,8 +22,8 @@ html, body { background: light-dark(#f4efe4, #121615); }
 
 .page { max-width: 84rem; margin-inline: auto; padding: 0 1.25rem 3rem; }
 
-.masthead { display: flex; flex-wrap: wrap; align-items: center; gap: 0.5rem 1rem; padding-block: 0.75rem; }
-.masthead h1 { margin-inline-end: auto; font-size: 1.6rem; }
+.masthead { display: flex; flex-wrap: wrap; align-items: center; gap: 0.25rem; padding-block: 0.75rem; }
+.masthead h1 { margin: 0; margin-inline-end: auto; font-size: 1.6rem; }
 
 main { display: grid; grid-template-columns: minmax(0, 1fr) 25rem; gap: 1rem; align-items: start; }
 
@@ -86,4 +86,28 @@ dfn { font-weight: 600; }
   border-radius: var(--radius);
   background: light-dark(#f8edcb, #352d15);
   font-weight: 500;
+}
+
+@media (width < 64rem) {
+  .masthead nav { order: 1; width: 100%; }
+}
+
+@media (width < 54rem) {
+  .page { padding-inline: 0.5rem; }
+  .masthead h1 { font-size: 1.3rem; }
+  main { grid-template-columns: minmax(0, 1fr); gap: 0.6rem; }
+  .panel { padding-inline: 0.75rem; }
+}
+
+@media (width < 40rem) {
+  .stage-bar { justify-content: center; padding-block: 0.3rem; }
+  .stage.at-work .legend { display: none; }
+  .instrument { padding: 0.3rem 0.5rem; }
+  .instrument figcaption { margin: 0; }
+}
+
+/* On a phone, the engine stays in sight while its controls scroll under it. */
+@media (width < 30rem) and (height > 42rem) {
+  .stage.at-work { position: sticky; top: 0; z-index: 2; }
+  html:has(.at-work) { scroll-padding-top: 24rem; }
 }

@@ -44,7 +44,7 @@ view Page() {
       </button>
     </header>
     <main>
-      <section class="stage dark" aria-label="The engine">
+      <section class="stage dark" class.at-work={workshop.debrief is none} aria-label="The engine">
         <EnginePicture bench={workshop.bench}/>
         <div class="stage-bar">
           <ul class="legend">

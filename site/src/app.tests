@@ -1,5 +1,5 @@
 import test_tabs { BrowserTab, css, open_tab, wait }
-import ./helpers { wheel }
+import ./helpers { run_on_air, wheel }
 
 with test_tabs
 
@@ -49,4 +49,20 @@ test "the exhaust can be muted and heard again, even during a run" {
   tab.click("Hear the exhaust")
   wait(7s)
   expect tab.is_visible("Mute the exhaust") and tab.is_visible("Not set yet")
+}
+
+test "every step fits a phone" {
+  tab = open_tab("/")
+  tab.resize(360, 740)
+  expect not tab.overflows_horizontally(css("html"))
+  tab.click("2. Set the valve")
+  expect not tab.overflows_horizontally(css("html"))
+  run_on_air(tab)
+  expect not tab.overflows_horizontally(css("html"))
+}
+
+test "no run of clicks, keys and reloads breaks the page" {
+  set_time_limit(120s)
+  tab = open_tab("/")
+  tab.run_random_steps(150)
 }

@@ -39,9 +39,15 @@ pub fn open_and_measure() -> BrowserTab {
   tab
 }
 
-pub fn run_on_air(tab: BrowserTab) {
+// Sound would move the test to Chromium, which is slower. One test in app.tests leaves it on.
+pub fn start_a_run(tab: BrowserTab) {
+  if tab.is_visible("Mute the exhaust") { tab.click("Mute the exhaust") }
   tab.click("3. Run on air")
   tab.click("Turn on the air")
+}
+
+pub fn run_on_air(tab: BrowserTab) {
+  start_a_run(tab)
   tab.click("Shut off the air")
 }
 

@@ -7,10 +7,13 @@ pub var is_on = true
 // A browser allows sound only after a click or a key press, so this is made for the first run.
 var audio: AudioContext? = none
 
-pub fn toggle() { @is_on = not @is_on }
+pub fn toggle() {
+  @is_on = not @is_on
+  wake()
+}
 
 pub fn wake() {
-  if @audio is none and window.supports("AudioContext") { @audio = AudioContext() }
+  if @is_on and @audio is none and window.supports("AudioContext") { @audio = AudioContext() }
 }
 
 // A burst of filtered noise, which is louder and brighter for a strength that's nearer to 1.

@@ -1,5 +1,5 @@
 import test_tabs { css, open_tab, wait }
-import ../helpers { cure_the_limp, run_on_air, text, turn_to, wheel }
+import ../helpers { cure_the_limp, run_on_air, start_a_run, text, turn_to, wheel }
 
 with test_tabs
 
@@ -7,8 +7,7 @@ with test_tabs
 // 3.3/5.
 test "the engine runs by itself, and the debrief explains its limp" {
   tab = open_tab("/")
-  tab.click("3. Run on air")
-  tab.click("Turn on the air")
+  start_a_run(tab)
   wait(2s)
   earlier = wheel(tab)
   wait(100ms)
@@ -61,8 +60,7 @@ test "an engine that stalls is said to" {
   tab = open_tab("/")
   tab.click("2. Set the valve")
   for _ in 0..5 { tab.click("Advance the eccentric 10°") }
-  tab.click("3. Run on air")
-  tab.click("Turn on the air")
+  start_a_run(tab)
   wait(5s)
   expect text(tab, "#beat").starts_with("It won't keep going.")
 }
@@ -79,8 +77,7 @@ test "a pass doesn't outlive the setting that earned it" {
 
 test "going back to the valve shuts off the air" {
   tab = open_tab("/")
-  tab.click("3. Run on air")
-  tab.click("Turn on the air")
+  start_a_run(tab)
   wait(2s)
   tab.click("2. Set the valve")
   stopped_at = wheel(tab)

@@ -18,5 +18,10 @@ text { fill: var(--muted-foreground); font-size: 13px; text-anchor: middle; }
 .loop circle, .loop text { fill: currentColor; font-weight: 600; }
 
 @media (width < 70rem) {
-  .events { grid-template-columns: repeat(auto-fit, minmax(min(100%, 23rem), 1fr)); }
+  .events { grid-template-columns: 1fr 1fr; }
+  .panel:nth-child(2) { order: 1; grid-column: 1 / -1; }
+}
+
+@media (width < 40rem) {
+  .events { grid-template-columns: minmax(0, 1fr); }
 }

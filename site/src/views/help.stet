@@ -23,6 +23,8 @@ const setting: List<Command<Shortcut>> = [
   Command { id: :measure, label: "Measure, in step 2", keys: "m" },
 ]
 
+const every_command: List<Command<Shortcut>> = turning + finding + setting
+
 pub fn commands(step: Step) -> List<Command<Shortcut>> {
   match step {
     :find => turning + finding
@@ -66,7 +68,7 @@ pub view Help(on.close) {
       <dfn>"compression"</dfn> " are when it starts and stops coming out."
     </p>
     <h3>"Keys"</h3>
-    <shortcuts.Sheet commands={turning + finding + setting}/>
+    <shortcuts.Sheet commands={every_command}/>
     <footer><button class="primary" on.click={on.close()}>"Close"</button></footer>
   </dialog.Dialog>
 }

@@ -1,6 +1,6 @@
 import test_tabs { css, open_tab, wait }
 import ../helpers { cure_the_limp, measure_both_ends, open_and_measure, run_on_air }
-import ../helpers { scribe_both_ends, text, wheel }
+import ../helpers { scribe_both_ends, start_a_run, text, wheel }
 
 with test_tabs
 
@@ -9,8 +9,7 @@ test "a pass is remembered, and the next visit begins at the next engine" {
   run_on_air(tab)
   expect not tab.is_visible("The limp, passed")
   cure_the_limp(tab)
-  tab.click("3. Run on air")
-  tab.click("Turn on the air")
+  start_a_run(tab)
   wait(10s)
   expect tab.is_visible("The limp, passed")
   tab.reload()
@@ -60,8 +59,7 @@ test "an engine that's put back on the shelf keeps its marks and readings" {
 
 test "changing engines during a run stops it, and its debrief doesn't follow" {
   tab = open_tab("/")
-  tab.click("3. Run on air")
-  tab.click("Turn on the air")
+  start_a_run(tab)
   wait(2s)
   tab.click("The sluggard")
   wait(10s)

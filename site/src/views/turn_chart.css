@@ -15,4 +15,5 @@ text { fill: var(--chalk); font-size: 14px; }
 @media (width < 40rem) {
   text { font-size: 23px; }
   #chart-reading { min-height: 2lh; }
+  svg { margin-block: 0.5rem; }
 }
