@@ -31,7 +31,10 @@ fn degrees_to_time(found: Leads, limits: Limits) -> Int {
   is_reversed = not (found.head.is_opening and found.crank.is_opening)
   now = if is_reversed { 180.0 - advance } else { advance }
   turn = advance_for(limits.least + limits.most) - now
-  shortest_turn(0, turned(0, turn.round().to_int_clamped(-360, 360)))
+
+  // A fault of less than half a degree still calls for a move.
+  whole = turn.sign() * max(turn.abs().round(), 1.0)
+  shortest_turn(0, turned(0, whole.to_int_clamped(-360, 360)))
 }
 
 // The eccentric's angle of advance that gives leads with this sum, in hundredths.

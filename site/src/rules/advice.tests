@@ -1,7 +1,7 @@
 import ./helpers { every_setting }
 import ./jobs { Job }
 import ./linkage { Setting }
-import ./verdict { leads }
+import ./verdict { Reading, leads }
 
 fn followed(setting: Setting, limits: Limits) -> Setting {
   Advice { rod, eccentric } = advise(leads(setting), limits)
@@ -19,4 +19,10 @@ test "from any setting at all, two rounds of advice pass the job" {
 test "a reversed eccentric goes back by the shorter way" {
   found = leads(Setting { rod: -4, eccentric: 234 })
   expect advise(found, Job.show.limits) == Advice { rod: 4, eccentric: -108 }
+}
+
+test "timing that's only just late still gets a degree" {
+  lead = Reading { gap: 42, is_opening: true }
+  expect advise(Leads { head: lead, crank: lead }, Job.show.limits)
+    == Advice { rod: 0, eccentric: 1 }
 }

@@ -34,7 +34,13 @@ pub data Mark { end: End, crank: Angle, method: Method }
 // How many degrees past the true dead center the mark is.
 pub fn Mark.error(self) -> Int { shortest_turn(@end.dead_center, @crank) }
 
+pub fn is_in_scribing_band(crank: Angle) -> Bool {
+  nearest_scribe <= from_end(crank) <= furthest_scribe
+}
+
 pub fn check_first_scribe(crank: Angle) {
+  claim succeeds == is_in_scribing_band(crank)
+
   if from_end(crank) < nearest_scribe { fail Refusal.too_near }
   if from_end(crank) > furthest_scribe { fail Refusal.too_far }
 }

@@ -21,6 +21,7 @@ svg { display: block; width: 100%; user-select: none; }
 
 .labels { fill: var(--chalk); font-size: 3.8px; text-anchor: middle; }
 .labels path { stroke: var(--chalk); stroke-width: 0.25; opacity: 0.7; }
+.labels .arrow { fill: none; stroke-width: 0.6; stroke-linecap: round; }
 
 @media (width < 40rem) {
   .labels { font-size: 6px; }

@@ -137,6 +137,8 @@ view Labels() {
     <path d="M -144 -46.5 L -148 -35"/>
     <text x="-82" y="-42">"Valve rod"</text>
     <path d="M -82 -40.5 v 4"/>
+    <text x="39" y="-49.5">"Forward"</text>
+    <path class="arrow" d="M 21 -46.6 A 51 51 0 0 1 44 -25.8 m -3.4 -1.4 l 3.4 1.4 l 0.4 -3.6"/>
     <text x="0" y="33">"Eccentric"</text>
     <path d="M 0 28 V 8"/>
   </g>

@@ -111,34 +111,43 @@ view EventTable(setting: Setting) {
   <data_table.Table table={@table} label="Valve events" cards={false}/>
 }
 
-// Where the indicator's pencil is when the crank is at this angle.
-fn pencil(run: Run, end: End, crank: Angle) -> (F64, F64) {
-  above_air = (run.last_turn[crank].pressure(end) - 1.0) / (supply - 1.0)
-  (7.0 * mm(piston(crank)), -140.0 * above_air)
+// How many units high an atmosphere is. Compression can go well over the supply's pressure, and
+// still has to fit.
+fn scale_for(run: Run) -> F64 {
+  peak = run.last_turn.map(sample => max(sample.head, sample.crank)).max() else supply
+  175.0 / (max(peak, supply) - 1.0)
 }
 
-fn trace_loop(run: Run, end: End) -> Text {
+// Where the indicator's pencil is when the crank is at this angle.
+fn pencil(run: Run, end: End, crank: Angle, scale: F64) -> (F64, F64) {
+  (7.0 * mm(piston(crank)), -scale * (run.last_turn[crank].pressure(end) - 1.0))
+}
+
+fn trace_loop(run: Run, end: End, scale: F64) -> Text {
   every_angle
     .map(crank => {
-      (x, y) = pencil(run, end, crank)
+      (x, y) = pencil(run, end, crank, scale)
       "{x.to_fixed(1)},{y.to_fixed(1)}"
     })
     .join(" ")
 }
 
 view Indicator(run: Run, crank: Angle) {
+  live scale = scale_for(run)
+  live supply_y = -@scale * (supply - 1.0)
+
   <svg
     id="indicator"
     viewBox="-20 -200 320 228"
     role="img"
     aria-label="Pressure along the stroke, for each end"
   >
-    <path class="axis" d="M -10 0 H 290 M -10 -140 H 290"/>
-    <text x="140" y="-146">"Supply pressure"</text>
+    <path class="axis" d="M -10 0 H 290 M -10 {@supply_y} H 290"/>
+    <text x="140" y={@supply_y - 6.0}>"Supply pressure"</text>
     for end in End.all {
       <g class="loop {end.name}">
-        <polygon points={trace_loop(run, end)}/>
-        <Pencil at={pencil(run, end, crank)}/>
+        <polygon points={trace_loop(run, end, @scale)}/>
+        <Pencil at={pencil(run, end, crank, @scale)}/>
         <text x={if end == :head { 45 } else { 235 }} y="22">
           "{end.title} {run.share(end)}%"
         </text>

@@ -3,7 +3,7 @@
 // 185.3° to 282.7°, and exhausts from 318.3° to 149.7°. An event shows at the first whole degree
 // after it.
 import test_tabs { css, open_tab }
-import ../helpers { run_on_air, text }
+import ../helpers { cure_the_limp, run_on_air, text }
 
 with test_tabs
 
@@ -58,4 +58,14 @@ test "an engine that stalls has no indicator diagram" {
   for _ in 0..5 { tab.click("Advance the eccentric 10°") }
   run_on_air(tab)
   expect tab.count(css("#indicator")) == 0 and tab.count(css("#rings")) == 1
+}
+
+test "a very early valve's compression stays inside the indicator diagram" {
+  tab = open_tab("/")
+  cure_the_limp(tab)
+  for _ in 0..2 { tab.click("Advance the eccentric 10°") }
+  run_on_air(tab)
+  points = tab.attribute(css(".loop.head polygon"), "points") else ""
+  heights = points.words().list().filter_map(point => (try point.cut(',').1).to_float())
+  expect heights.min() == -175.0
 }

@@ -1,7 +1,9 @@
 // The first step, which is to mark the two dead centers on the flywheel.
 import icons { Icon }
 import ../rules/bench { Bench }
-import ../rules/dead_centers { Refusal, furthest_scribe, nearer_end, nearest_scribe, rule }
+import ../rules/dead_centers {
+  Refusal, furthest_scribe, is_in_scribing_band, nearer_end, nearest_scribe, rule,
+}
 import ../rules/linkage { End }
 import ../workshop
 import ./figures { tenths }
@@ -54,6 +56,10 @@ fn prompt(bench: Bench) -> Text {
   }
 
   missing = End.all.filter(end => bench.mark(end) is none)
+  if is_in_scribing_band(bench.crank) and missing.has(nearer_end(bench.crank)) {
+    return "This is a good place for the first scribe at the {nearer_end(bench.crank).label}."
+  }
+
   match missing {
     [] => "Both ends are marked."
     [end] => "Now turn until the needle is in the blue band at the {end.label}, and scribe."

@@ -10,6 +10,7 @@ test "two scribes at the same reading mark the dead center between them" {
 
   // 100 - 20 cos 30° - √(80² - 10²) is 3.31.
   expect text(tab, "#rule-reading") == "3.3 mm"
+  expect text(tab, ".prompt") == "This is a good place for the first scribe at the head end."
   tab.click("Scribe the flywheel")
   expect text(tab, ".prompt") == "Turn past the head end until the rule reads 3.3 mm again."
   turn_to(tab, 7)

@@ -1,4 +1,4 @@
-import test_tabs { css, open_tab, wait }
+import test_tabs { BrowserTab, css, open_tab, wait }
 import ../helpers { cure_the_limp, measure_both_ends, open_and_measure, run_on_air }
 import ../helpers { scribe_both_ends, start_a_run, text, wheel }
 
@@ -88,4 +88,30 @@ test "starting over asks first" {
   tab.click("Start this job over")
   tab.click(css("dialog .danger"))
   expect text(tab, ".marks li") == "Head end: not found yet|Crank end: not found yet"
+}
+
+test "show day can be passed from the notebook's advice, and then brings another engine" {
+  tab = open_tab("/")
+  tab.click("Show day")
+
+  // The crank always starts 95° after the head end, whatever the wheel reads.
+  scribe_both_ends(tab, (wheel(tab).replace("°", "").to_int() else 0) - 95)
+  tab.click("Next: set the valve")
+  measure_both_ends(tab)
+  tab.click("What do the readings say?")
+  follow_advice(tab, "rod", "Lengthen the rod 0.05 mm", "Shorten the rod 0.05 mm")
+  follow_advice(tab, "eccentric", "Advance the eccentric 1°", "Retard the eccentric 1°")
+  run_on_air(tab)
+  expect text(tab, "#verdict") == "Passed at both ends"
+  tab.click("Another engine")
+  run_on_air(tab)
+  expect text(tab, "#verdict") == "Not set yet" and tab.is_visible("Show day, passed")
+}
+
+fn follow_advice(tab: BrowserTab, part: Str, more: Str, less: Str) {
+  target = text(tab, "#{part}-advice b").replace("to ", "")
+  for _ in 0..12 {
+    if text(tab, "#{part}-change") == target { return }
+    tab.click(if target.starts_with("+") { more } else { less })
+  }
 }

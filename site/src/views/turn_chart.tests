@@ -29,6 +29,7 @@ test "the speed curve shows the limp" {
   at_head = height(tab, ".speed", 0).to_float() else panic("no number")
   at_crank = height(tab, ".speed", 180).to_float() else panic("no number")
   expect at_crank > at_head + 10.0
+  expect text(tab, "#speed-range") == "40 to 74 rpm"
 }
 
 test "the cursor and its caption follow the flywheel" {
