@@ -15,6 +15,8 @@ pub data Reading { gap: Hundredths, is_opening: Bool }
 
 pub fn gauge(setting: Setting, crank: Angle, end: End) -> Reading {
   claim -5 <= steam_gap(setting, crank, end) - 10 * result.gap < 5
+  claim result.is_opening
+    == (steam_gap(setting, turned(crank, 1), end) > steam_gap(setting, crank, end))
 
   gap = steam_gap(setting, crank, end)
   Reading {
@@ -52,6 +54,7 @@ pub fn judge(found: Leads, limits: Limits) -> Verdict {
       and max(found.head.gap, found.crank.gap) <= limits.most
       and (found.head.gap - found.crank.gap).abs() <= limits.apart)
 
+  claim (result.balance == :equal) == ((found.head.gap - found.crank.gap).abs() <= limits.apart)
   // Nobody is failed without being told of a fault.
   claim result.passes or result.balance != :equal or result.timing != :on_time
   claim if result.balance is :wider_at(end) and limits.apart >= 0 {
@@ -91,4 +94,15 @@ pub proof fn balance_ignores_the_eccentric(setting: Setting, eccentric: Angle, l
 pub proof fn timing_ignores_the_rod(setting: Setting, rod: Notches, limits: Limits) {
   claim judge(leads(Setting { ..setting, rod }), limits).timing
     == judge(leads(setting), limits).timing
+}
+
+// A rod of the right length is never blamed, and nor is an eccentric that gives the middle lead.
+pub proof fn sound_parts_are_not_blamed(setting: Setting, limits: Limits) {
+  require 0 <= limits.apart <= limits.most - limits.least
+  spec found = leads(setting)
+  spec is_central = found.head.gap + found.crank.gap == limits.least + limits.most
+  claim if setting.rod == 0 { judge(found, limits).balance == :equal }
+  claim if is_central and found.head.is_opening and found.crank.is_opening {
+    judge(found, limits).timing == :on_time
+  }
 }
