@@ -1,4 +1,4 @@
-import test_tabs { BrowserTab, css, open_tab, wait }
+import test_tabs { BrowserTab, css, open_blank_tab, open_tab, wait }
 import ./helpers { run_on_air, wheel }
 
 with test_tabs
@@ -25,6 +25,32 @@ test "the drawing shows the head port open as the piston starts from that end" {
   expect placed(tab, ".valve").starts_with("translate(3.738 ")
   expect tab.count(css(".engine .head.admission")) == 1
   expect tab.count(css(".engine .crank.exhaust")) == 1
+}
+
+// At a quarter turn the crank pin is on top, and the eccentric has come 216° round its 5 mm circle.
+test "the drawn rod, yoke and eccentric join up" {
+  tab = open_tab("/")
+  for _ in 0..2 { tab.click("Forward 10°") }
+  expect tab.attribute(css(".connecting-rod"), "d") == "M -77.459 0 L 0 -20"
+  expect placed(tab, ".piston") == "translate(-77.459 0)"
+  expect placed(tab, ".eccentric") == "translate(4.045 2.938) rotate(216)"
+  expect placed(tab, ".yoke") == "translate(4.045 0)"
+  expect placed(tab, ".flywheel") == "rotate(127)"
+}
+
+test "a second finger neither turns the wheel nor loosens the first one's grip" {
+  tab = open_blank_tab()
+  tab.add_touch_screen()
+  tab.visit("/")
+  size = tab.bounding_box("Flywheel").width
+  tab.finger_down("Flywheel", size / 2.0, size / 10.0)
+  tab.finger_down("Flywheel", size / 10.0, size / 2.0, finger: 2)
+  tab.finger_move("Flywheel", size / 2.0, size * 0.9, finger: 2)
+  tab.finger_up(finger: 2)
+  expect wheel(tab) == "107°"
+  tab.finger_move("Flywheel", size * 0.9, size / 2.0)
+  tab.finger_up()
+  expect wheel(tab) == "197°"
 }
 
 test "the wheel follows a drag round its shaft, until it's let go" {

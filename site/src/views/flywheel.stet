@@ -51,8 +51,12 @@ pub view Handle(bench: Bench) {
   var grip: Grip? = none
 
   fn take_hold(event: PointerEvent) {
-    if event.button != 0 { return }
+    if event.button != 0 or (@grip is some(held) and held.pointer != event.id) { return }
     @grip = bearing_of(event).map(bearing => Grip { pointer: event.id, bearing })
+  }
+
+  fn let_go(event: PointerEvent) {
+    if @grip?.pointer == event.id { @grip = none }
   }
 
   fn follow(event: PointerEvent) {
@@ -74,7 +78,7 @@ pub view Handle(bench: Bench) {
     aria-valuenow={bench.on_scale(bench.crank)}
     on.pointerdown={take_hold(event)}
     on.pointermove={follow(event)}
-    on.pointerup={@grip = none}
-    on.pointercancel={@grip = none}
+    on.pointerup={let_go(event)}
+    on.pointercancel={let_go(event)}
   ></div>
 }
