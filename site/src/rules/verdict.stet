@@ -55,6 +55,7 @@ pub fn judge(found: Leads, limits: Limits) -> Verdict {
       and (found.head.gap - found.crank.gap).abs() <= limits.apart)
 
   claim (result.balance == :equal) == ((found.head.gap - found.crank.gap).abs() <= limits.apart)
+
   // Nobody is failed without being told of a fault.
   claim result.passes or result.balance != :equal or result.timing != :on_time
   claim if result.balance is :wider_at(end) and limits.apart >= 0 {
@@ -99,6 +100,7 @@ pub proof fn timing_ignores_the_rod(setting: Setting, rod: Notches, limits: Limi
 // A rod of the right length is never blamed, and nor is an eccentric that gives the middle lead.
 pub proof fn sound_parts_are_not_blamed(setting: Setting, limits: Limits) {
   require 0 <= limits.apart <= limits.most - limits.least
+
   spec found = leads(setting)
   spec is_central = found.head.gap + found.crank.gap == limits.least + limits.most
   claim if setting.rod == 0 { judge(found, limits).balance == :equal }

@@ -96,3 +96,12 @@ test "the debrief points out a careless mark, and judges by the true dead center
   )
   expect text(tab, "#true-leads .danger").starts_with("Head end 1.24 mm")
 }
+
+test "a rod that's too long is to be shortened" {
+  tab = open_tab("/")
+  tab.click("Fresh from the bench")
+  run_on_air(tab)
+  expect text(tab, "#finding-balance p")
+    == "The crank end has 1.10 mm more, where 0.05 mm is allowed. Shorten the valve rod."
+  expect tab.has_text(css("#beat"), "The crank end takes air for 135° of each turn")
+}

@@ -3,7 +3,7 @@
 // 185.3° to 282.7°, and exhausts from 318.3° to 149.7°. An event shows at the first whole degree
 // after it.
 import test_tabs { css, open_tab }
-import ../helpers { cure_the_limp, run_on_air, text }
+import ../helpers { cure_the_limp, run_on_air, text, turn_to }
 
 with test_tabs
 
@@ -25,6 +25,8 @@ test "the rings run between those events, by the long way where they should" {
   expect head.starts_with("M -96.1 27.6 A") and head.ends_with(" 0 0 1 57.4 -81.9")
   crank = tab.attribute(css(".ring.crank .exhaust"), "d") else ""
   expect crank.starts_with("M -54.3 47.2 A") and crank.ends_with(" 0 1 1 62.4 -36.0")
+  turn_to(tab, 67)
+  expect tab.attribute(css(".hand"), "transform") == "rotate(30)"
 }
 
 // The area inside a polygon's points, by the shoelace formula.

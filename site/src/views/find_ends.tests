@@ -50,3 +50,13 @@ test "a mark by eye goes where the wheel stands, if the piston looks to be at an
   tab.click("Mark by eye")
   expect text(tab, ".marks li") == "Head end: not found yet|Crank end: 220°, by eye"
 }
+
+test "the rule draws its needle and the first scribe at their readings" {
+  tab = open_tab("/")
+  turn_to(tab, 67)
+  tab.click("Scribe the flywheel")
+  turn_to(tab, 217)
+  expect tab.attribute(css(".needle"), "transform") == "translate(400 0)"
+  expect tab.attribute(css(".instrument .scribe"), "d") == "M 33 -26 V 36"
+  expect tab.attribute(css(".flywheel .scribe"), "transform") == "rotate(-67)"
+}

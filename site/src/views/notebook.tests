@@ -37,3 +37,13 @@ test "an empty notebook says how to fill it, and gives no advice" {
   expect tab.has_text(css(".notebook"), "Turn to each mark")
   expect not tab.is_visible("What do the readings say?")
 }
+
+test "a reading from a mark that has been moved is dropped, and so is its advice" {
+  tab = open_and_measure()
+  tab.click("1. Find the ends")
+  tab.click("Forward 1°")
+  tab.click("Mark by eye")
+  tab.click("2. Set the valve")
+  expect text(tab, ".notebook td") == "0.00 mm|0°|1.24 mm|–"
+  expect not tab.is_visible("What do the readings say?")
+}

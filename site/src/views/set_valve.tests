@@ -76,3 +76,11 @@ test "an end with no mark sends you back to find it" {
   tab.click("Find the crank end")
   expect tab.is_visible("Scribe the flywheel")
 }
+
+test "the close-up draws the gauge from the port's edge to the valve's" {
+  tab = open_and_measure()
+  expect tab.attribute(css(".gauge"), "d") == "M 9 -27 v -3.6 H 9.36 V -27"
+  tab.click("Turn to the head end mark")
+  wait(1s)
+  expect tab.attribute(css(".gauge"), "d") == "M -9 -27 v -3.6 H -7.76 V -27"
+}

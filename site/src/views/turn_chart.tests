@@ -21,6 +21,7 @@ test "the chart draws each port's own admission and exhaust" {
   expect height(tab, ".crank .admission", 180) == "0.00"
   expect height(tab, ".crank .admission", 234) == "1.70"
   expect height(tab, ".crank .exhaust", 144) == "-0.50"
+  expect height(tab, ".head .admission + .ideal", 0) == "0.44"
 }
 
 test "the speed curve shows the limp" {
