@@ -35,6 +35,23 @@ pub fn sine(angle: Angle) -> Ratio {
 
 pub fn cosine(angle: Angle) -> Ratio { sine(turned(angle, 90)) }
 
+// The table is right. Its points start at (1, 0), stay on the circle, and go once round it by equal
+// steps. The build works this out by trying every angle.
+claim cosine(0) == unit and sine(0) == 0
+claim angles_out_of_step == []
+
+const angles_out_of_step: List<Angle> = every_angle.filter(angle => not is_in_step(angle))
+
+// A degree's sine is 0.017452406, so that's the area spanned by two radii that are a degree apart.
+// The margins are for rounding each coordinate to a whole unit.
+fn is_in_step(angle: Angle) -> Bool {
+  (x, y) = (cosine(angle), sine(angle))
+  (next_x, next_y) = (cosine(turned(angle, 1)), sine(turned(angle, 1)))
+  (x * x + y * y - unit * unit).abs() <= 2 * unit
+    and (x * next_y - y * next_x - 17_452_406_000).abs() <= 2 * unit
+    and x * next_x + y * next_y > 0
+}
+
 pub proof fn turns_add_up(angle: Angle, first: i32, second: i32, whole_turns: i32) {
   claim turned(angle, 360 * Int(whole_turns)) == angle
   claim turned(turned(angle, first), second) == turned(angle, Int(first) + second)

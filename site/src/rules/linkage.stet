@@ -38,9 +38,21 @@ fn pin(throw: Int, angle: Angle) -> Pin {
   Pin { along: throw * cosine(angle) / unit, up: throw * sine(angle) / unit }
 }
 
-pub fn crank_pin(crank: Angle) -> Pin { pin(crank_throw, crank) }
+// Whether a point is, to within a micrometer each way, this far from the shaft and at this angle.
+spec fn stands_at(point: Pin, throw: Int, angle: Angle) -> Bool {
+  (unit * point.along - throw * cosine(angle)).abs() < unit
+    and (unit * point.up - throw * sine(angle)).abs() < unit
+}
+
+pub fn crank_pin(crank: Angle) -> Pin {
+  claim stands_at(result, crank_throw, crank)
+
+  pin(crank_throw, crank)
+}
 
 pub fn eccentric_center(eccentric: Angle, crank: Angle) -> Pin {
+  claim stands_at(result, eccentric_throw, (crank + eccentric) % 360)
+
   pin(eccentric_throw, turned(crank, eccentric))
 }
 
@@ -64,6 +76,10 @@ pub fn piston(crank: Angle) -> Int {
 // How far the valve is from the middle of its ports, toward the crank end. A longer rod pushes it
 // the other way.
 pub fn valve(setting: Setting, crank: Angle) -> Int {
+  // The yoke is the rod's length from the valve, and is level with the eccentric's center.
+  spec yoke = -result - setting.rod * notch
+  claim (unit * yoke - eccentric_throw * cosine((crank + setting.eccentric) % 360)).abs() < unit
+
   -eccentric_center(setting.eccentric, crank).along - setting.rod * notch
 }
 
@@ -75,6 +91,21 @@ pub proof fn whole_turns_return_both(setting: Setting, crank: Angle, whole_turns
 // Half a turn swings the valve just as far the other way, about a middle that only the rod sets.
 pub proof fn swings_evenly(setting: Setting, crank: Angle) {
   claim valve(setting, crank) + valve(setting, turned(crank, 180)) == -2 * setting.rod * notch
+}
+
+// The valve travels 10 mm. It's nearest the head end when the eccentric points at the cylinder, and
+// furthest when it points away.
+pub proof fn travels_with_the_eccentric(setting: Setting, crank: Angle) {
+  spec nearest = valve(setting, turned(0, -setting.eccentric))
+  spec furthest = valve(setting, turned(180, -setting.eccentric))
+  claim furthest - nearest == 10_000
+  claim nearest <= valve(setting, crank) <= furthest
+}
+
+// Advancing the eccentric makes the valve do everything just that many degrees sooner.
+pub proof fn advancing_is_sooner(setting: Setting, crank: Angle, degrees: Angle) {
+  claim valve(Setting { ..setting, eccentric: turned(setting.eccentric, degrees) }, crank)
+    == valve(setting, turned(crank, degrees))
 }
 
 // The dead centers are the piston's two end positions, and it reaches them nowhere else.

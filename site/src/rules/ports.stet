@@ -16,6 +16,10 @@ fn swing(setting: Setting, crank: Angle, end: End) -> Int {
 
 // The gap between the port's outer edge and the valve. It's negative while the valve overlaps it.
 pub fn steam_gap(setting: Setting, crank: Angle, end: End) -> Int {
+  // The valve uncovers a port by moving away from that port's end.
+  claim if end == :head { result == valve(setting, crank) - steam_lap }
+  claim if end == :crank { result == -valve(setting, crank) - steam_lap }
+
   swing(setting, crank, end) - steam_lap
 }
 
