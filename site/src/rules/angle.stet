@@ -57,6 +57,16 @@ pub proof fn turns_add_up(angle: Angle, first: i32, second: i32, whole_turns: i3
   claim turned(turned(angle, first), second) == turned(angle, Int(first) + second)
 }
 
+pub proof fn cosine_falls(from: Angle, to: Angle) {
+  require from <= to <= 180
+  claim cosine(from) >= cosine(to)
+
+  if from < to {
+    cosine_falls(from, to - 1)
+    prove cosine(to - 1) >= cosine(to) by { cases to }
+  }
+}
+
 expect turned(350, 20) == 10 and turned(10, -20) == 350 and turned(7, -720) == 7
 expect shortest_turn(350, 10) == 20 and shortest_turn(10, 350) == -20
 expect sine(30) == 500_000 and sine(270) == -unit and cosine(180) == -unit

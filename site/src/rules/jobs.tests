@@ -25,3 +25,30 @@ test "under each job's limits, a setting passes just when it has neither fault" 
     expect found.passes == (found.balance == :equal and found.timing == :on_time)
   }
 }
+
+// The lead is 5 sin(eccentric - 90°) - 2.5, which from 123° to 130° goes 0.22, 0.30, 0.37, 0.44,
+// 0.51, 0.58, 0.65 and 0.71.
+test "each job's timing is right at just the angles that give its lead" {
+  (job, first, last) = each(
+    (Job.limp, 124, 129),
+    (Job.sluggard, 124, 129),
+    (Job.fresh, 126, 127),
+    (Job.contrary, 126, 127),
+    (Job.show, 126, 126),
+  )
+
+  for setting in every_setting() {
+    angle = setting.eccentric
+    expected: Timing = if angle >= 180 {
+      :reversed
+    } else if angle > last {
+      :early
+    } else if angle < first {
+      :late
+    } else {
+      :on_time
+    }
+
+    expect judge(leads(setting), job.limits).timing == expected
+  }
+}

@@ -108,6 +108,21 @@ pub proof fn advancing_is_sooner(setting: Setting, crank: Angle, degrees: Angle)
     == valve(setting, turned(crank, degrees))
 }
 
+// As the piston leaves the head end, the valve follows it just if the eccentric leads the crank.
+pub proof fn leading_moves_it_toward_the_crank_end(setting: Setting) {
+  claim (valve(setting, 1) > valve(setting, 0)) == (setting.eccentric < 180)
+  claim valve(setting, 1) != valve(setting, 0)
+
+  spec eccentric = setting.eccentric
+  prove if eccentric < 180 {
+    eccentric_center(eccentric, 1).along < eccentric_center(eccentric, 0).along
+  } else {
+    eccentric_center(eccentric, 1).along > eccentric_center(eccentric, 0).along
+  } by {
+    cases eccentric
+  }
+}
+
 // The dead centers are the piston's two end positions, and it reaches them nowhere else.
 claim piston(End.head.dead_center) == 0 and piston(End.crank.dead_center) == stroke
 claim angles_at_an_end == [0, 180]

@@ -2,8 +2,11 @@
 //
 // The rod moves lead from one end to the other, and the eccentric adds to both or takes from both.
 // So the difference between the two leads is the rod's doing, and their sum is the eccentric's.
-import ./angle { Angle, turned }
-import ./linkage { End, Notches, Setting }
+import ./angle { Angle, cosine_falls, turned }
+import ./linkage {
+  End, Notches, Setting, eccentric_center, leading_moves_it_toward_the_crank_end, notch,
+  swings_evenly, valve,
+}
 import ./ports { steam_gap }
 
 // The gauge reads to a hundredth of a millimeter. An engine is judged on what a gauge would read,
@@ -62,6 +65,16 @@ pub fn judge(found: Leads, limits: Limits) -> Verdict {
     found.at(end).gap > found.at(end.other()).gap + limits.apart
   }
 
+  // Timing is reversed if a port is closing. Otherwise it's late or early if the leads' average is
+  // so low or so high that the most imbalance that's allowed would put one of them out of range.
+  spec are_opening = found.head.is_opening and found.crank.is_opening
+  spec sum = found.head.gap + found.crank.gap
+  spec is_too_little = sum - limits.apart < 2 * limits.least
+  spec is_too_much = sum + limits.apart > 2 * limits.most
+  claim (result.timing == :reversed) == not are_opening
+  claim (result.timing == :late) == (are_opening and is_too_little)
+  claim (result.timing == :early) == (are_opening and is_too_much and not is_too_little)
+
   balance = balance_of(found, limits)
   Verdict {
     balance,
@@ -107,4 +120,37 @@ pub proof fn sound_parts_are_not_blamed(setting: Setting, limits: Limits) {
   claim if is_central and found.head.is_opening and found.crank.is_opening {
     judge(found, limits).timing == :on_time
   }
+}
+
+// "Reversed" means that the eccentric doesn't lead the crank.
+pub proof fn reversed_means_trailing(setting: Setting, limits: Limits) {
+  claim (judge(leads(setting), limits).timing == :reversed) == (setting.eccentric >= 180)
+
+  leading_moves_it_toward_the_crank_end(setting)
+  swings_evenly(setting, 0)
+  swings_evenly(setting, 1)
+}
+
+// The end that's called wider is the one that the rod favors, so the cure that's given is right.
+pub proof fn wider_means_the_rod_is_out(setting: Setting, limits: Limits) {
+  require limits.apart >= 0
+
+  claim if judge(leads(setting), limits).balance == :wider_at(:head) { setting.rod < 0 }
+  claim if judge(leads(setting), limits).balance == :wider_at(:crank) { setting.rod > 0 }
+}
+
+// While the eccentric leads the crank, advancing it never takes lead away.
+pub proof fn advancing_adds_lead(behind: Setting, ahead: Setting) {
+  require behind.eccentric <= ahead.eccentric < 180
+
+  claim leads(behind).head.gap + leads(behind).crank.gap
+    <= leads(ahead).head.gap + leads(ahead).crank.gap
+
+  cosine_falls(behind.eccentric, ahead.eccentric)
+  swings_evenly(behind, 0)
+  swings_evenly(ahead, 0)
+  prove eccentric_center(behind.eccentric, 0).along >= eccentric_center(ahead.eccentric, 0).along
+  prove valve(behind, 0) + behind.rod * notch <= valve(ahead, 0) + ahead.rod * notch
+  prove leads(behind).head.gap + 5 * behind.rod == leads(behind).crank.gap - 5 * behind.rod
+  prove leads(ahead).head.gap + 5 * ahead.rod == leads(ahead).crank.gap - 5 * ahead.rod
 }
