@@ -63,7 +63,7 @@ pub proof fn cosine_falls(from: Angle, to: Angle) {
 
   if from < to {
     cosine_falls(from, to - 1)
-    prove cosine(to - 1) >= cosine(to) by { cases to }
+    prove cosine(to - 1) >= cosine(to)
   }
 }
 

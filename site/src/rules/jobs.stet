@@ -79,10 +79,8 @@ pub proof fn late_and_early_point_to_a_pass(job: Job, setting: Setting, passing:
     judge(leads(Setting { ..setting, rod: 0 }), job.limits).passes
   }
 
-  reversed_means_trailing(setting, job.limits)
   reversed_means_trailing(passing, job.limits)
   a_pass_has_no_fault(job, passing)
   if passing.eccentric <= setting.eccentric < 180 { advancing_adds_lead(passing, setting) }
   if setting.eccentric <= passing.eccentric { advancing_adds_lead(setting, passing) }
-  timing_ignores_the_rod(setting, 0, job.limits)
 }

@@ -128,7 +128,6 @@ pub proof fn reversed_means_trailing(setting: Setting, limits: Limits) {
 
   leading_moves_it_toward_the_crank_end(setting)
   swings_evenly(setting, 0)
-  swings_evenly(setting, 1)
 }
 
 // The end that's called wider is the one that the rod favors, so the cure that's given is right.
@@ -149,8 +148,5 @@ pub proof fn advancing_adds_lead(behind: Setting, ahead: Setting) {
   cosine_falls(behind.eccentric, ahead.eccentric)
   swings_evenly(behind, 0)
   swings_evenly(ahead, 0)
-  prove eccentric_center(behind.eccentric, 0).along >= eccentric_center(ahead.eccentric, 0).along
   prove valve(behind, 0) + behind.rod * notch <= valve(ahead, 0) + ahead.rod * notch
-  prove leads(behind).head.gap + 5 * behind.rod == leads(behind).crank.gap - 5 * behind.rod
-  prove leads(ahead).head.gap + 5 * ahead.rod == leads(ahead).crank.gap - 5 * ahead.rod
 }
