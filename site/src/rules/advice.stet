@@ -1,9 +1,9 @@
 // What a fitter would do about a pair of readings. This sees only the readings, so a bad mark
 // misleads it just as it would mislead a person.
 import ./angle { shortest_turn, turned }
-import ./linkage { eccentric_throw, notch }
+import ./linkage { Setting, eccentric_throw, notch }
 import ./ports { steam_lap }
-import ./verdict { Leads, Limits, judge }
+import ./verdict { Leads, Limits, Timing, judge, leads }
 
 // Notches by which to lengthen the rod, and degrees by which to advance the eccentric.
 pub data Advice { rod: Int, eccentric: Int }
@@ -13,10 +13,34 @@ pub fn advise(found: Leads, limits: Limits) -> Advice {
   claim if judge(found, limits).balance == :equal { result.rod == 0 }
   claim if judge(found, limits).timing == :on_time { result.eccentric == 0 }
 
-  verdict = judge(found, limits)
+  // Nothing is touched on an engine whose readings pass.
+  claim if judge(found, limits).passes { result.rod == 0 and result.eccentric == 0 }
+
+  is_equal = judge(found, limits).balance == :equal
+  is_on_time = timing_to_cure(found, limits) == :on_time
   Advice {
-    rod: if verdict.balance == :equal { 0 } else { notches_to_even(found) },
-    eccentric: if verdict.timing == :on_time { 0 } else { degrees_to_time(found, limits) },
+    rod: if is_equal { 0 } else { notches_to_even(found) },
+    eccentric: if is_on_time { 0 } else { degrees_to_time(found, limits) },
+  }
+}
+
+// Readings from a mark that's a little off can both be in range, and yet average nearer to a limit
+// than true leads that pass ever do. There's no fault to cure in those.
+pub fn timing_to_cure(found: Leads, limits: Limits) -> Timing {
+  claim if judge(found, limits).passes {
+    result == :on_time
+  } else {
+    result == judge(found, limits).timing
+  }
+
+  verdict = judge(found, limits)
+  if verdict.passes { :on_time } else { verdict.timing }
+}
+
+// From true readings, the advice for unequal openings puts the rod exactly right.
+pub proof fn one_move_rights_the_rod(setting: Setting, limits: Limits) {
+  claim if judge(leads(setting), limits).balance != :equal {
+    setting.rod + advise(leads(setting), limits).rod == 0
   }
 }
 

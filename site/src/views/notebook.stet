@@ -1,7 +1,7 @@
 // The readings so far, and what to make of them.
 import fields
 import extra/data_table
-import ../rules/advice { advise }
+import ../rules/advice { advise, timing_to_cure }
 import ../rules/angle { shortest_turn, turned }
 import ../rules/bench { Bench }
 import ../rules/linkage { Setting }
@@ -51,7 +51,8 @@ pub view Notebook(bench: Bench) {
 // The targets are given as the adjusters show them, so they stay put while those are being moved.
 view Working(bench: Bench, setting: Setting, leads: Leads) {
   live limits = bench.engine.job.limits
-  live verdict = judge(leads, @limits)
+  live balance = judge(leads, @limits).balance
+  live timing = timing_to_cure(leads, @limits)
   live advice = advise(leads, @limits)
   live found = bench.engine.setting
   live rod = rod_length(setting.rod + @advice.rod - @found.rod, plus: "+")
@@ -60,20 +61,20 @@ view Working(bench: Bench, setting: Setting, leads: Leads) {
 
   <p id="rod-advice">
     "The leads differ by {hundredths((leads.head.gap - leads.crank.gap).abs())}"
-    if @verdict.balance == :equal {
+    if @balance == :equal {
       ", so leave the rod alone."
     } else {
       ". Move the rod by half of that, " <b>"to {@rod}"</b> "."
     }
   </p>
   <p id="eccentric-advice">
-    match @verdict.timing {
+    match @timing {
       :on_time => "They average {@average}, so leave the eccentric alone."
       :late => "They average {@average}, which is late. "
       :early => "They average {@average}, which is early. "
       :reversed => "The valve is moving to close when it should be opening. "
     }
-    if @verdict.timing != :on_time {
+    if @timing != :on_time {
       "Turn the eccentric " <b>"to {degrees(@turn, plus: "+")}"</b> "."
     }
   </p>

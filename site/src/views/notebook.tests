@@ -1,5 +1,5 @@
 import test_tabs { css, open_tab }
-import ../helpers { measure_both_ends, open_and_measure, text }
+import ../helpers { measure_both_ends, open_and_measure, text, turn_to }
 
 with test_tabs
 
@@ -46,4 +46,21 @@ test "a reading from a mark that has been moved is dropped, and so is its advice
   tab.click("2. Set the valve")
   expect text(tab, ".notebook td") == "0.00 mm|0°|1.24 mm|–"
   expect not tab.is_visible("What do the readings say?")
+}
+
+// The true leads are 0.35 and 0.25 mm, which pass. A head end mark that's a degree short reads
+// 5 sin 33° - 2.5 + 0.05, which passes too, though the average is then very near the limit.
+test "readings that pass aren't called late" {
+  tab = open_and_measure()
+  for _ in 0..3 { tab.click("Lengthen the rod 0.25 mm") }
+  for _ in 0..2 { tab.click("Retard the eccentric 1°") }
+  tab.click("1. Find the ends")
+  turn_to(tab, 36)
+  tab.click("Mark by eye")
+  tab.click("2. Set the valve")
+  measure_both_ends(tab)
+  expect text(tab, ".lead b") == "0.27 mm|0.25 mm" and tab.count(css(".lead .success")) == 2
+  tab.click("What do the readings say?")
+  expect text(tab, "#rod-advice") == "The leads differ by 0.02 mm, so leave the rod alone."
+  expect text(tab, "#eccentric-advice") == "They average 0.26 mm, so leave the eccentric alone."
 }
