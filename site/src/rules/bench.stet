@@ -1,6 +1,8 @@
 // An engine on the bench, and all that has been done to it.
 import ./angle { Angle, turned }
-import ./dead_centers { Mark, by_eye, check_first_scribe, halfway }
+import ./dead_centers {
+  Mark, by_eye, check_first_scribe, halfway, is_a_pair, is_in_scribing_band, nearer_end,
+}
 import ./jobs { Engine }
 import ./linkage { End, Notches, Setting }
 import ./verdict { Leads, Reading, gauge }
@@ -19,8 +21,19 @@ pub type Bench {
   pub readonly notes: List<Note> = [],
 }
   claim every note in @notes { note.reading == gauge(note.setting, note.crank, note.end) }
+  claim is_sound(@head_mark, :head) and is_sound(@crank_mark, :crank)
+  claim if @scribe is some(first) { is_in_scribing_band(first) }
+
+// A mark is kept under its own end, and if it was scribed it's exactly on that dead center.
+spec fn is_sound(kept: Mark?, end: End) -> Bool {
+  mark = kept else return true
+  mark.end == end and (mark.method == :by_eye or mark.crank == end.dead_center)
+}
 
 pub fn Bench.new(engine: Engine) -> Bench {
+  claim result.engine == engine and result.setting == engine.setting
+  claim result.notes.is_empty() and result.mark(:head) is none and result.mark(:crank) is none
+
   Bench { engine, crank: engine.crank, setting: engine.setting }
 }
 
@@ -35,14 +48,42 @@ pub fn Bench.turn(edit self, degrees: Int) {
 pub fn Bench.on_scale(self, crank: Angle) -> Angle { turned(crank, @engine.wheel_zero) }
 
 pub fn Bench.mark(self, end: End) -> Mark? {
+  claim is_sound(result, end)
+
   if end == :head { @head_mark } else { @crank_mark }
 }
 
 pub fn Bench.has_both_marks(self) -> Bool { @head_mark is not none and @crank_mark is not none }
 
+// Whether `now` is `was` with this mark made, and any first scribe used up. The other end's mark,
+// the notes and the engine are just as they were.
+spec fn has_gained(was: Bench, now: Bench, mark: Mark) -> Bool {
+  now.mark(mark.end) == mark
+    and now.mark(mark.end.other()) == was.mark(mark.end.other())
+    and identical(now, Bench {
+      ..was,
+      scribe: none,
+      head_mark: now.head_mark,
+      crank_mark: now.crank_mark,
+    })
+}
+
 // The second scribe of a pair marks a dead center.
 pub fn Bench.scribe_here(edit self) {
   claim if fails { identical(self, old self) }
+
+  // A first scribe is taken anywhere in the band, and marks nothing.
+  claim if old @scribe is none { succeeds == is_in_scribing_band(old @crank) }
+  claim if old @scribe is none and succeeds {
+    identical(self, Bench { ..old self, scribe: old @crank })
+  }
+
+  // A second is taken if it makes a pair, and marks the end that the piston is near.
+  spec end = nearer_end(old @crank)
+  claim if old @scribe is some(first) { succeeds == is_a_pair(first, old @crank) }
+  claim if old @scribe is not none and succeeds {
+    has_gained(old self, self, Mark { end, crank: end.dead_center, method: :scribed })
+  }
 
   if @scribe is some(first) {
     @set_mark(halfway(first, @crank))
@@ -52,15 +93,26 @@ pub fn Bench.scribe_here(edit self) {
   }
 }
 
-pub fn Bench.rub_out_scribe(edit self) { @scribe = none }
+pub fn Bench.rub_out_scribe(edit self) {
+  claim identical(self, Bench { ..old self, scribe: none })
+
+  @scribe = none
+}
 
 pub fn Bench.mark_by_eye(edit self) {
   claim if fails { identical(self, old self) }
+  claim if by_eye(old @crank) returns mark {
+    succeeds and has_gained(old self, self, mark)
+  } else {
+    fails
+  }
 
   @set_mark(by_eye(@crank))
 }
 
 fn Bench.set_mark(edit self, mark: Mark) {
+  proved require is_sound(mark, mark.end)
+
   if mark.end == :head { @head_mark = mark } else { @crank_mark = mark }
   @scribe = none
 }

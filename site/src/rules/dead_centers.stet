@@ -18,7 +18,10 @@ pub const furthest_by_eye = 5
 
 pub type Refusal = too_near | too_far | not_turned | readings_differ | not_at_an_end
 
-pub fn rule(crank: Angle) -> Int { (piston(crank) + 50) / 100 }
+// The build works out the reading at every angle, so that proofs can look them up.
+const readings: List<Int> = every_angle.map(crank => (piston(crank) + 50) / 100)
+
+pub fn rule(crank: Angle) -> Int { readings[crank] }
 
 pub fn nearer_end(crank: Angle) -> End {
   if 2 * rule(crank) < rule_length { :head } else { :crank }
@@ -45,34 +48,73 @@ pub fn check_first_scribe(crank: Angle) {
   if from_end(crank) > furthest_scribe { fail Refusal.too_far }
 }
 
+// Two scribes make a pair if they're in the band, at different places, and at the same reading.
+pub spec fn is_a_pair(first: Angle, second: Angle) -> Bool {
+  is_in_scribing_band(first) and second != first and rule(second) == rule(first)
+}
+
 pub fn halfway(first: Angle, second: Angle) -> Mark {
-  claim if succeeds { rule(second) == rule(first) }
+  claim succeeds == is_a_pair(first, second)
+
+  // Any pair that's accepted gives the exact dead center, of the end that it was scribed at.
+  spec end = nearer_end(first)
+  claim if succeeds {
+    result == Mark { end, crank: end.dead_center, method: :scribed }
+  }
 
   check_first_scribe(first)
   if second == first { fail Refusal.not_turned }
   if rule(second) != rule(first) { fail Refusal.readings_differ }
+  proof only_its_mirror_reads_the_same(first, second)
   crank = turned(first, shortest_turn(first, second) / 2)
   Mark { end: nearer_end(first), crank, method: :scribed }
 }
 
 pub fn by_eye(crank: Angle) -> Mark {
+  claim succeeds == (from_end(crank) <= furthest_by_eye)
+  claim if succeeds {
+    result == Mark { end: nearer_end(crank), crank, method: :by_eye }
+  }
+
+  claim if succeeds { result.error().abs() <= 15 }
+
+  prove if from_end(crank) <= furthest_by_eye {
+    shortest_turn(nearer_end(crank).dead_center, crank).abs() <= 15
+  } by {
+    cases crank
+  }
+
   if from_end(crank) > furthest_by_eye { fail Refusal.not_at_an_end }
   Mark { end: nearer_end(crank), crank, method: :by_eye }
 }
 
-// Any two scribes that are accepted give the exact dead center. The build tries every pair that
-// reads the same, and `halfway` claims to refuse the rest.
-claim scribing_is_exact
+// In the band, a reading comes up just twice in a turn, once on each side of the dead center.
+proof fn only_its_mirror_reads_the_same(first: Angle, second: Angle) {
+  require is_a_pair(first, second)
+  claim first + second == 360
+  claim (nearer_end(first) == :head) == (first < 90 or first > 270)
+  claim first != 90 and first != 270
 
-const readings: List<Int> = every_angle.map(rule)
+  prove rule(first) == rule(min(first, 360 - first)) by { cases first }
+  prove rule(second) == rule(min(second, 360 - second)) by { cases second }
+  prove if is_in_scribing_band(first) {
+    first % 90 != 0 and (nearer_end(first) == :head) == (first < 90 or first > 270)
+  } by {
+    cases first
+  }
 
-const scribing_is_exact: Bool = every_angle.all(first => {
-  every_angle.all(
-    second => readings[second] != readings[first] or is_exact_or_refused(first, second)
-  )
-})
+  (a, b) = (min(first, 360 - first), min(second, 360 - second))
+  readings_rise(min(a, b), max(a, b))
+}
 
-fn is_exact_or_refused(first: Angle, second: Angle) -> Bool {
-  mark = halfway(first, second) catch _ { return true }
-  mark.crank == mark.end.dead_center
+// On the way from the head end, the reading never falls, and in the band it rises at every degree.
+proof fn readings_rise(from: Angle, to: Angle) {
+  require from <= to <= 180
+  claim rule(from) <= rule(to)
+  claim if from < to and is_in_scribing_band(to) { rule(from) < rule(to) }
+
+  if from < to {
+    readings_rise(from, to - 1)
+    prove rule(to - 1) + (if is_in_scribing_band(to) { 1 } else { 0 }) <= rule(to) by { cases to }
+  }
 }

@@ -22,3 +22,7 @@ expect halfway(355, 5) fails Refusal.too_near
 expect halfway(270, 90) fails Refusal.too_far
 expect by_eye(357).error() == -3 and by_eye(184).error() == 4
 expect by_eye(30) fails Refusal.not_at_an_end
+
+test "the rule reads the piston's place to the nearest tenth of a millimeter" {
+  for crank in every_angle { expect -50 <= piston(crank) - 100 * rule(crank) < 50 }
+}
