@@ -4,8 +4,8 @@ import ./dead_centers {
   Mark, by_eye, check_first_scribe, halfway, is_a_pair, is_in_scribing_band, nearer_end,
 }
 import ./jobs { Engine }
-import ./linkage { End, Notches, Setting }
-import ./verdict { Leads, Reading, gauge }
+import ./linkage { End, Notches, Setting, most_notches }
+import ./verdict { Leads, Reading, gauge, leads }
 
 // A reading, with the state of the engine when it was taken.
 pub data Note { setting: Setting, crank: Angle, end: End, reading: Reading }
@@ -117,11 +117,22 @@ fn Bench.set_mark(edit self, mark: Mark) {
   @scribe = none
 }
 
-pub fn Bench.is_at_mark(self, end: End) -> Bool { @mark(end)?.crank == @crank }
+pub fn Bench.is_at_mark(self, end: End) -> Bool {
+  claim result == (@mark(end) is some(mark) and mark.crank == @crank)
+
+  @mark(end)?.crank == @crank
+}
 
 // Measures a port, if the wheel is at that end's mark and the notes don't have that reading yet.
 pub fn Bench.measure(edit self, end: End) {
   claim identical(self, Bench { ..old self, notes: @notes })
+  claim if not old @is_at_mark(end) { identical(self, old self) }
+
+  // At the mark there's always a reading. It's the only note that's added, and none is lost.
+  spec reading = gauge(old @setting, old @crank, end)
+  spec taken = Note { setting: old @setting, crank: old @crank, end, reading }
+  claim if old @is_at_mark(end) { @lead(end) == reading }
+  claim @notes == old @notes or @notes == old @notes + [taken]
 
   if not @is_at_mark(end) { return }
   note = Note { setting: @setting, crank: @crank, end, reading: gauge(@setting, @crank, end) }
@@ -134,6 +145,12 @@ pub fn Bench.lead(self, end: End) -> Reading? {
     @mark(end) is some(mark) and reading == gauge(@setting, mark.crank, end)
   }
 
+  // There's a lead just when this end was measured at this mark, with the engine set as it is now.
+  claim (result is not none)
+    == (@mark(end) is some(mark) and any note in @notes {
+      note.end == end and note.setting == @setting and note.crank == mark.crank
+    })
+
   mark = try @mark(end)
   found = try @notes.last_where(note => {
     note.end == end and note.setting == @setting and note.crank == mark.crank
@@ -143,10 +160,19 @@ pub fn Bench.lead(self, end: End) -> Reading? {
 }
 
 pub fn Bench.measured_leads(self) -> Leads? {
+  claim (result is none) == (@lead(:head) is none or @lead(:crank) is none)
+  claim if result is some(found) { @lead(:head) == found.head and @lead(:crank) == found.crank }
+
+  // Whoever scribes both ends measures just the leads that the engine will be judged on.
+  spec are_scribed = @mark(:head)?.method == :scribed and @mark(:crank)?.method == :scribed
+  claim if are_scribed and result is some(found) { found == leads(@setting) }
+
   Leads { head: try @lead(:head), crank: try @lead(:crank) }
 }
 
 pub fn Bench.has_thread_for(self, notches: i8) -> Bool {
+  claim result == ((@setting.rod + notches).abs() <= most_notches)
+
   Notches.of(@setting.rod + notches) is not none
 }
 

@@ -1,0 +1,63 @@
+import ./jobs { Job, engine_for }
+import ./notebook { Line, lines, working_pair }
+
+// There are few places and small adjustments, so that steps often come back to the same reading.
+type Move =
+  | eye(End, is_off: Bool)
+  | scribe(End)
+  | measure(End)
+  | rod(is_up: Bool)
+  | eccentric(is_up: Bool)
+
+fn turn_to(edit bench: Bench, crank: Int) { bench.turn(crank - bench.crank) }
+
+// A fitter who only remembers where each mark is, and what has been measured.
+data Fitter { marks: Map<End, Angle> = Map(), taken: List<(Setting, End, Angle)> = [] }
+
+fn Fitter.reading(self, setting: Setting, end: End) -> Reading? {
+  crank = try @marks.get(end)
+  if @taken.has((setting, end, crank)) { gauge(setting, crank, end) } else { none }
+}
+
+fn Fitter.lines(self) -> List<Line> {
+  var found = List<Line>()
+  for (setting, end, crank) in @taken {
+    if @marks.get(end) != crank or found.any(line => line.setting == setting) { continue }
+    found.push(Line { setting, head: @reading(setting, :head), crank: @reading(setting, :crank) })
+  }
+
+  found
+}
+
+test "the bench and its notebook agree with a fitter's memory" (moves: List<Move>) {
+  var bench = Bench(engine_for(:sluggard, 0)), fitter = Fitter {}
+  for move in [Move.scribe(:head), :scribe(:crank), :measure(:head), :measure(:crank)] + moves {
+    match move {
+      :eye(end, is_off) => {
+        fitter.marks[end] = end.dead_center + (if is_off { 2 } else { 0 })
+        turn_to(edit bench, fitter.marks[end])
+        bench.mark_by_eye()
+      }
+      :scribe(end) => {
+        fitter.marks[end] = end.dead_center
+        for side in [-40, 40] {
+          turn_to(edit bench, end.dead_center + side)
+          bench.scribe_here()
+        }
+      }
+      :measure(end) => {
+        fitter.taken.push((bench.setting, end, fitter.marks[end]))
+        turn_to(edit bench, fitter.marks[end])
+        bench.measure(end)
+      }
+      :rod(is_up) => bench.lengthen_rod(if is_up { 1 } else { -1 })
+      :eccentric(is_up) => bench.advance_eccentric(if is_up { 1 } else { -1 })
+    }
+
+    for end in End.all { expect bench.lead(end) == fitter.reading(bench.setting, end) }
+    expect lines(bench) == fitter.lines()
+    whole = fitter.lines().filter(line => line.head is not none and line.crank is not none)
+    best = whole.first_where(line => line.setting == bench.setting) else whole.last()
+    expect working_pair(bench).map(pair => pair.0) == best.map(line => line.setting)
+  }
+}
