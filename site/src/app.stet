@@ -3,6 +3,7 @@ import icons { Icon }
 import widgets/dialog
 import widgets/shortcuts
 import widgets/tabs
+import ./logbook
 import ./sound
 import ./views/air_run { AirRun }
 import ./views/close_up { CloseUp }
@@ -17,6 +18,9 @@ import ./views/shelf { JobCard, Shelf }
 import ./views/turn_chart { TurnChart }
 import ./views/turning { Turning }
 import ./workshop { Step }
+
+// Nothing is saved but the result of a run.
+claim never uses Storage.set except [logbook.record]
 
 view Page() {
   var listener = shortcuts.Listener()

@@ -2,6 +2,7 @@
 import json { Json }
 import storage
 import ./rules/jobs { Job }
+import ./rules/trial { Trial }
 
 data Logbook { passed: List<Text> = [] }
 Logbook is Json
@@ -10,8 +11,9 @@ live saved = storage.slot("slide-valve-logbook", Logbook {})
 
 pub fn has_passed(job: Job) -> Bool { @saved.value.passed.has(job.name) }
 
-pub fn record_pass(job: Job) {
-  @saved.change(it => if not it.passed.has(job.name) { it.passed.push(job.name) })
+// A run that fails writes nothing.
+pub fn record(ended: Trial) {
+  if ended.debrief.verdict.passes { @saved.change(it => ended.enter_in(edit it.passed)) }
 }
 
 pub fn first_to_do() -> Job {

@@ -7,6 +7,7 @@ import ./rules/dead_centers { Refusal }
 import ./rules/debrief { Debrief }
 import ./rules/jobs { Job, engine_for, lucky_draws }
 import ./rules/linkage { End }
+import ./rules/trial { Trial }
 import ./sound
 
 pub table Step | title: Str {
@@ -26,10 +27,19 @@ var shelf = Map<Job, Bench>()
 pub var refusal: Refusal? = none
 
 // The latest run. Its debrief shows only while the engine is still set as it was then.
-var trial: Debrief? = none
+var trial: Trial? = none
 pub live is_on_air = turn_on_air.running
-live has_debrief = @step == :run and not @is_on_air and @trial?.setting == @bench.setting
-pub live debrief = if @has_debrief { @trial } else { none }
+live is_trial_current = @trial is some(latest) and latest.speaks_for(@bench)
+live has_debrief = @step == :run and not @is_on_air and @is_trial_current
+pub live debrief = if @has_debrief { @trial?.debrief } else { none }
+
+// A verdict on the page is about the engine on the bench, as it's now set.
+tested claim if @debrief is some(shown) {
+  shown.setting == @bench.setting and shown.limits == @bench.engine.job.limits
+}
+
+// An engine can't be adjusted or swapped while it runs.
+tested claim if @is_on_air { @is_trial_current }
 
 fn new_bench(job: Job) -> Bench { Bench(engine_for(job, Random.below(lucky_draws))) }
 
@@ -103,10 +113,10 @@ pub action turn_on_air() {
 
   turn_to_mark.stop()
   sound.wake()
-  started = Debrief(@bench.setting, @bench.engine.job.limits)
+  started = Trial(@bench)
   @trial = started
   await wind_to(starting_crank)
-  await play(started)
+  await play(started.debrief)
   log_result()
 }
 
@@ -118,7 +128,7 @@ pub fn shut_off_air() {
 }
 
 fn log_result() {
-  if @trial is some(ended) and ended.verdict.passes { logbook.record_pass(@bench.engine.job) }
+  if @trial is some(ended) { logbook.record(ended) }
 }
 
 // Plays a run back, slowing to a halt at its end. A stalled engine is soon given up on.
