@@ -8,7 +8,8 @@ import ./verdict { Leads, Limits, Verdict, judge, leads }
 // An end that does this much of the work, in percent, can be heard to.
 const limping_share = 54
 
-pub type Cause = rod | timing
+// With `both`, the rod favors the strong end, but righting it wouldn't give an even beat.
+pub type Cause = rod | timing | both
 pub type Beat = even | limp(strong: End, cause: Cause) | backward | stalled
 
 pub type Debrief {
@@ -17,6 +18,7 @@ pub type Debrief {
   pub readonly leads: Leads,
   pub readonly verdict: Verdict,
   pub readonly run: Run,
+  pub readonly beat: Beat,
 }
   // The verdict comes from the true dead centers, wherever the marks on the flywheel were put.
   claim @leads == leads(@setting) and @verdict == judge(@leads, @limits)
@@ -32,14 +34,41 @@ pub fn Debrief.new(setting: Setting, limits: Limits) -> Debrief {
   }
 
   found = leads(setting)
-  Debrief { setting, limits, leads: found, verdict: judge(found, limits), run: run_on_air(setting) }
+  verdict = judge(found, limits)
+  run = run_on_air(setting)
+  Debrief { setting, limits, leads: found, verdict, run, beat: beat_of(run, setting, verdict) }
 }
 
-pub fn Debrief.beat(self) -> Beat {
-  if @run.gait == :stalled { return :stalled }
-  if @run.gait == :backward { return :backward }
-  strong = End.all.first_where(end => @run.share(end) >= limping_share) else return :even
-  :limp(strong, if @verdict.balance == :wider_at(strong) { :rod } else { :timing })
+fn strong_end(run: Run) -> End? { End.all.first_where(end => run.share(end) >= limping_share) }
+
+fn beat_of(run: Run, setting: Setting, verdict: Verdict) -> Beat {
+  if run.gait == :stalled { return :stalled }
+  if run.gait == :backward { return :backward }
+  strong = strong_end(run) else return :even
+  if verdict.balance != :wider_at(strong) { return :limp(strong, :timing) }
+
+  // Late timing makes a limp of its own, so the rod is blamed alone only if a second run clears it.
+  righted = run_on_air(Setting { ..setting, rod: 0 })
+  :limp(strong, if righted.gait == :forward and strong_end(righted) is none { :rod } else { :both })
+}
+
+// These say nothing of a run that panics. A test runs every setting, and none does.
+pub proof fn a_limp_is_blamed_fairly(setting: Setting, limits: Limits) {
+  // A limp that's put down to the rod goes when the rod is put right. If the timing is said to
+  // share the blame, then that wouldn't give an even beat.
+  claim if Debrief(setting, limits) returns found {
+    if Debrief(Setting { ..setting, rod: 0 }, limits) returns righted {
+      (if found.beat is :limp(_, :rod) { righted.beat == :even })
+        and (if found.beat is :limp(_, :both) { righted.beat != :even })
+    }
+  }
+
+  // The rod has a part in it just when the finding about the openings favors the strong end.
+  claim if Debrief(setting, limits) returns found {
+    if found.beat is :limp(strong, cause) {
+      (cause != :timing) == (found.verdict.balance == :wider_at(strong))
+    }
+  }
 }
 
 // How hard an end puffs, from 0 to 1, if its port opens to the exhaust between these two angles.

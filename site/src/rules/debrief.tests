@@ -1,8 +1,9 @@
 import ./angle { every_angle, turned }
 import ./helpers { every_setting }
 import ./jobs { Job, engine_for }
+import ./ports { cycle }
 
-fn beat_as_found(job: Job) -> Beat { Debrief(engine_for(job, 0).setting, job.limits).beat() }
+fn beat_as_found(job: Job) -> Beat { Debrief(engine_for(job, 0).setting, job.limits).beat }
 
 test "each engine first runs as its story says" {
   expect beat_as_found(:limp) == :limp(:head, :rod)
@@ -15,7 +16,7 @@ test "every setting that passes runs forward with an even beat" {
   job = each(Job.limp, Job.fresh, Job.show)
   passing = every_setting().filter(setting => judge(leads(setting), job.limits).passes)
   expect not passing.is_empty()
-  for setting in passing { expect Debrief(setting, job.limits).beat() == :even }
+  for setting in passing { expect Debrief(setting, job.limits).beat == :even }
 }
 
 // The page says that such a limp comes from late timing, and favors the crank end.
@@ -25,7 +26,7 @@ test "a limp that isn't the rod's comes only with late timing" {
   for eccentric in 0..360 by 6 {
     for rod in [-8, -4, -1, 0, 1, 4] {
       debrief = Debrief(Setting { rod, eccentric }, Job.limp.limits)
-      :limp(strong, :timing) = debrief.beat() else continue
+      :limp(strong, :timing) = debrief.beat else continue
       expect debrief.verdict.timing == :late and strong == :crank
       seen += 1
     }
@@ -39,4 +40,43 @@ test "a limping engine gives one big puff and one little one in each turn" {
   head = every_angle.filter_map(crank => debrief.puff(:head, crank, turned(crank, 1)))
   other = every_angle.filter_map(crank => debrief.puff(:crank, crank, turned(crank, 1)))
   expect head.size == 1 and other.size == 1 and head[0] > 1.5 * other[0]
+}
+
+// Each of these was once put down to the rod alone.
+test "a limp that a right rod wouldn't cure is put down to the timing as well" {
+  (rod, eccentric, strong, righted) = each(
+    (4, 88, End.crank, Beat.limp(:crank, :timing)),
+    (-16, 86, End.head, Beat.limp(:crank, :timing)),
+    (8, 160, End.crank, Beat.stalled),
+  )
+
+  expect Debrief(Setting { rod, eccentric }, Job.limp.limits).beat == :limp(strong, :both)
+  expect Debrief(Setting { rod: 0, eccentric }, Job.limp.limits).beat == righted
+}
+
+// The page's words take all of this for granted. Show day's limits differ from the first job's in
+// calling a rod that's one notch out unequal, so those rods are tried under both.
+test "at every setting, the beat agrees with the findings" {
+  set_time_limit(300s)
+  quarter = each(0..4)
+  var limps = 0
+  for setting in every_setting().filter(it => it.eccentric % 4 == quarter) {
+    for job in if setting.rod.abs() == 1 { [Job.limp, Job.show][..] } else { [Job.limp][..] } {
+      debrief = Debrief(setting, job.limits)
+      timing = debrief.verdict.timing
+      if debrief.beat != :stalled { expect (debrief.beat == :backward) == (timing == :reversed) }
+      :limp(strong, cause) = debrief.beat else continue
+      limps += 1
+      if cause == :both { expect timing is :late | :early }
+      if cause == :timing {
+        expect timing == :late and strong == :crank
+        expect Debrief(Setting { ..setting, eccentric: 126 }, job.limits).beat == :even
+      } else {
+        expect cycle(setting, strong).admission.degrees()
+          > cycle(setting, strong.other()).admission.degrees()
+      }
+    }
+  }
+
+  expect limps > 500
 }

@@ -19,6 +19,7 @@ test "the engine runs by itself, and the debrief explains its limp" {
     "It limps at 61 rpm. The head end takes air for 141° of each turn and the crank end for only 97°, "
       + "so the head end does 59% of the work."
   )
+  expect text(tab, "#beat").ends_with("The wheel surges on one stroke and drags on the other.")
   expect text(tab, "#true-leads .danger") == "Head end 1.24 mm|Crank end −0.36 mm"
   expect text(tab, ".finding b") == "Openings: unequal|Timing: right"
   expect text(tab, "#finding-balance p")
@@ -104,4 +105,27 @@ test "a rod that's too long is to be shortened" {
   expect text(tab, "#finding-balance p")
     == "The crank end has 1.10 mm more, where 0.05 mm is allowed. Shorten the valve rod."
   expect tab.has_text(css("#beat"), "The crank end takes air for 135° of each turn")
+}
+
+// At 86° the valve is 5 sin(crank - 4°) + 0.8 along. The head port is open while that sine is over
+// 1.7/5, and the other while it's under -3.3/5.
+test "a limp that would outlast the rod's cure says so, and then is put down to the timing" {
+  tab = open_tab("/")
+  tab.click("2. Set the valve")
+  for _ in 0..4 { tab.click("Retard the eccentric 10°") }
+  run_on_air(tab)
+  expect tab.has_text(
+    css("#beat"),
+    "The head end takes air for 141° of each turn and the crank end for only 97°",
+  )
+  expect text(tab, "#beat")
+    .ends_with("But the timing is so far out that the rod alone won't give it an even beat.")
+  expect text(tab, ".finding b") == "Openings: unequal|Timing: late"
+  cure_the_limp(tab)
+  run_on_air(tab)
+  expect tab.has_text(
+    css("#beat"),
+    "The crank end does 56% of the work, and the valve rod isn't why.",
+  )
+  expect text(tab, ".finding b") == "Openings: equal|Timing: late"
 }
