@@ -65,6 +65,21 @@ test "the wheel follows a drag round its shaft, until it's let go" {
   expect wheel(tab) == "197°"
 }
 
+test "a drag right round the shaft brings everything back exactly" {
+  tab = open_tab("/")
+  size = tab.bounding_box("Flywheel").width
+  before = (wheel(tab), placed(tab, ".piston"), placed(tab, ".valve"))
+  tab.point_at("Flywheel", size * 0.9, size / 2.0)
+  tab.pointer_down()
+
+  // A seventh of a turn isn't a whole number of degrees, so any rounding would build up.
+  for seventh in 1..=7 {
+    radians = (F64(seventh) * 360.0 / 7.0).to_radians()
+    tab.point_at("Flywheel", size * (0.5 + 0.4 * radians.cos()), size * (0.5 + 0.4 * radians.sin()))
+    expect ((wheel(tab), placed(tab, ".piston"), placed(tab, ".valve")) == before) == (seventh == 7)
+  }
+}
+
 test "the exhaust can be muted and heard again, even during a run" {
   tab = open_tab("/")
   tab.click("3. Run on air")

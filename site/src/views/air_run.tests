@@ -129,3 +129,63 @@ test "a limp that would outlast the rod's cure says so, and then is put down to 
   )
   expect text(tab, ".finding b") == "Openings: equal|Timing: late"
 }
+
+// Each notch from the right length moves 0.05 mm of the 0.44 mm lead from one end to the other.
+test "a pass is offered only when both leads are in range and close enough" {
+  (notches, in_range, passes) = each(
+    (-4, "Head end 0.64 mm", false),
+    (-2, "Head end 0.54 mm|Crank end 0.34 mm", false),
+    (-1, "Head end 0.49 mm|Crank end 0.39 mm", true),
+    (1, "Head end 0.39 mm|Crank end 0.49 mm", true),
+    (2, "Head end 0.34 mm|Crank end 0.54 mm", false),
+    (4, "Crank end 0.64 mm", false),
+  )
+
+  tab = open_tab("/")
+  cure_the_limp(tab)
+  for _ in 0..notches.abs() {
+    tab.click("{if notches < 0 { "Shorten" } else { "Lengthen" }} the rod 0.05 mm")
+  }
+
+  run_on_air(tab)
+  expect text(tab, "#true-leads .success") == in_range
+  expect text(tab, "#verdict") == if passes { "Passed at both ends" } else { "Not set yet" }
+  expect tab.is_visible("Next engine") == passes and tab.is_visible("The limp, passed") == passes
+  expect tab.is_visible("Back to the valve") != passes
+  expect text(tab, ".finding.good b")
+    == if passes { "Openings: equal|Timing: right" } else { "Timing: right" }
+  expect text(tab, "#beat").ends_with("The openings differ, though too little to hear.") != passes
+}
+
+test "an even beat with late timing isn't a pass" {
+  tab = open_tab("/")
+  tab.click("The sluggard")
+  run_on_air(tab)
+  expect text(tab, "#beat").ends_with("with an even beat. Wrong timing hurts both strokes alike.")
+  expect text(tab, "#verdict") == "Not set yet"
+    and text(tab, ".finding.good b") == "Openings: equal"
+  expect tab.is_visible("Back to the valve") and not tab.is_visible("The sluggard, passed")
+}
+
+// Three degrees past, the crank port is 5 sin 39° - 2.5 - 0.8 open.
+test "the debrief says which side of dead center a mark is" {
+  tab = open_tab("/")
+  turn_to(tab, 220)
+  tab.click("Mark by eye")
+  run_on_air(tab)
+  expect text(tab, ".alert").starts_with(
+    "Your crank end mark is 3° past dead center, so the gauge reads −0.15 mm there instead of −0.36 mm."
+  )
+}
+
+test "a key can't turn the wheel while the air is on" {
+  tab = open_tab("/")
+  start_a_run(tab)
+  wait(2s)
+  running_at = wheel(tab)
+  tab.press("shift+right")
+  expect wheel(tab) == running_at
+  tab.click("Shut off the air")
+  tab.press("shift+right")
+  expect wheel(tab) != running_at
+}

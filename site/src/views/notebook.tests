@@ -1,5 +1,5 @@
 import test_tabs { css, open_tab }
-import ../helpers { measure_both_ends, open_and_measure, text, turn_to }
+import ../helpers { measure_both_ends, open_and_measure, scribe_both_ends, text, turn_to }
 
 with test_tabs
 
@@ -63,4 +63,31 @@ test "readings that pass aren't called late" {
   tab.click("What do the readings say?")
   expect text(tab, "#rod-advice") == "The leads differ by 0.02 mm, so leave the rod alone."
   expect text(tab, "#eccentric-advice") == "They average 0.26 mm, so leave the eccentric alone."
+}
+
+// 5 sin 26° - 2.5 is -0.31, and the rod is still 0.55 mm short. The middle of the job's range is
+// just over half a degree past where the eccentric was found.
+test "advice from a second round of readings still counts from how the engine was found" {
+  tab = open_and_measure()
+  tab.click("Lengthen the rod 0.25 mm")
+  tab.click("Retard the eccentric 10°")
+  measure_both_ends(tab)
+  tab.click("What do the readings say?")
+  expect text(tab, "#rod-advice")
+    == "The leads differ by 1.10 mm. Move the rod by half of that, to +0.80 mm."
+  expect text(tab, "#eccentric-advice")
+    == "They average −0.31 mm, which is late. Turn the eccentric to +1°."
+}
+
+// Its eccentric is at 234°, and the middle of this job's range is at 126.5°, which rounds up.
+test "the notebook says that the contrary engine's ports are closing" {
+  tab = open_tab("/")
+  tab.click("The contrary engine")
+  scribe_both_ends(tab, 71)
+  tab.click("Next: set the valve")
+  measure_both_ends(tab)
+  expect text(tab, ".notebook td") == "0.00 mm|0°|0.44 mm, closing|0.44 mm, closing"
+  tab.click("What do the readings say?")
+  expect text(tab, "#eccentric-advice")
+    == "The valve is moving to close when it should be opening. Turn the eccentric to −107°."
 }

@@ -1,6 +1,8 @@
 // The first engine's lead would be 5 sin 36° - 2.5 = 0.44 mm, but its rod is 0.8 mm short.
 import test_tabs { css, open_tab, wait }
-import ../helpers { measure_both_ends, open_and_measure, text, turn_to, wheel }
+import ../helpers {
+  cure_the_limp, measure_both_ends, open_and_measure, run_on_air, text, turn_to, wheel,
+}
 
 with test_tabs
 
@@ -83,4 +85,23 @@ test "the close-up draws the gauge from the port's edge to the valve's" {
   tab.click("Turn to the head end mark")
   wait(1s)
   expect tab.attribute(css(".gauge"), "d") == "M -9 -27 v -3.6 H -7.76 V -27"
+}
+
+test "a wheel that's on its way to a mark stops for a run, or for another engine" {
+  tab = open_and_measure()
+  tab.click("Turn to the head end mark")
+  if each(true, false) { run_on_air(tab) } else { tab.click("The sluggard") }
+  stopped_at = wheel(tab)
+  wait(1s)
+  expect wheel(tab) == stopped_at and stopped_at != "37°"
+}
+
+// 5 sin 33° - 2.5 is 0.22.
+test "a port that's open by less than the limit has too little" {
+  tab = open_and_measure()
+  cure_the_limp(tab)
+  for _ in 0..3 { tab.click("Retard the eccentric 1°") }
+  measure_both_ends(tab)
+  expect text(tab, ".lead b") == "0.22 mm|0.22 mm"
+    and text(tab, ".lead .danger") == "Too little|Too little"
 }
