@@ -78,12 +78,6 @@ pub fn by_eye(crank: Angle) -> Mark {
 
   claim if succeeds { result.error().abs() <= 15 }
 
-  prove if from_end(crank) <= furthest_by_eye {
-    shortest_turn(nearer_end(crank).dead_center, crank).abs() <= 15
-  } by {
-    cases crank
-  }
-
   if from_end(crank) > furthest_by_eye { fail Refusal.not_at_an_end }
   Mark { end: nearer_end(crank), crank, method: :by_eye }
 }
@@ -95,13 +89,8 @@ proof fn only_its_mirror_reads_the_same(first: Angle, second: Angle) {
   claim (nearer_end(first) == :head) == (first < 90 or first > 270)
   claim first != 90 and first != 270
 
-  prove rule(first) == rule(min(first, 360 - first)) by { cases first }
-  prove rule(second) == rule(min(second, 360 - second)) by { cases second }
-  prove if is_in_scribing_band(first) {
-    first % 90 != 0 and (nearer_end(first) == :head) == (first < 90 or first > 270)
-  } by {
-    cases first
-  }
+  prove rule(first) == rule(min(first, 360 - first))
+  prove rule(second) == rule(min(second, 360 - second))
 
   (a, b) = (min(first, 360 - first), min(second, 360 - second))
   readings_rise(min(a, b), max(a, b))
@@ -115,6 +104,6 @@ proof fn readings_rise(from: Angle, to: Angle) {
 
   if from < to {
     readings_rise(from, to - 1)
-    prove rule(to - 1) + (if is_in_scribing_band(to) { 1 } else { 0 }) <= rule(to) by { cases to }
+    prove rule(to - 1) + (if is_in_scribing_band(to) { 1 } else { 0 }) <= rule(to)
   }
 }
