@@ -178,7 +178,16 @@ test "the debrief says which side of dead center a mark is" {
   )
 }
 
+fn wheel_as_a_run_starts(key: Str) -> Text {
+  tab = open_tab("/")
+  start_a_run(tab)
+  tab.press(key)
+  wheel(tab)
+}
+
+// The playback would put a turned wheel straight back, so the start of a run is tried too.
 test "a key can't turn the wheel while the air is on" {
+  expect wheel_as_a_run_starts("shift+left") == wheel_as_a_run_starts("x")
   tab = open_tab("/")
   start_a_run(tab)
   wait(2s)
