@@ -18,38 +18,53 @@ It's written in Stet, whose pages are experimental. It has been tried only in Ch
 ## Choices that the brief left open
 
 - An engine passes when each lead is in the job's range, both ports are opening as the wheel goes forward, and the two leads are close enough to each other. It's judged on what a gauge reads to 0.01 mm at the true dead centers, wherever your marks are. The run on air illustrates that verdict, and doesn't decide it.
+- Readings from a mark that's a little off can pass and yet average very near a limit. The notebook leaves those alone, and doesn't call them late or early.
 - The eccentric works in a slotted yoke. With the more usual strap and swinging rod, turning the eccentric also shifts the balance a little, so on a real engine expect to go round twice.
 - The run's pressures and speeds come from a simple model with made-up constants. They show what a fault does, and don't predict any real engine.
 
 ## The rules, and how they're checked
 
+The proofs are about the files in rules/, and say nothing of a call that panics. What the page draws and says, and which function each control calls, is only tested.
+
 **Valve and piston positions always follow from the linkage.** Neither is stored: both are worked out from the crank's angle and the two adjustments.
-- Proved: the connecting rod keeps its length to a micrometer, the piston reaches its ends only at the two dead centers, and the valve swings evenly about a middle that only the rod sets. No port is open to the air and the exhaust at once, and the two ends never take air together.
-- Only tested: that the table of sines is right, that both positions match the textbook's formulas, and that the drawing puts the parts there.
+- Proved: the table of sines goes once round a circle by steps of a degree, to within its rounding. The crank pin and the eccentric's center are at their own throws and angles, the connecting rod keeps its length, and the valve follows the eccentric's center, each to a micrometer.
+- Proved: the piston reaches its ends only at the two dead centers. The valve travels 10 mm, evenly about a middle that only the rod sets, and advancing the eccentric makes it do everything just that much sooner. No port is open to the air and the exhaust at once, and the two ends never take air together.
+- Only tested: the engine's other dimensions, that both positions match the textbook's formulas, and that the drawing puts the parts there.
 
 **A full turn in whole degrees returns them exactly.**
 - Proved: turns add up without error, any number of full turns gives the same two positions, and turning changes nothing but the crank's angle.
-- Only tested: turning a drag or a key into degrees.
+- Only tested: turning a drag or a key into degrees, and that a drag right round comes back exactly.
 
 **Unequal openings and wrong timing are diagnosed separately.**
-- Proved: the finding about the openings is the same at every angle of the eccentric, and the finding about the timing is the same at every length of the rod. The openings are called unequal just when they differ by more than the limit. An engine that fails always has a fault named. The notebook's advice never moves a part for the other's fault.
-- Only tested: telling late, early and reversed timing apart, the size of the advice, and the words on the page. From each of the 21,960 settings, two rounds of advice on true readings pass each job.
+- Proved: the finding about the openings is the same at every angle of the eccentric, and the finding about the timing is the same at every length of the rod. The openings are called unequal just when they differ by more than the limit, and the end that's called wider is the one that the rod favors.
+- Proved: the timing is called *reversed* just when the eccentric doesn't lead the crank. In each of the five jobs, a *late* eccentric is behind every angle that can pass, an *early* one is ahead of them all, and one that's on time passes once the rod is right.
+- Proved: the notebook's advice never moves a part for the other's fault, and moves nothing if the readings pass. From true readings, one move puts an unequal rod exactly right.
+- Only tested: which way and how far the advice turns the eccentric. From each of the 21,960 settings, two rounds of advice on true readings pass each job.
 
 **The engine passes only when both ends meet the job's limits.**
-- Proved: it passes just when both true leads are in range, opening, and close enough. Each job has a setting that passes.
-- Only tested: that the page shows and remembers a pass only for the engine that earned it, and that every passing setting runs forward with an even beat.
+- Proved: it passes just when both true leads are in range, opening, and close enough. In each of the five jobs, it passes just when neither fault is named, and some setting does pass. That isn't so for all limits, so a new job has to be proved again.
+- Only tested: the figures in each job's limits, and that every passing setting runs forward with an even beat.
+
+**A pass is shown and saved only for the engine and the setting that earned it.** A pass that has been saved stays, whatever is done to the engine later.
+- Proved: a run is judged by its own engine's limits. It's said to speak for the bench only if that has the same engine, set the same way. Entering a run in the list of passes adds its own job just if it passed, and changes no other job's entry.
+- Checked by the compiler: no handler writes to the browser's storage except through `logbook.record`.
+- Only tested: that `logbook.record` saves just that list, and is called when a run ends or is cut short. After every event in every page test, any debrief that's showing is checked against the bench, and so is any run that's under way. Saves from two tabs within a few milliseconds of each other could lose one pass.
+
+**A limp is put down to its cause.**
+- Proved: a limp that's put down to the rod goes when the rod is put right. That holds because the debrief makes a second run with a right rod. If that one doesn't run forward evenly, the timing shares the blame. The rod is given a part just when the finding about the openings favors the strong end.
+- Only tested, at every setting: no run panics, a limp that's put down to the timing is from late timing and goes when the eccentric is put right, the timing shares the blame only when it's wrong, and an engine that keeps going runs backward just when it's reversed.
+- The run itself, and so whether there's a limp at all, is only tested. So are the valve events and the charts. The tests check that the sound plays without an error, but not how it sounds.
 
 **What you measure can be trusted.**
-- Proved: any pair of scribes that's accepted gives the exact dead center. A lead that the bench calls current is what the gauge would read at that mark, as the engine is now set.
-- Only tested: that good scribes are accepted, that a reading appears once it's taken, and the notebook's table.
-
-The run on air, the valve events and the charts are only tested. The tests check that the sound plays without an error, but not how it sounds.
+- Proved: a first scribe is accepted just when it's in the band, and a second just when it's at another place with the same reading. The bench then keeps the exact dead center, for the end that the piston is near, and leaves the other end's mark alone. A mark by eye is where the wheel stands, within 15° of its dead center. A refusal changes nothing.
+- Proved: measuring at a mark always gives a lead, and loses no earlier reading. A lead that the bench calls current is what the gauge would read at that mark, as the engine is now set. With both ends scribed, those are the leads that the engine is judged on. Each figure in the notebook is what the gauge would read at that end's present mark, with that line's setting.
+- Only tested: that the rule reads the piston's place, that every first scribe has a partner, and that the notebook lists all of its readings in order.
 
 ## The code
 
 | In site/src | |
 |-|-|
-| rules/ | The linkage, the verdict, the bench and the run on air, with their claims. There are no vars or views here. |
+| rules/ | The linkage, the verdict, the bench, the run on air and whose pass it is, with their claims. There are no vars or views here. |
 | workshop.stet | The page's state, and what a person can do to it |
 | logbook.stet, sound.stet | The saved passes, and the exhaust's puff |
 | app.stet, views/ | What's drawn |
