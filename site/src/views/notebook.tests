@@ -1,5 +1,7 @@
 import test_tabs { css, open_tab }
-import ../helpers { measure_both_ends, open_and_measure, scribe_both_ends, text, turn_to }
+import ../helpers {
+  cure_the_limp, measure_both_ends, open_and_measure, scribe_both_ends, text, turn_to,
+}
 
 with test_tabs
 
@@ -90,4 +92,19 @@ test "the notebook says that the contrary engine's ports are closing" {
   tab.click("What do the readings say?")
   expect text(tab, "#eccentric-advice")
     == "The valve is moving to close when it should be opening. Turn the eccentric to −107°."
+}
+
+test "a part that has been moved since it was found right is sent back, and not left alone" {
+  tab = open_and_measure()
+  cure_the_limp(tab)
+  measure_both_ends(tab)
+  tab.click("What do the readings say?")
+  expect text(tab, "#rod-advice") == "The leads differ by 0.00 mm, so leave the rod alone."
+  tab.click("Advance the eccentric 10°")
+  expect text(tab, "#rod-advice") == "The leads differ by 0.00 mm, so leave the rod alone."
+  expect text(tab, "#eccentric-advice")
+    == "They average 0.44 mm, so the eccentric was right. Turn it back to 0°."
+  tab.click("Shorten the rod 0.25 mm")
+  expect text(tab, "#rod-advice")
+    == "The leads differ by 0.00 mm, so the rod was right. Move it back to +0.80 mm."
 }
