@@ -1,7 +1,13 @@
-// Sorts a bench's readings into lines, one for each setting that was measured.
+// Sorts a bench's readings into lines, one for each setting that was measured, and says what
+// they call for.
+import ./advice { advise, timing_to_cure }
+import ./angle { Angle, turned }
 import ./bench { Bench }
+import ./jobs { a_pass_has_no_fault }
 import ./linkage { End, Setting }
-import ./verdict { Leads, Reading, gauge }
+import ./verdict {
+  Leads, Reading, balance_ignores_the_eccentric, gauge, judge, leads, timing_ignores_the_rod,
+}
 
 pub data Line { setting: Setting, head: Reading? = none, crank: Reading? = none }
 
@@ -42,7 +48,38 @@ pub fn working_pair(bench: Bench) -> (Setting, Leads)? {
 
   claim if bench.measured_leads() is some(pair) { result == some((bench.setting, pair)) }
 
-  if bench.measured_leads() is some(leads) { return (bench.setting, leads) }
+  if bench.measured_leads() is some(pair) { return (bench.setting, pair) }
   line = try lines(bench).last_where(line => line.leads() is not none)
   (line.setting, try line.leads())
+}
+
+// A pair of readings, and where they say to put each part. That's none for one that can stay where
+// it is now.
+pub data Plan { leads: Leads, rod: Int?, eccentric: Angle? }
+
+pub fn plan_for(bench: Bench) -> Plan? {
+  claim result?.leads == working_pair(bench).map(pair => pair.1)
+
+  // With both ends scribed, a part is left alone only if it's right as the engine is now set,
+  // however old the readings are.
+  spec are_scribed = bench.mark(:head)?.method == :scribed and bench.mark(:crank)?.method == :scribed
+  spec now = judge(leads(bench.setting), bench.engine.job.limits)
+  claim if are_scribed and result is some(plan) {
+    (plan.rod is not none or now.balance == :equal)
+      and (plan.eccentric is not none or now.timing == :on_time)
+  }
+
+  (measured, pair) = try working_pair(bench)
+  limits = bench.engine.job.limits
+  advice = advise(pair, limits)
+  is_equal = judge(pair, limits).balance == :equal
+  is_on_time = timing_to_cure(pair, limits) == :on_time
+  proof a_pass_has_no_fault(bench.engine.job, measured)
+  proof balance_ignores_the_eccentric(measured, bench.setting.eccentric, limits)
+  proof timing_ignores_the_rod(measured, bench.setting.rod, limits)
+  Plan {
+    leads: pair,
+    rod: if is_equal { none } else { measured.rod + advice.rod },
+    eccentric: if is_on_time { none } else { turned(measured.eccentric, advice.eccentric) },
+  }
 }

@@ -1,12 +1,12 @@
 // The readings so far, and what to make of them.
 import fields
 import extra/data_table
-import ../rules/advice { advise, timing_to_cure }
-import ../rules/angle { shortest_turn, turned }
+import ../rules/advice { timing_to_cure }
+import ../rules/angle { shortest_turn }
 import ../rules/bench { Bench }
 import ../rules/linkage { Setting }
-import ../rules/notebook { Line, lines, working_pair }
-import ../rules/verdict { Leads, Reading, judge }
+import ../rules/notebook { Line, Plan, lines, plan_for }
+import ../rules/verdict { Reading }
 import ./figures { changes, degrees, hundredths, rod_length }
 
 data Row { rod: Text, eccentric: Text, head: Text, crank: Text }
@@ -39,43 +39,41 @@ pub view Notebook(bench: Bench) {
       <data_table.Table table={@table} label="Readings" cards={false} style.max-height="14rem"/>
       if @table.page_count > 1 { <data_table.Footer table={@table}/> }
     }
-    if working_pair(bench) is some((setting, leads)) {
+    if plan_for(bench) is some(plan) {
       <details>
         <summary>"What do the readings say?"</summary>
-        <Working bench={bench} setting={setting} leads={leads}/>
+        <Working bench={bench} plan={plan}/>
       </details>
     }
   </section>
 }
 
 // The targets are given as the adjusters show them, so they stay put while those are being moved.
-view Working(bench: Bench, setting: Setting, leads: Leads) {
+view Working(bench: Bench, plan: Plan) {
+  live leads = plan.leads
   live limits = bench.engine.job.limits
-  live balance = judge(leads, @limits).balance
-  live timing = timing_to_cure(leads, @limits)
-  live advice = advise(leads, @limits)
   live found = bench.engine.setting
-  live rod = rod_length(setting.rod + @advice.rod - @found.rod, plus: "+")
-  live turn = shortest_turn(@found.eccentric, turned(setting.eccentric, @advice.eccentric))
-  live average = hundredths((leads.head.gap + leads.crank.gap) / 2)
+  live average = hundredths((@leads.head.gap + @leads.crank.gap) / 2)
 
   <p id="rod-advice">
-    "The leads differ by {hundredths((leads.head.gap - leads.crank.gap).abs())}"
-    if @balance == :equal {
-      ", so leave the rod alone."
+    "The leads differ by {hundredths((@leads.head.gap - @leads.crank.gap).abs())}"
+    if plan.rod is some(rod) {
+      ". Move the rod by half of that, " <b>"to {rod_length(rod - @found.rod, plus: "+")}"</b> "."
     } else {
-      ". Move the rod by half of that, " <b>"to {@rod}"</b> "."
+      ", so leave the rod alone."
     }
   </p>
   <p id="eccentric-advice">
-    match @timing {
-      :on_time => "They average {@average}, so leave the eccentric alone."
-      :late => "They average {@average}, which is late. "
-      :early => "They average {@average}, which is early. "
-      :reversed => "The valve is moving to close when it should be opening. "
-    }
-    if @timing != :on_time {
-      "Turn the eccentric " <b>"to {degrees(@turn, plus: "+")}"</b> "."
+    if plan.eccentric is some(eccentric) {
+      match timing_to_cure(@leads, @limits) {
+        :on_time => "They average {@average}. Turn the eccentric "
+        :late => "They average {@average}, which is late. Turn the eccentric "
+        :early => "They average {@average}, which is early. Turn the eccentric "
+        :reversed => "The valve is moving to close when it should be opening. Turn the eccentric "
+      }
+      <b>"to {degrees(shortest_turn(@found.eccentric, eccentric), plus: "+")}"</b> "."
+    } else {
+      "They average {@average}, so leave the eccentric alone."
     }
   </p>
 }
