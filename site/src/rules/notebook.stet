@@ -62,7 +62,8 @@ pub fn plan_for(bench: Bench) -> Plan? {
 
   // With both ends scribed, a part is left alone only if it's right as the engine is now set,
   // however old the readings are.
-  spec are_scribed = bench.mark(:head)?.method == :scribed and bench.mark(:crank)?.method == :scribed
+  spec are_scribed =
+    bench.mark(:head)?.method == :scribed and bench.mark(:crank)?.method == :scribed
   spec now = judge(leads(bench.setting), bench.engine.job.limits)
   claim if are_scribed and result is some(plan) {
     (plan.rod is not none or now.balance == :equal)
@@ -72,14 +73,19 @@ pub fn plan_for(bench: Bench) -> Plan? {
   (measured, pair) = try working_pair(bench)
   limits = bench.engine.job.limits
   advice = advise(pair, limits)
-  is_equal = judge(pair, limits).balance == :equal
-  is_on_time = timing_to_cure(pair, limits) == :on_time
+  rod = measured.rod + advice.rod
+  eccentric = turned(measured.eccentric, advice.eccentric)
+
+  // A part that was right when it was measured may have been moved since.
+  rod_stays = judge(pair, limits).balance == :equal and bench.setting.rod == rod
+  eccentric_stays =
+    timing_to_cure(pair, limits) == :on_time and bench.setting.eccentric == eccentric
   proof a_pass_has_no_fault(bench.engine.job, measured)
   proof balance_ignores_the_eccentric(measured, bench.setting.eccentric, limits)
   proof timing_ignores_the_rod(measured, bench.setting.rod, limits)
   Plan {
     leads: pair,
-    rod: if is_equal { none } else { measured.rod + advice.rod },
-    eccentric: if is_on_time { none } else { turned(measured.eccentric, advice.eccentric) },
+    rod: if rod_stays { none } else { rod },
+    eccentric: if eccentric_stays { none } else { eccentric },
   }
 }

@@ -6,7 +6,7 @@ import ../rules/angle { shortest_turn }
 import ../rules/bench { Bench }
 import ../rules/linkage { Setting }
 import ../rules/notebook { Line, Plan, lines, plan_for }
-import ../rules/verdict { Reading }
+import ../rules/verdict { Reading, judge }
 import ./figures { changes, degrees, hundredths, rod_length }
 
 data Row { rod: Text, eccentric: Text, head: Text, crank: Text }
@@ -58,7 +58,12 @@ view Working(bench: Bench, plan: Plan) {
   <p id="rod-advice">
     "The leads differ by {hundredths((@leads.head.gap - @leads.crank.gap).abs())}"
     if plan.rod is some(rod) {
-      ". Move the rod by half of that, " <b>"to {rod_length(rod - @found.rod, plus: "+")}"</b> "."
+      if judge(@leads, @limits).balance == :equal {
+        ", so the rod was right. Move it back "
+      } else {
+        ". Move the rod by half of that, "
+      }
+      <b>"to {rod_length(rod - @found.rod, plus: "+")}"</b> "."
     } else {
       ", so leave the rod alone."
     }
@@ -66,7 +71,7 @@ view Working(bench: Bench, plan: Plan) {
   <p id="eccentric-advice">
     if plan.eccentric is some(eccentric) {
       match timing_to_cure(@leads, @limits) {
-        :on_time => "They average {@average}. Turn the eccentric "
+        :on_time => "They average {@average}, so the eccentric was right. Turn it back "
         :late => "They average {@average}, which is late. Turn the eccentric "
         :early => "They average {@average}, which is early. Turn the eccentric "
         :reversed => "The valve is moving to close when it should be opening. Turn the eccentric "
