@@ -37,3 +37,9 @@ test "no setting turns the wheel more than a degree in a step" (setting: Setting
     expect (progress[ms + 1] - progress[ms]).abs() <= steps_per_ms
   }
 }
+
+test "a reversed engine runs though both of its ports are shut where it's started" {
+  setting = Setting { rod: 0, eccentric: 206 }
+  for end in End.all { expect openings(setting, starting_crank, end).admission == 0 }
+  expect run_on_air(setting).gait == :backward
+}
