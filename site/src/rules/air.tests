@@ -1,3 +1,5 @@
+import ./helpers { every_setting }
+
 const well_set = Setting { rod: 0, eccentric: 126 }
 
 test "the speed that's reported is the speed at which the wheel is shown to turn" {
@@ -42,4 +44,20 @@ test "a reversed engine runs though both of its ports are shut where it's starte
   setting = Setting { rod: 0, eccentric: 206 }
   for end in End.all { expect openings(setting, starting_crank, end).admission == 0 }
   expect run_on_air(setting).gait == :backward
+}
+
+// The linkage is the same upside down, so mirroring the eccentric mirrors the way that it runs.
+// Only the start differs, which can decide it for an engine that can barely get round.
+test "at every setting, an engine that runs well also runs with its eccentric mirrored" {
+  set_time_limit(120s)
+  var seen = 0
+  for setting in every_setting() {
+    run = run_on_air(setting)
+    if run.gait == :stalled or run.last_turn.any(sample => sample.rpm < 15.0) { continue }
+    mirrored = run_on_air(Setting { ..setting, eccentric: turned(0, -setting.eccentric) })
+    expect mirrored.gait == if run.gait == :forward { Gait.backward } else { Gait.forward }
+    seen += 1
+  }
+
+  expect seen > 5_000
 }
