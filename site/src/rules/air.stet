@@ -80,8 +80,9 @@ pub fn run_on_air(setting: Setting) -> Run {
   leverages = every_angle.map(leverage)
   var head = Chamber(setting, :head), crank_end = Chamber(setting, :crank)
 
-  // A hand helps the wheel whichever way the air wants it to go.
-  wants_to_go_back = openings(setting, starting_crank, :crank).admission > 0
+  // A hand helps the wheel the way that the eccentric leads. The ports don't always show which way
+  // that is, since both may be shut here.
+  wants_to_go_back = setting.eccentric >= 180
   var radians = 0.0, speed = if wants_to_go_back { -flick } else { flick }
   var progress = List<Int>(), last_turn = List.filled(360, Sample {})
   for step in 0..=run_ms * steps_per_ms {
