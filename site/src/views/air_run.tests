@@ -198,3 +198,15 @@ test "a key can't turn the wheel while the air is on" {
   tab.press("shift+right")
   expect wheel(tab) != running_at
 }
+
+// At 130° with the rod 1.5 mm long, the wheel stops after two turns, and kicks back some 100°.
+test "an engine that's seen to stop isn't said to run" {
+  tab = open_tab("/")
+  tab.click("The sluggard")
+  tab.click("2. Set the valve")
+  for _ in 0..6 { tab.click("Lengthen the rod 0.25 mm") }
+  for _ in 0..2 { tab.click("Advance the eccentric 10°") }
+  for _ in 0..2 { tab.click("Advance the eccentric 1°") }
+  run_on_air(tab)
+  expect text(tab, "#beat").starts_with("It won't keep going.")
+}
