@@ -131,10 +131,10 @@ fn log_result() {
   if @trial is some(ended) { logbook.record(ended) }
 }
 
-// Plays a run back, slowing to a halt at its end. A stalled engine is soon given up on.
+// Plays a run back, slowing to a halt at its end.
 fn play(started: Debrief) {
   run = started.run
-  length = F64(if run.gait == :stalled { 2_500 } else { run_ms })
+  length = F64(run.shown_ms)
   var played = 0.0, last_frame = await Window.next_frame()
   while played < length {
     now = await Window.next_frame()

@@ -36,6 +36,8 @@ pub data Run {
   // The whole degrees turned by each millisecond.
   progress: List<Int>,
   gait: Gait,
+  // How much of the run is played back. A stalled engine is soon given up on.
+  shown_ms: Int,
   // There's a sample for each angle. They make up a steady turn unless the engine stalled.
   last_turn: List<Sample>,
 }
@@ -100,7 +102,8 @@ pub fn run_on_air(setting: Setting) -> Run {
     radians += speed * step_seconds
   }
 
-  Run { gait: gait_of(progress), progress, last_turn }
+  gait = gait_of(progress)
+  Run { progress, gait, shown_ms: if gait == :stalled { 2_500 } else { run_ms }, last_turn }
 }
 
 // An engine is running if it made a full turn in the last three seconds.

@@ -61,3 +61,34 @@ test "at every setting, an engine that runs well also runs with its eccentric mi
 
   expect seen > 5_000
 }
+
+test "at every setting, what's said of a run is what its wheel is seen to do" {
+  set_time_limit(120s)
+  rod = each(-30..=30)
+  var gaits = List<Gait>()
+  for eccentric in every_angle {
+    run = run_on_air(Setting { rod, eccentric })
+    if gaits.last() != run.gait { gaits.push(run.gait) }
+    way = run.progress[10].sign()
+    shown = run.progress[..=run.shown_ms].map(degrees => way * degrees)
+    if run.gait == :stalled {
+      expect pauses(shown)
+    } else {
+      expect (run.gait == :forward) == (way > 0) and shown == shown.sorted()
+      turn_began = shown.find_last_where(it => it <= shown[run_ms] - 360) else panic("no turn")
+      expect (60_000 / (run_ms - turn_began) - run.rpm()).abs() <= 1
+    }
+  }
+
+  // No engine stalls between two angles of its eccentric at which it runs the same way.
+  expect gaits == [:stalled, :forward, :stalled, :backward, :stalled]
+}
+
+// Whether the wheel gets no further for a tenth of a second.
+fn pauses(progress: [Int]) -> Bool {
+  for ms in 100..progress.size {
+    if progress[ms] <= progress[ms - 100] { return true }
+  }
+
+  false
+}
