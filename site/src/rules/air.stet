@@ -84,8 +84,9 @@ pub fn run_on_air(setting: Setting) -> Run {
 
   // A hand helps the wheel the way that the eccentric leads. The ports don't always show which way
   // that is, since both may be shut here.
-  wants_to_go_back = setting.eccentric >= 180
-  var radians = 0.0, speed = if wants_to_go_back { -flick } else { flick }
+  way = if setting.eccentric < 180 { 1.0 } else { -1.0 }
+  var radians = 0.0, speed = way * flick
+  var stopped_at: Int? = none
   var progress = List<Int>(), last_turn = List.filled(360, Sample {})
   for step in 0..=run_ms * steps_per_ms {
     degrees = radians.to_degrees().round().to_int() else panic("drag limits the speed")
@@ -100,26 +101,27 @@ pub fn run_on_air(setting: Setting) -> Run {
     last_turn[crank] = sample
     speed = next_speed(speed, (sample.head - sample.crank) * leverages[crank])
     radians += speed * step_seconds
+    if stopped_at is none and way * speed <= 0.0 { stopped_at = step / steps_per_ms }
   }
 
-  gait = gait_of(progress)
-  Run { progress, gait, shown_ms: if gait == :stalled { 2_500 } else { run_ms }, last_turn }
-}
+  // An engine that has stopped once has stalled, even if it kicks back and then lurches on.
+  if stopped_at is some(ms) {
+    return Run { progress, gait: :stalled, shown_ms: min(ms + 1_000, run_ms), last_turn }
+  }
 
-// An engine is running if it made a full turn in the last three seconds.
-fn gait_of(progress: [Int]) -> Gait {
-  lately = progress[run_ms] - progress[run_ms - 3_000]
-  if lately >= 360 { :forward } else if lately <= -360 { :backward } else { :stalled }
+  Run { progress, gait: if way > 0.0 { :forward } else { :backward }, shown_ms: run_ms, last_turn }
 }
 
 pub fn Run.crank_at(self, ms: Int) -> Angle {
   turned(starting_crank, @progress[ms.clamp(0, run_ms)])
 }
 
-// The average speed over the last turn, which comes from the time that each degree took.
+// The average speed over the last turn.
 pub fn Run.rpm(self) -> Int {
   if @gait == :stalled { return 0 }
-  (360.0 / @last_turn.sum(sample => 1.0 / sample.rpm)).round().to_int_clamped(0, 1_000)
+  began = @progress.find_last_where(degrees => (@progress[run_ms] - degrees).abs() >= 360)
+  turn_ms = run_ms - (began else panic("an engine that never stops gets round"))
+  (60_000 + turn_ms / 2) / turn_ms
 }
 
 // The work that an end's air does in a forward turn, which is the area of its indicator diagram.
