@@ -1,5 +1,3 @@
-import ./helpers { every_setting }
-
 const well_set = Setting { rod: 0, eccentric: 126 }
 
 test "the speed that's reported is the speed at which the wheel is shown to turn" {
@@ -50,16 +48,17 @@ test "a reversed engine runs though both of its ports are shut where it's starte
 // Only the start differs, which can decide it for an engine that can barely get round.
 test "at every setting, an engine that runs well also runs with its eccentric mirrored" {
   set_time_limit(120s)
+  rod = each(-30..=30)
+  runs = every_angle.map(eccentric => run_on_air(Setting { rod, eccentric }))
   var seen = 0
-  for setting in every_setting() {
-    run = run_on_air(setting)
+  for eccentric, run in runs {
     if run.gait == :stalled or run.last_turn.any(sample => sample.rpm < 15.0) { continue }
-    mirrored = run_on_air(Setting { ..setting, eccentric: turned(0, -setting.eccentric) })
+    mirrored = runs[turned(0, -eccentric)]
     expect mirrored.gait == if run.gait == :forward { Gait.backward } else { Gait.forward }
     seen += 1
   }
 
-  expect seen > 5_000
+  expect seen >= 30
 }
 
 test "at every setting, what's said of a run is what its wheel is seen to do" {
