@@ -210,3 +210,16 @@ test "an engine that's seen to stop isn't said to run" {
   run_on_air(tab)
   expect text(tab, "#beat").starts_with("It won't keep going.")
 }
+
+// A reversed eccentric takes air for as many degrees as the first engine's, with the same rod.
+test "an engine that limps backward has its limp explained" {
+  tab = open_tab("/")
+  tab.click("The contrary engine")
+  tab.click("2. Set the valve")
+  for _ in 0..16 { tab.click("Shorten the rod 0.05 mm") }
+  run_on_air(tab)
+  expect text(tab, "#beat").starts_with(
+    "It limps backward at 61 rpm. The head end takes air for 141° of each turn and the crank end "
+      + "for only 97°, so the head end does 59% of the work."
+  )
+}
