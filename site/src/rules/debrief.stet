@@ -33,6 +33,14 @@ pub fn Debrief.new(setting: Setting, limits: Limits) -> Debrief {
     }
   }
 
+  // Whenever the engine keeps going, an end that does too much of the work is named in a limp.
+  claim (result.beat == :stalled) == (result.run.gait == :stalled)
+  claim if result.run.gait != :stalled {
+    (result.beat is :limp(_, _)) == any end: End { result.run.share(end) >= limping_share }
+  }
+
+  claim if result.beat is :limp(strong, _) { result.run.share(strong) >= limping_share }
+
   found = leads(setting)
   verdict = judge(found, limits)
   run = run_on_air(setting)
