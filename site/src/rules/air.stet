@@ -132,7 +132,8 @@ fn Run.work(self, end: End) -> F64 {
   })
 }
 
-// The percentage of the work that an end does. The two shares make 100.
+// The percentage of the work that an end does, whichever way the engine runs. The two shares make
+// 100.
 pub fn Run.share(self, end: End) -> Int {
   head = (100.0 * @work(:head) / (@work(:head) + @work(:crank))).round().to_int_clamped(0, 100)
   if end == :head { head } else { 100 - head }

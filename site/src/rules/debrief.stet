@@ -10,7 +10,9 @@ const limping_share = 54
 
 // With `both`, the rod favors the strong end, but righting it wouldn't give an even beat.
 pub type Cause = rod | timing | both
-pub type Beat = even | limp(strong: End, cause: Cause) | backward | stalled
+
+// An engine has a beat whichever way it runs.
+pub type Beat = even | limp(strong: End, cause: Cause) | stalled
 
 pub type Debrief {
   pub readonly setting: Setting,
@@ -51,13 +53,12 @@ fn strong_end(run: Run) -> End? { End.all.first_where(end => run.share(end) >= l
 
 fn beat_of(run: Run, setting: Setting, verdict: Verdict) -> Beat {
   if run.gait == :stalled { return :stalled }
-  if run.gait == :backward { return :backward }
   strong = strong_end(run) else return :even
   if verdict.balance != :wider_at(strong) { return :limp(strong, :timing) }
 
   // Late timing makes a limp of its own, so the rod is blamed alone only if a second run clears it.
   righted = run_on_air(Setting { ..setting, rod: 0 })
-  :limp(strong, if righted.gait == :forward and strong_end(righted) is none { :rod } else { :both })
+  :limp(strong, if righted.gait != :stalled and strong_end(righted) is none { :rod } else { :both })
 }
 
 // These say nothing of a run that panics. A test runs every setting, and none does.

@@ -1,22 +1,36 @@
+import ./air { Gait }
 import ./angle { every_angle, turned }
 import ./helpers { every_setting }
 import ./jobs { Job, engine_for }
 import ./ports { cycle }
+import ./verdict { Timing }
 
-fn beat_as_found(job: Job) -> Beat { Debrief(engine_for(job, 0).setting, job.limits).beat }
+fn goes(setting: Setting, job: Job) -> (Gait, Beat) {
+  debrief = Debrief(setting, job.limits)
+  (debrief.run.gait, debrief.beat)
+}
+
+fn as_found(job: Job) -> (Gait, Beat) { goes(engine_for(job, 0).setting, job) }
 
 test "each engine first runs as its story says" {
-  expect beat_as_found(:limp) == :limp(:head, :rod)
-  expect beat_as_found(:sluggard) == :even
-  expect beat_as_found(:fresh) == :limp(:crank, :rod)
-  expect beat_as_found(:contrary) == :backward
+  expect as_found(:limp) == (:forward, :limp(:head, :rod))
+  expect as_found(:sluggard) == (:forward, :even)
+  expect as_found(:fresh) == (:forward, :limp(:crank, :rod))
+  expect as_found(:contrary) == (:backward, :even)
 }
 
 test "every setting that passes runs forward with an even beat" {
   job = each(Job.limp, Job.fresh, Job.show)
   passing = every_setting().filter(setting => judge(leads(setting), job.limits).passes)
   expect not passing.is_empty()
-  for setting in passing { expect Debrief(setting, job.limits).beat == :even }
+  for setting in passing { expect goes(setting, job) == (:forward, :even) }
+}
+
+// An engine that runs backward is early or late just as its mirror image would be going forward.
+fn timing_as_it_runs(debrief: Debrief) -> Timing {
+  if debrief.run.gait == :forward { return debrief.verdict.timing }
+  mirrored = Setting { ..debrief.setting, eccentric: turned(0, -debrief.setting.eccentric) }
+  judge(leads(mirrored), debrief.limits).timing
 }
 
 // The page says that such a limp comes from late timing, and favors the crank end.
@@ -27,7 +41,7 @@ test "a limp that isn't the rod's comes only with late timing" {
     for rod in [-8, -4, -1, 0, 1, 4] {
       debrief = Debrief(Setting { rod, eccentric }, Job.limp.limits)
       :limp(strong, :timing) = debrief.beat else continue
-      expect debrief.verdict.timing == :late and strong == :crank
+      expect timing_as_it_runs(debrief) == :late and strong == :crank
       seen += 1
     }
   }
@@ -63,14 +77,15 @@ test "at every setting, the beat agrees with the findings" {
   for setting in every_setting().filter(it => it.eccentric % 4 == quarter) {
     for job in if setting.rod.abs() == 1 { [Job.limp, Job.show][..] } else { [Job.limp][..] } {
       debrief = Debrief(setting, job.limits)
-      timing = debrief.verdict.timing
-      if debrief.beat != :stalled { expect (debrief.beat == :backward) == (timing == :reversed) }
+      if debrief.beat == :stalled { continue }
+      expect (debrief.run.gait == :backward) == (debrief.verdict.timing == :reversed)
       :limp(strong, cause) = debrief.beat else continue
+      timing = timing_as_it_runs(debrief)
       limps += 1
       if cause == :both { expect timing is :late | :early }
       if cause == :timing {
         expect timing == :late and strong == :crank
-        expect Debrief(Setting { ..setting, eccentric: 126 }, job.limits).beat == :even
+        expect goes(Setting { ..setting, eccentric: 126 }, job) == (:forward, :even)
       } else {
         expect cycle(setting, strong).admission.degrees()
           > cycle(setting, strong.other()).admission.degrees()

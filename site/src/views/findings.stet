@@ -8,14 +8,16 @@ import ./figures { hundredths }
 
 pub fn beat_story(debrief: Debrief) -> Text {
   rpm = debrief.run.rpm()
+  is_backward = debrief.run.gait == :backward
+  limps = "It limps {if is_backward { "backward " } else { "" }}at {rpm} rpm."
   match debrief.beat {
     :stalled =>
       "It won't keep going. The air doesn't carry the piston through both ends of its stroke."
-    :backward => "It runs backward, at {rpm} rpm."
+    :even if is_backward => "It runs backward, at {rpm} rpm."
     :even => "It runs at {rpm} rpm with an even beat.{even_but(debrief)}"
-    :limp(strong, :rod) => "It limps at {rpm} rpm. " + limp_from_rod(debrief, strong)
-    :limp(strong, :timing) => "It limps at {rpm} rpm. " + limp_from_timing(debrief, strong)
-    :limp(strong, :both) => "It limps at {rpm} rpm. {limp_from_rod(debrief, strong)} "
+    :limp(strong, :rod) => "{limps} {limp_from_rod(debrief, strong)}"
+    :limp(strong, :timing) => "{limps} {limp_from_timing(debrief, strong)}"
+    :limp(strong, :both) => "{limps} {limp_from_rod(debrief, strong)} "
       + "But the timing is so far out that the rod alone won't give it an even beat."
   }
 }
