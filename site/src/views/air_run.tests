@@ -223,3 +223,15 @@ test "an engine that limps backward has its limp explained" {
       + "for only 97°, so the head end does 59% of the work."
   )
 }
+
+// With the rod 0.4 mm short and the eccentric 3° on, the head end's puff is 1.7 times the other's.
+test "a big puff and a little one aren't called too alike to hear" {
+  tab = open_tab("/")
+  tab.click("2. Set the valve")
+  for _ in 0..8 { tab.click("Lengthen the rod 0.05 mm") }
+  for _ in 0..3 { tab.click("Advance the eccentric 1°") }
+  run_on_air(tab)
+  expect text(tab, "#beat").ends_with(
+    "The openings differ, so one puff may be louder, but both ends do nearly the same work."
+  )
+}
