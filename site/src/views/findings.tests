@@ -1,0 +1,20 @@
+import ../rules/angle { every_angle, turned }
+import ../rules/jobs { Job }
+import ../rules/linkage { Setting }
+
+test "at every setting, the debrief owns up to a puff that's half as strong again as the other" {
+  set_time_limit(120s)
+  rod = each(-30..=30)
+  for eccentric in every_angle {
+    debrief = Debrief(Setting { rod, eccentric }, Job.limp.limits)
+    if debrief.beat != :even { continue }
+    way = if debrief.run.gait == :forward { 1 } else { -1 }
+    puffs = End.all
+      .flat_map(
+        end => every_angle.filter_map(crank => debrief.puff(end, crank, turned(crank, way)))
+      )
+      .sorted_by(strength => strength)
+    expect puffs.size == 2
+    if puffs[1] > 1.5 * puffs[0] { expect beat_story(debrief).contains("louder") }
+  }
+}
