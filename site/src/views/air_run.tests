@@ -154,7 +154,7 @@ test "a pass is offered only when both leads are in range and close enough" {
   expect tab.is_visible("Back to the valve") != passes
   expect text(tab, ".finding.good b")
     == if passes { "Openings: equal|Timing: right" } else { "Timing: right" }
-  expect text(tab, "#beat").ends_with("The openings differ, though too little to hear.") != passes
+  expect text(tab, "#beat").ends_with("but both ends do nearly the same work.") != passes
 }
 
 test "an even beat with late timing isn't a pass" {

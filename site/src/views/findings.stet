@@ -13,7 +13,7 @@ pub fn beat_story(debrief: Debrief) -> Text {
   match debrief.beat {
     :stalled =>
       "It won't keep going. The air doesn't carry the piston through both ends of its stroke."
-    :even if is_backward => "It runs backward, at {rpm} rpm."
+    :even if is_backward => "It runs backward, at {rpm} rpm.{even_but(debrief)}"
     :even => "It runs at {rpm} rpm with an even beat.{even_but(debrief)}"
     :limp(strong, :rod) => "{limps} {limp_from_rod(debrief, strong)}"
     :limp(strong, :timing) => "{limps} {limp_from_timing(debrief, strong)}"
@@ -23,8 +23,11 @@ pub fn beat_story(debrief: Debrief) -> Text {
 }
 
 fn even_but(debrief: Debrief) -> Str {
-  if debrief.verdict.balance != :equal { return " The openings differ, though too little to hear." }
-  if debrief.verdict.timing != :on_time { return " Wrong timing hurts both strokes alike." }
+  if debrief.verdict.balance != :equal {
+    return " The openings differ, so one puff may be louder, but both ends do nearly the same work."
+  }
+
+  if debrief.verdict.timing is :late | :early { return " Wrong timing hurts both strokes alike." }
   ""
 }
 
