@@ -12,10 +12,16 @@ fn ends(tab: BrowserTab, group: Str, part: Str) -> (F64, F64) {
   (left, left + number(tab.attribute(css("{group} {part}"), "width")))
 }
 
-test "the valve rod reaches its sleeve at its longest" {
+test "at every length, both halves of the valve rod end inside its sleeve" {
   tab = open_tab("/")
   tab.click("The sluggard")
   tab.click("2. Set the valve")
-  for _ in 0..6 { tab.click("Lengthen the rod 0.25 mm") }
-  expect ends(tab, ".valve-rod", ".steel").1 > ends(tab, ".yoke", ".brass").0
+  for _ in 0..6 { tab.click("Shorten the rod 0.25 mm") }
+  for notches in -30..=30 {
+    if notches > -30 { tab.click("Lengthen the rod 0.05 mm") }
+    (from, to) = ends(tab, ".yoke", ".brass")
+    expect from < ends(tab, ".valve-rod", ".steel").1 < to
+    expect from < ends(tab, ".yoke", "rect.steel").0 < to
+    tab.click("Forward 10°")
+  }
 }
