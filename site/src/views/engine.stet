@@ -105,7 +105,7 @@ view ValveGear(bench: Bench) {
   live center = eccentric_center(bench.setting.eccentric, bench.crank)
 
   <g class="valve-rod" transform="translate({mm(valve(bench.setting, bench.crank))} {valve_rod_y})">
-    <rect class="steel" x={cylinder_x + 8.9} y="-1.1" width="55" height="2.2"/>
+    <rect class="steel" x={cylinder_x + 8.9} y="-1.1" width="58" height="2.2"/>
     <rect class="brass" x="-92" y="-2.8" width="3" height="5.6" rx="0.5"/>
   </g>
   <g class="yoke" transform="translate({-mm(@center.along)} 0)">
