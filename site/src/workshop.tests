@@ -1,5 +1,5 @@
-import test_tabs { open_tab }
-import ./helpers { cure_the_limp, open_and_measure, text }
+import test_tabs { BrowserTab, css, open_tab, wait }
+import ./helpers { cure_the_limp, open_and_measure, text, turn_to }
 
 with test_tabs
 
@@ -11,4 +11,73 @@ test "marks, readings and adjustments outlast a reload" {
   expect text(tab, "#rod-change") == "+0.80 mm"
   tab.click("1. Find the ends")
   expect text(tab, ".marks li") == "Head end: 37°, scribed|Crank end: 217°, scribed"
+}
+
+type Deed = scribe(is_past: Bool) | rub_out | by_eye | measure | rod | eccentric | start_over
+type Break = carry_on | reload | other_tab | close_and_reopen
+data Move { deed: Deed, is_on_limp: Bool, then: Break }
+type Moves = List<Move> where it.size <= 8
+
+fn make(tab: BrowserTab, move: Move) {
+  (title, head_end) = if move.is_on_limp { ("The limp", 37) } else { ("The sluggard", 292) }
+  tab.click(title)
+  tab.click(
+    if move.deed is :measure | :rod | :eccentric { "2. Set the valve" } else { "1. Find the ends" }
+  )
+  match move.deed {
+    :scribe(is_past) => {
+      turn_to(tab, head_end + (if is_past { 40 } else { -40 }))
+      tab.click("Scribe the flywheel")
+    }
+    :rub_out => if tab.is_visible("Rub it out") { tab.click("Rub it out") }
+    :by_eye => {
+      turn_to(tab, head_end)
+      if tab.is_visible("Mark by eye") { tab.click("Mark by eye") }
+    }
+    :measure => {
+      turn_to(tab, head_end)
+      tab.press_in("Flywheel", "m")
+    }
+    :rod => tab.click("Lengthen the rod 0.05 mm")
+    :eccentric => tab.click("Advance the eccentric 1°")
+    :start_over => {
+      tab.click("Start this job over")
+      tab.click(css("dialog .danger"))
+    }
+  }
+}
+
+// All that has been made on an engine, as the page shows it.
+fn work_on(tab: BrowserTab, title: Str) -> List<Text> {
+  tab.click(title)
+  tab.click("1. Find the ends")
+  found = text(tab, ".marks li")
+  scribes = "{tab.count(css(".flywheel .scribe"))}"
+  tab.click("2. Set the valve")
+  [found, scribes, text(tab, "output"), text(tab, ".lead b"), text(tab, ".notebook td")]
+}
+
+test "work that's broken off, or moves between tabs, ends as it would in one sitting" (
+  moves: Moves,
+) {
+  set_time_limit(120s)
+  unbroken = open_tab("/", browser: "another")
+  var tab = open_tab("/"), other = open_tab("/")
+  for move in moves {
+    make(unbroken, move)
+    make(tab, move)
+    match move.then {
+      :carry_on => {}
+      :reload => tab.reload()
+      :other_tab => (tab, other) = (other, tab)
+      :close_and_reopen => {
+        tab.close()
+        tab = open_tab("/")
+      }
+    }
+  }
+
+  for title in ["The limp", "The sluggard"] {
+    expect work_on(tab, title) == work_on(unbroken, title)
+  }
 }
