@@ -19,8 +19,8 @@ import ./views/turn_chart { TurnChart }
 import ./views/turning { Turning }
 import ./workshop { Step }
 
-// Nothing is saved but the result of a run.
-claim never uses Storage.set except [logbook.record]
+// Nothing is saved but the result of a run, and the work on the bench.
+claim never uses Storage.set except [logbook.record, workshop.save_bench]
 
 view Page() {
   var listener = shortcuts.Listener()

@@ -1,4 +1,4 @@
-// Which jobs have been passed. It's the only thing that outlasts a reload.
+// Which jobs have been passed.
 import json { Json }
 import storage
 import ./rules/jobs { Job }

@@ -1,4 +1,6 @@
 // The page's state, and everything that a person can do to it.
+import json { Json }
+import storage
 import ./logbook
 import ./rules/air { run_ms, starting_crank }
 import ./rules/angle { Angle, shortest_turn }
@@ -16,12 +18,15 @@ pub table Step | title: Str {
   run          | "Run on air"
 }
 
-pub var step = Step.find
+data Shelf { benches: Map<Job, Bench> = Map() }
+Shelf is Json
 
-pub var bench = new_bench(logbook.first_to_do())
+// Each engine as it was left. Every tab shares it, and it outlasts a reload.
+live shelf = storage.slot("slide-valve-shelf", Shelf {}, on.outside_change: catch_up())
 
-// The engines that have been put aside, each as it was left.
-var shelf = Map<Job, Bench>()
+pub var bench = bench_for(logbook.first_to_do())
+
+pub var step = first_step(@bench)
 
 // Why the last scribe or mark was refused. It lasts until the next thing is done.
 pub var refusal: Refusal? = none
@@ -41,19 +46,44 @@ tested claim if @debrief is some(shown) {
 // An engine can't be adjusted or swapped while it runs.
 tested claim if @is_on_air { @is_trial_current }
 
+// The shelf is never behind the bench, though a turn of the wheel isn't worth a save.
+tested claim if @shelf.value.benches.get(@bench.engine.job) is some(kept) {
+  kept.has_same_work(@bench)
+}
+
 fn new_bench(job: Job) -> Bench { Bench(engine_for(job, Random.below(lucky_draws))) }
+
+fn bench_for(job: Job) -> Bench { @shelf.value.benches.get(job) else new_bench(job) }
+
+fn first_step(start: Bench) -> Step {
+  if start.has_both_marks() { :set } else { :find }
+}
+
+pub fn save_bench() {
+  latest = @bench
+  @shelf.change(it => it.benches[latest.engine.job] = latest)
+}
+
+// Takes up another tab's work on this engine, which the next save here would otherwise undo.
+fn catch_up() {
+  kept = @shelf.value.benches.get(@bench.engine.job) else return
+  if not kept.has_same_work(@bench) { put_on_bench(kept) }
+}
 
 pub fn choose(job: Job) {
   if job == @bench.engine.job { return }
-  @shelf[@bench.engine.job] = @bench
-  put_on_bench(@shelf.swap_remove(job) else new_bench(job))
+  save_bench()
+  put_on_bench(bench_for(job))
 }
 
-pub fn start_over() { put_on_bench(new_bench(@bench.engine.job)) }
+pub fn start_over() {
+  put_on_bench(new_bench(@bench.engine.job))
+  save_bench()
+}
 
 fn put_on_bench(next: Bench) {
   turn_to_mark.stop()
-  go_to(if next.has_both_marks() { :set } else { :find })
+  go_to(first_step(next))
   @trial = none
   @bench = next
 }
@@ -90,23 +120,35 @@ fn wind_to(crank: Angle) {
 pub fn scribe() {
   @refusal = none
   @bench.scribe_here() catch why { @refusal = why }
+  save_bench()
 }
 
 pub fn rub_out() {
   @refusal = none
   @bench.rub_out_scribe()
+  save_bench()
 }
 
 pub fn mark_by_eye() {
   @refusal = none
   @bench.mark_by_eye() catch why { @refusal = why }
+  save_bench()
 }
 
-pub fn measure(end: End) { @bench.measure(end) }
+pub fn measure(end: End) {
+  @bench.measure(end)
+  save_bench()
+}
 
-pub fn lengthen_rod(notches: i8) { @bench.lengthen_rod(notches) }
+pub fn lengthen_rod(notches: i8) {
+  @bench.lengthen_rod(notches)
+  save_bench()
+}
 
-pub fn advance_eccentric(degrees: Int) { @bench.advance_eccentric(degrees) }
+pub fn advance_eccentric(degrees: Int) {
+  @bench.advance_eccentric(degrees)
+  save_bench()
+}
 
 pub action turn_on_air() {
   skip if running

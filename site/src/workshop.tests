@@ -1,5 +1,5 @@
 import test_tabs { BrowserTab, css, open_tab, wait }
-import ./helpers { cure_the_limp, open_and_measure, text, turn_to }
+import ./helpers { cure_the_limp, open_and_measure, run_on_air, start_a_run, text, turn_to, wheel }
 
 with test_tabs
 
@@ -11,6 +11,62 @@ test "marks, readings and adjustments outlast a reload" {
   expect text(tab, "#rod-change") == "+0.80 mm"
   tab.click("1. Find the ends")
   expect text(tab, ".marks li") == "Head end: 37°, scribed|Crank end: 217°, scribed"
+}
+
+test "show day's engine is the same one after a reload" {
+  tab = open_tab("/")
+  tab.click("Show day")
+  tab.click("2. Set the valve")
+  tab.click("Advance the eccentric 1°")
+  run_on_air(tab)
+  before = (wheel(tab), text(tab, "#true-leads"))
+  tab.reload()
+  tab.click("Show day")
+  run_on_air(tab)
+  expect (wheel(tab), text(tab, "#true-leads")) == before
+}
+
+test "with no room to save, the page says so, and keeps each engine's work for the visit" {
+  tab = open_tab("/")
+  tab.set_storage_full(true)
+  cure_the_limp(tab)
+  expect tab.has_text(css("body"), "couldn't be saved")
+  tab.click("The sluggard")
+  tab.click("2. Set the valve")
+  tab.click("Advance the eccentric 10°")
+  expect work_on(tab, "The limp")[2] == "+0.80 mm|0°"
+  expect work_on(tab, "The sluggard")[2] == "0.00 mm|+10°"
+}
+
+test "a saved reading, mark or rod that can't be true isn't taken up" {
+  (true_part, false_part) = each(
+    (`"gap":124`, `"gap":44`),
+    (`"crank":180,"method"`, `"crank":183,"method"`),
+    (`"rod":-16`, `"rod":-99`),
+  )
+
+  tab = open_and_measure()
+  saved = tab.stored(:local, "slide-valve-shelf") else panic("nothing was saved")
+  expect saved.contains(true_part)
+  tab.store(:local, "slide-valve-shelf", saved.replace(true_part, false_part))
+  tab.reload()
+  expect text(tab, ".marks li") == "Head end: not found yet|Crank end: not found yet"
+}
+
+test "a run is shut off if another tab adjusts that engine, and not if it adjusts another" {
+  (running, other) = (open_tab("/"), open_tab("/"))
+  start_a_run(running)
+  wait(1s)
+  other.click("The sluggard")
+  other.click("2. Set the valve")
+  other.click("Advance the eccentric 10°")
+  other.click("The limp")
+  wait(1s)
+  expect running.is_visible("Shut off the air")
+  cure_the_limp(other)
+  wait(10s)
+  expect not running.is_visible("Shut off the air") and not running.is_visible("The limp, passed")
+  expect work_on(running, "The limp")[2] == "+0.80 mm|0°"
 }
 
 type Deed = scribe(is_past: Bool) | rub_out | by_eye | measure | rod | eccentric | start_over

@@ -1,4 +1,5 @@
 // An engine on the bench, and all that has been done to it.
+import json { Json }
 import ./angle { Angle, turned }
 import ./dead_centers {
   Mark, by_eye, check_first_scribe, halfway, is_a_pair, is_in_scribing_band, nearer_end,
@@ -24,6 +25,9 @@ pub type Bench {
   claim is_sound(@head_mark, :head) and is_sound(@crank_mark, :crank)
   claim if @scribe is some(first) { is_in_scribing_band(first) }
 
+// A saved bench that breaks those claims can't be read.
+pub Bench is Json
+
 // A mark is kept under its own end, and if it was scribed it's exactly on that dead center.
 spec fn is_sound(kept: Mark?, end: End) -> Bool {
   mark = kept else return true
@@ -42,6 +46,11 @@ pub fn Bench.turn(edit self, degrees: Int) {
   claim if degrees % 360 == 0 { identical(self, old self) }
 
   @crank = turned(@crank, degrees)
+}
+
+// Whether two benches differ in nothing but where the wheel stands.
+pub fn Bench.has_same_work(self, other: Bench) -> Bool {
+  Bench { ..self, crank: other.crank } == other
 }
 
 // What the scale on the flywheel's rim reads when the crank is at this angle.
