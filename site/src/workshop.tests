@@ -1,3 +1,4 @@
+import random
 import test_tabs { BrowserTab, css, open_tab, wait }
 import ./helpers { cure_the_limp, open_and_measure, run_on_air, start_a_run, text, turn_to, wheel }
 
@@ -71,16 +72,17 @@ test "a run is shut off if another tab adjusts that engine, and not if it adjust
 
 type Deed = scribe(is_past: Bool) | rub_out | by_eye | measure | rod | eccentric | start_over
 type Break = carry_on | reload | other_tab | close_and_reopen
-data Move { deed: Deed, is_on_limp: Bool, then: Break }
-type Moves = List<Move> where it.size <= 8
 
-fn make(tab: BrowserTab, move: Move) {
-  (title, head_end) = if move.is_on_limp { ("The limp", 37) } else { ("The sluggard", 292) }
+const every_deed: List<Deed> = [
+  :scribe(false), :scribe(true), :rub_out, :by_eye, :measure, :rod, :eccentric, :start_over,
+]
+
+fn make(tab: BrowserTab, deed: Deed, title: Str, head_end: Int) {
   tab.click(title)
   tab.click(
-    if move.deed is :measure | :rod | :eccentric { "2. Set the valve" } else { "1. Find the ends" }
+    if deed is :measure | :rod | :eccentric { "2. Set the valve" } else { "1. Find the ends" }
   )
-  match move.deed {
+  match deed {
     :scribe(is_past) => {
       turn_to(tab, head_end + (if is_past { 40 } else { -40 }))
       tab.click("Scribe the flywheel")
@@ -113,16 +115,23 @@ fn work_on(tab: BrowserTab, title: Str) -> List<Text> {
   [found, scribes, text(tab, "output"), text(tab, ".lead b"), text(tab, ".notebook td")]
 }
 
-test "work that's broken off, or moves between tabs, ends as it would in one sitting" (
-  moves: Moves,
-) {
+test "work that's broken off, or moves between tabs, ends as it would in one sitting" {
   set_time_limit(120s)
+  var generator = random.new(each(0..6))
+  var deeds = every_deed + every_deed
+  generator.shuffle(edit deeds)
   unbroken = open_tab("/", browser: "another")
   var tab = open_tab("/"), other = open_tab("/")
-  for move in moves {
-    make(unbroken, move)
-    make(tab, move)
-    match move.then {
+  for deed in deeds {
+    (title, head_end) = if generator.below(4) > 0 {
+      ("The limp", 37)
+    } else {
+      ("The sluggard", 292)
+    }
+
+    make(unbroken, deed, title, head_end)
+    make(tab, deed, title, head_end)
+    match Break.all[generator.below(Break.all.size)] {
       :carry_on => {}
       :reload => tab.reload()
       :other_tab => (tab, other) = (other, tab)
@@ -131,6 +140,8 @@ test "work that's broken off, or moves between tabs, ends as it would in one sit
         tab = open_tab("/")
       }
     }
+
+    expect work_on(tab, title) == work_on(unbroken, title)
   }
 
   for title in ["The limp", "The sluggard"] {
