@@ -115,3 +115,13 @@ fn follow_advice(tab: BrowserTab, part: Str, more: Str, less: Str) {
     tab.click(if target.starts_with("+") { more } else { less })
   }
 }
+
+test "an engine that has only been turned is the same one, where it was left, when it's taken back" {
+  tab = open_tab("/")
+  tab.click("Show day")
+  tab.click("Forward 10°")
+  left_at = (wheel(tab), text(tab, "#rule-reading"))
+  tab.click("The limp")
+  tab.click("Show day")
+  expect (wheel(tab), text(tab, "#rule-reading")) == left_at
+}
