@@ -113,7 +113,7 @@ pub fn run_on_air(setting: Setting) -> Run {
 }
 
 pub fn Run.crank_at(self, ms: Int) -> Angle {
-  turned(starting_crank, @progress[ms.clamp(0, run_ms)])
+  turned(starting_crank, @progress[ms])
 }
 
 // The average speed over the last turn.

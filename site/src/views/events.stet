@@ -114,7 +114,8 @@ view EventTable(setting: Setting) {
 // How many units high an atmosphere is. Compression can go well over the supply's pressure, and
 // still has to fit.
 fn scale_for(run: Run) -> F64 {
-  peak = run.last_turn.map(sample => max(sample.head, sample.crank)).max() else supply
+  peak = run.last_turn.map(sample => max(sample.head, sample.crank)).max()
+    else panic("a turn has samples")
   175.0 / (max(peak, supply) - 1.0)
 }
 

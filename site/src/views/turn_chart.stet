@@ -107,8 +107,8 @@ view Speed(debrief: Debrief) {
   if debrief.run.gait == :stalled {
     <text class="axis" x={x_of(135)} y="185">"It stalled."</text>
   } else {
-    slowest = @samples.map(sample => sample.rpm).min() else 0.0
-    fastest = @samples.map(sample => sample.rpm).max() else 0.0
+    slowest = @samples.map(sample => sample.rpm).min() else panic("a turn has samples")
+    fastest = @samples.map(sample => sample.rpm).max() else panic("a turn has samples")
     <g transform="translate({x_of(0)} 208) scale({per_degree} -0.62)">
       <polygon
         class="speed"
