@@ -6,7 +6,7 @@ Practice the last adjustment of a model steam engine, in a web page with no serv
 2. **Set the valve.** Turn to each mark and measure the *lead*, which is how far that end's port is open. Even the two leads with the valve rod, and size them with the eccentric. The notebook will do the sums if you ask.
 3. **Run on air.** Watch and listen. The debrief then shows admission and exhaust round a full turn, names each fault, and explains any limp.
 
-There are five engines, and the last is different every time. The browser remembers which have passed. Marks, readings and adjustments last until the page is reloaded.
+There are five engines, and the last is different each time it's started over. The browser remembers which have passed, and keeps each one's marks, readings and adjustments until it's started over. Tabs share them.
 
     stet run --watch    # serves it at http://127.0.0.1:8080
     stet test           # needs Node 22.15 or later, and Chromium
@@ -15,12 +15,21 @@ There are five engines, and the last is different every time. The browser rememb
 
 It's written in Stet, whose pages are experimental. It has been tried only in Chromium.
 
+## Questions for the owner
+
+- **Should a pass go by the gauge or by the true opening?** It goes by the gauge, which rounds to 0.01 mm. So in the first two jobs, two settings pass with one lead at 0.245 mm, where the limit is 0.25. Going by the true opening would fail an engine that the page shows to be in range.
+- **Should uneven puffs count as a limp?** A limp is one end doing 54% of the work or more. At some settings, none of which passes, the work is nearly even and one puff is over half as strong again as the other. The debrief calls that an even beat, and says that one puff may be louder.
+- **Should a run count if the page is closed or reloaded during it?** It doesn't. The setting is kept, and has to be run again. Saving the pass as the run starts would show the award before the run had ended.
+- **Is it enough that tabs take turns to save?** If two save within a few milliseconds of each other, one pass or one move can be lost. A saved record for each engine would narrow that to two tabs on the same engine, and the passes that people already have would have to be moved over.
+
 ## Choices that the brief left open
 
 - An engine passes when each lead is in the job's range, both ports are opening as the wheel goes forward, and the two leads are close enough to each other. It's judged on what a gauge reads to 0.01 mm at the true dead centers, wherever your marks are. The run on air illustrates that verdict, and doesn't decide it.
 - Readings from a mark that's a little off can pass and yet average very near a limit. The notebook leaves those alone, and doesn't call them late or early.
 - The eccentric works in a slotted yoke. With the more usual strap and swinging rod, turning the eccentric also shifts the balance a little, so on a real engine expect to go round twice.
 - The run's pressures and speeds come from a simple model with made-up constants. They show what a fault does, and don't predict any real engine.
+- A run starts with a flick in the direction that the eccentric leads. If the wheel ever stops, the engine has stalled, even if it then kicks back and lurches on.
+- The valve events are named for a forward turn, even on an engine that runs backward.
 
 ## The rules, and how they're checked
 
@@ -39,6 +48,7 @@ The proofs are about the files in rules/, and say nothing of a call that panics.
 - Proved: the finding about the openings is the same at every angle of the eccentric, and the finding about the timing is the same at every length of the rod. The openings are called unequal just when they differ by more than the limit, and the end that's called wider is the one that the rod favors.
 - Proved: the timing is called *reversed* just when the eccentric doesn't lead the crank. In each of the five jobs, a *late* eccentric is behind every angle that can pass, an *early* one is ahead of them all, and one that's on time passes once the rod is right.
 - Proved: the notebook's advice never moves a part for the other's fault, and moves nothing if the readings pass. From true readings, one move puts an unequal rod exactly right.
+- Proved: with both ends scribed, the notebook leaves a part alone only if it's right as the engine is now set, however old the readings are.
 - Only tested: which way and how far the advice turns the eccentric. From each of the 21,960 settings, two rounds of advice on true readings pass each job.
 
 **The engine passes only when both ends meet the job's limits.**
@@ -47,25 +57,31 @@ The proofs are about the files in rules/, and say nothing of a call that panics.
 
 **A pass is shown and saved only for the engine and the setting that earned it.** A pass that has been saved stays, whatever is done to the engine later.
 - Proved: a run is judged by its own engine's limits. It's said to speak for the bench only if that has the same engine, set the same way. Entering a run in the list of passes adds its own job just if it passed, and changes no other job's entry.
-- Checked by the compiler: no handler writes to the browser's storage except through `logbook.record`.
-- Only tested: that `logbook.record` saves just that list, and is called when a run ends or is cut short. After every event in every page test, any debrief that's showing is checked against the bench, and so is any run that's under way. Saves from two tabs within a few milliseconds of each other could lose one pass.
+- Checked by the compiler: no handler writes to the browser's storage except through `logbook.record` and `workshop.save_bench`.
+- Only tested: that `logbook.record` saves just that list, and is called when a run ends or the air is shut off. After every event in every page test, any debrief that's showing is checked against the bench, and so is any run that's under way.
 
 **A limp is put down to its cause.**
-- Proved: a limp that's put down to the rod goes when the rod is put right. That holds because the debrief makes a second run with a right rod. If that one doesn't run forward evenly, the timing shares the blame. The rod is given a part just when the finding about the openings favors the strong end.
-- Only tested, at every setting: no run panics, a limp that's put down to the timing is from late timing and goes when the eccentric is put right, the timing shares the blame only when it's wrong, and an engine that keeps going runs backward just when it's reversed.
-- The run itself, and so whether there's a limp at all, is only tested. So are the valve events and the charts. The tests check that the sound plays without an error, but not how it sounds.
+- Proved: an engine that keeps going, forward or backward, is said to limp just when the run gives one end 54% of the work or more, and that's the end that's named.
+- Proved: a limp that's put down to the rod goes when the rod is put right. That holds because the debrief makes a second run with a right rod. If that one doesn't run evenly, the timing shares the blame. The rod is given a part just when the finding about the openings favors the strong end.
+- Only tested, at every setting: no run panics, a limp that's put down to the timing is from air that comes late for the way that it runs, and goes when the eccentric is put right, the timing shares the blame only when it's wrong, and an engine that keeps going runs backward just when it's reversed.
+- Only tested, at every setting: an engine that's said to run never turns back and has the speed that's given, one that's said to stall is seen to stop, and the debrief owns up to a much louder puff.
+- The run itself, and so each end's share of the work, is only tested. So are the valve events and the charts. The tests check that the sound plays without an error, but not how it sounds.
 
 **What you measure can be trusted.**
 - Proved: a first scribe is accepted just when it's in the band, and a second just when it's at another place with the same reading. The bench then keeps the exact dead center, for the end that the piston is near, and leaves the other end's mark alone. A mark by eye is where the wheel stands, within 15° of its dead center. A refusal changes nothing.
 - Proved: measuring at a mark always gives a lead, and loses no earlier reading. A lead that the bench calls current is what the gauge would read at that mark, as the engine is now set. With both ends scribed, those are the leads that the engine is judged on. Each figure in the notebook is what the gauge would read at that end's present mark, with that line's setting.
 - Only tested: that the rule reads the piston's place, that every first scribe has a partner, and that the notebook lists all of its readings in order.
 
+**Your work isn't lost.**
+- Only tested: marks, readings and adjustments outlast a reload or a closed tab, and carry over to another tab. After every event in every page test, an engine's saved copy is checked against the bench. A turn of the wheel alone isn't saved until you change engines.
+- Only tested: if there's no room to save, the page says so and keeps the work for that visit. If a saved reading, scribed mark or rod length can't be true, all five engines start afresh, and the passes stay.
+
 ## The code
 
 | In site/src | |
 |-|-|
 | rules/ | The linkage, the verdict, the bench, the run on air and whose pass it is, with their claims. There are no vars or views here. |
-| workshop.stet | The page's state, and what a person can do to it |
+| workshop.stet | The page's state, what a person can do to it, and the saved engines |
 | logbook.stet, sound.stet | The saved passes, and the exhaust's puff |
 | app.stet, views/ | What's drawn |
 
