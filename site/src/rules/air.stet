@@ -112,9 +112,7 @@ pub fn run_on_air(setting: Setting) -> Run {
   Run { progress, gait: if way > 0.0 { :forward } else { :backward }, shown_ms: run_ms, last_turn }
 }
 
-pub fn Run.crank_at(self, ms: Int) -> Angle {
-  turned(starting_crank, @progress[ms])
-}
+pub fn Run.crank_at(self, ms: Int) -> Angle { turned(starting_crank, @progress[ms]) }
 
 // The average speed over the last turn.
 pub fn Run.rpm(self) -> Int {
