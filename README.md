@@ -15,21 +15,40 @@ There are five engines, and the last is different each time it's started over. T
 
 It's written in Stet, whose pages are experimental. It has been tried only in Chromium.
 
-## Questions for the owner
+## My engine
 
-- **Should a pass go by the gauge or by the true opening?** It goes by the gauge, which rounds to 0.01 mm. So in the first two jobs, two settings pass with one lead at 0.245 mm, where the limit is 0.25. Going by the true opening would fail an engine that the page shows to be in range.
-- **Should uneven puffs count as a limp?** A limp is one end doing 54% of the work or more. At some settings, none of which passes, the work is nearly even and one puff is over half as strong again as the other. The debrief calls that an even beat, and says that one puff may be louder.
-- **Should a run count if the page is closed or reloaded during it?** It doesn't. The setting is kept, and has to be run again. Saving the pass as the run starts would show the award before the run had ended.
-- **Is it enough that tabs take turns to save?** If two save within a few milliseconds of each other, one pass or one move can be lost. A saved record for each engine would narrow that to two tabs on the same engine, and the passes that people already have would have to be moved over.
+The sixth engine is made from your own drawing. Its figures are in millimeters, with two decimals at most, and the bounds are included.
+
+| Figure | What's allowed |
+|-|-|
+| Stroke | 10 to 100 |
+| Connecting rod | 1.5 to 5 strokes |
+| Valve travel | 4 to 16 |
+| Steam lap | 0 or more |
+| Exhaust lap | 0 up to the steam lap |
+| Port width | 0.5 to 8 |
+| Least lead | 0 or more |
+| Most lead | No smaller than the least, and less than the widest opening |
+
+- **The figures.** The widest opening is half the travel less the steam lap, or the port width if that's smaller. Figures that no whole degree of the eccentric can pass are refused, with the nearest leads either side. A refusal says beside the figure what's allowed, keeps what was typed, and changes nothing.
+- **The setting card** gives the eccentric's angles that pass, and the best: the one whose gauged lead is nearest the middle of the range, or the smaller on a tie. For that it gives the lead, the widest opening and each end's cut-off. It's the debrief's "Well set".
+- **The work.** The engine arrives with its rod 0.25 to 0.60 mm out and its eccentric 5° to 12° from the best, drawn afresh at each start over. Scribes go 5% to 30% of the stroke from an end, and marks by eye within 1.25%.
+- **The verdict.** It passes when both gauged leads are in your range, opening, and within 0.05 mm of each other. Unless it's reversed, it's late or early just when their average is below or above that range. The debrief says so if a port never opens. If it limps or stalls at a passing setting, the pass stands, and the drawing's proportions get the blame.
+- **Keeping it.** Figures, work and pass outlast a reload, and tabs share them. Starting over keeps the figures and the pass. Saving different figures asks first, and then clears this engine's work and its pass. Saving the same figures changes nothing.
 
 ## Choices that the brief left open
 
 - An engine passes when each lead is in the job's range, both ports are opening as the wheel goes forward, and the two leads are close enough to each other. It's judged on what a gauge reads to 0.01 mm at the true dead centers, wherever your marks are. The run on air illustrates that verdict, and doesn't decide it.
+- A pass goes by the gauge, and not by the true opening, so an engine that the page shows to be in range never fails. In the first two jobs, two settings pass with one lead at 0.245 mm, where the limit is 0.25.
+- A limp is one end doing 54% of the work or more. Uneven puffs alone aren't one: the debrief calls that an even beat, and says that one puff may be louder.
+- A run doesn't count if the page is closed or reloaded during it. The setting is kept, and has to be run again.
+- Tabs take turns to save. If two save within a few milliseconds of each other, one pass or one move can be lost.
 - Readings from a mark that's a little off can pass and yet average very near a limit. The notebook leaves those alone, and doesn't call them late or early.
 - The eccentric works in a slotted yoke. With the more usual strap and swinging rod, turning the eccentric also shifts the balance a little, so on a real engine expect to go round twice.
 - The run's pressures and speeds come from a simple model with made-up constants. They show what a fault does, and don't predict any real engine.
 - A run starts with a flick in the direction that the eccentric leads. If the wheel ever stops, the engine has stalled, even if it then kicks back and lurches on.
 - The valve events are named for a forward turn, even on an engine that runs backward.
+- A reversed engine's debrief says which leads are closing, and gives the shorter turn of the eccentric to "Well set".
 
 ## The rules, and how they're checked
 
