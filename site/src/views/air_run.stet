@@ -5,7 +5,7 @@ import ../rules/debrief { Debrief }
 import ../rules/jobs { Job }
 import ../rules/linkage { End }
 import ../workshop
-import ./figures { hundredths, limits_text }
+import ./figures { hundredths, limits_text, reading_text }
 import ./findings { balance_finding, beat_story, mark_warning, timing_finding }
 
 pub view AirRun(bench: Bench) {
@@ -61,7 +61,7 @@ view Verdict(debrief: Debrief, bench: Bench) {
     for end in End.all {
       lead = debrief.leads.at(end)
       <span class={if debrief.limits.allow(lead) { "badge success" } else { "badge danger" }}>
-        "{end.title} {hundredths(lead.gap)}"
+        "{end.title} {reading_text(lead)}"
       </span>
     }
     <small>"Each lead has to be {limits_text(debrief.limits)}, and opening."</small>

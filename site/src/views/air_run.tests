@@ -235,3 +235,27 @@ test "a big puff and a little one aren't called too alike to hear" {
     "The openings differ, so one puff may be louder, but both ends do nearly the same work."
   )
 }
+
+// The contrary engine's eccentric is at 234°, and passes at 126° and 127°.
+test "a reversed engine's leads are said to be closing, and the turn that's given cures it" {
+  tab = open_tab("/")
+  tab.click("The contrary engine")
+  run_on_air(tab)
+  expect text(tab, "#true-leads .danger") == "Head end 0.44 mm, closing|Crank end 0.44 mm, closing"
+  expect text(tab, "#finding-timing p")
+    .ends_with("Retard the eccentric by 108°, so that it leads the crank.")
+  tab.click("Back to the valve")
+  for _ in 0..10 { tab.click("Retard the eccentric 10°") }
+  for _ in 0..each(107, 108) - 100 { tab.click("Retard the eccentric 1°") }
+  run_on_air(tab)
+  expect text(tab, "#verdict") == "Passed at both ends"
+}
+
+test "a reversed eccentric is sent the shorter way round" {
+  tab = open_tab("/")
+  tab.click("The contrary engine")
+  tab.click("2. Set the valve")
+  for _ in 0..10 { tab.click("Advance the eccentric 10°") }
+  run_on_air(tab)
+  expect tab.has_text(css("#finding-timing p"), "Advance the eccentric by 152°")
+}

@@ -1,7 +1,7 @@
 // How lengths and angles are written and drawn.
 import ../rules/angle { shortest_turn }
 import ../rules/linkage { Setting, notch }
-import ../rules/verdict { Limits }
+import ../rules/verdict { Limits, Reading }
 
 // The drawings are in millimeters, and the rules are in micrometers.
 pub fn mm(micrometers: Int) -> F64 { F64(micrometers) / 1000.0 }
@@ -15,6 +15,11 @@ fn signed(number: Int, digits: Str, plus: Str) -> Text {
 
 pub fn hundredths(length: Int, plus: Str = "") -> Text {
   signed(length, "{length.abs() / 100}.{(length.abs() % 100).zero_pad(2)} mm", plus)
+}
+
+// A gap that's in range still fails if its port is closing, so that's always said.
+pub fn reading_text(reading: Reading) -> Text {
+  if reading.is_opening { hundredths(reading.gap) } else { "{hundredths(reading.gap)}, closing" }
 }
 
 pub fn rod_length(notches: Int, plus: Str = "") -> Text {

@@ -1,6 +1,8 @@
 // The debrief's sentences.
+import ../rules/angle { shortest_turn }
 import ../rules/bench { Bench }
 import ../rules/debrief { Debrief }
+import ../rules/jobs { well_set }
 import ../rules/linkage { End }
 import ../rules/ports { cycle }
 import ../rules/verdict { gauge, leads }
@@ -70,10 +72,15 @@ pub fn timing_finding(debrief: Debrief) -> (Text, Text) {
     :late => ("Timing: late", "{average}, so the air comes too late. Advance the eccentric.")
     :early =>
       ("Timing: early", "{average}, so the air meets the piston too soon. Retard the eccentric.")
-    :reversed => (
-      "Timing: reversed",
-      "As each stroke starts, the valve is moving to close its port. Swing the eccentric round until it leads the crank.",
-    )
+    :reversed => {
+      turn = shortest_turn(debrief.setting.eccentric, well_set.eccentric)
+      cure = if turn < 0 { "Retard" } else { "Advance" }
+      (
+        "Timing: reversed",
+        "As each stroke starts, the valve is moving to close its port. "
+          + "{cure} the eccentric by {turn.abs()}°, so that it leads the crank.",
+      )
+    }
   }
 }
 

@@ -7,7 +7,7 @@ import ../rules/bench { Bench }
 import ../rules/linkage { Setting }
 import ../rules/notebook { Line, Plan, lines, plan_for }
 import ../rules/verdict { Reading, judge }
-import ./figures { changes, degrees, hundredths, rod_length }
+import ./figures { changes, degrees, hundredths, reading_text, rod_length }
 
 data Row { rod: Text, eccentric: Text, head: Text, crank: Text }
 Row is fields.Fields
@@ -17,10 +17,7 @@ fn row(found: Setting, line: Line) -> Row {
   Row { rod, eccentric, head: cell(line.head), crank: cell(line.crank) }
 }
 
-fn cell(reading: Reading?) -> Text {
-  taken = reading else return "–"
-  if taken.is_opening { hundredths(taken.gap) } else { "{hundredths(taken.gap)}, closing" }
-}
+fn cell(reading: Reading?) -> Text { reading_text(reading else return "–") }
 
 pub view Notebook(bench: Bench) {
   live rows = lines(bench).map(line => row(bench.engine.setting, line))
