@@ -13,7 +13,7 @@ text { fill: var(--chalk); font-size: 14px; }
 .speed { fill: #6fcf9b30; stroke: #6fcf9b; }
 
 @media (width < 40rem) {
-  text { font-size: 23px; }
+  text { font-size: 13px; }
   #chart-reading { min-height: 2lh; }
   svg { margin-block: 0.5rem; }
 }

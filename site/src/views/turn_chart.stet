@@ -10,11 +10,29 @@ import ./figures { mm }
 
 // The chart starts a little before the head end, so that the lead at both ends is in full view.
 const first_degree = -45
-const width = 800.0
-const left = 70.0
-const per_degree = 2.0
 
-fn x_of(degree: Int) -> F64 { left + per_degree * F64(degree - first_degree) }
+// A phone gets a narrower chart, since shrinking the wide one would take its height and its words.
+table Layout | width: F64 | left: F64 | per_degree: F64 {
+  wide       | 800.0      | 70.0      | 2.0
+  narrow     | 350.0      | 44.0      | 0.84
+}
+
+fn layout_for_window() -> Layout {
+  if Window.matches_media("(width < 40rem)") { :narrow } else { :wide }
+}
+
+var layout = layout_for_window()
+
+task follow_the_window {
+  loop {
+    await Window.wait_for(["resize"])
+    @layout = layout_for_window()
+  }
+}
+
+fn x_of(degree: Int) -> F64 {
+  @layout.left + @layout.per_degree * F64(degree - first_degree)
+}
 
 // The points of a curve over the whole turn, in degrees and the curve's own unit.
 fn curve(height: fn(Angle) -> F64) -> Text {
@@ -44,7 +62,8 @@ pub view TurnChart(debrief: Debrief, crank: Angle) {
 
   fn scrub(event: PointerEvent) {
     if not @is_held { return }
-    along = ((event.x * width / event.width - left) / per_degree).round().to_int_clamped(0, 359)
+    x = event.x * @layout.width / event.width - @layout.left
+    along = (x / @layout.per_degree).round().to_int_clamped(0, 359)
     workshop.turn(shortest_turn(workshop.bench.crank, turned(along, first_degree)))
   }
 
@@ -58,7 +77,7 @@ pub view TurnChart(debrief: Debrief, crank: Angle) {
     </figcaption>
     <svg
       id="turn-chart"
-      viewBox="0 0 {width} 232"
+      viewBox="0 0 {@layout.width} 232"
       role="img"
       aria-label="Admission and exhaust at both ends, round a full turn"
       on.pointerdown={
@@ -92,7 +111,7 @@ view Lane(setting: Setting, end: End, y: Int) {
     if end == :head { "Head" } else { "Crank" }
   </text>
   <text x="0" y={y} dy="1.1em">"port"</text>
-  <g class="lane {end.name}" transform="translate({x_of(0)} {y}) scale({per_degree} -11)">
+  <g class="lane {end.name}" transform="translate({x_of(0)} {y}) scale({@layout.per_degree} -11)">
     for kind in [Flow.admission, Flow.exhaust] {
       <polygon class="open {kind.name}" points={opening(setting, end, kind)}/>
       <polyline class="ideal" points={opening(well_set, end, kind)}/>
@@ -109,7 +128,7 @@ view Speed(debrief: Debrief) {
   } else {
     slowest = @samples.map(sample => sample.rpm).min() else panic("a turn has samples")
     fastest = @samples.map(sample => sample.rpm).max() else panic("a turn has samples")
-    <g transform="translate({x_of(0)} 208) scale({per_degree} -0.62)">
+    <g transform="translate({x_of(0)} 208) scale({@layout.per_degree} -0.62)">
       <polygon
         class="speed"
         points="{first_degree},0 {curve(crank => @samples[crank].rpm)} {first_degree + 360},0"

@@ -1,4 +1,4 @@
-import test_tabs { BrowserTab, css, open_tab }
+import test_tabs { BrowserTab, becomes_true, css, open_tab }
 import ../helpers { run_on_air, text, turn_to, wheel }
 
 with test_tabs
@@ -49,5 +49,19 @@ test "pressing on the chart turns the engine to that angle" {
   tab.pointer_down()
   tab.pointer_up()
   tab.point_at(css("#turn-chart"), 300.0, 20.0)
+  expect wheel(tab) == "217°"
+}
+
+test "on a phone the chart keeps its height and its words, and still turns the engine" {
+  tab = open_tab("/")
+  run_on_air(tab)
+  tab.resize(360, 740)
+  expect becomes_true(1s, () => tab.bounding_box(css("#turn-chart")).height > 210.0)
+  expect tab.bounding_box(css("#speed-range")).height > 12.0
+
+  // The crank end is 44 + 0.84 × 225 along, in the chart's own units.
+  tab.point_at(css("#turn-chart"), 233.0, 20.0)
+  tab.pointer_down()
+  tab.pointer_up()
   expect wheel(tab) == "217°"
 }
