@@ -40,7 +40,7 @@ pub live debrief = if @has_debrief { @trial?.debrief } else { none }
 
 // A verdict on the page is about the engine on the bench, as it's now set.
 tested claim if @debrief is some(shown) {
-  shown.setting == @bench.setting and shown.limits == @bench.engine.job.limits
+  shown.setting == @bench.setting and shown.job == @bench.engine.job
 }
 
 // An engine can't be adjusted or swapped while it runs.

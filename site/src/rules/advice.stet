@@ -1,14 +1,14 @@
 // What a fitter would do about a pair of readings. This sees only the readings, so a bad mark
 // misleads it just as it would mislead a person.
 import ./angle { shortest_turn, turned }
-import ./linkage { Setting, eccentric_throw, notch }
-import ./ports { steam_lap }
+import ./dimensions { Dimensions }
+import ./linkage { Setting, notch }
 import ./verdict { Leads, Limits, Timing, judge, leads }
 
 // Notches by which to lengthen the rod, and degrees by which to advance the eccentric.
 pub data Advice { rod: Int, eccentric: Int }
 
-pub fn advise(found: Leads, limits: Limits) -> Advice {
+pub fn advise(dimensions: Dimensions, found: Leads, limits: Limits) -> Advice {
   // Neither part is touched for the other's fault.
   claim if judge(found, limits).balance == :equal { result.rod == 0 }
   claim if judge(found, limits).timing == :on_time { result.eccentric == 0 }
@@ -20,7 +20,7 @@ pub fn advise(found: Leads, limits: Limits) -> Advice {
   is_on_time = timing_to_cure(found, limits) == :on_time
   Advice {
     rod: if is_equal { 0 } else { notches_to_even(found) },
-    eccentric: if is_on_time { 0 } else { degrees_to_time(found, limits) },
+    eccentric: if is_on_time { 0 } else { degrees_to_time(dimensions, found, limits) },
   }
 }
 
@@ -38,9 +38,9 @@ pub fn timing_to_cure(found: Leads, limits: Limits) -> Timing {
 }
 
 // From true readings, the advice for unequal openings puts the rod exactly right.
-pub proof fn one_move_rights_the_rod(setting: Setting, limits: Limits) {
-  claim if judge(leads(setting), limits).balance != :equal {
-    setting.rod + advise(leads(setting), limits).rod == 0
+pub proof fn one_move_rights_the_rod(dimensions: Dimensions, setting: Setting, limits: Limits) {
+  claim if judge(leads(dimensions, setting), limits).balance != :equal {
+    setting.rod + advise(dimensions, leads(dimensions, setting), limits).rod == 0
   }
 }
 
@@ -50,11 +50,11 @@ fn notches_to_even(found: Leads) -> Int {
   (found.head.gap - found.crank.gap + closed_by_a_notch / 2).floor_div(closed_by_a_notch)
 }
 
-fn degrees_to_time(found: Leads, limits: Limits) -> Int {
-  advance = advance_for(found.head.gap + found.crank.gap)
+fn degrees_to_time(dimensions: Dimensions, found: Leads, limits: Limits) -> Int {
+  advance = advance_for(dimensions, found.head.gap + found.crank.gap)
   is_reversed = not (found.head.is_opening and found.crank.is_opening)
   now = if is_reversed { 180.0 - advance } else { advance }
-  turn = advance_for(limits.least + limits.most) - now
+  turn = advance_for(dimensions, limits.least + limits.most) - now
 
   // A fault of less than half a degree still calls for a move.
   whole = turn.sign() * max(turn.abs().round(), 1.0)
@@ -62,7 +62,7 @@ fn degrees_to_time(found: Leads, limits: Limits) -> Int {
 }
 
 // The eccentric's angle of advance that gives leads with this sum, in hundredths.
-fn advance_for(sum: Int) -> F64 {
-  swing = F64(5 * sum + steam_lap) / F64(eccentric_throw)
+fn advance_for(dimensions: Dimensions, sum: Int) -> F64 {
+  swing = F64(5 * sum + dimensions.steam_lap) / F64(dimensions.eccentric_throw)
   swing.clamp(-1.0, 1.0).asin().to_degrees()
 }

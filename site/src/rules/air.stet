@@ -5,7 +5,8 @@
 // Pressures are in atmospheres and volumes in strokes. The other constants were chosen to give a
 // slow beat that can be watched, and aren't those of any real engine.
 import ./angle { Angle, every_angle, turned }
-import ./linkage { End, Setting, piston, stroke }
+import ./dimensions { Dimensions }
+import ./linkage { End, Setting, piston }
 import ./ports { Openings, openings }
 
 pub const supply = 3.5
@@ -33,6 +34,7 @@ pub fn Sample.pressure(self, end: End) -> F64 {
 pub type Gait = forward | backward | stalled
 
 pub data Run {
+  dimensions: Dimensions,
   // The whole degrees turned by each millisecond.
   progress: List<Int>,
   gait: Gait,
@@ -42,19 +44,19 @@ pub data Run {
   last_turn: List<Sample>,
 }
 
-pub fn volume(crank: Angle, end: End) -> F64 {
-  swept = F64(piston(crank)) / F64(stroke)
+pub fn volume(dimensions: Dimensions, crank: Angle, end: End) -> F64 {
+  swept = F64(piston(dimensions, crank)) / F64(dimensions.stroke())
   clearance + (if end == :head { swept } else { 1.0 - swept })
 }
 
 // One end of the cylinder. Its air is what its pressure would be in a volume of 1.
 type Chamber { air: F64, volumes: List<F64>, ports: List<Openings> }
 
-fn Chamber.new(setting: Setting, end: End) -> Chamber {
+fn Chamber.new(dimensions: Dimensions, setting: Setting, end: End) -> Chamber {
   Chamber {
-    air: volume(starting_crank, end),
-    volumes: every_angle.map(crank => volume(crank, end)),
-    ports: every_angle.map(crank => openings(setting, crank, end)),
+    air: volume(dimensions, starting_crank, end),
+    volumes: every_angle.map(crank => volume(dimensions, crank, end)),
+    ports: every_angle.map(crank => openings(dimensions, setting, crank, end)),
   }
 }
 
@@ -68,8 +70,9 @@ fn Chamber.breathe(edit self, crank: Angle) -> F64 {
 }
 
 // How far the piston moves for each radian that the crank turns.
-fn leverage(crank: Angle) -> F64 {
-  (volume(turned(crank, 1), :head) - volume(turned(crank, -1), :head)) / 2.0.to_radians()
+fn leverage(dimensions: Dimensions, crank: Angle) -> F64 {
+  (volume(dimensions, turned(crank, 1), :head) - volume(dimensions, turned(crank, -1), :head))
+    / 2.0.to_radians()
 }
 
 // Friction can stop the wheel, but can't turn it the other way.
@@ -78,9 +81,9 @@ fn next_speed(speed: F64, torque: F64) -> F64 {
   driven.sign() * max(driven.abs() - friction / inertia * step_seconds, 0.0)
 }
 
-pub fn run_on_air(setting: Setting) -> Run {
-  leverages = every_angle.map(leverage)
-  var head = Chamber(setting, :head), crank_end = Chamber(setting, :crank)
+pub fn run_on_air(dimensions: Dimensions, setting: Setting) -> Run {
+  leverages = every_angle.map(crank => leverage(dimensions, crank))
+  var head = Chamber(dimensions, setting, :head), crank_end = Chamber(dimensions, setting, :crank)
 
   // A hand helps the wheel the way that the eccentric leads. The ports don't always show which way
   // that is, since both may be shut here.
@@ -106,10 +109,22 @@ pub fn run_on_air(setting: Setting) -> Run {
 
   // An engine that has stopped once has stalled, even if it kicks back and then lurches on.
   if stopped_at is some(ms) {
-    return Run { progress, gait: :stalled, shown_ms: min(ms + 1_000, run_ms), last_turn }
+    return Run {
+      dimensions,
+      progress,
+      gait: :stalled,
+      shown_ms: min(ms + 1_000, run_ms),
+      last_turn,
+    }
   }
 
-  Run { progress, gait: if way > 0.0 { :forward } else { :backward }, shown_ms: run_ms, last_turn }
+  Run {
+    dimensions,
+    progress,
+    gait: if way > 0.0 { :forward } else { :backward },
+    shown_ms: run_ms,
+    last_turn,
+  }
 }
 
 pub fn Run.crank_at(self, ms: Int) -> Angle { turned(starting_crank, @progress[ms]) }
@@ -125,7 +140,8 @@ pub fn Run.rpm(self) -> Int {
 // The work that an end's air does in a forward turn, which is the area of its indicator diagram.
 fn Run.work(self, end: End) -> F64 {
   every_angle.sum(crank => {
-    growth = volume(turned(crank, 1), end) - volume(turned(crank, -1), end)
+    growth =
+      volume(@dimensions, turned(crank, 1), end) - volume(@dimensions, turned(crank, -1), end)
     @last_turn[crank].pressure(end) * growth / 2.0
   })
 }

@@ -4,6 +4,7 @@ import ./angle { Angle, turned }
 import ./dead_centers {
   Mark, by_eye, check_first_scribe, halfway, is_a_pair, is_in_scribing_band, nearer_end,
 }
+import ./dimensions { Dimensions }
 import ./jobs { Engine }
 import ./linkage { End, Notches, Setting, most_notches }
 import ./verdict { Leads, Reading, gauge, leads }
@@ -21,9 +22,11 @@ pub type Bench {
   crank_mark: Mark? = none,
   pub readonly notes: List<Note> = [],
 }
-  claim every note in @notes { note.reading == gauge(note.setting, note.crank, note.end) }
+  claim every note in @notes {
+    note.reading == gauge(@engine.job.dimensions(), note.setting, note.crank, note.end)
+  }
   claim is_sound(@head_mark, :head) and is_sound(@crank_mark, :crank)
-  claim if @scribe is some(first) { is_in_scribing_band(first) }
+  claim if @scribe is some(first) { is_in_scribing_band(@engine.job.dimensions(), first) }
 
 // A saved bench that breaks those claims can't be read.
 pub Bench is Json
@@ -40,6 +43,8 @@ pub fn Bench.new(engine: Engine) -> Bench {
 
   Bench { engine, crank: engine.crank, setting: engine.setting }
 }
+
+pub fn Bench.dimensions(self) -> Dimensions { @engine.job.dimensions() }
 
 pub fn Bench.turn(edit self, degrees: Int) {
   claim identical(self, Bench { ..old self, crank: turned(old @crank, degrees) })
@@ -82,22 +87,22 @@ pub fn Bench.scribe_here(edit self) {
   claim if fails { identical(self, old self) }
 
   // A first scribe is taken anywhere in the band, and marks nothing.
-  claim if old @scribe is none { succeeds == is_in_scribing_band(old @crank) }
+  claim if old @scribe is none { succeeds == is_in_scribing_band(@dimensions(), old @crank) }
   claim if old @scribe is none and succeeds {
     identical(self, Bench { ..old self, scribe: old @crank })
   }
 
   // A second is taken if it makes a pair, and marks the end that the piston is near.
-  spec end = nearer_end(old @crank)
-  claim if old @scribe is some(first) { succeeds == is_a_pair(first, old @crank) }
+  spec end = nearer_end(old @dimensions(), old @crank)
+  claim if old @scribe is some(first) { succeeds == is_a_pair(@dimensions(), first, old @crank) }
   claim if old @scribe is not none and succeeds {
     has_gained(old self, self, Mark { end, crank: end.dead_center, method: :scribed })
   }
 
   if @scribe is some(first) {
-    @set_mark(halfway(first, @crank))
+    @set_mark(halfway(@dimensions(), first, @crank))
   } else {
-    check_first_scribe(@crank)
+    check_first_scribe(@dimensions(), @crank)
     @scribe = @crank
   }
 }
@@ -110,13 +115,13 @@ pub fn Bench.rub_out_scribe(edit self) {
 
 pub fn Bench.mark_by_eye(edit self) {
   claim if fails { identical(self, old self) }
-  claim if by_eye(old @crank) returns mark {
+  claim if by_eye(@dimensions(), old @crank) returns mark {
     succeeds and has_gained(old self, self, mark)
   } else {
     fails
   }
 
-  @set_mark(by_eye(@crank))
+  @set_mark(by_eye(@dimensions(), @crank))
 }
 
 fn Bench.set_mark(edit self, mark: Mark) {
@@ -138,20 +143,26 @@ pub fn Bench.measure(edit self, end: End) {
   claim if not old @is_at_mark(end) { identical(self, old self) }
 
   // At the mark there's always a reading. It's the only note that's added, and none is lost.
-  spec reading = gauge(old @setting, old @crank, end)
+  spec reading = gauge(old @dimensions(), old @setting, old @crank, end)
   spec taken = Note { setting: old @setting, crank: old @crank, end, reading }
   claim if old @is_at_mark(end) { @lead(end) == reading }
   claim @notes == old @notes or @notes == old @notes + [taken]
 
   if not @is_at_mark(end) { return }
-  note = Note { setting: @setting, crank: @crank, end, reading: gauge(@setting, @crank, end) }
+  note = Note {
+    setting: @setting,
+    crank: @crank,
+    end,
+    reading: gauge(@dimensions(), @setting, @crank, end),
+  }
+
   if @notes.last() != note { @notes.push(note) }
 }
 
 // The lead that has been measured at this end, unless an adjustment or a new mark has outdated it.
 pub fn Bench.lead(self, end: End) -> Reading? {
   claim if result is some(reading) {
-    @mark(end) is some(mark) and reading == gauge(@setting, mark.crank, end)
+    @mark(end) is some(mark) and reading == gauge(@dimensions(), @setting, mark.crank, end)
   }
 
   // There's a lead just when this end was measured at this mark, with the engine set as it is now.
@@ -174,7 +185,7 @@ pub fn Bench.measured_leads(self) -> Leads? {
 
   // Whoever scribes both ends measures just the leads that the engine will be judged on.
   spec are_scribed = @mark(:head)?.method == :scribed and @mark(:crank)?.method == :scribed
-  claim if are_scribed and result is some(found) { found == leads(@setting) }
+  claim if are_scribed and result is some(found) { found == leads(@dimensions(), @setting) }
 
   Leads { head: try @lead(:head), crank: try @lead(:crank) }
 }

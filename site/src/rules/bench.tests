@@ -1,3 +1,4 @@
+import ./dimensions { standard }
 import ./jobs { Job, engine_for }
 import ./notebook { Line, lines, working_pair }
 
@@ -16,7 +17,7 @@ data Fitter { marks: Map<End, Angle> = Map(), taken: List<(Setting, End, Angle)>
 
 fn Fitter.reading(self, setting: Setting, end: End) -> Reading? {
   crank = try @marks.get(end)
-  if @taken.has((setting, end, crank)) { gauge(setting, crank, end) } else { none }
+  if @taken.has((setting, end, crank)) { gauge(standard, setting, crank, end) } else { none }
 }
 
 fn Fitter.lines(self) -> List<Line> {

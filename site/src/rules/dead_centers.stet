@@ -4,30 +4,47 @@
 // when the valve is moving fast. The fitter's answer is to scribe the flywheel at the same reading
 // on either side of the end, and halve the distance.
 import ./angle { Angle, every_angle, shortest_turn, turned }
-import ./linkage { End, piston, stroke }
+import ./dimensions { Dimensions, standard }
+import ./linkage { End, piston }
 
-// The rule reads in tenths of a millimeter, from the head end.
-pub const rule_length = stroke / 100
+// What the rule reads to, in micrometers. Tenths of a millimeter do for the standard engine. Any
+// other gets hundredths, which tell the degrees apart even on the shortest stroke.
+pub fn graduation(dimensions: Dimensions) -> Int {
+  if dimensions == standard { 100 } else { 10 }
+}
 
-// A scribe has to be this far from an end, where each degree moves the piston by a reading or more.
-pub const nearest_scribe = 20
-pub const furthest_scribe = 120
+// The rule's readings count graduations from the head end.
+pub fn rule_length(dimensions: Dimensions) -> Int { dimensions.stroke() / graduation(dimensions) }
 
-// A mark by eye has to be at least this close to one.
-pub const furthest_by_eye = 5
+// A scribe goes 5% to 30% of the stroke from an end, where each degree moves the piston by a
+// reading or more.
+pub fn nearest_scribe(dimensions: Dimensions) -> Int { rule_length(dimensions).ceil_div(20) }
+
+pub fn furthest_scribe(dimensions: Dimensions) -> Int { 3 * rule_length(dimensions) / 10 }
+
+// A mark by eye has to be within 1.25% of one.
+fn furthest_by_eye(dimensions: Dimensions) -> Int { rule_length(dimensions) / 80 }
 
 pub type Refusal = too_near | too_far | not_turned | readings_differ | not_at_an_end
 
-// The build works out the reading at every angle, so that proofs can look them up.
-const readings: List<Int> = every_angle.map(crank => (piston(crank) + 50) / 100)
-
-pub fn rule(crank: Angle) -> Int { readings[crank] }
-
-pub fn nearer_end(crank: Angle) -> End {
-  if 2 * rule(crank) < rule_length { :head } else { :crank }
+pub fn rule(dimensions: Dimensions, crank: Angle) -> Int {
+  if dimensions == standard { standard_readings[crank] } else { read_off(dimensions, crank) }
 }
 
-fn from_end(crank: Angle) -> Int { min(rule(crank), rule_length - rule(crank)) }
+// The build works these out, so that proofs can look them up.
+const standard_readings: List<Int> = every_angle.map(crank => read_off(standard, crank))
+
+fn read_off(dimensions: Dimensions, crank: Angle) -> Int {
+  (piston(dimensions, crank) + graduation(dimensions) / 2) / graduation(dimensions)
+}
+
+pub fn nearer_end(dimensions: Dimensions, crank: Angle) -> End {
+  if 2 * rule(dimensions, crank) < rule_length(dimensions) { :head } else { :crank }
+}
+
+fn from_end(dimensions: Dimensions, crank: Angle) -> Int {
+  min(rule(dimensions, crank), rule_length(dimensions) - rule(dimensions, crank))
+}
 
 pub type Method = scribed | by_eye
 
@@ -37,73 +54,78 @@ pub data Mark { end: End, crank: Angle, method: Method }
 // How many degrees past the true dead center the mark is.
 pub fn Mark.error(self) -> Int { shortest_turn(@end.dead_center, @crank) }
 
-pub fn is_in_scribing_band(crank: Angle) -> Bool {
-  nearest_scribe <= from_end(crank) <= furthest_scribe
+pub fn is_in_scribing_band(dimensions: Dimensions, crank: Angle) -> Bool {
+  nearest_scribe(dimensions) <= from_end(dimensions, crank) <= furthest_scribe(dimensions)
 }
 
-pub fn check_first_scribe(crank: Angle) {
-  claim succeeds == is_in_scribing_band(crank)
+pub fn check_first_scribe(dimensions: Dimensions, crank: Angle) {
+  claim succeeds == is_in_scribing_band(dimensions, crank)
 
-  if from_end(crank) < nearest_scribe { fail Refusal.too_near }
-  if from_end(crank) > furthest_scribe { fail Refusal.too_far }
+  if from_end(dimensions, crank) < nearest_scribe(dimensions) { fail Refusal.too_near }
+  if from_end(dimensions, crank) > furthest_scribe(dimensions) { fail Refusal.too_far }
 }
 
 // Two scribes make a pair if they're in the band, at different places, and at the same reading.
-pub spec fn is_a_pair(first: Angle, second: Angle) -> Bool {
-  is_in_scribing_band(first) and second != first and rule(second) == rule(first)
+pub spec fn is_a_pair(dimensions: Dimensions, first: Angle, second: Angle) -> Bool {
+  is_in_scribing_band(dimensions, first)
+    and second != first
+    and rule(dimensions, second) == rule(dimensions, first)
 }
 
-pub fn halfway(first: Angle, second: Angle) -> Mark {
-  claim succeeds == is_a_pair(first, second)
+pub fn halfway(dimensions: Dimensions, first: Angle, second: Angle) -> Mark {
+  claim succeeds == is_a_pair(dimensions, first, second)
 
   // Any pair that's accepted gives the exact dead center, of the end that it was scribed at.
-  spec end = nearer_end(first)
+  spec end = nearer_end(dimensions, first)
   claim if succeeds {
     result == Mark { end, crank: end.dead_center, method: :scribed }
   }
 
-  check_first_scribe(first)
+  check_first_scribe(dimensions, first)
   if second == first { fail Refusal.not_turned }
-  if rule(second) != rule(first) { fail Refusal.readings_differ }
-  proof only_its_mirror_reads_the_same(first, second)
+  if rule(dimensions, second) != rule(dimensions, first) { fail Refusal.readings_differ }
+  proof only_its_mirror_reads_the_same(dimensions, first, second)
   crank = turned(first, shortest_turn(first, second) / 2)
-  Mark { end: nearer_end(first), crank, method: :scribed }
+  Mark { end: nearer_end(dimensions, first), crank, method: :scribed }
 }
 
-pub fn by_eye(crank: Angle) -> Mark {
-  claim succeeds == (from_end(crank) <= furthest_by_eye)
+pub fn by_eye(dimensions: Dimensions, crank: Angle) -> Mark {
+  claim succeeds == (from_end(dimensions, crank) <= furthest_by_eye(dimensions))
   claim if succeeds {
-    result == Mark { end: nearer_end(crank), crank, method: :by_eye }
+    result == Mark { end: nearer_end(dimensions, crank), crank, method: :by_eye }
   }
 
-  claim if succeeds { result.error().abs() <= 15 }
+  claim if succeeds and dimensions == standard { result.error().abs() <= 15 }
 
-  if from_end(crank) > furthest_by_eye { fail Refusal.not_at_an_end }
-  Mark { end: nearer_end(crank), crank, method: :by_eye }
+  if from_end(dimensions, crank) > furthest_by_eye(dimensions) { fail Refusal.not_at_an_end }
+  Mark { end: nearer_end(dimensions, crank), crank, method: :by_eye }
 }
 
 // In the band, a reading comes up just twice in a turn, once on each side of the dead center.
-proof fn only_its_mirror_reads_the_same(first: Angle, second: Angle) {
-  require is_a_pair(first, second)
+proof fn only_its_mirror_reads_the_same(dimensions: Dimensions, first: Angle, second: Angle) {
+  require is_a_pair(dimensions, first, second)
   claim first + second == 360
-  claim (nearer_end(first) == :head) == (first < 90 or first > 270)
+  claim (nearer_end(dimensions, first) == :head) == (first < 90 or first > 270)
   claim first != 90 and first != 270
 
-  prove rule(first) == rule(min(first, 360 - first))
-  prove rule(second) == rule(min(second, 360 - second))
+  prove rule(dimensions, first) == rule(dimensions, min(first, 360 - first))
+  prove rule(dimensions, second) == rule(dimensions, min(second, 360 - second))
 
   (a, b) = (min(first, 360 - first), min(second, 360 - second))
-  readings_rise(min(a, b), max(a, b))
+  readings_rise(dimensions, min(a, b), max(a, b))
 }
 
 // On the way from the head end, the reading never falls, and in the band it rises at every degree.
-proof fn readings_rise(from: Angle, to: Angle) {
+proof fn readings_rise(dimensions: Dimensions, from: Angle, to: Angle) {
   require from <= to <= 180
-  claim rule(from) <= rule(to)
-  claim if from < to and is_in_scribing_band(to) { rule(from) < rule(to) }
+  claim rule(dimensions, from) <= rule(dimensions, to)
+  claim if from < to and is_in_scribing_band(dimensions, to) {
+    rule(dimensions, from) < rule(dimensions, to)
+  }
 
   if from < to {
-    readings_rise(from, to - 1)
-    prove rule(to - 1) + (if is_in_scribing_band(to) { 1 } else { 0 }) <= rule(to)
+    readings_rise(dimensions, from, to - 1)
+    prove rule(dimensions, to - 1) + (if is_in_scribing_band(dimensions, to) { 1 } else { 0 })
+      <= rule(dimensions, to)
   }
 }

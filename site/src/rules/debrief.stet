@@ -1,9 +1,10 @@
 // All that a run on air finds out about a setting.
 import ./air { Run, run_on_air, supply }
 import ./angle { Angle }
+import ./jobs { Job }
 import ./linkage { End, Setting }
 import ./ports { flow, steam_gap }
-import ./verdict { Leads, Limits, Verdict, judge, leads }
+import ./verdict { Leads, Verdict, judge, leads }
 
 // An end that does this much of the work, in percent, can be heard to.
 const limping_share = 54
@@ -15,23 +16,25 @@ pub type Cause = rod | timing | both
 pub type Beat = even | limp(strong: End, cause: Cause) | stalled
 
 pub type Debrief {
+  pub readonly job: Job,
   pub readonly setting: Setting,
-  pub readonly limits: Limits,
   pub readonly leads: Leads,
   pub readonly verdict: Verdict,
   pub readonly run: Run,
   pub readonly beat: Beat,
 }
   // The verdict comes from the true dead centers, wherever the marks on the flywheel were put.
-  claim @leads == leads(@setting) and @verdict == judge(@leads, @limits)
+  claim @leads == leads(@job.dimensions(), @setting) and @verdict == judge(@leads, @job.limits)
 
-pub fn Debrief.new(setting: Setting, limits: Limits) -> Debrief {
-  claim result.setting == setting and result.limits == limits
+pub fn Debrief.new(job: Job, setting: Setting) -> Debrief {
+  claim result.job == job and result.setting == setting
 
   // No engine passes with either port really outside the limits by more than the gauge can see.
   claim if result.verdict.passes {
     every end: End {
-      10 * limits.least - 5 <= steam_gap(setting, end.dead_center, end) < 10 * limits.most + 5
+      10 * job.limits.least - 5
+        <= steam_gap(job.dimensions(), setting, end.dead_center, end)
+        < 10 * job.limits.most + 5
     }
   }
 
@@ -43,37 +46,37 @@ pub fn Debrief.new(setting: Setting, limits: Limits) -> Debrief {
 
   claim if result.beat is :limp(strong, _) { result.run.share(strong) >= limping_share }
 
-  found = leads(setting)
-  verdict = judge(found, limits)
-  run = run_on_air(setting)
-  Debrief { setting, limits, leads: found, verdict, run, beat: beat_of(run, setting, verdict) }
+  found = leads(job.dimensions(), setting)
+  verdict = judge(found, job.limits)
+  run = run_on_air(job.dimensions(), setting)
+  Debrief { job, setting, leads: found, verdict, run, beat: beat_of(run, job, setting, verdict) }
 }
 
 fn strong_end(run: Run) -> End? { End.all.first_where(end => run.share(end) >= limping_share) }
 
-fn beat_of(run: Run, setting: Setting, verdict: Verdict) -> Beat {
+fn beat_of(run: Run, job: Job, setting: Setting, verdict: Verdict) -> Beat {
   if run.gait == :stalled { return :stalled }
   strong = strong_end(run) else return :even
   if verdict.balance != :wider_at(strong) { return :limp(strong, :timing) }
 
   // Late timing makes a limp of its own, so the rod is blamed alone only if a second run clears it.
-  righted = run_on_air(Setting { ..setting, rod: 0 })
+  righted = run_on_air(job.dimensions(), Setting { ..setting, rod: 0 })
   :limp(strong, if righted.gait != :stalled and strong_end(righted) is none { :rod } else { :both })
 }
 
 // These say nothing of a run that panics. A test runs every setting, and none does.
-pub proof fn a_limp_is_blamed_fairly(setting: Setting, limits: Limits) {
+pub proof fn a_limp_is_blamed_fairly(job: Job, setting: Setting) {
   // A limp that's put down to the rod goes when the rod is put right. If the timing is said to
   // share the blame, then that wouldn't give an even beat.
-  claim if Debrief(setting, limits) returns found {
-    if Debrief(Setting { ..setting, rod: 0 }, limits) returns righted {
+  claim if Debrief(job, setting) returns found {
+    if Debrief(job, Setting { ..setting, rod: 0 }) returns righted {
       (if found.beat is :limp(_, :rod) { righted.beat == :even })
         and (if found.beat is :limp(_, :both) { righted.beat != :even })
     }
   }
 
   // The rod has a part in it just when the finding about the openings favors the strong end.
-  claim if Debrief(setting, limits) returns found {
+  claim if Debrief(job, setting) returns found {
     if found.beat is :limp(strong, cause) {
       (cause != :timing) == (found.verdict.balance == :wider_at(strong))
     }
@@ -82,6 +85,10 @@ pub proof fn a_limp_is_blamed_fairly(setting: Setting, limits: Limits) {
 
 // How hard an end puffs, from 0 to 1, if its port opens to the exhaust between these two angles.
 pub fn Debrief.puff(self, end: End, from: Angle, to: Angle) -> F64? {
-  if flow(@setting, from, end) == :exhaust or flow(@setting, to, end) != :exhaust { return none }
+  if flow(@job.dimensions(), @setting, from, end) == :exhaust
+      or flow(@job.dimensions(), @setting, to, end) != :exhaust {
+    return none
+  }
+
   (2.0 * (@run.last_turn[from].pressure(end) - 1.0) / (supply - 1.0)).clamp(0.0, 1.0)
 }

@@ -1,12 +1,13 @@
 import ./air { Gait }
 import ./angle { every_angle, turned }
+import ./dimensions { standard }
 import ./helpers { every_setting }
 import ./jobs { Job, engine_for }
 import ./ports { cycle }
 import ./verdict { Timing }
 
 fn goes(setting: Setting, job: Job) -> (Gait, Beat) {
-  debrief = Debrief(setting, job.limits)
+  debrief = Debrief(job, setting)
   (debrief.run.gait, debrief.beat)
 }
 
@@ -21,7 +22,7 @@ test "each engine first runs as its story says" {
 
 test "every setting that passes runs forward with an even beat" {
   job = each(Job.limp, Job.fresh, Job.show)
-  passing = every_setting().filter(setting => judge(leads(setting), job.limits).passes)
+  passing = every_setting().filter(setting => judge(leads(standard, setting), job.limits).passes)
   expect not passing.is_empty()
   for setting in passing { expect goes(setting, job) == (:forward, :even) }
 }
@@ -30,7 +31,7 @@ test "every setting that passes runs forward with an even beat" {
 fn timing_as_it_runs(debrief: Debrief) -> Timing {
   if debrief.run.gait == :forward { return debrief.verdict.timing }
   mirrored = Setting { ..debrief.setting, eccentric: turned(0, -debrief.setting.eccentric) }
-  judge(leads(mirrored), debrief.limits).timing
+  judge(leads(standard, mirrored), debrief.job.limits).timing
 }
 
 // The page says that such a limp comes from late timing, and favors the crank end.
@@ -39,7 +40,7 @@ test "a limp that isn't the rod's comes only with late timing" {
   var seen = 0
   for eccentric in 0..360 by 6 {
     for rod in [-8, -4, -1, 0, 1, 4] {
-      debrief = Debrief(Setting { rod, eccentric }, Job.limp.limits)
+      debrief = Debrief(Job.limp, Setting { rod, eccentric })
       :limp(strong, :timing) = debrief.beat else continue
       expect timing_as_it_runs(debrief) == :late and strong == :crank
       seen += 1
@@ -50,7 +51,7 @@ test "a limp that isn't the rod's comes only with late timing" {
 }
 
 test "a limping engine gives one big puff and one little one in each turn" {
-  debrief = Debrief(engine_for(:limp, 0).setting, Job.limp.limits)
+  debrief = Debrief(Job.limp, engine_for(:limp, 0).setting)
   head = every_angle.filter_map(crank => debrief.puff(:head, crank, turned(crank, 1)))
   other = every_angle.filter_map(crank => debrief.puff(:crank, crank, turned(crank, 1)))
   expect head.size == 1 and other.size == 1 and head[0] > 1.5 * other[0]
@@ -64,8 +65,8 @@ test "a limp that a right rod wouldn't cure is put down to the timing as well" {
     (8, 160, End.crank, Beat.stalled),
   )
 
-  expect Debrief(Setting { rod, eccentric }, Job.limp.limits).beat == :limp(strong, :both)
-  expect Debrief(Setting { rod: 0, eccentric }, Job.limp.limits).beat == righted
+  expect Debrief(Job.limp, Setting { rod, eccentric }).beat == :limp(strong, :both)
+  expect Debrief(Job.limp, Setting { rod: 0, eccentric }).beat == righted
 }
 
 // The page's words take all of this for granted. Show day's limits differ from the first job's in
@@ -76,7 +77,7 @@ test "at every setting, the beat agrees with the findings" {
   var limps = 0
   for setting in every_setting().filter(it => it.eccentric % 4 == quarter) {
     for job in if setting.rod.abs() == 1 { [Job.limp, Job.show][..] } else { [Job.limp][..] } {
-      debrief = Debrief(setting, job.limits)
+      debrief = Debrief(job, setting)
       if debrief.beat == :stalled { continue }
       expect (debrief.run.gait == :backward) == (debrief.verdict.timing == :reversed)
       :limp(strong, cause) = debrief.beat else continue
@@ -87,8 +88,8 @@ test "at every setting, the beat agrees with the findings" {
         expect timing == :late and strong == :crank
         expect goes(Setting { ..setting, eccentric: 126 }, job) == (:forward, :even)
       } else {
-        expect cycle(setting, strong).admission.degrees()
-          > cycle(setting, strong.other()).admission.degrees()
+        expect cycle(standard, setting, strong).admission.degrees()
+          > cycle(standard, setting, strong.other()).admission.degrees()
       }
     }
   }

@@ -1,4 +1,5 @@
 import ./angle { every_angle }
+import ./dimensions { Dimensions }
 import ./linkage { Setting, most_notches }
 
 pub fn every_setting() -> List<Setting> {
@@ -8,4 +9,25 @@ pub fn every_setting() -> List<Setting> {
   }
 
   settings
+}
+
+// How far along its range a figure is, in thousandths.
+pub type Part = Int where 0 <= it <= 1_000
+
+// Figures hang on one another, so they're generated as parts of their ranges.
+pub data Sketch { stroke: Part, rod: Part, travel: Part, lap: Part, exhaust_lap: Part, port: Part }
+
+pub fn along(part: Part, least: Int, most: Int) -> Int { least + (most - least) * part / 1_000 }
+
+pub fn Sketch.dimensions(self) -> Dimensions {
+  (stroke, travel) = (along(@stroke, 1_000, 10_000), along(@travel, 400, 1_600))
+  lap = along(@lap, 0, (travel - 1) / 2)
+  Dimensions {
+    crank_throw: 5 * stroke,
+    connecting_rod: 10 * along(@rod, (3 * stroke + 1) / 2, 5 * stroke),
+    eccentric_throw: 5 * travel,
+    steam_lap: 10 * lap,
+    exhaust_lap: 10 * along(@exhaust_lap, 0, lap),
+    port_width: 10 * along(@port, 50, 800),
+  }
 }

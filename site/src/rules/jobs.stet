@@ -1,11 +1,10 @@
 // The engines that there are to set.
 import ./angle { Angle }
+import ./dimensions { Dimensions, standard }
 import ./linkage { Setting }
 import ./verdict {
   Limits, advancing_adds_lead, judge, leads, reversed_means_trailing, timing_ignores_the_rod,
 }
-
-pub const well_set = Setting { rod: 0, eccentric: 126 }
 
 const running = Limits { least: 25, most: 70, apart: 10 }
 const close = Limits { least: 40, most: 55, apart: 5 }
@@ -26,6 +25,10 @@ pub table story(job: Job) -> Str {
   :contrary => "A friend swears that the gaps are right. Watch which way the valve moves."
   :show     => "A different engine each time, and a judge with a very good gauge."
 }
+
+pub fn Job.dimensions(self) -> Dimensions { standard }
+
+pub fn Job.well_set(self) -> Setting { Setting { rod: 0, eccentric: 126 } }
 
 pub fn Job.next(self) -> Job? { Job.all.get(Int(self) + 1).map(job => job) }
 
@@ -57,30 +60,36 @@ fn astray(draw: Int) -> Int {
 // Every job can be passed.
 claim every job: Job { can_be_passed.has(job) }
 
-const can_be_passed: List<Job> =
-  Job.all.filter(job => { judge(leads(well_set), job.limits).passes })
+const can_be_passed: List<Job> = Job.all.filter(job => {
+  judge(leads(job.dimensions(), job.well_set()), job.limits).passes
+})
 
 // An engine that passes is told of no fault. This depends on the jobs' limits: under others, a
 // whole degree could give leads that pass and yet average too near a limit to be on time.
 pub proof fn a_pass_has_no_fault(job: Job, setting: Setting) {
-  spec verdict = judge(leads(setting), job.limits)
+  spec verdict = judge(leads(job.dimensions(), setting), job.limits)
   claim verdict.passes == (verdict.balance == :equal and verdict.timing == :on_time)
 }
 
 // "Late" means that the eccentric has to be advanced to pass, and "early" that it has to be
 // retarded, whatever is done to the rod. With "on time" it can stay where it is.
 pub proof fn late_and_early_point_to_a_pass(job: Job, setting: Setting, passing: Setting) {
-  require judge(leads(passing), job.limits).passes
+  require judge(leads(job.dimensions(), passing), job.limits).passes
 
-  spec timing = judge(leads(setting), job.limits).timing
+  spec timing = judge(leads(job.dimensions(), setting), job.limits).timing
   claim if timing == :late { setting.eccentric < passing.eccentric }
   claim if timing == :early { passing.eccentric < setting.eccentric < 180 }
   claim if timing == :on_time {
-    judge(leads(Setting { ..setting, rod: 0 }), job.limits).passes
+    judge(leads(job.dimensions(), Setting { ..setting, rod: 0 }), job.limits).passes
   }
 
-  reversed_means_trailing(passing, job.limits)
+  reversed_means_trailing(job.dimensions(), passing, job.limits)
   a_pass_has_no_fault(job, passing)
-  if passing.eccentric <= setting.eccentric < 180 { advancing_adds_lead(passing, setting) }
-  if setting.eccentric <= passing.eccentric { advancing_adds_lead(setting, passing) }
+  if passing.eccentric <= setting.eccentric < 180 {
+    advancing_adds_lead(job.dimensions(), passing, setting)
+  }
+
+  if setting.eccentric <= passing.eccentric {
+    advancing_adds_lead(job.dimensions(), setting, passing)
+  }
 }

@@ -1,8 +1,9 @@
+import ./dimensions { standard }
 import ./helpers { every_setting }
 import ./verdict { Balance, Timing }
 
 fn faults(job: Job, luck: Luck = 0) -> (Balance, Timing) {
-  found = judge(leads(engine_for(job, luck).setting), job.limits)
+  found = judge(leads(standard, engine_for(job, luck).setting), job.limits)
   (found.balance, found.timing)
 }
 
@@ -21,7 +22,7 @@ test "an engine for show day always has both faults" (luck: Luck) {
 test "under each job's limits, a setting passes just when it has neither fault" {
   job = each(Job.limp, Job.sluggard, Job.fresh, Job.contrary, Job.show)
   for setting in every_setting() {
-    found = judge(leads(setting), job.limits)
+    found = judge(leads(standard, setting), job.limits)
     expect found.passes == (found.balance == :equal and found.timing == :on_time)
   }
 }
@@ -49,6 +50,6 @@ test "each job's timing is right at just the angles that give its lead" {
       :on_time
     }
 
-    expect judge(leads(setting), job.limits).timing == expected
+    expect judge(leads(standard, setting), job.limits).timing == expected
   }
 }

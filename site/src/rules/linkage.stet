@@ -2,15 +2,10 @@
 // either position, so they can't disagree with the linkage.
 //
 // The cylinder is on the left of the shaft. An angle of 0 points at it, and forward is clockwise.
+// The eccentric runs in a slotted yoke on the valve rod, so the rod moves just as its center does.
 // Lengths are in micrometers.
 import ./angle { Angle, cosine, every_angle, sine, turned, unit }
-
-pub const crank_throw = 20_000
-pub const connecting_rod = 80_000
-pub const stroke = 2 * crank_throw
-
-// The eccentric runs in a slotted yoke on the valve rod, so the rod moves just as its center does.
-pub const eccentric_throw = 5_000
+import ./dimensions { Dimensions, standard }
 
 // The valve rod is adjusted in notches of 0.05 mm, and has thread for 30 of them each way.
 pub const notch = 50
@@ -44,88 +39,115 @@ spec fn stands_at(point: Pin, throw: Int, angle: Angle) -> Bool {
     and (unit * point.up - throw * sine(angle)).abs() < unit
 }
 
-pub fn crank_pin(crank: Angle) -> Pin {
-  claim stands_at(result, crank_throw, crank)
+pub fn crank_pin(dimensions: Dimensions, crank: Angle) -> Pin {
+  claim stands_at(result, dimensions.crank_throw, crank)
 
-  pin(crank_throw, crank)
+  pin(dimensions.crank_throw, crank)
 }
 
-pub fn eccentric_center(eccentric: Angle, crank: Angle) -> Pin {
-  claim stands_at(result, eccentric_throw, (crank + eccentric) % 360)
+pub fn eccentric_center(dimensions: Dimensions, eccentric: Angle, crank: Angle) -> Pin {
+  claim stands_at(result, dimensions.eccentric_throw, (crank + eccentric) % 360)
 
-  pin(eccentric_throw, turned(crank, eccentric))
+  pin(dimensions.eccentric_throw, turned(crank, eccentric))
 }
 
 // Whether the connecting rod, to within a micrometer, joins the pin to a crosshead that's this far
 // from the shaft.
-spec fn rod_reaches(from: Pin, crosshead: Int) -> Bool {
+spec fn rod_reaches(dimensions: Dimensions, from: Pin, crosshead: Int) -> Bool {
   (run, rise) = (crosshead - from.along, from.up)
-  length_squared = connecting_rod * connecting_rod
+  length_squared = dimensions.connecting_rod * dimensions.connecting_rod
   run >= 0 and run * run + rise * rise <= length_squared < (run + 1) * (run + 1) + rise * rise
 }
 
 // How far the piston is from the head end of its stroke.
-pub fn piston(crank: Angle) -> Int {
-  claim rod_reaches(crank_pin(crank), crank_throw + connecting_rod - result)
+pub fn piston(dimensions: Dimensions, crank: Angle) -> Int {
+  spec furthest = dimensions.crank_throw + dimensions.connecting_rod
+  claim rod_reaches(dimensions, crank_pin(dimensions, crank), furthest - result)
 
-  Pin { along, up } = crank_pin(crank)
+  Dimensions { crank_throw, connecting_rod, .. } = dimensions
+  Pin { along, up } = crank_pin(dimensions, crank)
   crosshead = along + (connecting_rod * connecting_rod - up * up).isqrt()
   crank_throw + connecting_rod - crosshead
 }
 
 // How far the valve is from the middle of its ports, toward the crank end. A longer rod pushes it
 // the other way.
-pub fn valve(setting: Setting, crank: Angle) -> Int {
+pub fn valve(dimensions: Dimensions, setting: Setting, crank: Angle) -> Int {
   // The yoke is the rod's length from the valve, and is level with the eccentric's center.
   spec yoke = -result - setting.rod * notch
-  claim (unit * yoke - eccentric_throw * cosine((crank + setting.eccentric) % 360)).abs() < unit
+  claim (unit * yoke - dimensions.eccentric_throw * cosine((crank + setting.eccentric) % 360)).abs()
+    < unit
 
-  -eccentric_center(setting.eccentric, crank).along - setting.rod * notch
+  -eccentric_center(dimensions, setting.eccentric, crank).along - setting.rod * notch
 }
 
-pub proof fn whole_turns_return_both(setting: Setting, crank: Angle, whole_turns: i32) {
-  claim piston(turned(crank, 360 * Int(whole_turns))) == piston(crank)
-  claim valve(setting, turned(crank, 360 * Int(whole_turns))) == valve(setting, crank)
+pub proof fn whole_turns_return_both(
+  dimensions: Dimensions,
+  setting: Setting,
+  crank: Angle,
+  whole_turns: i32,
+) {
+  claim piston(dimensions, turned(crank, 360 * Int(whole_turns))) == piston(dimensions, crank)
+  claim valve(dimensions, setting, turned(crank, 360 * Int(whole_turns)))
+    == valve(dimensions, setting, crank)
 }
 
 // Half a turn swings the valve just as far the other way, about a middle that only the rod sets.
-pub proof fn swings_evenly(setting: Setting, crank: Angle) {
-  claim valve(setting, crank) + valve(setting, turned(crank, 180)) == -2 * setting.rod * notch
+pub proof fn swings_evenly(dimensions: Dimensions, setting: Setting, crank: Angle) {
+  claim valve(dimensions, setting, crank) + valve(dimensions, setting, turned(crank, 180))
+    == -2 * setting.rod * notch
 }
 
-// The valve travels 10 mm. It's nearest the head end when the eccentric points at the cylinder, and
-// furthest when it points away.
-pub proof fn travels_with_the_eccentric(setting: Setting, crank: Angle) {
-  spec nearest = valve(setting, turned(0, -setting.eccentric))
-  spec furthest = valve(setting, turned(180, -setting.eccentric))
-  claim furthest - nearest == 10_000
-  claim nearest <= valve(setting, crank) <= furthest
+// The valve goes its whole travel. It's nearest the head end when the eccentric points at the
+// cylinder, and furthest when it points away.
+pub proof fn travels_with_the_eccentric(dimensions: Dimensions, setting: Setting, crank: Angle) {
+  spec nearest = valve(dimensions, setting, turned(0, -setting.eccentric))
+  spec furthest = valve(dimensions, setting, turned(180, -setting.eccentric))
+  claim furthest - nearest == dimensions.travel()
+  claim nearest <= valve(dimensions, setting, crank) <= furthest
 }
 
 // Advancing the eccentric makes the valve do everything just that many degrees sooner.
-pub proof fn advancing_is_sooner(setting: Setting, crank: Angle, degrees: Angle) {
-  claim valve(Setting { ..setting, eccentric: turned(setting.eccentric, degrees) }, crank)
-    == valve(setting, turned(crank, degrees))
+pub proof fn advancing_is_sooner(
+  dimensions: Dimensions,
+  setting: Setting,
+  crank: Angle,
+  degrees: Angle,
+) {
+  claim valve(
+    dimensions,
+    Setting { ..setting, eccentric: turned(setting.eccentric, degrees) },
+    crank,
+  ) == valve(dimensions, setting, turned(crank, degrees))
 }
 
 // As the piston leaves the head end, the valve follows it just if the eccentric leads the crank.
-pub proof fn leading_moves_it_toward_the_crank_end(setting: Setting) {
-  claim (valve(setting, 1) > valve(setting, 0)) == (setting.eccentric < 180)
-  claim valve(setting, 1) != valve(setting, 0)
+pub proof fn leading_moves_it_toward_the_crank_end(dimensions: Dimensions, setting: Setting) {
+  claim (valve(dimensions, setting, 1) > valve(dimensions, setting, 0)) == (setting.eccentric < 180)
+  claim valve(dimensions, setting, 1) != valve(dimensions, setting, 0)
 
   spec eccentric = setting.eccentric
   prove if eccentric < 180 {
-    eccentric_center(eccentric, 1).along < eccentric_center(eccentric, 0).along
+    eccentric_center(dimensions, eccentric, 1).along
+      < eccentric_center(dimensions, eccentric, 0).along
   } else {
-    eccentric_center(eccentric, 1).along > eccentric_center(eccentric, 0).along
+    eccentric_center(dimensions, eccentric, 1).along
+      > eccentric_center(dimensions, eccentric, 0).along
   } by {
     cases eccentric
   }
 }
 
-// The dead centers are the piston's two end positions, and it reaches them nowhere else.
-claim piston(End.head.dead_center) == 0 and piston(End.crank.dead_center) == stroke
+// The dead centers are the piston's two end positions.
+pub proof fn dead_centers_are_the_ends(dimensions: Dimensions) {
+  claim piston(dimensions, End.head.dead_center) == 0
+  claim piston(dimensions, End.crank.dead_center) == dimensions.stroke()
+}
+
+// With the standard dimensions it reaches them nowhere else. A small engine's piston can be within
+// a micrometer of an end while it's still a degree away.
 claim angles_at_an_end == [0, 180]
 
 // The build works this out by trying every angle.
-const angles_at_an_end: List<Angle> = every_angle.filter(crank => not (0 < piston(crank) < stroke))
+const angles_at_an_end: List<Angle> =
+  every_angle.filter(crank => not (0 < piston(standard, crank) < standard.stroke()))

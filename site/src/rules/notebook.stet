@@ -15,7 +15,9 @@ pub fn Line.leads(self) -> Leads? { Leads { head: try @head, crank: try @crank }
 
 // Whether a reading is blank, or is what the gauge reads at this end's mark with this setting.
 spec fn is_true_to(bench: Bench, setting: Setting, end: End, reading: Reading?) -> Bool {
-  reading is none or (bench.mark(end) is some(mark) and reading == gauge(setting, mark.crank, end))
+  reading is none
+    or (bench.mark(end) is some(mark)
+      and reading == gauge(bench.dimensions(), setting, mark.crank, end))
 }
 
 spec fn is_true_line(bench: Bench, line: Line) -> Bool {
@@ -64,7 +66,7 @@ pub fn plan_for(bench: Bench) -> Plan? {
   // however old the readings are.
   spec are_scribed =
     bench.mark(:head)?.method == :scribed and bench.mark(:crank)?.method == :scribed
-  spec now = judge(leads(bench.setting), bench.engine.job.limits)
+  spec now = judge(leads(bench.dimensions(), bench.setting), bench.engine.job.limits)
   claim if are_scribed and result is some(plan) {
     (plan.rod is not none or now.balance == :equal)
       and (plan.eccentric is not none or now.timing == :on_time)
@@ -72,7 +74,7 @@ pub fn plan_for(bench: Bench) -> Plan? {
 
   (measured, pair) = try working_pair(bench)
   limits = bench.engine.job.limits
-  advice = advise(pair, limits)
+  advice = advise(bench.dimensions(), pair, limits)
   rod = measured.rod + advice.rod
   eccentric = turned(measured.eccentric, advice.eccentric)
 
@@ -81,8 +83,8 @@ pub fn plan_for(bench: Bench) -> Plan? {
   eccentric_stays =
     timing_to_cure(pair, limits) == :on_time and bench.setting.eccentric == eccentric
   proof a_pass_has_no_fault(bench.engine.job, measured)
-  proof balance_ignores_the_eccentric(measured, bench.setting.eccentric, limits)
-  proof timing_ignores_the_rod(measured, bench.setting.rod, limits)
+  proof balance_ignores_the_eccentric(bench.dimensions(), measured, bench.setting.eccentric, limits)
+  proof timing_ignores_the_rod(bench.dimensions(), measured, bench.setting.rod, limits)
   Plan {
     leads: pair,
     rod: if rod_stays { none } else { rod },

@@ -1,31 +1,35 @@
+import ./dimensions { standard }
+
 const well_set = Setting { rod: 0, eccentric: 126 }
 
 // The valve swings 5 sin(crank + 36°) mm. That passes the 2.5 mm lap between 30° and 150°, and the
 // 0.3 mm lap on the other side between 183.4° and 356.6°.
 test "a well-set valve has the events that its laps give it" {
-  expect cycle(well_set, :head)
+  expect cycle(standard, well_set, :head)
     == Cycle { admission: Span { from: 355, to: 114 }, exhaust: Span { from: 148, to: 321 } }
-  expect cycle(well_set, :crank)
+  expect cycle(standard, well_set, :crank)
     == Cycle { admission: Span { from: 175, to: 294 }, exhaust: Span { from: 328, to: 141 } }
-  expect cycle(well_set, :head).admission.degrees() == 119
+  expect cycle(standard, well_set, :head).admission.degrees() == 119
 }
 
 test "a longer rod starves the head end and feeds the crank end" {
   long = Setting { ..well_set, rod: 10 }
-  expect steam_gap(well_set, 0, :head) == 438 and steam_gap(well_set, 180, :crank) == 438
-  expect steam_gap(long, 0, :head) == -62 and steam_gap(long, 180, :crank) == 938
+  expect steam_gap(standard, well_set, 0, :head) == 438
+    and steam_gap(standard, well_set, 180, :crank) == 438
+  expect steam_gap(standard, long, 0, :head) == -62
+    and steam_gap(standard, long, 180, :crank) == 938
 }
 
 test "an opening is never wider than its port" {
-  expect openings(Setting { ..well_set, rod: -30 }, 54, :head).admission == 3_000
+  expect openings(standard, Setting { ..well_set, rod: -30 }, 54, :head).admission == 3_000
 }
 
 fn covers(part: Span, crank: Angle) -> Bool { turned(crank, -part.from) < part.degrees() }
 
 test "the spans cover just the degrees at which air flows" (setting: Setting, end: End) {
-  Cycle { admission, exhaust } = cycle(setting, end)
+  Cycle { admission, exhaust } = cycle(standard, setting, end)
   for crank in 0..360 {
-    expect covers(admission, crank) == (flow(setting, crank, end) == :admission)
-    expect covers(exhaust, crank) == (flow(setting, crank, end) == :exhaust)
+    expect covers(admission, crank) == (flow(standard, setting, crank, end) == :admission)
+    expect covers(exhaust, crank) == (flow(standard, setting, crank, end) == :exhaust)
   }
 }

@@ -5,12 +5,12 @@ import ./jobs { Engine, Job }
 import ./verdict { judge, leads }
 
 pub type Trial { pub readonly engine: Engine, pub readonly debrief: Debrief }
-  claim @debrief.limits == @engine.job.limits
+  claim @debrief.job == @engine.job
 
 pub fn Trial.new(bench: Bench) -> Trial {
   claim result.speaks_for(bench)
 
-  Trial { engine: bench.engine, debrief: Debrief(bench.setting, bench.engine.job.limits) }
+  Trial { engine: bench.engine, debrief: Debrief(bench.engine.job, bench.setting) }
 }
 
 // Whether the debrief may be shown with this bench.
@@ -21,7 +21,7 @@ pub fn Trial.speaks_for(self, bench: Bench) -> Bool {
 
   // A verdict that's shown is the one that this engine would get now, under its own job's limits.
   claim if result {
-    @debrief.verdict == judge(leads(bench.setting), bench.engine.job.limits)
+    @debrief.verdict == judge(leads(bench.dimensions(), bench.setting), bench.engine.job.limits)
   }
 
   @engine == bench.engine and @debrief.setting == bench.setting
@@ -30,7 +30,8 @@ pub fn Trial.speaks_for(self, bench: Bench) -> Bool {
 // Adds the job's name to the names of those that have passed, if this run earned it.
 pub fn Trial.enter_in(self, edit passed: List<Text>) {
   // No other job gains a pass, and none loses one.
-  spec has_earned = judge(leads(@debrief.setting), @engine.job.limits).passes
+  spec has_earned =
+    judge(leads(@engine.job.dimensions(), @debrief.setting), @engine.job.limits).passes
   claim every job: Job {
     passed.has(job.name) == (old passed.has(job.name) or (job == @engine.job and has_earned))
   }

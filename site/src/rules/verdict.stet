@@ -3,6 +3,7 @@
 // The rod moves lead from one end to the other, and the eccentric adds to both or takes from both.
 // So the difference between the two leads is the rod's doing, and their sum is the eccentric's.
 import ./angle { Angle, cosine_falls, turned }
+import ./dimensions { Dimensions }
 import ./linkage {
   End, Notches, Setting, eccentric_center, leading_moves_it_toward_the_crank_end, notch,
   swings_evenly, valve,
@@ -11,20 +12,21 @@ import ./ports { steam_gap }
 
 // The gauge reads to a hundredth of a millimeter. An engine is judged on what a gauge would read,
 // so a figure on the page never looks as if it's inside a limit that it failed.
-pub type Hundredths = Int where -1_000 <= it <= 1_000
+pub type Hundredths = Int where -2_000 <= it <= 2_000
 
 // A port's gap, and whether it grows as the wheel goes forward.
 pub data Reading { gap: Hundredths, is_opening: Bool }
 
-pub fn gauge(setting: Setting, crank: Angle, end: End) -> Reading {
-  claim -5 <= steam_gap(setting, crank, end) - 10 * result.gap < 5
+pub fn gauge(dimensions: Dimensions, setting: Setting, crank: Angle, end: End) -> Reading {
+  claim -5 <= steam_gap(dimensions, setting, crank, end) - 10 * result.gap < 5
   claim result.is_opening
-    == (steam_gap(setting, turned(crank, 1), end) > steam_gap(setting, crank, end))
+    == (steam_gap(dimensions, setting, turned(crank, 1), end)
+      > steam_gap(dimensions, setting, crank, end))
 
-  gap = steam_gap(setting, crank, end)
+  gap = steam_gap(dimensions, setting, crank, end)
   Reading {
     gap: (gap + 5).floor_div(10),
-    is_opening: steam_gap(setting, turned(crank, 1), end) > gap,
+    is_opening: steam_gap(dimensions, setting, turned(crank, 1), end) > gap,
   }
 }
 
@@ -35,8 +37,11 @@ pub fn Leads.at(self, end: End) -> Reading {
 }
 
 // The true leads, taken at the true dead centers.
-pub fn leads(setting: Setting) -> Leads {
-  Leads { head: gauge(setting, 0, :head), crank: gauge(setting, 180, :crank) }
+pub fn leads(dimensions: Dimensions, setting: Setting) -> Leads {
+  Leads {
+    head: gauge(dimensions, setting, 0, :head),
+    crank: gauge(dimensions, setting, 180, :crank),
+  }
 }
 
 // Each lead has to be from `least` to `most`, and the two no more than `apart` from each other.
@@ -99,22 +104,32 @@ fn timing_of(found: Leads, limits: Limits) -> Timing {
 }
 
 // A wrong eccentric is never blamed on the rod.
-pub proof fn balance_ignores_the_eccentric(setting: Setting, eccentric: Angle, limits: Limits) {
-  claim judge(leads(Setting { ..setting, eccentric }), limits).balance
-    == judge(leads(setting), limits).balance
+pub proof fn balance_ignores_the_eccentric(
+  dimensions: Dimensions,
+  setting: Setting,
+  eccentric: Angle,
+  limits: Limits,
+) {
+  claim judge(leads(dimensions, Setting { ..setting, eccentric }), limits).balance
+    == judge(leads(dimensions, setting), limits).balance
 }
 
 // A wrong rod is never blamed on the eccentric.
-pub proof fn timing_ignores_the_rod(setting: Setting, rod: Notches, limits: Limits) {
-  claim judge(leads(Setting { ..setting, rod }), limits).timing
-    == judge(leads(setting), limits).timing
+pub proof fn timing_ignores_the_rod(
+  dimensions: Dimensions,
+  setting: Setting,
+  rod: Notches,
+  limits: Limits,
+) {
+  claim judge(leads(dimensions, Setting { ..setting, rod }), limits).timing
+    == judge(leads(dimensions, setting), limits).timing
 }
 
 // A rod of the right length is never blamed, and nor is an eccentric that gives the middle lead.
-pub proof fn sound_parts_are_not_blamed(setting: Setting, limits: Limits) {
+pub proof fn sound_parts_are_not_blamed(dimensions: Dimensions, setting: Setting, limits: Limits) {
   require 0 <= limits.apart <= limits.most - limits.least
 
-  spec found = leads(setting)
+  spec found = leads(dimensions, setting)
   spec is_central = found.head.gap + found.crank.gap == limits.least + limits.most
   claim if setting.rod == 0 { judge(found, limits).balance == :equal }
   claim if is_central and found.head.is_opening and found.crank.is_opening {
@@ -123,30 +138,34 @@ pub proof fn sound_parts_are_not_blamed(setting: Setting, limits: Limits) {
 }
 
 // "Reversed" means that the eccentric doesn't lead the crank.
-pub proof fn reversed_means_trailing(setting: Setting, limits: Limits) {
-  claim (judge(leads(setting), limits).timing == :reversed) == (setting.eccentric >= 180)
+pub proof fn reversed_means_trailing(dimensions: Dimensions, setting: Setting, limits: Limits) {
+  claim (judge(leads(dimensions, setting), limits).timing == :reversed)
+    == (setting.eccentric >= 180)
 
-  leading_moves_it_toward_the_crank_end(setting)
-  swings_evenly(setting, 0)
+  leading_moves_it_toward_the_crank_end(dimensions, setting)
+  swings_evenly(dimensions, setting, 0)
 }
 
 // The end that's called wider is the one that the rod favors, so the cure that's given is right.
-pub proof fn wider_means_the_rod_is_out(setting: Setting, limits: Limits) {
+pub proof fn wider_means_the_rod_is_out(dimensions: Dimensions, setting: Setting, limits: Limits) {
   require limits.apart >= 0
 
-  claim if judge(leads(setting), limits).balance == :wider_at(:head) { setting.rod < 0 }
-  claim if judge(leads(setting), limits).balance == :wider_at(:crank) { setting.rod > 0 }
+  claim if judge(leads(dimensions, setting), limits).balance == :wider_at(:head) { setting.rod < 0 }
+  claim if judge(leads(dimensions, setting), limits).balance == :wider_at(:crank) {
+    setting.rod > 0
+  }
 }
 
 // While the eccentric leads the crank, advancing it never takes lead away.
-pub proof fn advancing_adds_lead(behind: Setting, ahead: Setting) {
+pub proof fn advancing_adds_lead(dimensions: Dimensions, behind: Setting, ahead: Setting) {
   require behind.eccentric <= ahead.eccentric < 180
 
-  claim leads(behind).head.gap + leads(behind).crank.gap
-    <= leads(ahead).head.gap + leads(ahead).crank.gap
+  claim leads(dimensions, behind).head.gap + leads(dimensions, behind).crank.gap
+    <= leads(dimensions, ahead).head.gap + leads(dimensions, ahead).crank.gap
 
   cosine_falls(behind.eccentric, ahead.eccentric)
-  swings_evenly(behind, 0)
-  swings_evenly(ahead, 0)
-  prove valve(behind, 0) + behind.rod * notch <= valve(ahead, 0) + ahead.rod * notch
+  swings_evenly(dimensions, behind, 0)
+  swings_evenly(dimensions, ahead, 0)
+  prove valve(dimensions, behind, 0) + behind.rod * notch
+    <= valve(dimensions, ahead, 0) + ahead.rod * notch
 }

@@ -1,3 +1,5 @@
+import ./dimensions { standard }
+
 const limits = Limits { least: 25, most: 70, apart: 10 }
 
 fn opening(head: Hundredths, crank: Hundredths) -> Verdict {
@@ -28,7 +30,7 @@ test "each fault is named without the other" {
 }
 
 test "an eccentric that's set to run backward has perfect gaps, and still fails" {
-  found = leads(Setting { rod: 0, eccentric: 234 })
+  found = leads(standard, Setting { rod: 0, eccentric: 234 })
   expect found.head.gap == 44 and found.crank.gap == 44
   expect judge(found, limits) == Verdict { balance: :equal, timing: :reversed, passes: false }
 }

@@ -60,11 +60,11 @@ view Verdict(debrief: Debrief, bench: Bench) {
   <p id="true-leads">
     for end in End.all {
       lead = debrief.leads.at(end)
-      <span class={if debrief.limits.allow(lead) { "badge success" } else { "badge danger" }}>
+      <span class={if debrief.job.limits.allow(lead) { "badge success" } else { "badge danger" }}>
         "{end.title} {reading_text(lead)}"
       </span>
     }
-    <small>"Each lead has to be {limits_text(debrief.limits)}, and opening."</small>
+    <small>"Each lead has to be {limits_text(debrief.job.limits)}, and opening."</small>
   </p>
   <Finding name="balance" is_good={@verdict.balance == :equal} words={balance_finding(debrief)}/>
   <Finding name="timing" is_good={@verdict.timing == :on_time} words={timing_finding(debrief)}/>

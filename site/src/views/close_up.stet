@@ -8,7 +8,7 @@ pub view CloseUp(bench: Bench) {
   <figure class="instrument">
     <figcaption><h3>"The valve, close up"</h3><small>"Each tick is 0.5 mm."</small></figcaption>
     <svg viewBox="-22 -35.4 44 12" role="img" aria-label="The valve on its two ports">
-      <ValveSection setting={bench.setting} crank={bench.crank}/>
+      <ValveSection dimensions={bench.dimensions()} setting={bench.setting} crank={bench.crank}/>
       for end in End.all { <PortScale bench={bench} end={end}/> }
     </svg>
   </figure>

@@ -16,7 +16,7 @@ pub view EnginePicture(bench: Bench) {
       <Flywheel bench={bench}/>
       <Frame/>
       <g transform="translate({cylinder_x} 0)">
-        <ValveSection setting={bench.setting} crank={bench.crank}/>
+        <ValveSection dimensions={bench.dimensions()} setting={bench.setting} crank={bench.crank}/>
         <Fittings/>
       </g>
       <PistonGear bench={bench}/>
@@ -77,8 +77,8 @@ view Fittings() {
 fn point(pin: Pin) -> Text { "{-mm(pin.along)} {-mm(pin.up)}" }
 
 view PistonGear(bench: Bench) {
-  live crosshead = mm(piston(bench.crank)) - 100.0
-  live pin = point(crank_pin(bench.crank))
+  live crosshead = mm(piston(bench.dimensions(), bench.crank)) - 100.0
+  live pin = point(crank_pin(bench.dimensions(), bench.crank))
 
   <path
     class="crank"
@@ -102,9 +102,12 @@ view PistonGear(bench: Bench) {
 
 // The rod is in two halves, one fixed to the valve and one to the yoke, and a sleeve joins them.
 view ValveGear(bench: Bench) {
-  live center = eccentric_center(bench.setting.eccentric, bench.crank)
+  live center = eccentric_center(bench.dimensions(), bench.setting.eccentric, bench.crank)
 
-  <g class="valve-rod" transform="translate({mm(valve(bench.setting, bench.crank))} {valve_rod_y})">
+  <g
+    class="valve-rod"
+    transform="translate({mm(valve(bench.dimensions(), bench.setting, bench.crank))} {valve_rod_y})"
+  >
     <rect class="steel" x={cylinder_x + 8.9} y="-1.1" width="58" height="2.2"/>
     <rect class="brass" x="-92" y="-2.8" width="3" height="5.6" rx="0.5"/>
   </g>

@@ -4,23 +4,23 @@ import extra/data_table
 import ../rules/air { Run, supply }
 import ../rules/angle { Angle, every_angle, shortest_turn }
 import ../rules/debrief { Debrief }
-import ../rules/jobs { well_set }
+import ../rules/dimensions { Dimensions }
+import ../rules/jobs { Job }
 import ../rules/linkage { End, Setting, piston }
 import ../rules/ports { Cycle, Span, cycle }
-import ./figures { mm }
 
 pub view Events(debrief: Debrief, crank: Angle) {
   <div class="events">
     <section class="panel">
       <h2>"Timing diagram"</h2>
-      <Rings setting={debrief.setting} crank={crank}/>
+      <Rings dimensions={debrief.job.dimensions()} setting={debrief.setting} crank={crank}/>
       <small>
         "The outer ring is the head end, and the inner is the crank end. The hand is the crank."
       </small>
     </section>
     <section class="panel">
       <h2>"Valve events"</h2>
-      <EventTable setting={debrief.setting}/>
+      <EventTable job={debrief.job} setting={debrief.setting}/>
       <small>
         "Degrees are counted from each end's own dead center, so on a well-set engine the columns match."
       </small>
@@ -50,7 +50,7 @@ fn on_circle(crank: Angle, radius: F64) -> Text {
   "{(-radius * radians.cos()).to_fixed(1)} {(-radius * radians.sin()).to_fixed(1)}"
 }
 
-view Rings(setting: Setting, crank: Angle) {
+view Rings(dimensions: Dimensions, setting: Setting, crank: Angle) {
   <svg
     id="rings"
     viewBox="-160 -114 320 228"
@@ -59,7 +59,7 @@ view Rings(setting: Setting, crank: Angle) {
   >
     for end in End.all {
       radius = if end == :head { 100.0 } else { 72.0 }
-      Cycle { admission, exhaust } = cycle(setting, end)
+      Cycle { admission, exhaust } = cycle(dimensions, setting, end)
       <g class="ring {end.name}">
         <circle r={radius}/>
         <path class="admission" d={arc(admission, radius)}/>
@@ -80,17 +80,19 @@ Row is fields.Fields
 const event_names: List<Text> = ["Admission", "Cut-off", "Release", "Compression"]
 
 // When each event comes, in the order of `event_names`.
-fn event_times(setting: Setting, end: End) -> List<Text> {
-  Cycle { admission, exhaust } = cycle(setting, end)
+fn event_times(dimensions: Dimensions, setting: Setting, end: End) -> List<Text> {
+  Cycle { admission, exhaust } = cycle(dimensions, setting, end)
   [admission.from, admission.to, exhaust.from, exhaust.to].map(crank => {
     turn = shortest_turn(end.dead_center, crank)
     if turn == 0 { "0°" } else if turn < 0 { "{-turn}° before" } else { "{turn}° after" }
   })
 }
 
-fn event_rows(setting: Setting) -> List<Row> {
-  (head, crank) = (event_times(setting, :head), event_times(setting, :crank))
-  ideal = event_times(well_set, :head)
+fn event_rows(job: Job, setting: Setting) -> List<Row> {
+  dimensions = job.dimensions()
+  (head, crank) =
+    (event_times(dimensions, setting, :head), event_times(dimensions, setting, :crank))
+  ideal = event_times(dimensions, job.well_set(), :head)
   List.filled_by(4, i => Row {
     event: event_names[i],
     head: head[i],
@@ -99,8 +101,8 @@ fn event_rows(setting: Setting) -> List<Row> {
   })
 }
 
-view EventTable(setting: Setting) {
-  live rows = event_rows(setting)
+view EventTable(job: Job, setting: Setting) {
+  live rows = event_rows(job, setting)
   live columns = [
     ("event", "Event"), ("head", "Head end"), ("crank", "Crank end"), ("ideal", "Well set"),
   ].map(
@@ -121,7 +123,8 @@ fn scale_for(run: Run) -> F64 {
 
 // Where the indicator's pencil is when the crank is at this angle.
 fn pencil(run: Run, end: End, crank: Angle, scale: F64) -> (F64, F64) {
-  (7.0 * mm(piston(crank)), -scale * (run.last_turn[crank].pressure(end) - 1.0))
+  along = 280.0 * F64(piston(run.dimensions, crank)) / F64(run.dimensions.stroke())
+  (along, -scale * (run.last_turn[crank].pressure(end) - 1.0))
 }
 
 fn trace_loop(run: Run, end: End, scale: F64) -> Text {

@@ -1,12 +1,18 @@
 // How lengths and angles are written and drawn.
 import ../rules/angle { shortest_turn }
+import ../rules/dead_centers { graduation }
+import ../rules/dimensions { Dimensions }
 import ../rules/linkage { Setting, notch }
 import ../rules/verdict { Limits, Reading }
 
 // The drawings are in millimeters, and the rules are in micrometers.
 pub fn mm(micrometers: Int) -> F64 { F64(micrometers) / 1000.0 }
 
-pub fn tenths(length: Int) -> Text { "{(F64(length) / 10.0).to_fixed(1)} mm" }
+// A reading of the piston's rule, to as many places as the rule has.
+pub fn on_rule(dimensions: Dimensions, reading: Int) -> Text {
+  places = if graduation(dimensions) == 100 { 1 } else { 2 }
+  "{mm(reading * graduation(dimensions)).to_fixed(places)} mm"
+}
 
 // Writes a true minus sign, and `plus` before a number that's over zero.
 fn signed(number: Int, digits: Str, plus: Str) -> Text {

@@ -4,9 +4,10 @@ import ../rules/bench { Bench }
 import ../rules/dead_centers {
   Refusal, furthest_scribe, is_in_scribing_band, nearer_end, nearest_scribe, rule,
 }
+import ../rules/dimensions { Dimensions }
 import ../rules/linkage { End }
 import ../workshop
-import ./figures { tenths }
+import ./figures { on_rule }
 
 pub view FindEnds(bench: Bench) {
   <p>
@@ -25,7 +26,9 @@ pub view FindEnds(bench: Bench) {
       <button on.click={workshop.rub_out()}>"Rub it out"</button>
     }
   </div>
-  if workshop.refusal is some(why) { <p class="alert warning" role="alert">{explain(why)}</p> }
+  if workshop.refusal is some(why) {
+    <p class="alert warning" role="alert">{explain(bench.dimensions(), why)}</p>
+  }
   <ul class="marks">
     for end in End.all {
       <li class.found={bench.mark(end) is not none}>
@@ -47,17 +50,20 @@ pub view FindEnds(bench: Bench) {
 }
 
 fn prompt(bench: Bench) -> Text {
+  dimensions = bench.dimensions()
   if bench.scribe is some(first) {
-    if bench.crank != first and rule(bench.crank) == rule(first) {
+    if bench.crank != first and rule(dimensions, bench.crank) == rule(dimensions, first) {
       return "That's the same reading. Scribe again."
     }
 
-    return "Turn past the {nearer_end(first).label} until the rule reads {tenths(rule(first))} again."
+    reading = on_rule(dimensions, rule(dimensions, first))
+    return "Turn past the {nearer_end(dimensions, first).label} until the rule reads {reading} again."
   }
 
   missing = End.all.filter(end => bench.mark(end) is none)
-  if is_in_scribing_band(bench.crank) and missing.has(nearer_end(bench.crank)) {
-    return "This is a good place for the first scribe at the {nearer_end(bench.crank).label}."
+  near = nearer_end(dimensions, bench.crank)
+  if is_in_scribing_band(dimensions, bench.crank) and missing.has(near) {
+    return "This is a good place for the first scribe at the {near.label}."
   }
 
   match missing {
@@ -67,11 +73,10 @@ fn prompt(bench: Bench) -> Text {
   }
 }
 
-fn explain(why: Refusal) -> Text {
+fn explain(dimensions: Dimensions, why: Refusal) -> Text {
   match why {
-    :too_near =>
-      "The piston moves too slowly here. Stop {tenths(nearest_scribe)} or more short of the end."
-    :too_far => "That's too far from either end. Come within {tenths(furthest_scribe)} of one."
+    :too_near => "The piston moves too slowly here. Stop {on_rule(dimensions, nearest_scribe(dimensions))} or more short of the end."
+    :too_far => "That's too far from either end. Come within {on_rule(dimensions, furthest_scribe(dimensions))} of one."
     :not_turned =>
       "You've scribed here already. The second scribe goes on the other side of the end."
     :readings_differ => "The rule has to read the same as it did at the first scribe."

@@ -2,7 +2,6 @@
 import ../rules/angle { shortest_turn }
 import ../rules/bench { Bench }
 import ../rules/debrief { Debrief }
-import ../rules/jobs { well_set }
 import ../rules/linkage { End }
 import ../rules/ports { cycle }
 import ../rules/verdict { gauge, leads }
@@ -35,8 +34,8 @@ fn even_but(debrief: Debrief) -> Str {
 
 fn limp_from_rod(debrief: Debrief, strong: End) -> Text {
   weak = strong.other()
-  long = cycle(debrief.setting, strong).admission.degrees()
-  short = cycle(debrief.setting, weak).admission.degrees()
+  long = cycle(debrief.job.dimensions(), debrief.setting, strong).admission.degrees()
+  short = cycle(debrief.job.dimensions(), debrief.setting, weak).admission.degrees()
   "The {strong.label} takes air for {long}° of each turn and the {weak.label} for only {short}°, "
     + "so the {strong.label} does {debrief.run.share(strong)}% of the work. "
     + "The wheel surges on one stroke and drags on the other."
@@ -51,7 +50,7 @@ fn limp_from_timing(debrief: Debrief, strong: End) -> Text {
 // A finding is a headline and its explanation.
 pub fn balance_finding(debrief: Debrief) -> (Text, Text) {
   apart = hundredths((debrief.leads.head.gap - debrief.leads.crank.gap).abs())
-  allowed = hundredths(debrief.limits.apart)
+  allowed = hundredths(debrief.job.limits.apart)
   :wider_at(end) = debrief.verdict.balance
     else return (
       "Openings: equal",
@@ -73,7 +72,7 @@ pub fn timing_finding(debrief: Debrief) -> (Text, Text) {
     :early =>
       ("Timing: early", "{average}, so the air meets the piston too soon. Retard the eccentric.")
     :reversed => {
-      turn = shortest_turn(debrief.setting.eccentric, well_set.eccentric)
+      turn = shortest_turn(debrief.setting.eccentric, debrief.job.well_set().eccentric)
       cure = if turn < 0 { "Retard" } else { "Advance" }
       (
         "Timing: reversed",
@@ -89,8 +88,8 @@ pub fn mark_warning(bench: Bench, end: End) -> Text? {
   mark = try bench.mark(end)
   if mark.error() == 0 { return none }
   side = if mark.error() > 0 { "past" } else { "short of" }
-  at_mark = hundredths(gauge(bench.setting, mark.crank, end).gap)
-  truly = hundredths(leads(bench.setting).at(end).gap)
+  at_mark = hundredths(gauge(bench.dimensions(), bench.setting, mark.crank, end).gap)
+  truly = hundredths(leads(bench.dimensions(), bench.setting).at(end).gap)
   "Your {end.label} mark is {mark.error().abs()}° {side} dead center, "
     + "so the gauge reads {at_mark} there instead of {truly}. Scribe that end from both sides."
 }

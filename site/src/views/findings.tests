@@ -6,7 +6,7 @@ test "at every setting, the debrief owns up to a puff that's half as strong agai
   set_time_limit(120s)
   rod = each(-30..=30)
   for eccentric in every_angle {
-    debrief = Debrief(Setting { rod, eccentric }, Job.limp.limits)
+    debrief = Debrief(Job.limp, Setting { rod, eccentric })
     if debrief.beat != :even { continue }
     way = if debrief.run.gait == :forward { 1 } else { -1 }
     puffs = End.all

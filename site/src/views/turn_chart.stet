@@ -2,7 +2,7 @@
 // engine.
 import ../rules/angle { Angle, shortest_turn, turned }
 import ../rules/debrief { Debrief }
-import ../rules/jobs { well_set }
+import ../rules/dimensions { Dimensions }
 import ../rules/linkage { End, Setting }
 import ../rules/ports { Flow, flow, openings }
 import ../workshop
@@ -42,9 +42,9 @@ fn curve(height: fn(Angle) -> F64) -> Text {
 }
 
 // Admission is drawn above the line, and exhaust below it.
-fn opening(setting: Setting, end: End, kind: Flow) -> Text {
+fn opening(dimensions: Dimensions, setting: Setting, end: End, kind: Flow) -> Text {
   points = curve(crank => {
-    open = openings(setting, crank, end)
+    open = openings(dimensions, setting, crank, end)
     mm(if kind == :admission { open.admission } else { -open.exhaust })
   })
 
@@ -71,8 +71,8 @@ pub view TurnChart(debrief: Debrief, crank: Angle) {
     <figcaption>
       <h3>"Round a full turn"</h3>
       <small id="chart-reading">
-        "{crank}° after the head end: the head end {doing(flow(debrief.setting, crank, :head))}, "
-        "and the crank end {doing(flow(debrief.setting, crank, :crank))}."
+        "{crank}° after the head end: the head end {doing(flow(debrief.job.dimensions(), debrief.setting, crank, :head))}, "
+        "and the crank end {doing(flow(debrief.job.dimensions(), debrief.setting, crank, :crank))}."
       </small>
     </figcaption>
     <svg
@@ -89,8 +89,8 @@ pub view TurnChart(debrief: Debrief, crank: Angle) {
       on.pointercancel={@is_held = false}
     >
       <Axis/>
-      <Lane setting={debrief.setting} end={:head} y={36}/>
-      <Lane setting={debrief.setting} end={:crank} y={110}/>
+      <Lane debrief={debrief} end={:head} y={36}/>
+      <Lane debrief={debrief} end={:crank} y={110}/>
       <Speed debrief={debrief}/>
       <path class="cursor" d="M {x_of(turned(crank, -first_degree) + first_degree)} 0 V 208"/>
     </svg>
@@ -106,15 +106,17 @@ view Axis() {
   }
 }
 
-view Lane(setting: Setting, end: End, y: Int) {
+view Lane(debrief: Debrief, end: End, y: Int) {
+  live dimensions = debrief.job.dimensions()
+
   <text x="0" y={y}>
     if end == :head { "Head" } else { "Crank" }
   </text>
   <text x="0" y={y} dy="1.1em">"port"</text>
   <g class="lane {end.name}" transform="translate({x_of(0)} {y}) scale({@layout.per_degree} -11)">
     for kind in [Flow.admission, Flow.exhaust] {
-      <polygon class="open {kind.name}" points={opening(setting, end, kind)}/>
-      <polyline class="ideal" points={opening(well_set, end, kind)}/>
+      <polygon class="open {kind.name}" points={opening(@dimensions, debrief.setting, end, kind)}/>
+      <polyline class="ideal" points={opening(@dimensions, debrief.job.well_set(), end, kind)}/>
     }
   </g>
 }

@@ -1,24 +1,25 @@
 // The cylinder block, the chest and the valve, cut in half. The origin is the middle of the bore.
 import ../rules/angle { Angle }
+import ../rules/dimensions { Dimensions, standard }
 import ../rules/linkage { End, Setting, piston, valve }
-import ../rules/ports { exhaust_lap, flow, port_width, steam_lap }
+import ../rules/ports { flow }
 import ./figures { mm }
 
 // The height of the face that the valve slides on, and how far out each port's outer edge is.
 pub const face = -27.0
 pub const port_edge = 9.0
 
-const valve_outside = port_edge + mm(steam_lap)
-const valve_inside = port_edge - mm(port_width) - mm(exhaust_lap)
-const port_middle = port_edge - mm(port_width) / 2.0
+const valve_outside = port_edge + mm(standard.steam_lap)
+const valve_inside = port_edge - mm(standard.port_width) - mm(standard.exhaust_lap)
+const port_middle = port_edge - mm(standard.port_width) / 2.0
 
 // Which way an end lies from the middle of the cylinder.
 pub fn side(end: End) -> F64 {
   if end == :head { -1.0 } else { 1.0 }
 }
 
-pub view ValveSection(setting: Setting, crank: Angle) {
-  live piston_x = mm(piston(crank)) - 20.0
+pub view ValveSection(dimensions: Dimensions, setting: Setting, crank: Angle) {
+  live piston_x = mm(piston(dimensions, crank)) - 20.0
 
   <rect class="casting" x="-25" y="-42" width="50" height="17" rx="2"/>
   <rect class="casting" x="-30" y={face} width="60" height="46" rx="1.5"/>
@@ -27,16 +28,16 @@ pub view ValveSection(setting: Setting, crank: Angle) {
   <circle class="outlet" cy="-21.5" r="1.7"/>
   for end in End.all {
     out = side(end)
-    <g class="chamber {end.name} {flow(setting, crank, end).name}">
+    <g class="chamber {end.name} {flow(dimensions, setting, crank, end).name}">
       <path
         class="passage"
-        stroke-width={mm(port_width)}
+        stroke-width={mm(standard.port_width)}
         d="M {out * port_middle} {face} v 4 q 0 4 {out * 4.0} 4 H {out * 22.5} q {out * 3.0} 0 {out * 3.0} 3 v 3"
       />
       <path class="air" d="M {out * 27.0} -14 H {@piston_x} v 28 H {out * 27.0} z"/>
     </g>
   }
-  <g class="valve" transform="translate({mm(valve(setting, crank))} {face})">
+  <g class="valve" transform="translate({mm(valve(dimensions, setting, crank))} {face})">
     <path
       class="slide"
       d="M {-valve_outside} 0 v -2.4 h 2.6 V -7.5 H {valve_outside - 2.6} V -2.4 h 2.6 V 0 z"
