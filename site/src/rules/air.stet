@@ -107,6 +107,9 @@ pub fn run_on_air(dimensions: Dimensions, setting: Setting) -> Run {
     if stopped_at is none and way * speed <= 0.0 { stopped_at = step / steps_per_ms }
   }
 
+  // One that creeps along a barely open port, and never gets round, has as good as stopped.
+  if stopped_at is none and progress[run_ms].abs() < 360 { stopped_at = run_ms }
+
   // An engine that has stopped once has stalled, even if it kicks back and then lurches on.
   if stopped_at is some(ms) {
     return Run {

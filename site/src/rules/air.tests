@@ -1,4 +1,5 @@
 import ./dimensions { standard }
+import ./helpers { Sketch }
 
 const well_set = Setting { rod: 0, eccentric: 126 }
 
@@ -96,4 +97,14 @@ fn pauses(progress: [Int]) -> Bool {
   }
 
   false
+}
+
+test "whatever the dimensions, an engine that's said to run gets round" (sketch: Sketch) {
+  for rod in [-30, -6, 0, 18] {
+    for eccentric in 80..280 by 9 {
+      run = run_on_air(sketch.dimensions(), Setting { rod, eccentric })
+      if run.gait == :stalled { continue }
+      expect run.rpm() > 0 and run.last_turn.all(sample => 0.0 < sample.rpm < 330.0)
+    }
+  }
 }

@@ -88,8 +88,9 @@ test "at every setting, the beat agrees with the findings" {
         expect timing == :late and strong == :crank
         expect goes(Setting { ..setting, eccentric: 126 }, job) == (:forward, :even)
       } else {
-        expect cycle(standard, setting, strong).admission.degrees()
-          > cycle(standard, setting, strong.other()).admission.degrees()
+        long = cycle(standard, setting, strong).admission else panic("it never opens")
+        short = cycle(standard, setting, strong.other()).admission else panic("it never opens")
+        expect long.degrees() > short.degrees()
       }
     }
   }

@@ -57,8 +57,9 @@ pub data Span { from: Angle, to: Angle }
 
 pub fn Span.degrees(self) -> Angle { turned(@to, -@from) }
 
-// The four events of one end's cycle are where these two spans begin and end.
-pub data Cycle { admission: Span, exhaust: Span }
+// The four events of one end's cycle are where these two spans begin and end. A span is none if the
+// port never opens that way, which a rod that's far out can do to a valve with a short travel.
+pub data Cycle { admission: Span?, exhaust: Span? }
 
 pub fn cycle(dimensions: Dimensions, setting: Setting, end: End) -> Cycle {
   Cycle {
@@ -67,12 +68,9 @@ pub fn cycle(dimensions: Dimensions, setting: Setting, end: End) -> Cycle {
   }
 }
 
-fn span(dimensions: Dimensions, setting: Setting, end: End, wanted: Flow) -> Span {
+fn span(dimensions: Dimensions, setting: Setting, end: End, wanted: Flow) -> Span? {
   inside = every_angle.map(crank => flow(dimensions, setting, crank, end) == wanted)
   from = every_angle.first_where(crank => inside[crank] and not inside[turned(crank, -1)])
   to = every_angle.first_where(crank => not inside[crank] and inside[turned(crank, -1)])
-  Span {
-    from: from else panic("the rod has too little thread to keep a port from opening"),
-    to: to else panic("a port that opens also shuts"),
-  }
+  Span { from: try from, to: to else panic("a port that opens also shuts") }
 }

@@ -6,7 +6,7 @@ import ../rules/jobs { Job }
 import ../rules/linkage { End }
 import ../workshop
 import ./figures { hundredths, limits_text, reading_text }
-import ./findings { balance_finding, beat_story, mark_warning, timing_finding }
+import ./findings { balance_finding, beat_story, dead_ports, mark_warning, timing_finding }
 
 pub view AirRun(bench: Bench) {
   <div class="step" aria-live="polite">
@@ -57,6 +57,9 @@ view Verdict(debrief: Debrief, bench: Bench) {
     if @verdict.passes { "Passed at both ends" } else { "Not set yet" }
   </h2>
   <p id="beat">{beat_story(debrief)}</p>
+  for words in dead_ports(debrief.job.dimensions(), debrief.setting) {
+    <p class="dead-port">{words}</p>
+  }
   <p id="true-leads">
     for end in End.all {
       lead = debrief.leads.at(end)

@@ -62,8 +62,8 @@ view Rings(dimensions: Dimensions, setting: Setting, crank: Angle) {
       Cycle { admission, exhaust } = cycle(dimensions, setting, end)
       <g class="ring {end.name}">
         <circle r={radius}/>
-        <path class="admission" d={arc(admission, radius)}/>
-        <path class="exhaust" d={arc(exhaust, radius)}/>
+        if admission is some(part) { <path class="admission" d={arc(part, radius)}/> }
+        if exhaust is some(part) { <path class="exhaust" d={arc(part, radius)}/> }
       </g>
     }
     <path class="axis" d="M -118 0 H 118"/>
@@ -82,8 +82,8 @@ const event_names: List<Text> = ["Admission", "Cut-off", "Release", "Compression
 // When each event comes, in the order of `event_names`.
 fn event_times(dimensions: Dimensions, setting: Setting, end: End) -> List<Text> {
   Cycle { admission, exhaust } = cycle(dimensions, setting, end)
-  [admission.from, admission.to, exhaust.from, exhaust.to].map(crank => {
-    turn = shortest_turn(end.dead_center, crank)
+  [admission?.from, admission?.to, exhaust?.from, exhaust?.to].map(crank => {
+    turn = shortest_turn(end.dead_center, crank else return "Never opens")
     if turn == 0 { "0°" } else if turn < 0 { "{-turn}° before" } else { "{turn}° after" }
   })
 }

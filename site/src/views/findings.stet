@@ -2,8 +2,9 @@
 import ../rules/angle { shortest_turn }
 import ../rules/bench { Bench }
 import ../rules/debrief { Debrief }
-import ../rules/linkage { End }
-import ../rules/ports { cycle }
+import ../rules/dimensions { Dimensions }
+import ../rules/linkage { End, Setting }
+import ../rules/ports { Cycle, cycle }
 import ../rules/verdict { gauge, leads }
 import ./figures { hundredths }
 
@@ -34,17 +35,38 @@ fn even_but(debrief: Debrief) -> Str {
 
 fn limp_from_rod(debrief: Debrief, strong: End) -> Text {
   weak = strong.other()
-  long = cycle(debrief.job.dimensions(), debrief.setting, strong).admission.degrees()
-  short = cycle(debrief.job.dimensions(), debrief.setting, weak).admission.degrees()
-  "The {strong.label} takes air for {long}° of each turn and the {weak.label} for only {short}°, "
+  (long, short) = (degrees_of_air(debrief, strong), degrees_of_air(debrief, weak))
+  little = if short == 0 { "takes none" } else { "for only {short}°" }
+  "The {strong.label} takes air for {long}° of each turn and the {weak.label} {little}, "
     + "so the {strong.label} does {debrief.run.share(strong)}% of the work. "
     + "The wheel surges on one stroke and drags on the other."
+}
+
+fn degrees_of_air(debrief: Debrief, end: End) -> Int {
+  cycle(debrief.job.dimensions(), debrief.setting, end).admission?.degrees() else 0
 }
 
 fn limp_from_timing(debrief: Debrief, strong: End) -> Text {
   "The {strong.label} does {debrief.run.share(strong)}% of the work, and the valve rod isn't why. "
     + "The connecting rod's slant takes the piston away from the head end faster, "
     + "so late air wastes more of that stroke."
+}
+
+// Says which of a port's events never come.
+pub fn dead_ports(dimensions: Dimensions, setting: Setting) -> List<Text> {
+  var found = List<Text>()
+  for end in End.all {
+    Cycle { admission, exhaust } = cycle(dimensions, setting, end)
+    if admission is none {
+      found.push("The {end.label}'s port never admits air, so it has no admission or cut-off.")
+    }
+
+    if exhaust is none {
+      found.push("The {end.label}'s port never exhausts, so it has no release or compression.")
+    }
+  }
+
+  found
 }
 
 // A finding is a headline and its explanation.

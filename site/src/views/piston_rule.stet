@@ -47,6 +47,7 @@ view Blade(dimensions: Dimensions) {
   near = x_of_reading(dimensions, nearest_scribe(dimensions))
   far = x_of_reading(dimensions, furthest_scribe(dimensions))
   (short, longer, numbered) = tick_spacing(dimensions.stroke())
+
   <rect class="blade" x="-14" width="428" height="36" rx="2"/>
   for i, start in [near, 400.0 - far] key i {
     <rect class="band" x={start} width={far - near} height="36"/>
@@ -56,6 +57,8 @@ view Blade(dimensions: Dimensions) {
     at = tick * short
     length = if at % numbered == 0 { 16 } else if at % longer == 0 { 10 } else { 5 }
     <path class="tick" d="M {x_of(dimensions, at)} 0 v {length}"/>
-    if at % numbered == 0 { <text x={x_of(dimensions, at)} y="28">"{at / 1_000}"</text> }
+    if at % numbered == 0 {
+      <text x={x_of(dimensions, at)} y="28">"{at / 1_000}"</text>
+    }
   }
 }
