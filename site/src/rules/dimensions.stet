@@ -28,3 +28,6 @@ pub const standard = Dimensions {
 pub fn Dimensions.stroke(self) -> Int { 2 * @crank_throw }
 
 pub fn Dimensions.travel(self) -> Int { 2 * @eccentric_throw }
+
+// How far a port opens to the air when the rod is right.
+pub fn Dimensions.widest_opening(self) -> Int { min(@eccentric_throw - @steam_lap, @port_width) }

@@ -1,5 +1,6 @@
 import ./angle { every_angle }
 import ./dimensions { Dimensions }
+import ./drawing { Drawing, lead_at, leading_angles }
 import ./linkage { Setting, most_notches }
 
 pub fn every_setting() -> List<Setting> {
@@ -31,3 +32,31 @@ pub fn Sketch.dimensions(self) -> Dimensions {
     port_width: 10 * along(@port, 50, 800),
   }
 }
+
+// A sketch and a range of leads. The range is built round one that some angle gives, and is often
+// that one alone.
+pub data Brief { sketch: Sketch, angle: Part, below: Part?, above: Part? }
+
+pub fn Brief.drawing(self) -> Drawing {
+  dimensions = @sketch.dimensions()
+  top = (dimensions.widest_opening() - 1) / 10
+  found = leading_angles.map(angle => lead_at(dimensions, angle)).filter(lead => 0 <= lead <= top)
+  lead = found[along(@angle, 0, found.size - 1)]
+  Drawing(dimensions, lead - along(@below else 0, 0, lead), along(@above else 0, lead, top))
+}
+
+// The figures are in hundredths, in the form's order.
+pub fn drawing_of(figures: [Int]) -> Drawing {
+  dimensions = Dimensions {
+    crank_throw: 5 * figures[0],
+    connecting_rod: 10 * figures[1],
+    eccentric_throw: 5 * figures[2],
+    steam_lap: 10 * figures[3],
+    exhaust_lap: 10 * figures[4],
+    port_width: 10 * figures[5],
+  }
+
+  Drawing(dimensions, figures[6], figures[7])
+}
+
+pub const small_engine = drawing_of([1905, 4445, 476, 100, 0, 160, 10, 20])

@@ -6,9 +6,10 @@ import ./verdict {
   Limits, advancing_adds_lead, judge, leads, reversed_means_trailing, timing_ignores_the_rod,
 }
 
-const running = Limits { least: 25, most: 70, apart: 10 }
-const close = Limits { least: 40, most: 55, apart: 5 }
-const exhibition = Limits { least: 40, most: 50, apart: 5 }
+// The timing is right if both leads would be inside the limits under any balance that's allowed.
+const running = Limits { least: 25, most: 70, apart: 10, margin: 10 }
+const close = Limits { least: 40, most: 55, apart: 5, margin: 5 }
+const exhibition = Limits { least: 40, most: 50, apart: 5, margin: 5 }
 
 pub table Job | title: Str             | limits: Limits {
   limp        | "The limp"             | running

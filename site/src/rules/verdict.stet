@@ -45,7 +45,8 @@ pub fn leads(dimensions: Dimensions, setting: Setting) -> Leads {
 }
 
 // Each lead has to be from `least` to `most`, and the two no more than `apart` from each other.
-pub data Limits { least: Hundredths, most: Hundredths, apart: Hundredths }
+// The timing is right if leads with that average could differ by `margin` and still be in range.
+pub data Limits { least: Hundredths, most: Hundredths, apart: Hundredths, margin: Hundredths }
 
 pub fn Limits.allow(self, lead: Reading) -> Bool { lead.is_opening and @least <= lead.gap <= @most }
 
@@ -64,18 +65,23 @@ pub fn judge(found: Leads, limits: Limits) -> Verdict {
 
   claim (result.balance == :equal) == ((found.head.gap - found.crank.gap).abs() <= limits.apart)
 
-  // Nobody is failed without being told of a fault.
-  claim result.passes or result.balance != :equal or result.timing != :on_time
+  // Nobody is failed without being told of a fault. With a small margin that takes leads that are
+  // just equal, as true ones are when the rod is right.
+  claim if (found.head.gap - found.crank.gap).abs() <= limits.margin
+      or limits.apart <= limits.margin {
+    result.passes or result.balance != :equal or result.timing != :on_time
+  }
+
   claim if result.balance is :wider_at(end) and limits.apart >= 0 {
     found.at(end).gap > found.at(end.other()).gap + limits.apart
   }
 
   // Timing is reversed if a port is closing. Otherwise it's late or early if the leads' average is
-  // so low or so high that the most imbalance that's allowed would put one of them out of range.
+  // so low or so high that a difference of `margin` would put one of them out of range.
   spec are_opening = found.head.is_opening and found.crank.is_opening
   spec sum = found.head.gap + found.crank.gap
-  spec is_too_little = sum - limits.apart < 2 * limits.least
-  spec is_too_much = sum + limits.apart > 2 * limits.most
+  spec is_too_little = sum - limits.margin < 2 * limits.least
+  spec is_too_much = sum + limits.margin > 2 * limits.most
   claim (result.timing == :reversed) == not are_opening
   claim (result.timing == :late) == (are_opening and is_too_little)
   claim (result.timing == :early) == (are_opening and is_too_much and not is_too_little)
@@ -94,12 +100,11 @@ fn balance_of(found: Leads, limits: Limits) -> Balance {
   :wider_at(if difference > 0 { :head } else { :crank })
 }
 
-// The timing is right if both leads would be inside the limits under any balance that's allowed.
 fn timing_of(found: Leads, limits: Limits) -> Timing {
   if not (found.head.is_opening and found.crank.is_opening) { return :reversed }
   sum = found.head.gap + found.crank.gap
-  if sum < 2 * limits.least + limits.apart { return :late }
-  if sum > 2 * limits.most - limits.apart { return :early }
+  if sum < 2 * limits.least + limits.margin { return :late }
+  if sum > 2 * limits.most - limits.margin { return :early }
   :on_time
 }
 
@@ -127,7 +132,7 @@ pub proof fn timing_ignores_the_rod(
 
 // A rod of the right length is never blamed, and nor is an eccentric that gives the middle lead.
 pub proof fn sound_parts_are_not_blamed(dimensions: Dimensions, setting: Setting, limits: Limits) {
-  require 0 <= limits.apart <= limits.most - limits.least
+  require 0 <= limits.apart and limits.margin <= limits.most - limits.least
 
   spec found = leads(dimensions, setting)
   spec is_central = found.head.gap + found.crank.gap == limits.least + limits.most

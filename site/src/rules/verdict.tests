@@ -1,6 +1,6 @@
 import ./dimensions { standard }
 
-const limits = Limits { least: 25, most: 70, apart: 10 }
+const limits = Limits { least: 25, most: 70, apart: 10, margin: 10 }
 
 fn opening(head: Hundredths, crank: Hundredths) -> Verdict {
   judge(

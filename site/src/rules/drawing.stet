@@ -1,0 +1,80 @@
+// The figures that someone has taken from their own drawing, and what its setting card says.
+import ./angle { Angle, every_angle }
+import ./dimensions { Dimensions }
+import ./linkage { End, Setting, piston }
+import ./ports { cycle }
+import ./verdict { Hundredths, Limits, judge, leads }
+
+// An engine's dimensions, and the least and the most lead that it should have.
+pub type Drawing {
+  pub readonly dimensions: Dimensions,
+  pub readonly least: Hundredths,
+  pub readonly most: Hundredths,
+}
+  claim 0 <= @least <= @most and 10 * @most < @dimensions.widest_opening()
+  claim is_reachable(@dimensions, @least, @most)
+
+// The angles at which the eccentric leads the crank.
+pub const leading_angles: List<Angle> = List.filled_by(180, degrees => degrees)
+
+// What the gauge reads at either dead center when the rod is right.
+pub fn lead_at(dimensions: Dimensions, eccentric: Angle) -> Hundredths {
+  leads(dimensions, Setting { rod: 0, eccentric }).head.gap
+}
+
+// Whether some whole degree of the eccentric gives a lead in this range.
+pub fn is_reachable(dimensions: Dimensions, least: Int, most: Int) -> Bool {
+  leading_angles.any(eccentric => least <= lead_at(dimensions, eccentric) <= most)
+}
+
+pub fn Drawing.new(dimensions: Dimensions, least: Hundredths, most: Hundredths) -> Drawing {
+  require 0 <= least <= most and 10 * most < dimensions.widest_opening()
+  require is_reachable(dimensions, least, most)
+  claim result.dimensions == dimensions and result.least == least and result.most == most
+
+  Drawing { dimensions, least, most }
+}
+
+// A range may be only one reading wide, which leaves no room for a margin.
+pub fn Drawing.limits(self) -> Limits { Limits { least: @least, most: @most, apart: 5, margin: 0 } }
+
+fn Drawing.passes_at(self, eccentric: Angle) -> Bool {
+  judge(leads(@dimensions, Setting { rod: 0, eccentric }), @limits()).passes
+}
+
+pub fn Drawing.passing_angles(self) -> List<Angle> {
+  claim every eccentric: Angle { result.has(eccentric) == @passes_at(eccentric) }
+
+  every_angle.filter(eccentric => @passes_at(eccentric))
+}
+
+// Twice the distance from an angle's lead to the middle of the range.
+fn Drawing.off_middle(self, eccentric: Angle) -> Int {
+  (2 * lead_at(@dimensions, eccentric) - @least - @most).abs()
+}
+
+pub fn Drawing.best(self) -> Angle {
+  claim result < 180 and @passes_at(result)
+
+  // No angle's lead is nearer the middle of the range, and none that's smaller is as near.
+  claim every other in 0..180 { @off_middle(result) <= @off_middle(other) }
+  claim every other in 0..result { @off_middle(result) < @off_middle(other) }
+
+  var best: Angle = 0
+  for eccentric in 1..180 {
+    if @off_middle(eccentric) < @off_middle(best) { best = eccentric }
+  }
+
+  best
+}
+
+pub fn Drawing.well_set(self) -> Setting { Setting { rod: 0, eccentric: @best() } }
+
+// How much of its stroke the piston has made when a well-set valve cuts off, in percent.
+pub fn Drawing.cut_off(self, end: End) -> Int {
+  admission = cycle(@dimensions, @well_set(), end).admission
+    else panic("with a right rod, the travel is more than the laps")
+  (stroke, from_head) = (@dimensions.stroke(), piston(@dimensions, admission.to))
+  made = if end == :head { from_head } else { stroke - from_head }
+  (100 * made + stroke / 2) / stroke
+}
