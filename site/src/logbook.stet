@@ -1,7 +1,7 @@
 // Which jobs have been passed.
 import json { Json }
 import storage
-import ./rules/jobs { Job }
+import ./rules/jobs { Job, stock_jobs }
 import ./rules/trial { Trial }
 
 data Logbook { passed: List<Text> = [] }
@@ -9,7 +9,7 @@ Logbook is Json
 
 live saved = storage.slot("slide-valve-logbook", Logbook {})
 
-pub fn has_passed(job: Job) -> Bool { @saved.value.passed.has(job.name) }
+pub fn has_passed(job: Job) -> Bool { @saved.value.passed.has(job.name()) }
 
 // A run that fails writes nothing.
 pub fn record(ended: Trial) {
@@ -17,5 +17,5 @@ pub fn record(ended: Trial) {
 }
 
 pub fn first_to_do() -> Job {
-  Job.all.first_where(job => not has_passed(job)) else Job.show
+  stock_jobs.first_where(job => not has_passed(job)) else Job.show
 }

@@ -8,7 +8,7 @@ const key = "slide-valve-logbook"
 fn saved_text(tab: BrowserTab) -> Text? { tab.stored(:local, key) }
 
 fn awards(tab: BrowserTab) -> List<Text> {
-  Job.all.filter(job => tab.is_visible("{job.title}, passed")).map(job => Text(job.name))
+  stock_jobs.filter(job => tab.is_visible("{job.title()}, passed")).map(job => Text(job.name()))
 }
 
 fn open_with(logbook: Str) -> BrowserTab {

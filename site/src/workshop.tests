@@ -54,6 +54,26 @@ test "a saved reading, mark or rod that can't be true isn't taken up" {
   expect text(tab, ".marks li") == "Head end: not found yet|Crank end: not found yet"
 }
 
+// The page wrote this when it had only five engines.
+const old_shelf =
+  `{"benches":[["limp",{"engine":{"job":"limp","setting":{"rod":-16,"eccentric":126},`
+    + `"wheel_zero":37,"crank":70},"crank":0,"setting":{"rod":-11,"eccentric":126},"scribe":310,`
+    + `"head_mark":{"end":"head","crank":0,"method":"scribed"},"notes":[{"setting":{"rod":-16,`
+    + `"eccentric":126},"crank":0,"end":"head","reading":{"gap":124,"is_opening":true}}]}]]}`
+
+test "work that was saved before there was a sixth engine still opens" {
+  tab = open_tab("/")
+  tab.store(:local, "slide-valve-shelf", old_shelf)
+  tab.reload()
+  expect work_on(tab, "The limp") == [
+    "Head end: 37°, scribed|Crank end: not found yet",
+    "1",
+    "+0.25 mm|0°",
+    "?|?",
+    "0.00 mm|0°|1.24 mm|–",
+  ]
+}
+
 test "a run is shut off if another tab adjusts that engine, and not if it adjusts another" {
   (running, other) = (open_tab("/"), open_tab("/"))
   start_a_run(running)

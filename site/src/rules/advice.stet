@@ -1,26 +1,28 @@
 // What a fitter would do about a pair of readings. This sees only the readings, so a bad mark
 // misleads it just as it would mislead a person.
-import ./angle { shortest_turn, turned }
+import ./angle { Angle, every_angle, shortest_turn, turned }
 import ./dimensions { Dimensions }
+import ./drawing { Drawing, lead_at }
+import ./jobs { Job }
 import ./linkage { Setting, notch }
 import ./verdict { Leads, Limits, Timing, judge, leads }
 
 // Notches by which to lengthen the rod, and degrees by which to advance the eccentric.
 pub data Advice { rod: Int, eccentric: Int }
 
-pub fn advise(dimensions: Dimensions, found: Leads, limits: Limits) -> Advice {
+pub fn advise(job: Job, found: Leads) -> Advice {
   // Neither part is touched for the other's fault.
-  claim if judge(found, limits).balance == :equal { result.rod == 0 }
-  claim if judge(found, limits).timing == :on_time { result.eccentric == 0 }
+  claim if judge(found, job.limits()).balance == :equal { result.rod == 0 }
+  claim if judge(found, job.limits()).timing == :on_time { result.eccentric == 0 }
 
   // Nothing is touched on an engine whose readings pass.
-  claim if judge(found, limits).passes { result.rod == 0 and result.eccentric == 0 }
+  claim if judge(found, job.limits()).passes { result.rod == 0 and result.eccentric == 0 }
 
-  is_equal = judge(found, limits).balance == :equal
-  is_on_time = timing_to_cure(found, limits) == :on_time
+  is_equal = judge(found, job.limits()).balance == :equal
+  is_on_time = timing_to_cure(found, job.limits()) == :on_time
   Advice {
     rod: if is_equal { 0 } else { notches_to_even(found) },
-    eccentric: if is_on_time { 0 } else { degrees_to_time(dimensions, found, limits) },
+    eccentric: if is_on_time { 0 } else { degrees_to_time(job, found) },
   }
 }
 
@@ -38,9 +40,10 @@ pub fn timing_to_cure(found: Leads, limits: Limits) -> Timing {
 }
 
 // From true readings, the advice for unequal openings puts the rod exactly right.
-pub proof fn one_move_rights_the_rod(dimensions: Dimensions, setting: Setting, limits: Limits) {
-  claim if judge(leads(dimensions, setting), limits).balance != :equal {
-    setting.rod + advise(dimensions, leads(dimensions, setting), limits).rod == 0
+pub proof fn one_move_rights_the_rod(job: Job, setting: Setting) {
+  spec found = leads(job.dimensions(), setting)
+  claim if judge(found, job.limits()).balance != :equal {
+    setting.rod + advise(job, found).rod == 0
   }
 }
 
@@ -50,7 +53,12 @@ fn notches_to_even(found: Leads) -> Int {
   (found.head.gap - found.crank.gap + closed_by_a_notch / 2).floor_div(closed_by_a_notch)
 }
 
-fn degrees_to_time(dimensions: Dimensions, found: Leads, limits: Limits) -> Int {
+fn degrees_to_time(job: Job, found: Leads) -> Int {
+  if job is :mine(drawing) {
+    return shortest_turn(eccentric_for(drawing, found), drawing.best())
+  }
+
+  (dimensions, limits) = (job.dimensions(), job.limits())
   advance = advance_for(dimensions, found.head.gap + found.crank.gap)
   is_reversed = not (found.head.is_opening and found.crank.is_opening)
   now = if is_reversed { 180.0 - advance } else { advance }
@@ -65,4 +73,21 @@ fn degrees_to_time(dimensions: Dimensions, found: Leads, limits: Limits) -> Int 
 fn advance_for(dimensions: Dimensions, sum: Int) -> F64 {
   swing = F64(5 * sum + dimensions.steam_lap) / F64(dimensions.eccentric_throw)
   swing.clamp(-1.0, 1.0).asin().to_degrees()
+}
+
+// Where an eccentric that isn't on time must stand to give these readings. A drawing may pass at
+// one angle only, and its gauge may read alike at several, so that working from the sine can hop
+// to and fro over it for ever. Of the angles that fit, this takes the one that can't overshoot.
+fn eccentric_for(drawing: Drawing, found: Leads) -> Angle {
+  (dimensions, best, sum) = (drawing.dimensions, drawing.best(), found.head.gap + found.crank.gap)
+
+  // Readings from bad marks may be beyond any angle's, and then the furthest is taken.
+  match judge(found, drawing.limits()).timing {
+    :late => every_angle.last_where(it => it < best and 2 * lead_at(dimensions, it) <= sum) else 0
+    :early =>
+      every_angle.first_where(it => it > best and 2 * lead_at(dimensions, it) >= sum) else 180
+    :reversed =>
+      every_angle.first_where(it => it >= 180 and 2 * lead_at(dimensions, it) <= sum) else 359
+    :on_time => best
+  }
 }

@@ -24,7 +24,7 @@ pub type Debrief {
   pub readonly beat: Beat,
 }
   // The verdict comes from the true dead centers, wherever the marks on the flywheel were put.
-  claim @leads == leads(@job.dimensions(), @setting) and @verdict == judge(@leads, @job.limits)
+  claim @leads == leads(@job.dimensions(), @setting) and @verdict == judge(@leads, @job.limits())
 
 pub fn Debrief.new(job: Job, setting: Setting) -> Debrief {
   claim result.job == job and result.setting == setting
@@ -32,9 +32,9 @@ pub fn Debrief.new(job: Job, setting: Setting) -> Debrief {
   // No engine passes with either port really outside the limits by more than the gauge can see.
   claim if result.verdict.passes {
     every end: End {
-      10 * job.limits.least - 5
+      10 * job.limits().least - 5
         <= steam_gap(job.dimensions(), setting, end.dead_center, end)
-        < 10 * job.limits.most + 5
+        < 10 * job.limits().most + 5
     }
   }
 
@@ -47,7 +47,7 @@ pub fn Debrief.new(job: Job, setting: Setting) -> Debrief {
   claim if result.beat is :limp(strong, _) { result.run.share(strong) >= limping_share }
 
   found = leads(job.dimensions(), setting)
-  verdict = judge(found, job.limits)
+  verdict = judge(found, job.limits())
   run = run_on_air(job.dimensions(), setting)
   Debrief { job, setting, leads: found, verdict, run, beat: beat_of(run, job, setting, verdict) }
 }

@@ -22,7 +22,7 @@ test "each engine first runs as its story says" {
 
 test "every setting that passes runs forward with an even beat" {
   job = each(Job.limp, Job.fresh, Job.show)
-  passing = every_setting().filter(setting => judge(leads(standard, setting), job.limits).passes)
+  passing = every_setting().filter(setting => judge(leads(standard, setting), job.limits()).passes)
   expect not passing.is_empty()
   for setting in passing { expect goes(setting, job) == (:forward, :even) }
 }
@@ -31,7 +31,7 @@ test "every setting that passes runs forward with an even beat" {
 fn timing_as_it_runs(debrief: Debrief) -> Timing {
   if debrief.run.gait == :forward { return debrief.verdict.timing }
   mirrored = Setting { ..debrief.setting, eccentric: turned(0, -debrief.setting.eccentric) }
-  judge(leads(standard, mirrored), debrief.job.limits).timing
+  judge(leads(standard, mirrored), debrief.job.limits()).timing
 }
 
 // The page says that such a limp comes from late timing, and favors the crank end.

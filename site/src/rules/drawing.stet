@@ -1,4 +1,5 @@
 // The figures that someone has taken from their own drawing, and what its setting card says.
+import json { Json }
 import ./angle { Angle, every_angle }
 import ./dimensions { Dimensions }
 import ./linkage { End, Setting, piston }
@@ -13,6 +14,9 @@ pub type Drawing {
 }
   claim 0 <= @least <= @most and 10 * @most < @dimensions.widest_opening()
   claim is_reachable(@dimensions, @least, @most)
+
+// A saved drawing that breaks those claims can't be read.
+pub Drawing is Json
 
 // The angles at which the eccentric leads the crank.
 pub const leading_angles: List<Angle> = List.filled_by(180, degrees => degrees)

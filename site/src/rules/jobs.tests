@@ -1,9 +1,9 @@
 import ./dimensions { standard }
-import ./helpers { every_setting }
+import ./helpers { Brief, every_setting }
 import ./verdict { Balance, Timing }
 
 fn faults(job: Job, luck: Luck = 0) -> (Balance, Timing) {
-  found = judge(leads(standard, engine_for(job, luck).setting), job.limits)
+  found = judge(leads(standard, engine_for(job, luck).setting), job.limits())
   (found.balance, found.timing)
 }
 
@@ -22,7 +22,7 @@ test "an engine for show day always has both faults" (luck: Luck) {
 test "under each job's limits, a setting passes just when it has neither fault" {
   job = each(Job.limp, Job.sluggard, Job.fresh, Job.contrary, Job.show)
   for setting in every_setting() {
-    found = judge(leads(standard, setting), job.limits)
+    found = judge(leads(standard, setting), job.limits())
     expect found.passes == (found.balance == :equal and found.timing == :on_time)
   }
 }
@@ -50,6 +50,14 @@ test "each job's timing is right at just the angles that give its lead" {
       :on_time
     }
 
-    expect judge(leads(standard, setting), job.limits).timing == expected
+    expect judge(leads(standard, setting), job.limits()).timing == expected
   }
+}
+
+test "an engine from a drawing arrives with each fault in every size, either way" (brief: Brief) {
+  job = Job.mine(brief.drawing())
+  best = job.well_set().eccentric
+  found = List.filled_by(16, draw => engine_for(job, 17 * draw).setting)
+  sizes: List<Int> = [-12, -11, -10, -9, -8, -7, -6, -5, 5, 6, 7, 8, 9, 10, 11, 12]
+  expect found.map(it => Int(it.rod)) == sizes and found.map(it => it.eccentric - best) == sizes
 }

@@ -66,15 +66,15 @@ pub fn plan_for(bench: Bench) -> Plan? {
   // however old the readings are.
   spec are_scribed =
     bench.mark(:head)?.method == :scribed and bench.mark(:crank)?.method == :scribed
-  spec now = judge(leads(bench.dimensions(), bench.setting), bench.engine.job.limits)
+  spec now = judge(leads(bench.dimensions(), bench.setting), bench.engine.job.limits())
   claim if are_scribed and result is some(plan) {
     (plan.rod is not none or now.balance == :equal)
       and (plan.eccentric is not none or now.timing == :on_time)
   }
 
   (measured, pair) = try working_pair(bench)
-  limits = bench.engine.job.limits
-  advice = advise(bench.dimensions(), pair, limits)
+  limits = bench.engine.job.limits()
+  advice = advise(bench.engine.job, pair)
   rod = measured.rod + advice.rod
   eccentric = turned(measured.eccentric, advice.eccentric)
 

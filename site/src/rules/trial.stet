@@ -1,7 +1,7 @@
 // A run on air, kept with the engine that made it, so that its verdict can't go to another.
 import ./bench { Bench }
 import ./debrief { Debrief }
-import ./jobs { Engine, Job }
+import ./jobs { Engine, stock_jobs }
 import ./verdict { judge, leads }
 
 pub type Trial { pub readonly engine: Engine, pub readonly debrief: Debrief }
@@ -21,7 +21,7 @@ pub fn Trial.speaks_for(self, bench: Bench) -> Bool {
 
   // A verdict that's shown is the one that this engine would get now, under its own job's limits.
   claim if result {
-    @debrief.verdict == judge(leads(bench.dimensions(), bench.setting), bench.engine.job.limits)
+    @debrief.verdict == judge(leads(bench.dimensions(), bench.setting), bench.engine.job.limits())
   }
 
   @engine == bench.engine and @debrief.setting == bench.setting
@@ -31,11 +31,11 @@ pub fn Trial.speaks_for(self, bench: Bench) -> Bool {
 pub fn Trial.enter_in(self, edit passed: List<Text>) {
   // No other job gains a pass, and none loses one.
   spec has_earned =
-    judge(leads(@engine.job.dimensions(), @debrief.setting), @engine.job.limits).passes
-  claim every job: Job {
-    passed.has(job.name) == (old passed.has(job.name) or (job == @engine.job and has_earned))
+    judge(leads(@engine.job.dimensions(), @debrief.setting), @engine.job.limits()).passes
+  claim every job in stock_jobs {
+    passed.has(job.name()) == (old passed.has(job.name()) or (job == @engine.job and has_earned))
   }
 
-  name = @engine.job.name
+  name = @engine.job.name()
   if @debrief.verdict.passes and not passed.has(name) { passed.push(name) }
 }

@@ -19,8 +19,8 @@ pub view AirRun(bench: Bench) {
     } else {
       <p>"Connect the compressor, give the flywheel a flick, and see how the engine goes."</p>
       <p>
-        "To pass, both leads have to be {limits_text(bench.engine.job.limits)}, "
-        "within {hundredths(bench.engine.job.limits.apart)} of each other, and opening."
+        "To pass, both leads have to be {limits_text(bench.engine.job.limits())}, "
+        "within {hundredths(bench.engine.job.limits().apart)} of each other, and opening."
       </p>
     }
   </div>
@@ -63,11 +63,11 @@ view Verdict(debrief: Debrief, bench: Bench) {
   <p id="true-leads">
     for end in End.all {
       lead = debrief.leads.at(end)
-      <span class={if debrief.job.limits.allow(lead) { "badge success" } else { "badge danger" }}>
+      <span class={if debrief.job.limits().allow(lead) { "badge success" } else { "badge danger" }}>
         "{end.title} {reading_text(lead)}"
       </span>
     }
-    <small>"Each lead has to be {limits_text(debrief.job.limits)}, and opening."</small>
+    <small>"Each lead has to be {limits_text(debrief.job.limits())}, and opening."</small>
   </p>
   <Finding name="balance" is_good={@verdict.balance == :equal} words={balance_finding(debrief)}/>
   <Finding name="timing" is_good={@verdict.timing == :on_time} words={timing_finding(debrief)}/>

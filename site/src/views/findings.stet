@@ -72,7 +72,7 @@ pub fn dead_ports(dimensions: Dimensions, setting: Setting) -> List<Text> {
 // A finding is a headline and its explanation.
 pub fn balance_finding(debrief: Debrief) -> (Text, Text) {
   apart = hundredths((debrief.leads.head.gap - debrief.leads.crank.gap).abs())
-  allowed = hundredths(debrief.job.limits.apart)
+  allowed = hundredths(debrief.job.limits().apart)
   :wider_at(end) = debrief.verdict.balance
     else return (
       "Openings: equal",

@@ -48,7 +48,7 @@ pub view Notebook(bench: Bench) {
 // The targets are given as the adjusters show them, so they stay put while those are being moved.
 view Working(bench: Bench, plan: Plan) {
   live leads = plan.leads
-  live limits = bench.engine.job.limits
+  live limits = bench.engine.job.limits()
   live found = bench.engine.setting
   live average = hundredths((@leads.head.gap + @leads.crank.gap) / 2)
 

@@ -7,7 +7,7 @@ import ../workshop
 import ./figures { changes, degrees, hundredths, limits_text, rod_length }
 
 pub view SetValve(bench: Bench) {
-  live limits = bench.engine.job.limits
+  live limits = bench.engine.job.limits()
   live looks_right = bench.measured_leads() is some(leads) and judge(leads, @limits).passes
 
   <p id="limits">
@@ -31,11 +31,11 @@ view Lead(bench: Bench, end: End) {
     <h3>{end.title}</h3>
     <div class="result" role="status">
       if bench.lead(end) is some(lead) {
-        is_allowed = bench.engine.job.limits.allow(lead)
+        is_allowed = bench.engine.job.limits().allow(lead)
         <b>{hundredths(lead.gap)}</b>
         <small class={if is_allowed { "success" } else { "danger" }}>
           <Icon name={if is_allowed { icons.check } else { icons.x }}/>
-          {remark(lead, bench.engine.job.limits)}
+          {remark(lead, bench.engine.job.limits())}
         </small>
       } else {
         <b class="muted">"?"</b>

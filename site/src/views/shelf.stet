@@ -2,20 +2,20 @@
 import icons { Icon }
 import widgets/dialog
 import ../logbook
-import ../rules/jobs { Job, story }
+import ../rules/jobs { Job, stock_jobs, story }
 import ../workshop
 
 pub view Shelf(chosen: Job) {
   <nav aria-label="Engines">
-    for job in Job.all {
+    for job in stock_jobs key job.name() {
       <button
         class="ghost small"
-        aria-label={if logbook.has_passed(job) { "{job.title}, passed" } else { "{job.title}" }}
+        aria-label={if logbook.has_passed(job) { "{job.title()}, passed" } else { "{job.title()}" }}
         aria-pressed={job == chosen}
         on.click={workshop.choose(job)}
       >
         if logbook.has_passed(job) { <Icon name={icons.award}/> }
-        {job.title}
+        {job.title()}
       </button>
     }
   </nav>
@@ -35,7 +35,7 @@ pub view JobCard(job: Job) {
   }
 
   <header>
-    <h2 id="job-title">{job.title}</h2>
+    <h2 id="job-title">{job.title()}</h2>
     <button
       class="ghost small"
       aria-label="Start this job over"
