@@ -9,8 +9,9 @@ import ./verdict { Leads, Verdict, judge, leads }
 // An end that does this much of the work, in percent, can be heard to.
 const limping_share = 54
 
-// With `both`, the rod favors the strong end, but righting it wouldn't give an even beat.
-pub type Cause = rod | timing | both
+// With `both`, righting the rod alone wouldn't give an even beat. With `proportions`, the engine
+// doesn't have one even at a setting that passes.
+pub type Cause = rod | timing | both | proportions
 
 // An engine has a beat whichever way it runs.
 pub type Beat = even | limp(strong: End, cause: Cause) | stalled
@@ -57,11 +58,26 @@ fn strong_end(run: Run) -> End? { End.all.first_where(end => run.share(end) >= l
 fn beat_of(run: Run, job: Job, setting: Setting, verdict: Verdict) -> Beat {
   if run.gait == :stalled { return :stalled }
   strong = strong_end(run) else return :even
+  if job is :mine(_) { return :limp(strong, cause_by_trial(job, setting, verdict)) }
   if verdict.balance != :wider_at(strong) { return :limp(strong, :timing) }
 
   // Late timing makes a limp of its own, so the rod is blamed alone only if a second run clears it.
-  righted = run_on_air(job.dimensions(), Setting { ..setting, rod: 0 })
-  :limp(strong, if righted.gait != :stalled and strong_end(righted) is none { :rod } else { :both })
+  :limp(strong, if runs_evenly(job, Setting { ..setting, rod: 0 }) { :rod } else { :both })
+}
+
+fn runs_evenly(job: Job, setting: Setting) -> Bool {
+  run = run_on_air(job.dimensions(), setting)
+  run.gait != :stalled and strong_end(run) is none
+}
+
+// With other proportions, the end with more lead may do less of the work, and a good setting may
+// limp. So a part is blamed only if it's wrong, and a run with it put right is even.
+fn cause_by_trial(job: Job, setting: Setting, verdict: Verdict) -> Cause {
+  (is_rod_out, well_set) = (verdict.balance != :equal, job.well_set())
+  if is_rod_out and runs_evenly(job, Setting { ..setting, rod: 0 }) { return :rod }
+  if verdict.timing == :on_time { return :proportions }
+  if runs_evenly(job, Setting { ..setting, eccentric: well_set.eccentric }) { return :timing }
+  if is_rod_out and runs_evenly(job, well_set) { :both } else { :proportions }
 }
 
 // These say nothing of a run that panics. A test runs every setting, and none does.
@@ -75,10 +91,24 @@ pub proof fn a_limp_is_blamed_fairly(job: Job, setting: Setting) {
     }
   }
 
-  // The rod has a part in it just when the finding about the openings favors the strong end.
+  // On the five engines the proportions are never blamed, and the rod has a part in it just when
+  // the finding about the openings favors the strong end.
   claim if Debrief(job, setting) returns found {
-    if found.beat is :limp(strong, cause) {
-      (cause != :timing) == (found.verdict.balance == :wider_at(strong))
+    if job is not :mine(_) and found.beat is :limp(strong, cause) {
+      cause != :proportions and (cause != :timing) == (found.verdict.balance == :wider_at(strong))
+    }
+  }
+}
+
+// On an engine from a drawing, no part is blamed for a limp unless it's found to be wrong.
+pub proof fn a_sound_part_is_never_blamed(job: Job, setting: Setting) {
+  require job is :mine(_)
+
+  claim if Debrief(job, setting) returns found {
+    if found.beat is :limp(_, cause) {
+      (if cause is :rod | :both { found.verdict.balance != :equal })
+        and (if cause is :timing | :both { found.verdict.timing != :on_time })
+        and (if found.verdict.passes { cause == :proportions })
     }
   }
 }

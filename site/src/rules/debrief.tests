@@ -1,7 +1,7 @@
 import ./air { Gait }
 import ./angle { every_angle, turned }
 import ./dimensions { standard }
-import ./helpers { every_setting }
+import ./helpers { Brief, every_setting }
 import ./jobs { Job, engine_for }
 import ./ports { cycle }
 import ./verdict { Timing }
@@ -96,4 +96,24 @@ test "at every setting, the beat agrees with the findings" {
   }
 
   expect limps > 500
+}
+
+test "on any drawing, a limp goes when what's blamed for it is put right" (brief: Brief) {
+  job = Job.mine(brief.drawing())
+  best = job.well_set().eccentric
+  for rod in [-12, 0, 5] {
+    for eccentric in [best - 25, best - 8, best, best + 12, 360 - best] {
+      debrief = Debrief(job, Setting { rod, eccentric })
+      :limp(_, cause) = debrief.beat else continue
+      is_on_time = debrief.verdict.timing == :on_time
+      righted = match cause {
+        :rod => Setting { rod: 0, eccentric }
+        :timing => Setting { rod, eccentric: best }
+        :both => job.well_set()
+        :proportions => Setting { rod: 0, eccentric: if is_on_time { eccentric } else { best } }
+      }
+
+      expect (Debrief(job, righted).beat == :even) == (cause != :proportions)
+    }
+  }
 }

@@ -5,23 +5,37 @@ import ../rules/debrief { Debrief }
 import ../rules/dimensions { Dimensions }
 import ../rules/linkage { End, Setting }
 import ../rules/ports { Cycle, cycle }
-import ../rules/verdict { gauge, leads }
+import ../rules/verdict { Limits, gauge, leads }
 import ./figures { hundredths }
+
+const stalls =
+  "It won't keep going. The air doesn't carry the piston through both ends of its stroke."
+
+const blame_the_drawing = "The valve is set as drawn, so the drawing's proportions are to blame, "
+  + "not the rod or the eccentric."
 
 pub fn beat_story(debrief: Debrief) -> Text {
   rpm = debrief.run.rpm()
   is_backward = debrief.run.gait == :backward
   limps = "It limps {if is_backward { "backward " } else { "" }}at {rpm} rpm."
   match debrief.beat {
-    :stalled =>
-      "It won't keep going. The air doesn't carry the piston through both ends of its stroke."
+    :stalled if debrief.verdict.passes => "{stalls} {blame_the_drawing}"
+    :stalled => stalls
     :even if is_backward => "It runs backward, at {rpm} rpm.{even_but(debrief)}"
     :even => "It runs at {rpm} rpm with an even beat.{even_but(debrief)}"
     :limp(strong, :rod) => "{limps} {limp_from_rod(debrief, strong)}"
     :limp(strong, :timing) => "{limps} {limp_from_timing(debrief, strong)}"
     :limp(strong, :both) => "{limps} {limp_from_rod(debrief, strong)} "
       + "But the timing is so far out that the rod alone won't give it an even beat."
+    :limp(strong, :proportions) if debrief.verdict.passes =>
+      "{limps} {share_of_work(debrief, strong)}. {blame_the_drawing}"
+    :limp(strong, :proportions) => "{limps} {share_of_work(debrief, strong)}. "
+      + "It doesn't run evenly at a passing setting either, so the drawing's proportions share the blame."
   }
+}
+
+fn share_of_work(debrief: Debrief, strong: End) -> Text {
+  "The {strong.label} does {debrief.run.share(strong)}% of the work"
 }
 
 fn even_but(debrief: Debrief) -> Str {
@@ -36,6 +50,11 @@ fn even_but(debrief: Debrief) -> Str {
 fn limp_from_rod(debrief: Debrief, strong: End) -> Text {
   weak = strong.other()
   (long, short) = (degrees_of_air(debrief, strong), degrees_of_air(debrief, weak))
+  if long <= short {
+    return "{share_of_work(debrief, strong)}, because the valve rod is out. "
+      + "That makes the exhaust unequal, as well as the air going in."
+  }
+
   little = if short == 0 { "takes none" } else { "for only {short}°" }
   "The {strong.label} takes air for {long}° of each turn and the {weak.label} {little}, "
     + "so the {strong.label} does {debrief.run.share(strong)}% of the work. "
@@ -47,9 +66,20 @@ fn degrees_of_air(debrief: Debrief, end: End) -> Int {
 }
 
 fn limp_from_timing(debrief: Debrief, strong: End) -> Text {
-  "The {strong.label} does {debrief.run.share(strong)}% of the work, and the valve rod isn't why. "
-    + "The connecting rod's slant takes the piston away from the head end faster, "
-    + "so late air wastes more of that stroke."
+  why = if strong == :crank and is_air_late(debrief) {
+    "The connecting rod's slant takes the piston away from the head end faster, "
+      + "so late air wastes more of that stroke."
+  } else {
+    "The connecting rod's slant makes the two strokes differ, so wrong timing costs one more."
+  }
+
+  "{share_of_work(debrief, strong)}, and the valve rod isn't why. {why}"
+}
+
+// Whether the ports have too little lead, whichever way the engine runs.
+fn is_air_late(debrief: Debrief) -> Bool {
+  Limits { least, margin, .. } = debrief.job.limits()
+  debrief.leads.head.gap + debrief.leads.crank.gap < 2 * least + margin
 }
 
 // Says which of a port's events never come.

@@ -1,5 +1,6 @@
 import ../rules/angle { every_angle, turned }
 import ../rules/dimensions { standard }
+import ../rules/helpers { Brief, drawing_of }
 import ../rules/jobs { Job }
 import ../rules/linkage { Setting }
 
@@ -27,4 +28,33 @@ test "the debrief names each port that never opens, and no other" {
     "The crank end's port never admits air, so it has no admission or cut-off.",
   ]
   expect dead_ports(short, Setting { rod: -27, eccentric: 119 }).is_empty()
+}
+
+fn story_of(figures: [Int], rod: Int, eccentric: Int) -> Text {
+  beat_story(Debrief(:mine(drawing_of(figures)), Setting { rod, eccentric }))
+}
+
+test "a stall or a limp at a passing setting is put down to the drawing" {
+  blame = "the drawing's proportions are to blame, not the rod or the eccentric."
+  stall = story_of([4000, 6000, 1000, 400, 0, 300, 10, 20], 0, 146)
+  expect stall.starts_with("It won't keep going.") and stall.ends_with(blame)
+  limp = story_of([4000, 6000, 400, 50, 0, 300, 0, 20], 0, 107)
+  expect limp.starts_with("It limps at 47 rpm. The crank end does 54%") and limp.ends_with(blame)
+}
+
+// With no laps, the long rod gives the crank end more air, but chokes its exhaust.
+test "a limp that favors the end with less air isn't said to come from more" {
+  expect story_of([1000, 5000, 400, 0, 0, 200, 0, 5], 12, 103)
+    .contains("The head end does 69% of the work, because the valve rod is out.")
+}
+
+test "at any drawing's passing settings, the beat is even or the proportions are blamed" (
+  brief: Brief,
+) {
+  drawing = brief.drawing()
+  for eccentric in drawing.passing_angles() {
+    debrief = Debrief(:mine(drawing), Setting { rod: 0, eccentric })
+    ending = if debrief.beat == :even { "with an even beat." } else { blame_the_drawing }
+    expect debrief.verdict.passes and beat_story(debrief).ends_with(ending)
+  }
 }
