@@ -1,0 +1,67 @@
+// All that's kept of the engine from someone's own drawing. Its figures, its work and its pass are
+// one value, so that no save can leave a pass beside figures that didn't earn it.
+import json { Json }
+import ./bench { Bench }
+import ./drawing { Drawing }
+import ./jobs { Job }
+import ./trial { Trial }
+import ./verdict { judge, leads }
+
+pub type OwnEngine { pub readonly bench: Bench? = none, is_passed: Bool = false }
+  claim if @bench is some(kept) { kept.engine.job is :mine(_) } else { not @is_passed }
+
+pub OwnEngine is Json
+
+pub fn OwnEngine.new() -> OwnEngine { OwnEngine {} }
+
+pub fn OwnEngine.drawing(self) -> Drawing? {
+  if @bench is some(kept) and kept.engine.job is :mine(drawing) { drawing } else { none }
+}
+
+fn OwnEngine.is_for(self, job: Job) -> Bool { @bench is some(kept) and kept.engine.job == job }
+
+pub fn OwnEngine.has_passed(self, job: Job) -> Bool {
+  claim if result { job is :mine(drawing) and @drawing() == drawing }
+
+  @is_passed and @is_for(job)
+}
+
+// Takes up the figures of a new engine. If they're the same, nothing changes.
+pub fn OwnEngine.redraw(edit self, fresh: Bench) {
+  require fresh.engine.job is :mine(_)
+  claim if old @is_for(fresh.engine.job) {
+    identical(self, old self)
+  } else {
+    @bench == fresh and every job: Job { not @has_passed(job) }
+  }
+
+  if not @is_for(fresh.engine.job) { self = OwnEngine { bench: fresh } }
+}
+
+// Work from a tab that hasn't yet heard of new figures is dropped.
+pub fn OwnEngine.keep(edit self, latest: Bench) {
+  require latest.engine.job is :mine(_)
+  claim every job: Job { @has_passed(job) == (old self).has_passed(job) }
+  claim if old @bench is none or old @is_for(latest.engine.job) {
+    @bench == latest
+  } else {
+    identical(self, old self)
+  }
+
+  if @bench is none or @is_for(latest.engine.job) { @bench = latest }
+}
+
+pub fn OwnEngine.record(edit self, ended: Trial) {
+  claim @bench == old @bench
+
+  // Figures gain a pass just when they're the saved ones, and a run with them has earned it.
+  claim every job: Job {
+    @has_passed(job)
+      == ((old self).has_passed(job)
+        or (job == ended.engine.job
+          and @is_for(job)
+          and judge(leads(job.dimensions(), ended.debrief.setting), job.limits()).passes))
+  }
+
+  if ended.debrief.verdict.passes and @is_for(ended.engine.job) { @is_passed = true }
+}

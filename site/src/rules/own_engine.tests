@@ -1,0 +1,49 @@
+import ./helpers { drawing_of, small_engine }
+import ./jobs { engine_for }
+
+const small = Job.mine(small_engine)
+const other = Job.mine(drawing_of([1905, 4445, 476, 90, 0, 160, 10, 20]))
+
+fn arrived(job: Job) -> Bench { Bench(engine_for(job, 0)) }
+
+// With that luck, the rod is 12 notches short and the eccentric 12° late.
+fn cured(job: Job) -> Bench {
+  var bench = arrived(job)
+  bench.lengthen_rod(12)
+  bench.advance_eccentric(12)
+  bench
+}
+
+fn passed() -> OwnEngine {
+  var own = OwnEngine()
+  own.redraw(arrived(small))
+  own.keep(cured(small))
+  own.record(Trial(cured(small)))
+  own
+}
+
+test "a pass outlasts a start over and the same figures, and is saved with them" {
+  var own = passed()
+  own.redraw(arrived(small))
+  expect own.bench == cured(small)
+  own.keep(arrived(small))
+  expect own.bench == arrived(small) and own.has_passed(small) and not own.has_passed(other)
+  expect json.try_decode<OwnEngine>(json.encode(own)) == own
+}
+
+test "new figures clear the pass, and going back to the old ones doesn't restore it" {
+  var own = passed()
+  own.redraw(arrived(other))
+  expect own.bench == arrived(other) and not own.has_passed(other) and not own.has_passed(small)
+  own.redraw(arrived(small))
+  expect not own.has_passed(small)
+}
+
+test "a tab that's behind can save neither its work nor its pass under new figures" {
+  var own = passed()
+  own.redraw(arrived(other))
+  own.keep(cured(small))
+  own.record(Trial(cured(small)))
+  own.record(Trial(arrived(other)))
+  expect own == OwnEngine { bench: arrived(other) }
+}
