@@ -6,6 +6,7 @@ import widgets/tabs
 import ./logbook
 import ./sound
 import ./views/air_run { AirRun }
+import ./views/board { Board }
 import ./views/close_up { CloseUp }
 import ./views/engine { EnginePicture }
 import ./views/events { Events }
@@ -19,14 +20,15 @@ import ./views/turn_chart { TurnChart }
 import ./views/turning { Turning }
 import ./workshop { Step }
 
-// Nothing is saved but the result of a run, and the work on the bench.
-claim never uses Storage.set except [logbook.record, workshop.save_bench]
+// Nothing is saved but the result of a run, the work on the bench, and the figures for an engine.
+claim never uses Storage.set except [logbook.record, workshop.record_own, workshop.save_bench, workshop.save_drawing]
 
 view Page() {
   var listener = shortcuts.Listener()
   var shows_help = false
 
   fn hear(event: KeyEvent) {
+    if workshop.is_at_board { return }
     if @listener.press(event, help.commands(workshop.step)) is some(shortcut) {
       help.obey(shortcut)
     }
@@ -35,7 +37,7 @@ view Page() {
   <div class="page" on.keydown={hear(event)}>
     <header class="masthead">
       <h1>"Setting a Slide Valve"</h1>
-      <Shelf chosen={workshop.bench.engine.job}/>
+      <Shelf chosen={if workshop.is_at_board { none } else { workshop.bench.engine.job }}/>
       <button
         class="ghost icon"
         aria-label={if sound.is_on { "Mute the exhaust" } else { "Hear the exhaust" }}
@@ -47,30 +49,34 @@ view Page() {
         <Icon name={icons.circle_question_mark}/>
       </button>
     </header>
-    <main>
-      <section class="stage dark" class.at-work={workshop.debrief is none} aria-label="The engine">
-        <EnginePicture bench={workshop.bench}/>
-        <div class="stage-bar">
-          <ul class="legend">
-            <li class="admission">"Air going in"</li>
-            <li class="shut">"Shut in"</li>
-            <li class="exhaust">"Exhaust"</li>
-          </ul>
-          <Turning bench={workshop.bench}/>
-        </div>
-        <Instrument/>
-      </section>
-      <div class="desk">
-        <Steps/>
-        if workshop.step == :set { <Notebook bench={workshop.bench}/> }
-      </div>
-      if workshop.debrief is some(debrief) {
-        <Events debrief={debrief} crank={workshop.bench.crank}/>
-      }
-    </main>
+    if workshop.is_at_board { <Board/> } else { <Workbench/> }
     if @shows_help { <Help on.close={@shows_help = false}/> }
     <dialog.ConfirmDialog/>
   </div>
+}
+
+view Workbench() {
+  <main>
+    <section class="stage dark" class.at-work={workshop.debrief is none} aria-label="The engine">
+      <EnginePicture bench={workshop.bench}/>
+      <div class="stage-bar">
+        <ul class="legend">
+          <li class="admission">"Air going in"</li>
+          <li class="shut">"Shut in"</li>
+          <li class="exhaust">"Exhaust"</li>
+        </ul>
+        <Turning bench={workshop.bench}/>
+      </div>
+      <Instrument/>
+    </section>
+    <div class="desk">
+      <Steps/>
+      if workshop.step == :set { <Notebook bench={workshop.bench}/> }
+    </div>
+    if workshop.debrief is some(debrief) {
+      <Events debrief={debrief} crank={workshop.bench.crank}/>
+    }
+  </main>
 }
 
 // Under the engine is whatever the present step is read from.

@@ -57,3 +57,25 @@ pub fn cure_the_limp(tab: BrowserTab) {
   for _ in 0..3 { tab.click("Lengthen the rod 0.25 mm") }
   tab.click("Lengthen the rod 0.05 mm")
 }
+
+pub const small_figures = "19.05 44.45 4.76 1.00 0 1.60 0.10 0.20"
+
+const figure_labels: List<Text> = [
+  "Stroke", "Connecting rod", "Valve travel", "Steam lap", "Exhaust lap", "Port width",
+  "Least lead", "Most lead",
+]
+
+// The figures are in the form's order, with spaces between them.
+pub fn save_figures(tab: BrowserTab, figures: Str) {
+  for i, figure in figures.words().list() { tab.type(figure_labels[i], figure) }
+  tab.click("Save the figures")
+}
+
+pub fn form(tab: BrowserTab) -> Text { figure_labels.map(label => tab.value(label)).join(" ") }
+
+pub fn open_with_figures(figures: Str) -> BrowserTab {
+  tab = open_tab("/")
+  tab.click("My engine")
+  save_figures(tab, figures)
+  tab
+}

@@ -7,8 +7,10 @@ import ./rules/angle { Angle, shortest_turn }
 import ./rules/bench { Bench }
 import ./rules/dead_centers { Refusal }
 import ./rules/debrief { Debrief }
+import ./rules/drawing { Drawing }
 import ./rules/jobs { Job, engine_for, lucky_draws }
 import ./rules/linkage { End }
+import ./rules/own_engine { OwnEngine }
 import ./rules/trial { Trial }
 import ./sound
 
@@ -21,12 +23,20 @@ pub table Step | title: Str {
 data Shelf { benches: Map<Job, Bench> = Map() }
 Shelf is Json
 
-// Each engine as it was left. Every tab shares it, and it outlasts a reload.
+// Each of the five engines as it was left. Every tab shares it, and it outlasts a reload.
 live shelf = storage.slot("slide-valve-shelf", Shelf {}, on.outside_change: catch_up())
+
+// The sixth is kept apart, so that nothing that happens to it can cost the five their work.
+live own = storage.slot("slide-valve-my-engine", OwnEngine(), on.outside_change: catch_up())
+pub live own_drawing = @own.value.drawing()
+pub live has_own_passed = @own_drawing is some(drawing) and @own.value.has_passed(:mine(drawing))
 
 pub var bench = bench_for(logbook.first_to_do())
 
 pub var step = first_step(@bench)
+
+// Whether the figures for someone's own engine are showing, in place of the bench.
+pub var is_at_board = false
 
 // Why the last scribe or mark was refused. It lasts until the next thing is done.
 pub var refusal: Refusal? = none
@@ -44,16 +54,21 @@ tested claim if @debrief is some(shown) {
 }
 
 // An engine can't be adjusted or swapped while it runs.
-tested claim if @is_on_air { @is_trial_current }
+tested claim if @is_on_air { @is_trial_current and not @is_at_board }
 
 // The shelf is never behind the bench, though a turn of the wheel isn't worth a save.
-tested claim if @shelf.value.benches.get(@bench.engine.job) is some(kept) {
+tested claim if kept_for(@bench.engine.job) is some(kept) {
   kept.has_same_work(@bench)
 }
 
 fn new_bench(job: Job) -> Bench { Bench(engine_for(job, Random.below(lucky_draws))) }
 
-fn bench_for(job: Job) -> Bench { @shelf.value.benches.get(job) else new_bench(job) }
+// There's one place for an engine from a drawing, so what's kept there may have newer figures.
+fn kept_for(job: Job) -> Bench? {
+  if job is :mine(_) { @own.value.bench } else { @shelf.value.benches.get(job) }
+}
+
+fn bench_for(job: Job) -> Bench { kept_for(job) else new_bench(job) }
 
 fn first_step(start: Bench) -> Step {
   if start.has_both_marks() { :set } else { :find }
@@ -61,19 +76,41 @@ fn first_step(start: Bench) -> Step {
 
 pub fn save_bench() {
   latest = @bench
-  @shelf.change(it => it.benches[latest.engine.job] = latest)
+  if latest.engine.job is :mine(_) {
+    @own.change(it => it.keep(latest))
+    catch_up()  // The save may be the first that this tab hears of new figures.
+  } else {
+    @shelf.change(it => it.benches[latest.engine.job] = latest)
+  }
+}
+
+pub fn save_drawing(drawing: Drawing) {
+  fresh = new_bench(:mine(drawing))
+  @own.change(it => it.redraw(fresh))
+  catch_up()
 }
 
 // Takes up another tab's work on this engine, which the next save here would otherwise undo.
 fn catch_up() {
-  kept = @shelf.value.benches.get(@bench.engine.job) else return
+  kept = kept_for(@bench.engine.job) else return
   if not kept.has_same_work(@bench) { put_on_bench(kept) }
 }
 
 pub fn choose(job: Job) {
+  @is_at_board = false
   if job == @bench.engine.job { return }
   save_bench()
   put_on_bench(bench_for(job))
+}
+
+pub fn choose_my_engine() {
+  if @own_drawing is some(drawing) { choose(:mine(drawing)) } else { open_board() }
+}
+
+pub fn open_board() {
+  turn_to_mark.stop()
+  shut_off_air()
+  @is_at_board = true
 }
 
 pub fn start_over() {
@@ -170,7 +207,13 @@ pub fn shut_off_air() {
 }
 
 fn log_result() {
-  if @trial is some(ended) { logbook.record(ended) }
+  ended = @trial else return
+  if ended.engine.job is :mine(_) { record_own(ended) } else { logbook.record(ended) }
+}
+
+// A run that fails writes nothing.
+pub fn record_own(ended: Trial) {
+  if ended.debrief.verdict.passes { @own.change(it => it.record(ended)) }
 }
 
 // Plays a run back, slowing to a halt at its end.

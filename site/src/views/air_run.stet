@@ -45,7 +45,9 @@ view WhatNext(job: Job, has_passed: Bool) {
   } else if job.next() is some(next) {
     <button class="primary" on.click={workshop.choose(next)}>"Next engine"</button>
   } else {
-    <button class="primary" on.click={workshop.start_over()}>"Another engine"</button>
+    <button class="primary" on.click={workshop.start_over()}>
+      if job is :mine(_) { "Set it again" } else { "Another engine" }
+    </button>
   }
 }
 

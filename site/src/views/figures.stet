@@ -28,6 +28,9 @@ pub fn reading_text(reading: Reading) -> Text {
   if reading.is_opening { hundredths(reading.gap) } else { "{hundredths(reading.gap)}, closing" }
 }
 
+// A length without its unit.
+pub fn bare(length: Int) -> Text { hundredths(length).replace(" mm", "") }
+
 pub fn rod_length(notches: Int, plus: Str = "") -> Text {
   hundredths(notches * notch / 10, plus: plus)
 }
@@ -41,7 +44,7 @@ pub fn changes(found: Setting, now: Setting) -> (Text, Text) {
 }
 
 pub fn limits_text(limits: Limits) -> Text {
-  "from {hundredths(limits.least).replace(" mm", "")} to {hundredths(limits.most)}"
+  "from {bare(limits.least)} to {hundredths(limits.most)}"
 }
 
 expect hundredths(-6) == "−0.06 mm" and hundredths(124) == "1.24 mm"

@@ -2,23 +2,39 @@
 import icons { Icon }
 import widgets/dialog
 import ../logbook
-import ../rules/jobs { Job, stock_jobs, story }
+import ../rules/jobs { Job, own_title, stock_jobs, story }
 import ../workshop
 
-pub view Shelf(chosen: Job) {
+// `chosen` is none while the drawing board is showing.
+pub view Shelf(chosen: Job?) {
   <nav aria-label="Engines">
     for job in stock_jobs key job.name() {
-      <button
-        class="ghost small"
-        aria-label={if logbook.has_passed(job) { "{job.title()}, passed" } else { "{job.title()}" }}
-        aria-pressed={job == chosen}
-        on.click={workshop.choose(job)}
-      >
-        if logbook.has_passed(job) { <Icon name={icons.award}/> }
-        {job.title()}
-      </button>
+      <Choice
+        title={job.title()}
+        has_passed={logbook.has_passed(job)}
+        is_chosen={chosen == job}
+        on.choose={workshop.choose(job)}
+      />
     }
+    <Choice
+      title={own_title}
+      has_passed={workshop.has_own_passed}
+      is_chosen={chosen is none | some(:mine(_))}
+      on.choose={workshop.choose_my_engine()}
+    />
   </nav>
+}
+
+view Choice(title: Str, has_passed: Bool, is_chosen: Bool, on.choose) {
+  <button
+    class="ghost small"
+    aria-label={if has_passed { "{title}, passed" } else { "{title}" }}
+    aria-pressed={is_chosen}
+    on.click={on.choose()}
+  >
+    if has_passed { <Icon name={icons.award}/> }
+    {title}
+  </button>
 }
 
 pub view JobCard(job: Job) {
@@ -44,5 +60,10 @@ pub view JobCard(job: Job) {
       <Icon name={icons.rotate_ccw}/>"Start over"
     </button>
     <p class="muted">{story(job)}</p>
+    if job is :mine(_) {
+      <button class="small figures" on.click={workshop.open_board()}>
+        <Icon name={icons.ruler}/>"Figures and setting card"
+      </button>
+    }
   </header>
 }
