@@ -21,7 +21,12 @@ import ./views/turning { Turning }
 import ./workshop { Step }
 
 // Nothing is saved but the result of a run, the work on the bench, and the figures for an engine.
-claim never uses Storage.set except [logbook.record, workshop.record_own, workshop.save_bench, workshop.save_drawing]
+claim never uses Storage.set except [
+  logbook.record,
+  workshop.record_own,
+  workshop.save_bench,
+  workshop.save_drawing,
+]
 
 view Page() {
   var listener = shortcuts.Listener()

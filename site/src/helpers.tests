@@ -79,3 +79,31 @@ pub fn open_with_figures(figures: Str) -> BrowserTab {
   save_figures(tab, figures)
   tab
 }
+
+// For an engine that's as it arrived, with each part no more than 12 steps out.
+pub fn follow_the_notebook(tab: BrowserTab) {
+  tab.click("What do the readings say?")
+  follow_advice(tab, "rod", "Lengthen the rod 0.05 mm", "Shorten the rod 0.05 mm")
+  follow_advice(tab, "eccentric", "Advance the eccentric 1°", "Retard the eccentric 1°")
+}
+
+fn follow_advice(tab: BrowserTab, part: Str, more: Str, less: Str) {
+  target = text(tab, "#{part}-advice b").replace("to ", "")
+  for _ in 0..12 {
+    if text(tab, "#{part}-change") == target { return }
+    tab.click(if target.starts_with("+") { more } else { less })
+  }
+}
+
+// What the scale reads at the head end, on an engine whose crank has arrived 95° after it.
+pub fn head_end(tab: BrowserTab) -> Int {
+  (wheel(tab).replace("°", "").to_int() else panic("the wheel has no reading")) - 95
+}
+
+// Takes an engine from a drawing from its arrival to a good setting.
+pub fn set_my_engine(tab: BrowserTab) {
+  scribe_both_ends(tab, head_end(tab))
+  tab.click("Next: set the valve")
+  measure_both_ends(tab)
+  follow_the_notebook(tab)
+}

@@ -2,7 +2,8 @@
 import ../rules/bench { Bench }
 import ../rules/linkage { End }
 import ./figures { hundredths }
-import ./valve_section { ValveSection, face, port_edge, side }
+import ./scale { ValveScale }
+import ./valve_section { ValveSection, face, side }
 
 pub view CloseUp(bench: Bench) {
   <figure class="instrument">
@@ -15,17 +16,18 @@ pub view CloseUp(bench: Bench) {
 }
 
 view PortScale(bench: Bench, end: End) {
-  live edge = side(end) * port_edge
+  live scale = ValveScale(bench.dimensions())
+  live edge = side(end) * @scale.port_edge
 
   for tick in -6..=6 {
     <path
       class="tick"
-      d="M {@edge + F64(tick) / 2.0} {face} v {if tick % 2 == 0 { 0.8 } else { 0.45 }}"
+      d="M {@edge + @scale.units(500 * tick)} {face} v {if tick % 2 == 0 { 0.8 } else { 0.45 }}"
     />
   }
-  <text x={side(end) * 14.5} y={face + 2.7}>"{end.title} port"</text>
+  <text x={side(end) * min(@scale.port_edge + 5.5, 17.0)} y={face + 2.7}>"{end.title} port"</text>
   if bench.is_at_mark(end) and bench.lead(end) is some(lead) {
-    valve_edge = @edge - side(end) * F64(lead.gap) / 100.0
+    valve_edge = @edge - side(end) * @scale.units(10 * lead.gap)
     <path class="gauge" d="M {@edge} {face} v -3.6 H {valve_edge} V {face}"/>
     <text class="gap" x={(@edge + valve_edge) / 2.0 + side(end) * 2.0} y={face - 4.2}>
       {hundredths(lead.gap)}

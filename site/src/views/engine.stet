@@ -1,27 +1,34 @@
-// The whole engine, from the side, in millimeters from the shaft. Every moving part is placed by
-// the linkage.
+// The whole engine, from the side, measured from the shaft. Every moving part is placed by the
+// linkage. The cylinder and all that's fixed to it are set back to suit the connecting rod.
 import ../rules/bench { Bench }
-import ../rules/linkage { Pin, crank_pin, eccentric_center, piston, valve }
-import ./figures { mm }
+import ../rules/linkage { crank_pin, eccentric_center, piston, valve }
 import ./flywheel { Flywheel, Handle }
+import ./scale { ValveScale, at_stroke_scale, setback }
 import ./valve_section { ValveSection }
 
 const cylinder_x = -150.0
 const valve_rod_y = -32.6
 
 pub view EnginePicture(bench: Bench) {
-  <div class="engine">
-    <svg viewBox="-195 -56 250 112" role="img" aria-label="The engine, with its cylinder cut open">
+  live back = setback(bench.dimensions())
+  live width = 250.0 + @back
+
+  <div class="engine" style.--picture-width={@width}>
+    <svg
+      viewBox="{-195.0 - @back} -56 {@width} 112"
+      role="img"
+      aria-label="The engine, with its cylinder cut open"
+    >
       <Materials/>
       <Flywheel bench={bench}/>
-      <Frame/>
-      <g transform="translate({cylinder_x} 0)">
+      <Frame back={@back}/>
+      <g transform="translate({cylinder_x - @back} 0)">
         <ValveSection dimensions={bench.dimensions()} setting={bench.setting} crank={bench.crank}/>
         <Fittings/>
       </g>
-      <PistonGear bench={bench}/>
-      <ValveGear bench={bench}/>
-      <Labels/>
+      <PistonGear bench={bench} back={@back}/>
+      <ValveGear bench={bench} back={@back}/>
+      <Labels back={@back}/>
     </svg>
     <Handle bench={bench}/>
   </div>
@@ -52,17 +59,17 @@ view Materials() {
   </defs>
 }
 
-view Frame() {
-  <rect class="plinth" x="-190" y="49" width="240" height="9" rx="2"/>
-  <path
-    class="painted"
-    d="M -174 19 h 48 l 5 25 h -58 z M -13 0 a 13 13 0 0 1 26 0 l 9 44 h -44 z"
-  />
-  <path class="painted" d="M -96 8 h 32 l -7 10 l 4 26 h -26 l 4 -26 z M -112 -30 h 4 v 22 h -4 z"/>
-  <path class="lining" d="M -85 21 h 10 l 3 19 h -16 z"/>
-  <rect class="painted" x="-184" y="43.5" width="214" height="6" rx="1.5"/>
-  <rect class="steel" x="-120" y="-8.4" width="68" height="2.4" rx="0.6"/>
-  <rect class="steel" x="-120" y="6" width="68" height="2.4" rx="0.6"/>
+view Frame(back: F64) {
+  <rect class="plinth" x={-190.0 - back} y="49" width={240.0 + back} height="9" rx="2"/>
+  <path class="painted" d="M -13 0 a 13 13 0 0 1 26 0 l 9 44 h -44 z"/>
+  <g transform="translate({-back} 0)">
+    <path class="painted" d="M -174 19 h 48 l 5 25 h -58 z M -112 -30 h 4 v 22 h -4 z"/>
+    <path class="painted" d="M -96 8 h 32 l -7 10 l 4 26 h -26 l 4 -26 z"/>
+    <path class="lining" d="M -85 21 h 10 l 3 19 h -16 z"/>
+    <rect class="painted" x="-184" y="43.5" width={214.0 + back} height="6" rx="1.5"/>
+    <rect class="steel" x="-120" y="-8.4" width="68" height="2.4" rx="0.6"/>
+    <rect class="steel" x="-120" y="6" width="68" height="2.4" rx="0.6"/>
+  </g>
 }
 
 view Fittings() {
@@ -74,11 +81,11 @@ view Fittings() {
   <rect class="brass" x="25" y={valve_rod_y - 3.0} width="4" height="6" rx="0.8"/>
 }
 
-fn point(pin: Pin) -> Text { "{-mm(pin.along)} {-mm(pin.up)}" }
-
-view PistonGear(bench: Bench) {
-  live crosshead = mm(piston(bench.dimensions(), bench.crank)) - 100.0
-  live pin = point(crank_pin(bench.dimensions(), bench.crank))
+view PistonGear(bench: Bench, back: F64) {
+  live dimensions = bench.dimensions()
+  live crosshead = at_stroke_scale(@dimensions, piston(@dimensions, bench.crank)) - (100.0 + back)
+  live at = crank_pin(@dimensions, bench.crank)
+  live pin = "{-at_stroke_scale(@dimensions, @at.along)} {-at_stroke_scale(@dimensions, @at.up)}"
 
   <path
     class="crank"
@@ -101,29 +108,31 @@ view PistonGear(bench: Bench) {
 }
 
 // The rod is in two halves, one fixed to the valve and one to the yoke, and a sleeve joins them.
-view ValveGear(bench: Bench) {
+view ValveGear(bench: Bench, back: F64) {
+  live scale = ValveScale(bench.dimensions())
+  live rod_end = cylinder_x + @scale.valve_outside - @scale.shoulder()
   live center = eccentric_center(bench.dimensions(), bench.setting.eccentric, bench.crank)
 
   <g
     class="valve-rod"
-    transform="translate({mm(valve(bench.dimensions(), bench.setting, bench.crank))} {valve_rod_y})"
+    transform="translate({@scale.units(valve(bench.dimensions(), bench.setting, bench.crank)) - back} {valve_rod_y})"
   >
-    <rect class="steel" x={cylinder_x + 8.9} y="-1.1" width="58" height="2.2"/>
+    <rect class="steel" x={@rod_end} y="-1.1" width={-83.1 - @rod_end} height="2.2"/>
     <rect class="brass" x="-92" y="-2.8" width="3" height="5.6" rx="0.5"/>
   </g>
-  <g class="yoke" transform="translate({-mm(@center.along)} 0)">
-    <rect class="steel" x="-86" y={valve_rod_y - 1.1} width="86" height="2.2"/>
-    <rect class="brass" x="-87" y={valve_rod_y - 2.2} width="13" height="4.4" rx="0.8"/>
+  <g class="yoke" transform="translate({-@scale.units(@center.along)} 0)">
+    <rect class="steel" x={-86.0 - back} y={valve_rod_y - 1.1} width={86.0 + back} height="2.2"/>
+    <rect class="brass" x={-87.0 - back} y={valve_rod_y - 2.2} width="13" height="4.4" rx="0.8"/>
     <path
       class="yoke-frame"
       d="M 0 {valve_rod_y} V -17.5 M -8 -17.5 h 16 q 4 0 4 4 v 27 q 0 4 -4 4 h -16 q -4 0 -4 -4 v -27 q 0 -4 4 -4"
     />
     <circle class="steel joint" cy={valve_rod_y} r="2.4"/>
   </g>
-  <rect class="brass" x="-113" y={valve_rod_y - 2.8} width="6" height="5.6" rx="0.8"/>
+  <rect class="brass" x={-113.0 - back} y={valve_rod_y - 2.8} width="6" height="5.6" rx="0.8"/>
   <g
     class="eccentric"
-    transform="translate({point(@center)}) rotate({bench.crank + bench.setting.eccentric})"
+    transform="translate({-@scale.units(@center.along)} {-@scale.units(@center.up)}) rotate({bench.crank + bench.setting.eccentric})"
   >
     <circle class="copper joint" r="10.8"/>
     <circle class="grub-screw" cx="-6.5" r="1.3"/>
@@ -131,15 +140,17 @@ view ValveGear(bench: Bench) {
   <circle class="steel joint" r="3.6"/>
 }
 
-view Labels() {
+view Labels(back: F64) {
   <g class="labels">
-    <text x="-166" y="27">"Head"<tspan x="-166" dy="1.1em">"end"</tspan></text>
-    <text x="-134" y="27">"Crank"<tspan x="-134" dy="1.1em">"end"</tspan></text>
-    <text x="-185" y="-41">"Air in"</text>
-    <text x="-140" y="-48">"Slide valve"</text>
-    <path d="M -144 -46.5 L -148 -35"/>
-    <text x="-82" y="-42">"Valve rod"</text>
-    <path d="M -82 -40.5 v 4"/>
+    <g transform="translate({-back} 0)">
+      <text x="-166" y="27">"Head"<tspan x="-166" dy="1.1em">"end"</tspan></text>
+      <text x="-134" y="27">"Crank"<tspan x="-134" dy="1.1em">"end"</tspan></text>
+      <text x="-185" y="-41">"Air in"</text>
+      <text x="-140" y="-48">"Slide valve"</text>
+      <path d="M -144 -46.5 L -148 -35"/>
+      <text x="-82" y="-42">"Valve rod"</text>
+      <path d="M -82 -40.5 v 4"/>
+    </g>
     <text x="39" y="-49.5">"Forward"</text>
     <path class="arrow" d="M 21 -46.6 A 51 51 0 0 1 44 -25.8 m -3.4 -1.4 l 3.4 1.4 l 0.4 -3.6"/>
     <text x="0" y="33">"Eccentric"</text>

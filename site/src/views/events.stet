@@ -113,12 +113,15 @@ view EventTable(job: Job, setting: Setting) {
   <data_table.Table table={@table} label="Valve events" cards={false}/>
 }
 
-// How many units high an atmosphere is. Compression can go well over the supply's pressure, and
-// still has to fit.
+// How many units high an atmosphere is. Compression can go well over the supply's pressure, and an
+// early cut-off can leave a vacuum. Both have to fit.
 fn scale_for(run: Run) -> F64 {
   peak = run.last_turn.map(sample => max(sample.head, sample.crank)).max()
     else panic("a turn has samples")
-  175.0 / (max(peak, supply) - 1.0)
+  trough = run.last_turn.map(sample => min(sample.head, sample.crank)).min()
+    else panic("a turn has samples")
+  scale = 175.0 / (max(peak, supply) - 1.0)
+  if trough < 1.0 { min(scale, 27.0 / (1.0 - trough)) } else { scale }
 }
 
 // Where the indicator's pencil is when the crank is at this angle.

@@ -4,10 +4,10 @@
 // after it.
 import test_tabs { css, open_tab }
 import ../helpers { cure_the_limp, run_on_air, text, turn_to }
+import ../rules/air
+import ../rules/helpers as sketches
 
-with test_tabs
-
-test "the table counts each end's events from its own dead center" {
+test "the table counts each end's events from its own dead center" with test_tabs {
   tab = open_tab("/")
   run_on_air(tab)
   expect tab.texts(css(".events td")).chunks(4).map(row => row.join(", ")) == [
@@ -18,7 +18,7 @@ test "the table counts each end's events from its own dead center" {
   ]
 }
 
-test "the rings run between those events, by the long way where they should" {
+test "the rings run between those events, by the long way where they should" with test_tabs {
   tab = open_tab("/")
   run_on_air(tab)
   head = tab.attribute(css(".ring.head .admission"), "d") else ""
@@ -45,7 +45,7 @@ fn area(points: Text?) -> F64 {
   twice.abs() / 2.0
 }
 
-test "the indicator's loops have the areas that their labels give" {
+test "the indicator's loops have the areas that their labels give" with test_tabs {
   tab = open_tab("/")
   run_on_air(tab)
   expect text(tab, ".loop text") == "Head end 59%|Crank end 41%"
@@ -54,7 +54,7 @@ test "the indicator's loops have the areas that their labels give" {
   expect (head / (head + crank)).is_near(0.59, 0.006)
 }
 
-test "an engine that stalls has no indicator diagram" {
+test "an engine that stalls has no indicator diagram" with test_tabs {
   tab = open_tab("/")
   tab.click("2. Set the valve")
   for _ in 0..5 { tab.click("Advance the eccentric 10°") }
@@ -62,7 +62,7 @@ test "an engine that stalls has no indicator diagram" {
   expect tab.count(css("#indicator")) == 0 and tab.count(css("#rings")) == 1
 }
 
-test "a very early valve's compression stays inside the indicator diagram" {
+test "a very early valve's compression stays inside the indicator diagram" with test_tabs {
   tab = open_tab("/")
   cure_the_limp(tab)
   for _ in 0..2 { tab.click("Advance the eccentric 10°") }
@@ -70,4 +70,17 @@ test "a very early valve's compression stays inside the indicator diagram" {
   points = tab.attribute(css(".loop.head polygon"), "points") else ""
   heights = points.words().list().filter_map(point => (try point.cut(',').1).to_float())
   expect heights.min() == -175.0
+}
+
+test "whatever the dimensions, the pencil stays on the diagram" (sketch: sketches.Sketch) {
+  for rod in [-12, 0] {
+    for eccentric in 90..170 by 10 {
+      run = air.run_on_air(sketch.dimensions(), Setting { rod, eccentric })
+      if run.gait != :forward { continue }
+      scale = scale_for(run)
+      for crank in every_angle {
+        for end in End.all { expect -176.0 < pencil(run, end, crank, scale).1 < 28.0 }
+      }
+    }
+  }
 }

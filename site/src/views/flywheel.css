@@ -8,12 +8,12 @@
 .mark text { fill: white; font-size: 4.6px; font-weight: 700; text-anchor: middle; }
 .pointer { fill: var(--brass); }
 
-/* These follow the engine's viewBox, in which the wheel is 96 of 250 mm across. */
+/* These follow the engine's viewBox, in which the wheel is 96 across, and 55 from the right. */
 .handle {
   position: absolute;
   top: 50%;
-  left: 78%;
-  width: 38.4%;
+  left: calc(100% - 5500% / var(--picture-width));
+  width: calc(9600% / var(--picture-width));
   aspect-ratio: 1;
   translate: -50% -50%;
   border-radius: 50%;

@@ -3,11 +3,11 @@ import ../rules/bench { Bench }
 import ../rules/dead_centers { furthest_scribe, graduation, nearest_scribe, rule }
 import ../rules/dimensions { Dimensions }
 import ../rules/linkage { piston }
-import ./figures { mm, on_rule }
+import ./figures { on_rule }
 
 // The stroke is 400 units long in the picture, whatever its real length.
 fn x_of(dimensions: Dimensions, micrometers: Int) -> F64 {
-  400.0 / mm(dimensions.stroke()) * mm(micrometers)
+  F64(400 * micrometers) / F64(dimensions.stroke())
 }
 
 fn x_of_reading(dimensions: Dimensions, reading: Int) -> F64 {

@@ -6,3 +6,7 @@ header { display: grid; grid-template-columns: 1fr auto; align-items: center; }
 h2 { margin: 0; font-family: var(--font-heading); font-size: 1.3rem; }
 p { grid-column: 1 / -1; margin: 0; }
 .figures { grid-column: 1 / -1; justify-self: start; margin-top: 0.5rem; }
+
+@media (width < 30rem) {
+  nav button { padding-inline: 0.45rem; }
+}

@@ -1,5 +1,7 @@
 import test_tabs { BrowserTab, css, open_tab, wait }
-import ../helpers { cure_the_limp, measure_both_ends, open_and_measure, run_on_air }
+import ../helpers {
+  cure_the_limp, follow_the_notebook, measure_both_ends, open_and_measure, run_on_air,
+}
 import ../helpers { scribe_both_ends, start_a_run, text, wheel }
 
 with test_tabs
@@ -98,22 +100,12 @@ test "show day can be passed from the notebook's advice, and then brings another
   scribe_both_ends(tab, (wheel(tab).replace("°", "").to_int() else 0) - 95)
   tab.click("Next: set the valve")
   measure_both_ends(tab)
-  tab.click("What do the readings say?")
-  follow_advice(tab, "rod", "Lengthen the rod 0.05 mm", "Shorten the rod 0.05 mm")
-  follow_advice(tab, "eccentric", "Advance the eccentric 1°", "Retard the eccentric 1°")
+  follow_the_notebook(tab)
   run_on_air(tab)
   expect text(tab, "#verdict") == "Passed at both ends"
   tab.click("Another engine")
   run_on_air(tab)
   expect text(tab, "#verdict") == "Not set yet" and tab.is_visible("Show day, passed")
-}
-
-fn follow_advice(tab: BrowserTab, part: Str, more: Str, less: Str) {
-  target = text(tab, "#{part}-advice b").replace("to ", "")
-  for _ in 0..12 {
-    if text(tab, "#{part}-change") == target { return }
-    tab.click(if target.starts_with("+") { more } else { less })
-  }
 }
 
 test "an engine that has only been turned is the same one, where it was left, when it's taken back" {

@@ -3,7 +3,7 @@
 import ../rules/angle { Angle, shortest_turn, turned }
 import ../rules/debrief { Debrief }
 import ../rules/dimensions { Dimensions }
-import ../rules/linkage { End, Setting }
+import ../rules/linkage { End, Setting, most_notches, notch }
 import ../rules/ports { Flow, flow, openings }
 import ../workshop
 import ./figures { mm }
@@ -109,11 +109,17 @@ view Axis() {
 view Lane(debrief: Debrief, end: End, y: Int) {
   live dimensions = debrief.job.dimensions()
 
+  // A lane has 33 units each way, for the most that its port can ever be open.
+  live widest = min(@dimensions.port_width, @dimensions.eccentric_throw + most_notches * notch)
+
   <text x="0" y={y}>
     if end == :head { "Head" } else { "Crank" }
   </text>
   <text x="0" y={y} dy="1.1em">"port"</text>
-  <g class="lane {end.name}" transform="translate({x_of(0)} {y}) scale({@layout.per_degree} -11)">
+  <g
+    class="lane {end.name}"
+    transform="translate({x_of(0)} {y}) scale({@layout.per_degree} {-33.0 / mm(@widest)})"
+  >
     for kind in [Flow.admission, Flow.exhaust] {
       <polygon class="open {kind.name}" points={opening(@dimensions, debrief.setting, end, kind)}/>
       <polyline class="ideal" points={opening(@dimensions, debrief.job.well_set(), end, kind)}/>
@@ -130,7 +136,7 @@ view Speed(debrief: Debrief) {
   } else {
     slowest = @samples.map(sample => sample.rpm).min() else panic("a turn has samples")
     fastest = @samples.map(sample => sample.rpm).max() else panic("a turn has samples")
-    <g transform="translate({x_of(0)} 208) scale({@layout.per_degree} -0.62)">
+    <g transform="translate({x_of(0)} 208) scale({@layout.per_degree} {-min(0.62, 62.0 / fastest)})">
       <polygon
         class="speed"
         points="{first_degree},0 {curve(crank => @samples[crank].rpm)} {first_degree + 360},0"
