@@ -107,3 +107,11 @@ pub fn set_my_engine(tab: BrowserTab) {
   measure_both_ends(tab)
   follow_the_notebook(tab)
 }
+
+// Saves the figures, and follows the notebook to the best setting.
+pub fn open_and_set(figures: Str) -> BrowserTab {
+  tab = open_with_figures(figures)
+  tab.click("Go to the bench")
+  set_my_engine(tab)
+  tab
+}

@@ -1,5 +1,7 @@
 import test_tabs { css, open_tab, wait }
-import ../helpers { cure_the_limp, run_on_air, start_a_run, text, turn_to, wheel }
+import ../helpers {
+  cure_the_limp, open_and_set, run_on_air, small_figures, start_a_run, text, turn_to, wheel,
+}
 
 with test_tabs
 
@@ -258,4 +260,61 @@ test "a reversed eccentric is sent the shorter way round" {
   for _ in 0..10 { tab.click("Advance the eccentric 10°") }
   run_on_air(tab)
   expect tab.has_text(css("#finding-timing p"), "Advance the eccentric by 152°")
+}
+
+test "the small engine is passed by following the notebook, and its best setting is well set" {
+  tab = open_and_set(small_figures)
+  start_a_run(tab)
+  wait(10s)
+  expect text(tab, "#verdict") == "Passed at both ends" and tab.is_visible("My engine, passed")
+  expect text(tab, "#true-leads .success") == "Head end 0.15 mm|Crank end 0.15 mm"
+  expect tab.count(css(".alert")) == 0 and tab.count(css(".dead-port")) == 0
+  expect text(tab, ".events td")
+    .starts_with("Admission|4° before|4° before|4° before|Cut-off|127° after|127° after|127° after")
+}
+
+test "the small engine's two faults are named separately" {
+  (button, presses, leads, findings, passes) = each(
+    ("Retard the eccentric 1°", 2, "0.08 mm|Crank end 0.08 mm", "equal|Timing: late", false),
+    ("Retard the eccentric 1°", 1, "0.12 mm|Crank end 0.12 mm", "equal|Timing: right", true),
+    ("Advance the eccentric 1°", 2, "0.23 mm|Crank end 0.23 mm", "equal|Timing: early", false),
+    ("Lengthen the rod 0.05 mm", 6, "−0.15 mm|Crank end 0.45 mm", "unequal|Timing: right", false),
+  )
+
+  tab = open_and_set(small_figures)
+  for _ in 0..presses { tab.click(button) }
+  run_on_air(tab)
+  expect text(tab, "#true-leads .badge") == "Head end {leads}"
+  expect text(tab, ".finding b") == "Openings: {findings}"
+  expect tab.is_visible("Passed at both ends") == passes
+  expect tab.is_visible("My engine, passed") == passes
+}
+
+// The valve is at 2.38 sin(crank + 29°) - 1.5, so the head port exhausts from 111.9° round to
+// 10.1°.
+test "a port that never opens is said to, in place of its events" {
+  tab = open_and_set(small_figures)
+  for _ in 0..6 { tab.click("Lengthen the rod 0.25 mm") }
+  run_on_air(tab)
+  expect text(tab, ".dead-port")
+    == "The head end's port never admits air, so it has no admission or cut-off."
+  expect tab.texts(css(".events td")).chunks(4).map(row => Text(row[1]))
+    == ["Never opens", "Never opens", "112° after", "11° after"]
+  expect tab.count(css(".ring.head .admission")) == 0 and tab.count(css(".ring .admission")) == 1
+}
+
+test "an engine that stalls at a passing setting passes, and its proportions are blamed" {
+  tab = open_and_set("40 60 10 4 0 3 0.10 0.20")
+  run_on_air(tab)
+  expect text(tab, "#verdict") == "Passed at both ends" and tab.is_visible("My engine, passed")
+  expect text(tab, "#beat").starts_with("It won't keep going.")
+  expect tab.has_text(css("#beat"), "the drawing's proportions are to blame")
+  expect text(tab, ".finding.good b") == "Openings: equal|Timing: right"
+}
+
+test "a reversed engine from a drawing is sent to its own best angle" {
+  tab = open_and_set(small_figures)
+  for _ in 0..10 { tab.click("Advance the eccentric 10°") }
+  run_on_air(tab)
+  expect tab.has_text(css("#finding-timing p"), "Retard the eccentric by 100°")
 }

@@ -78,4 +78,12 @@ view Working(bench: Bench, plan: Plan) {
       "They average {@average}, so leave the eccentric alone."
     }
   </p>
+
+  // True leads with neither fault always pass, but a drawing's limits leave no margin for bad
+  // marks.
+  if plan.rod is none and plan.eccentric is none and not judge(@leads, @limits).passes {
+    <p id="mark-advice">
+      "One lead is still out of range, so a mark must be off. Scribe both ends."
+    </p>
+  }
 }

@@ -1,6 +1,7 @@
 import test_tabs { css, open_tab }
 import ../helpers {
-  cure_the_limp, measure_both_ends, open_and_measure, scribe_both_ends, text, turn_to,
+  cure_the_limp, measure_both_ends, open_and_measure, open_and_set, scribe_both_ends, small_figures,
+  text, turn_to,
 }
 
 with test_tabs
@@ -107,4 +108,21 @@ test "a part that has been moved since it was found right is sent back, and not 
   tab.click("Shorten the rod 0.25 mm")
   expect text(tab, "#rod-advice")
     == "The leads differ by 0.00 mm, so the rod was right. Move it back to +0.80 mm."
+}
+
+// At 118° the small engine's lead is 0.12 mm, and a mark that's a degree short reads 0.08.
+test "readings with neither fault that still don't pass are put down to a mark" {
+  tab = open_and_set(small_figures)
+  tab.click("Retard the eccentric 1°")
+  measure_both_ends(tab)
+  expect tab.is_visible(css("#rod-advice")) and tab.count(css("#mark-advice")) == 0
+  tab.click("1. Find the ends")
+  tab.click("Back 1°")
+  tab.click("Mark by eye")
+  tab.click("2. Set the valve")
+  measure_both_ends(tab)
+  expect text(tab, ".lead b") == "0.12 mm|0.08 mm"
+  tab.click("What do the readings say?")
+  expect text(tab, "#eccentric-advice") == "They average 0.10 mm, so leave the eccentric alone."
+  expect text(tab, "#mark-advice").ends_with("a mark must be off. Scribe both ends.")
 }

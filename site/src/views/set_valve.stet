@@ -74,11 +74,10 @@ view Lead(bench: Bench, end: End) {
 }
 
 fn remark(lead: Reading, limits: Limits) -> Str {
+  if limits.allow(lead) { return "In range, and opening" }
   if not lead.is_opening { return "Moving to close" }
   if lead.gap <= 0 { return "Still covered" }
-  if lead.gap < limits.least { return "Too little" }
-  if lead.gap > limits.most { return "Too much" }
-  "In range, and opening"
+  if lead.gap < limits.least { "Too little" } else { "Too much" }
 }
 
 view Adjustments(bench: Bench) {

@@ -1,7 +1,8 @@
 // The first engine's lead would be 5 sin 36° - 2.5 = 0.44 mm, but its rod is 0.8 mm short.
 import test_tabs { css, open_tab, wait }
 import ../helpers {
-  cure_the_limp, measure_both_ends, open_and_measure, run_on_air, text, turn_to, wheel,
+  cure_the_limp, measure_both_ends, open_and_measure, open_and_set, run_on_air, text, turn_to,
+  wheel,
 }
 
 with test_tabs
@@ -104,4 +105,12 @@ test "a port that's open by less than the limit has too little" {
   measure_both_ends(tab)
   expect text(tab, ".lead b") == "0.22 mm|0.22 mm"
     and text(tab, ".lead .danger") == "Too little|Too little"
+}
+
+test "a lead of nothing is in range if the drawing allows it" {
+  tab = open_and_set("10 50 4 0 0 2 0 0.05")
+  tab.click("Retard the eccentric 1°")
+  measure_both_ends(tab)
+  expect text(tab, ".lead b") == "0.00 mm|0.00 mm"
+  expect text(tab, ".lead .success") == "In range, and opening|In range, and opening"
 }
