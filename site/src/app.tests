@@ -1,5 +1,5 @@
 import test_tabs { BrowserTab, css, open_blank_tab, open_tab, wait }
-import ./helpers { run_on_air, wheel }
+import ./helpers { open_and_set, run_on_air, small_figures, wheel }
 
 with test_tabs
 
@@ -106,4 +106,9 @@ test "no run of clicks, keys and reloads breaks the page" {
   set_time_limit(120s)
   tab = open_tab("/")
   tab.run_random_steps(150)
+}
+
+test "nor does one that starts on an engine from a drawing" {
+  set_time_limit(120s)
+  open_and_set(small_figures).run_random_steps(100)
 }

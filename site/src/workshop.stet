@@ -57,9 +57,7 @@ tested claim if @debrief is some(shown) {
 tested claim if @is_on_air { @is_trial_current and not @is_at_board }
 
 // The shelf is never behind the bench, though a turn of the wheel isn't worth a save.
-tested claim if kept_for(@bench.engine.job) is some(kept) {
-  kept.has_same_work(@bench)
-}
+tested claim if kept_for(@bench.engine.job) is some(kept) { kept.has_same_work(@bench) }
 
 fn new_bench(job: Job) -> Bench { Bench(engine_for(job, Random.below(lucky_draws))) }
 

@@ -1,6 +1,9 @@
 import random
 import test_tabs { BrowserTab, css, open_tab, wait }
-import ./helpers { cure_the_limp, open_and_measure, run_on_air, start_a_run, text, turn_to, wheel }
+import ./helpers {
+  cure_the_limp, form, open_and_measure, open_and_set, open_with_figures, run_on_air, save_figures,
+  set_my_engine, small_figures, start_a_run, text, turn_to, wheel,
+}
 
 with test_tabs
 
@@ -167,4 +170,135 @@ test "work that's broken off, or moves between tabs, ends as it would in one sit
   for title in ["The limp", "The sluggard"] {
     expect work_on(tab, title) == work_on(unbroken, title)
   }
+}
+
+const own_key = "slide-valve-my-engine"
+const less_lap = "19.05 44.45 4.76 0.90 0 1.60 0.10 0.20"
+const no_marks = "Head end: not found yet|Crank end: not found yet"
+
+fn change_figures(tab: BrowserTab, figures: Str) {
+  tab.click("Figures and setting card")
+  save_figures(tab, figures)
+  tab.click("Save the new figures")
+  tab.click("Go to the bench")
+}
+
+test "my engine's figures, work and pass last until different figures are agreed to" {
+  tab = open_tab("/")
+  cure_the_limp(tab)
+  run_on_air(tab)
+  tab.click("My engine")
+  save_figures(tab, small_figures)
+  tab.click("Go to the bench")
+  set_my_engine(tab)
+  run_on_air(tab)
+  work = work_on(tab, "My engine, passed")
+  expect work[0].contains("scribed") and work[4].contains(" mm")
+  tab.reload()
+  second = open_tab("/")
+  expect work_on(tab, "My engine, passed") == work and work_on(second, "My engine, passed") == work
+
+  // The same figures, spelled another way.
+  tab.click("Figures and setting card")
+  saved = tab.stored(:local, own_key)
+  save_figures(tab, "19.05 44.45 4.76 1 0.0 1.6 .1 .2")
+  expect tab.count(css("dialog")) == 0 and tab.stored(:local, own_key) == saved
+
+  save_figures(tab, less_lap)
+  tab.click("Keep the old figures")
+  expect form(tab) == "19.05 44.45 4.76 1.00 0.00 1.60 0.10 0.20"
+  expect tab.stored(:local, own_key) == saved and work_on(tab, "My engine, passed") == work
+
+  change_figures(tab, less_lap)
+  for shown in [tab, second] {
+    expect work_on(shown, "My engine") == [no_marks, "0", "0.00 mm|0°", "?|?", ""]
+    expect shown.is_visible("The limp, passed") and not shown.is_visible("My engine, passed")
+    shown.click("Figures and setting card")
+    expect shown.value("Steam lap") == "0.90"
+  }
+}
+
+test "starting my engine over keeps its figures and its pass, and draws its faults afresh" {
+  tab = open_and_set(small_figures)
+  run_on_air(tab)
+  tab.click("Set it again")
+  var arrivals = Set<Text>()
+  for _ in 0..4 {
+    expect text(tab, ".marks li") == no_marks
+    run_on_air(tab)
+    expect text(tab, "#verdict") == "Not set yet" and tab.is_visible("My engine, passed")
+    arrivals.add(text(tab, "#true-leads"))
+    tab.click("Start this job over")
+    tab.click(css("dialog .danger"))
+  }
+
+  tab.click("Figures and setting card")
+  expect arrivals.size > 1 and form(tab) == "19.05 44.45 4.76 1.00 0.00 1.60 0.10 0.20"
+}
+
+test "a run that's under way when another tab changes the figures earns nothing" {
+  running = open_and_set(small_figures)
+  other = open_tab("/")
+  other.click("My engine")
+  start_a_run(running)
+  wait(1s)
+  change_figures(other, less_lap)
+  wait(10s)
+  expect text(running, ".marks li") == no_marks and not running.is_visible("My engine, passed")
+  change_figures(other, small_figures)
+  expect running.is_visible("My engine") and not running.is_visible("My engine, passed")
+}
+
+test "a passing run that's left for the figures counts for those that it ran with" {
+  tab = open_and_set(small_figures)
+  start_a_run(tab)
+  tab.click("Figures and setting card")
+  expect tab.is_visible("My engine, passed")
+  save_figures(tab, "19.05 44.45 4.76 1 0 1.6 0.10 0.21")
+  tab.click("Save the new figures")
+  tab.click("Go to the bench")
+  tab.click("3. Run on air")
+  expect tab.count(css("#verdict")) == 0 and not tab.is_visible("My engine, passed")
+}
+
+test "a form that was opened before another tab saved follows it, and asks before replacing it" {
+  tab = open_tab("/")
+  tab.click("My engine")
+  tab.type("Port width", "2")
+  _ = open_with_figures(small_figures)
+  expect form(tab) == "19.05 44.45 4.76 1.00 0.00 2 0.10 0.20"
+  tab.click("Save the figures")
+  expect tab.is_visible("Save different figures?")
+}
+
+test "saved figures that can't be true aren't taken up, and cost the other engines nothing" {
+  (true_part, false_part) = each(
+    (`"least":10,"most":20`, `"least":13,"most":14`),
+    (`"connecting_rod":44450`, `"connecting_rod":9000`),
+    (`"steam_lap":1000`, `"steam_lap":900`),
+  )
+
+  tab = open_and_set(small_figures)
+  run_on_air(tab)
+  tab.click("The limp")
+  cure_the_limp(tab)
+  saved = tab.stored(:local, own_key) else panic("nothing was saved")
+  expect saved.contains(true_part)
+  tab.store(:local, own_key, saved.replace(true_part, false_part))
+  tab.reload()
+  expect work_on(tab, "The limp")[2] == "+0.80 mm|0°"
+  tab.click("My engine")
+  expect tab.value("Stroke") == "40.00" and tab.count(css("#card")) == 0
+}
+
+test "with no room to save, my engine can still be passed during the visit" {
+  tab = open_tab("/")
+  tab.set_storage_full(true)
+  tab.click("My engine")
+  save_figures(tab, small_figures)
+  expect tab.has_text(css("body"), "couldn't be saved")
+  tab.click("Go to the bench")
+  set_my_engine(tab)
+  run_on_air(tab)
+  expect tab.is_visible("My engine, passed")
 }
