@@ -3,9 +3,11 @@
 import ./angle { Angle, every_angle, shortest_turn, turned }
 import ./dimensions { Dimensions }
 import ./drawing { Drawing, lead_at }
-import ./jobs { Job }
+import ./jobs { Job, a_pass_has_no_fault, late_and_early_point_to_a_pass }
 import ./linkage { Setting, notch }
-import ./verdict { Leads, Limits, Timing, judge, leads }
+import ./verdict {
+  Leads, Limits, Timing, judge, leads, reversed_means_trailing, the_rod_trades_lead,
+}
 
 // Notches by which to lengthen the rod, and degrees by which to advance the eccentric.
 pub data Advice { rod: Int, eccentric: Int }
@@ -45,6 +47,58 @@ pub proof fn one_move_rights_the_rod(job: Job, setting: Setting) {
   claim if judge(found, job.limits()).balance != :equal {
     setting.rod + advise(job, found).rod == 0
   }
+}
+
+// Where the advice on true readings leaves both parts.
+pub spec fn after_advice(job: Job, setting: Setting) -> Setting {
+  found = leads(job.dimensions(), setting)
+  is_equal = judge(found, job.limits()).balance == :equal
+  Setting {
+    rod: if is_equal { setting.rod } else { 0 },
+    eccentric: turned(setting.eccentric, advise(job, found).eccentric),
+  }
+}
+
+spec fn passes_within(job: Job, setting: Setting, rounds: Int) -> Bool {
+  judge(leads(job.dimensions(), setting), job.limits()).passes
+    or (rounds > 0 and passes_within(job, after_advice(job, setting), rounds - 1))
+}
+
+// Whatever the drawing and the setting, following the advice ends in a pass. Each round that turns
+// the eccentric takes it nearer to the best angle, so there can't be more than there are degrees.
+pub proof fn advice_ends_in_a_pass(drawing: Drawing, setting: Setting, rounds: Int) {
+  require rounds
+    >= (setting.eccentric - drawing.best()).abs() + (if setting.rod == 0 { 0 } else { 1 })
+  claim passes_within(:mine(drawing), setting, rounds)
+
+  spec job = Job.mine(drawing)
+  spec verdict = judge(leads(drawing.dimensions, setting), drawing.limits())
+  if not verdict.passes {
+    a_pass_has_no_fault(job, setting)
+    the_rod_trades_lead(drawing.dimensions, setting)
+    if verdict.timing != :on_time { advice_never_overshoots(drawing, setting) }
+    advice_ends_in_a_pass(drawing, after_advice(job, setting), rounds - 1)
+  }
+}
+
+proof fn advice_never_overshoots(drawing: Drawing, setting: Setting) {
+  require judge(leads(drawing.dimensions, setting), drawing.limits()).timing != :on_time
+
+  spec (now, best) = (setting.eccentric, drawing.best())
+  spec next = after_advice(:mine(drawing), setting).eccentric
+  claim now < next <= best or best <= next < now
+
+  spec found = leads(drawing.dimensions, setting)
+  spec guess = eccentric_for(drawing, found)
+  late_and_early_point_to_a_pass(:mine(drawing), setting, drawing.well_set())
+  reversed_means_trailing(drawing.dimensions, setting, drawing.limits())
+  the_rod_trades_lead(drawing.dimensions, setting)
+  prove 2 * lead_at(drawing.dimensions, now) == found.head.gap + found.crank.gap
+  prove every angle: Angle { every_angle[angle] == angle }
+  prove every_angle[now] == now
+  prove now <= guess < best or best < guess <= now
+  prove advise(:mine(drawing), found).eccentric == shortest_turn(guess, best)
+  prove next == now + best - guess
 }
 
 // A notch takes its length from one lead and adds it to the other.

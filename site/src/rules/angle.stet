@@ -57,6 +57,18 @@ pub proof fn turns_add_up(angle: Angle, first: i32, second: i32, whole_turns: i3
   claim turned(turned(angle, first), second) == turned(angle, Int(first) + second)
 }
 
+pub proof fn is_on_the_circle(angle: Angle) {
+  spec (x, y) = (cosine(angle), sine(angle))
+  claim (x * x + y * y - unit * unit).abs() <= 2 * unit by { cases angle }
+}
+
+pub proof fn mirrors(angle: Angle) {
+  require angle > 0
+  claim cosine(360 - angle) == cosine(angle) and sine(360 - angle) == -sine(angle) by {
+    cases angle
+  }
+}
+
 pub proof fn cosine_falls(from: Angle, to: Angle) {
   require from <= to <= 180
   claim cosine(from) >= cosine(to)

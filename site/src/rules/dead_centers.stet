@@ -3,9 +3,10 @@
 // The piston hardly moves near an end, so the rule reads the same for several degrees there, just
 // when the valve is moving fast. The fitter's answer is to scribe the flywheel at the same reading
 // on either side of the end, and halve the distance.
-import ./angle { Angle, every_angle, shortest_turn, turned }
+import ./angle { Angle, cosine, cosine_falls, every_angle, shortest_turn, turned }
 import ./dimensions { Dimensions, standard }
-import ./linkage { End, piston }
+import ./linkage { End, crank_pin, dead_centers_are_the_ends, piston }
+import ./slant { piston_follows_the_pin, piston_mirrors }
 
 // What the rule reads to, in micrometers. Tenths of a millimeter do for the standard engine. Any
 // other gets hundredths, which tell the degrees apart even on the shortest stroke.
@@ -108,24 +109,106 @@ proof fn only_its_mirror_reads_the_same(dimensions: Dimensions, first: Angle, se
   claim (nearer_end(dimensions, first) == :head) == (first < 90 or first > 270)
   claim first != 90 and first != 270
 
-  prove rule(dimensions, first) == rule(dimensions, min(first, 360 - first))
-  prove rule(dimensions, second) == rule(dimensions, min(second, 360 - second))
+  spec (a, b) = (min(first, 360 - first), min(second, 360 - second))
+  rule_mirrors(dimensions, first)
+  rule_mirrors(dimensions, second)
+  if dimensions == standard {
+    standard_readings_rise(min(a, b), max(a, b))
+    prove (nearer_end(standard, a) == :head) == (a < 90) and a != 90
+  } else {
+    band_is_clear_of_the_ends(dimensions, a)
+    if a != b { degrees_read_apart(dimensions, a, b) }
+  }
+}
 
-  (a, b) = (min(first, 360 - first), min(second, 360 - second))
-  readings_rise(dimensions, min(a, b), max(a, b))
+proof fn rule_mirrors(dimensions: Dimensions, crank: Angle) {
+  claim rule(dimensions, crank) == rule(dimensions, min(crank, 360 - crank))
+
+  if dimensions == standard {
+    prove standard_readings[crank] == standard_readings[min(crank, 360 - crank)]
+  } else if crank > 0 {
+    piston_mirrors(dimensions, crank)
+  }
 }
 
 // On the way from the head end, the reading never falls, and in the band it rises at every degree.
-proof fn readings_rise(dimensions: Dimensions, from: Angle, to: Angle) {
+proof fn standard_readings_rise(from: Angle, to: Angle) {
   require from <= to <= 180
-  claim rule(dimensions, from) <= rule(dimensions, to)
-  claim if from < to and is_in_scribing_band(dimensions, to) {
-    rule(dimensions, from) < rule(dimensions, to)
+  claim rule(standard, from) <= rule(standard, to)
+  claim if from < to and is_in_scribing_band(standard, to) {
+    rule(standard, from) < rule(standard, to)
   }
 
   if from < to {
-    readings_rise(dimensions, from, to - 1)
-    prove rule(dimensions, to - 1) + (if is_in_scribing_band(dimensions, to) { 1 } else { 0 })
-      <= rule(dimensions, to)
+    standard_readings_rise(from, to - 1)
+    prove rule(standard, to - 1) + (if is_in_scribing_band(standard, to) { 1 } else { 0 })
+      <= rule(standard, to)
   }
+}
+
+// On any other engine, the band starts 22° or more from a dead center, and ends short of halfway.
+proof fn band_is_clear_of_the_ends(dimensions: Dimensions, crank: Angle) {
+  require dimensions != standard and crank <= 180 and is_in_scribing_band(dimensions, crank)
+  claim 22 <= crank <= 158 and crank != 90
+  claim (nearer_end(dimensions, crank) == :head) == (crank < 90)
+
+  spec throw = dimensions.crank_throw
+  dead_centers_are_the_ends(dimensions)
+  piston_follows_the_pin(dimensions, 0, crank)
+  piston_follows_the_pin(dimensions, crank, 180)
+  prove crank_pin(dimensions, 0).along == throw and crank_pin(dimensions, 180).along == -throw
+  if crank <= 21 { pin_falls(dimensions, crank, 21) }
+  if crank >= 159 { pin_falls(dimensions, 159, crank) }
+  if crank <= 90 { pin_falls(dimensions, crank, 90) }
+  if crank >= 90 { pin_falls(dimensions, 90, crank) }
+  pin_falls(dimensions, 0, crank)
+  pin_falls(dimensions, crank, 180)
+}
+
+// There a degree moves the crank pin 30 µm or more, and so the piston by more than a graduation.
+proof fn degrees_read_apart(dimensions: Dimensions, crank: Angle, other: Angle) {
+  require dimensions != standard and 22 <= crank <= 158 and other <= 180 and other != crank
+  claim rule(dimensions, other) != rule(dimensions, crank)
+
+  spec next = if other < crank { crank - 1 } else { crank + 1 }
+  prove every step in 21..=158 { cosine(step) - cosine(step + 1) >= 6_390 }
+  prove cosine(min(next, crank)) - cosine(max(next, crank)) >= 6_390
+  cosine_falls(min(next, other), max(next, other))
+  cosine_falls(min(next, crank), max(next, crank))
+  mul_monotonic(6_390, (cosine(crank) - cosine(other)).abs(), dimensions.crank_throw)
+  prove (crank_pin(dimensions, crank).along - crank_pin(dimensions, other).along).abs() >= 30
+  piston_follows_the_pin(dimensions, crank, other)
+  prove (piston(dimensions, crank) - piston(dimensions, other)).abs() >= 10
+  reads_hundredths(dimensions, crank)
+  reads_hundredths(dimensions, other)
+}
+
+proof fn reads_hundredths(dimensions: Dimensions, crank: Angle) {
+  require dimensions != standard
+  claim -5 <= piston(dimensions, crank) - 10 * rule(dimensions, crank) < 5
+
+  dead_centers_are_the_ends(dimensions)
+  piston_follows_the_pin(dimensions, 0, crank)
+  prove crank_pin(dimensions, crank).along <= crank_pin(dimensions, 0).along
+  prove piston(dimensions, crank) >= -3
+}
+
+proof fn pin_falls(dimensions: Dimensions, from: Angle, to: Angle) {
+  require from <= to <= 180
+  claim crank_pin(dimensions, from).along >= crank_pin(dimensions, to).along
+
+  cosine_falls(from, to)
+  mul_monotonic(cosine(to), cosine(from), dimensions.crank_throw)
+}
+
+// Whatever the dimensions, both ends can be scribed, 40° either side of each.
+pub proof fn both_ends_can_be_scribed(dimensions: Dimensions) {
+  claim is_a_pair(dimensions, 40, 320) and nearer_end(dimensions, 40) == :head
+  claim is_a_pair(dimensions, 140, 220) and nearer_end(dimensions, 140) == :crank
+
+  rule_mirrors(dimensions, 320)
+  rule_mirrors(dimensions, 220)
+  dead_centers_are_the_ends(dimensions)
+  piston_follows_the_pin(dimensions, 0, 40)
+  piston_follows_the_pin(dimensions, 140, 180)
 }

@@ -4,7 +4,9 @@ import ./angle { Angle, every_angle }
 import ./dimensions { Dimensions }
 import ./linkage { End, Setting, piston }
 import ./ports { cycle }
-import ./verdict { Hundredths, Limits, judge, leads }
+import ./verdict {
+  Hundredths, Leads, Limits, judge, leads, reversed_means_trailing, the_rod_trades_lead,
+}
 
 // An engine's dimensions, and the least and the most lead that it should have.
 pub type Drawing {
@@ -46,9 +48,31 @@ fn Drawing.passes_at(self, eccentric: Angle) -> Bool {
   judge(leads(@dimensions, Setting { rod: 0, eccentric }), @limits()).passes
 }
 
+// A drawing's verdict, in the words that the page gives it.
+pub proof fn is_judged_by_its_own_range(drawing: Drawing, found: Leads) {
+  spec (head, crank, verdict) = (found.head.gap, found.crank.gap, judge(found, drawing.limits()))
+  spec are_opening = found.head.is_opening and found.crank.is_opening
+  claim verdict.passes
+    == (are_opening
+      and drawing.least <= head <= drawing.most
+      and drawing.least <= crank <= drawing.most
+      and (head - crank).abs() <= 5)
+  claim (verdict.timing == :late) == (are_opening and head + crank < 2 * drawing.least)
+  claim (verdict.timing == :early) == (are_opening and head + crank > 2 * drawing.most)
+}
+
+proof fn passes_if_in_range(drawing: Drawing, eccentric: Angle) {
+  spec lead = lead_at(drawing.dimensions, eccentric)
+  claim drawing.passes_at(eccentric) == (eccentric < 180 and drawing.least <= lead <= drawing.most)
+
+  the_rod_trades_lead(drawing.dimensions, Setting { rod: 0, eccentric })
+  reversed_means_trailing(drawing.dimensions, Setting { rod: 0, eccentric }, drawing.limits())
+}
+
 pub fn Drawing.passing_angles(self) -> List<Angle> {
   claim every eccentric: Angle { result.has(eccentric) == @passes_at(eccentric) }
 
+  prove every eccentric: Angle { every_angle[eccentric] == eccentric }
   every_angle.filter(eccentric => @passes_at(eccentric))
 }
 
@@ -66,9 +90,14 @@ pub fn Drawing.best(self) -> Angle {
 
   var best: Angle = 0
   for eccentric in 1..180 {
+    invariant best < eccentric
+    invariant every other in 0..eccentric { @off_middle(best) <= @off_middle(other) }
+    invariant every other in 0..best { @off_middle(best) < @off_middle(other) }
+
     if @off_middle(eccentric) < @off_middle(best) { best = eccentric }
   }
 
+  proof passes_if_in_range(self, best)
   best
 }
 

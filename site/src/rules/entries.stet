@@ -182,11 +182,34 @@ pub fn Entries.objection(self, figure: Figure) -> Objection? {
 
   (dimensions, least) = (try @dimensions(), try @good(:least_lead))
   if is_reachable(dimensions, least, length) { return none }
-  found = leading_angles.map(eccentric => lead_at(dimensions, eccentric))
-  :between(
-    below: found.filter(lead => lead < least).max() else panic("a late valve has no lead"),
-    above: found.filter(lead => lead > length).min() else panic("the widest opening is more"),
-  )
+  (below, above) = nearest_leads(dimensions, least, length)
+  :between(below, above)
+}
+
+fn nearest_leads(dimensions: Dimensions, least: Int, most: Int) -> (Int, Int) {
+  require 0 <= least <= most <= 800 and 10 * most < dimensions.widest_opening()
+  require not is_reachable(dimensions, least, most)
+  claim result.0 < least and most < result.1
+  claim any eccentric in 0..180 { lead_at(dimensions, eccentric) == result.0 }
+  claim any eccentric in 0..180 { lead_at(dimensions, eccentric) == result.1 }
+  claim every eccentric in 0..180 { not (result.0 < lead_at(dimensions, eccentric) < result.1) }
+
+  // At 0° the port is covered, and at 179° it's as wide as it opens.
+  var below = 0, above = 179
+  for eccentric in 0..180 {
+    invariant 0 <= below < 180 and lead_at(dimensions, below) < least
+    invariant 0 <= above < 180 and most < lead_at(dimensions, above)
+    invariant every seen in 0..eccentric {
+      not (lead_at(dimensions, below) < lead_at(dimensions, seen) < lead_at(dimensions, above))
+    }
+
+    lead = lead_at(dimensions, eccentric)
+    prove leading_angles[eccentric] == eccentric
+    if lead_at(dimensions, below) < lead < least { below = eccentric }
+    if most < lead < lead_at(dimensions, above) { above = eccentric }
+  }
+
+  (lead_at(dimensions, below), lead_at(dimensions, above))
 }
 
 // Figures are never refused without a word beside one of them, or accepted with one.

@@ -126,15 +126,23 @@ pub proof fn leading_moves_it_toward_the_crank_end(dimensions: Dimensions, setti
   claim (valve(dimensions, setting, 1) > valve(dimensions, setting, 0)) == (setting.eccentric < 180)
   claim valve(dimensions, setting, 1) != valve(dimensions, setting, 0)
 
-  spec eccentric = setting.eccentric
-  prove if eccentric < 180 {
-    eccentric_center(dimensions, eccentric, 1).along
-      < eccentric_center(dimensions, eccentric, 0).along
+  each_degree_moves_it(dimensions.eccentric_throw, setting.eccentric)
+}
+
+// Even the shortest throw moves a micrometer with each degree.
+proof fn each_degree_moves_it(throw: Int, angle: Angle) {
+  require 2_000 <= throw <= 8_000
+
+  spec (now, next) = (pin(throw, angle).along, pin(throw, turned(angle, 1)).along)
+  claim if angle < 180 { next < now } else { next > now }
+
+  spec (from, to) = (cosine(angle), cosine(turned(angle, 1)))
+  if angle % 180 < 2 or angle % 180 >= 178 {
+    prove if angle < 180 { next < now } else { next > now } by { cases angle }
   } else {
-    eccentric_center(dimensions, eccentric, 1).along
-      > eccentric_center(dimensions, eccentric, 0).along
-  } by {
-    cases eccentric
+    prove (from >= 0 and to >= 0) or (from <= 0 and to <= 0)
+    prove if angle < 180 { from - to >= 500 } else { to - from >= 500 }
+    mul_monotonic(500, (from - to).abs(), throw)
   }
 }
 

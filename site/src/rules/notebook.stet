@@ -1,6 +1,6 @@
 // Sorts a bench's readings into lines, one for each setting that was measured, and says what
 // they call for.
-import ./advice { advise, timing_to_cure }
+import ./advice { advise, after_advice, one_move_rights_the_rod, timing_to_cure }
 import ./angle { Angle, turned }
 import ./bench { Bench }
 import ./jobs { a_pass_has_no_fault }
@@ -72,6 +72,14 @@ pub fn plan_for(bench: Bench) -> Plan? {
       and (plan.eccentric is not none or now.timing == :on_time)
   }
 
+  // If they've both been measured as it's now set, the plan is the advice on the true leads.
+  claim if are_scribed and bench.measured_leads() is not none {
+    result is some(plan)
+      and (plan.rod else bench.setting.rod) == after_advice(bench.engine.job, bench.setting).rod
+      and (plan.eccentric else bench.setting.eccentric)
+        == after_advice(bench.engine.job, bench.setting).eccentric
+  }
+
   (measured, pair) = try working_pair(bench)
   limits = bench.engine.job.limits()
   advice = advise(bench.engine.job, pair)
@@ -82,6 +90,7 @@ pub fn plan_for(bench: Bench) -> Plan? {
   rod_stays = judge(pair, limits).balance == :equal and bench.setting.rod == rod
   eccentric_stays =
     timing_to_cure(pair, limits) == :on_time and bench.setting.eccentric == eccentric
+  proof one_move_rights_the_rod(bench.engine.job, measured)
   proof a_pass_has_no_fault(bench.engine.job, measured)
   proof balance_ignores_the_eccentric(bench.dimensions(), measured, bench.setting.eccentric, limits)
   proof timing_ignores_the_rod(bench.dimensions(), measured, bench.setting.rod, limits)

@@ -108,6 +108,17 @@ fn timing_of(found: Leads, limits: Limits) -> Timing {
   :on_time
 }
 
+// Each notch takes 0.05 mm from the head end's lead, and gives it to the crank end's.
+pub proof fn the_rod_trades_lead(dimensions: Dimensions, setting: Setting) {
+  spec found = leads(dimensions, setting)
+  spec even = leads(dimensions, Setting { ..setting, rod: 0 }).head.gap
+  claim found.head.gap == even - 5 * setting.rod and found.crank.gap == even + 5 * setting.rod
+
+  swings_evenly(dimensions, setting, 0)
+  prove valve(dimensions, setting, 0)
+    == valve(dimensions, Setting { ..setting, rod: 0 }, 0) - setting.rod * notch
+}
+
 // A wrong eccentric is never blamed on the rod.
 pub proof fn balance_ignores_the_eccentric(
   dimensions: Dimensions,
@@ -117,6 +128,9 @@ pub proof fn balance_ignores_the_eccentric(
 ) {
   claim judge(leads(dimensions, Setting { ..setting, eccentric }), limits).balance
     == judge(leads(dimensions, setting), limits).balance
+
+  the_rod_trades_lead(dimensions, setting)
+  the_rod_trades_lead(dimensions, Setting { ..setting, eccentric })
 }
 
 // A wrong rod is never blamed on the eccentric.

@@ -17,7 +17,9 @@ pub view Card(drawing: Drawing, is_behind: Bool) {
 
   <section class="panel" id="card" aria-labelledby="card-title">
     <h2 id="card-title" tabindex="-1">"Setting card"</h2>
-    if is_behind { <p class="alert warning">"This card is for the figures that were last saved."</p> }
+    if is_behind {
+      <p class="alert warning">"This card is for the figures that were last saved."</p>
+    }
     <h3>"The eccentric, ahead of the crank"</h3>
     <dl>
       <dt>"Angles that pass"</dt><dd>{passing_text(drawing)}</dd>
@@ -27,7 +29,8 @@ pub view Card(drawing: Drawing, is_behind: Bool) {
     <dl>
       <dt>"Lead"</dt><dd>{hundredths(lead_at(drawing.dimensions, @best))}</dd>
       // Half of the travel may end in half a hundredth, which the gauge rounds up.
-      <dt>"Widest opening"</dt><dd>{hundredths(drawing.dimensions.widest_opening().ceil_div(10))}</dd>
+      <dt>"Widest opening"</dt>
+      <dd>{hundredths(drawing.dimensions.widest_opening().ceil_div(10))}</dd>
       for end in End.all {
         <dt>"Cut-off, {end.label}"</dt><dd>"{drawing.cut_off(end)}% of the stroke"</dd>
       }

@@ -20,8 +20,13 @@ pub view ValveSection(dimensions: Dimensions, setting: Setting, crank: Angle) {
   <rect class="casting" x="-25" y="-42" width="50" height="17" rx="2"/>
   <rect class="casting" x="-30" y={face} width="60" height="46" rx="1.5"/>
   <rect class="air admission" x="-22" y="-39" width="44" height="12"/>
+
   half = @scale.exhaust_edge
-  <path class="air exhaust" d="M {-half} {face} v 5.5 a {half} {half} 0 0 0 {2.0 * half} 0 v -5.5 z"/>
+
+  <path
+    class="air exhaust"
+    d="M {-half} {face} v 5.5 a {half} {half} 0 0 0 {2.0 * half} 0 v -5.5 z"
+  />
   <circle class="outlet" cy="-21.5" r="1.7"/>
   for end in End.all {
     out = side(end)
@@ -35,7 +40,9 @@ pub view ValveSection(dimensions: Dimensions, setting: Setting, crank: Angle) {
       <path class="air" d="M {out * 27.0} -14 H {@piston_x} v 28 H {out * 27.0} z"/>
     </g>
   }
+
   (inside, outside, shoulder) = (@scale.valve_inside, @scale.valve_outside, @scale.shoulder())
+
   <g class="valve" transform="translate({@scale.units(valve(dimensions, setting, crank))} {face})">
     <path
       class="slide"
