@@ -74,7 +74,7 @@ pub proof fn advice_ends_in_a_pass(drawing: Drawing, setting: Setting, rounds: I
   spec job = Job.mine(drawing)
   spec verdict = judge(leads(drawing.dimensions, setting), drawing.limits())
   if not verdict.passes {
-    a_pass_has_no_fault(job, setting)
+    a_pass_has_no_fault(job, setting)  // So one of the two parts is moved.
     the_rod_trades_lead(drawing.dimensions, setting)
     if verdict.timing != :on_time { advice_never_overshoots(drawing, setting) }
     advice_ends_in_a_pass(drawing, after_advice(job, setting), rounds - 1)
@@ -98,7 +98,7 @@ proof fn advice_never_overshoots(drawing: Drawing, setting: Setting) {
   prove every_angle[now] == now
   prove now <= guess < best or best < guess <= now
   prove advise(:mine(drawing), found).eccentric == shortest_turn(guess, best)
-  prove next == now + best - guess
+  prove next == now + best - guess  // The turn falls short by as much as the guess is out.
 }
 
 // A notch takes its length from one lead and adds it to the other.

@@ -59,14 +59,12 @@ pub proof fn turns_add_up(angle: Angle, first: i32, second: i32, whole_turns: i3
 
 pub proof fn is_on_the_circle(angle: Angle) {
   spec (x, y) = (cosine(angle), sine(angle))
-  claim (x * x + y * y - unit * unit).abs() <= 2 * unit by { cases angle }
+  claim (x * x + y * y - unit * unit).abs() <= 2 * unit
 }
 
 pub proof fn mirrors(angle: Angle) {
   require angle > 0
-  claim cosine(360 - angle) == cosine(angle) and sine(360 - angle) == -sine(angle) by {
-    cases angle
-  }
+  claim cosine(360 - angle) == cosine(angle) and sine(360 - angle) == -sine(angle)
 }
 
 pub proof fn cosine_falls(from: Angle, to: Angle) {

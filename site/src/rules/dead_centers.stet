@@ -159,6 +159,8 @@ proof fn band_is_clear_of_the_ends(dimensions: Dimensions, crank: Angle) {
   prove crank_pin(dimensions, 0).along == throw and crank_pin(dimensions, 180).along == -throw
   if crank <= 21 { pin_falls(dimensions, crank, 21) }
   if crank >= 159 { pin_falls(dimensions, 159, crank) }
+
+  // In the middle of its swing, the pin has taken the piston more than 30% from either end.
   if crank <= 90 { pin_falls(dimensions, crank, 90) }
   if crank >= 90 { pin_falls(dimensions, 90, crank) }
   pin_falls(dimensions, 0, crank)
@@ -172,25 +174,17 @@ proof fn degrees_read_apart(dimensions: Dimensions, crank: Angle, other: Angle) 
 
   spec next = if other < crank { crank - 1 } else { crank + 1 }
   prove every step in 21..=158 { cosine(step) - cosine(step + 1) >= 6_390 }
-  prove cosine(min(next, crank)) - cosine(max(next, crank)) >= 6_390
   cosine_falls(min(next, other), max(next, other))
-  cosine_falls(min(next, crank), max(next, crank))
   mul_monotonic(6_390, (cosine(crank) - cosine(other)).abs(), dimensions.crank_throw)
-  prove (crank_pin(dimensions, crank).along - crank_pin(dimensions, other).along).abs() >= 30
   piston_follows_the_pin(dimensions, crank, other)
-  prove (piston(dimensions, crank) - piston(dimensions, other)).abs() >= 10
   reads_hundredths(dimensions, crank)
-  reads_hundredths(dimensions, other)
 }
 
 proof fn reads_hundredths(dimensions: Dimensions, crank: Angle) {
   require dimensions != standard
   claim -5 <= piston(dimensions, crank) - 10 * rule(dimensions, crank) < 5
 
-  dead_centers_are_the_ends(dimensions)
   piston_follows_the_pin(dimensions, 0, crank)
-  prove crank_pin(dimensions, crank).along <= crank_pin(dimensions, 0).along
-  prove piston(dimensions, crank) >= -3
 }
 
 proof fn pin_falls(dimensions: Dimensions, from: Angle, to: Angle) {
@@ -198,7 +192,6 @@ proof fn pin_falls(dimensions: Dimensions, from: Angle, to: Angle) {
   claim crank_pin(dimensions, from).along >= crank_pin(dimensions, to).along
 
   cosine_falls(from, to)
-  mul_monotonic(cosine(to), cosine(from), dimensions.crank_throw)
 }
 
 // Whatever the dimensions, both ends can be scribed, 40° either side of each.

@@ -65,7 +65,6 @@ proof fn passes_if_in_range(drawing: Drawing, eccentric: Angle) {
   spec lead = lead_at(drawing.dimensions, eccentric)
   claim drawing.passes_at(eccentric) == (eccentric < 180 and drawing.least <= lead <= drawing.most)
 
-  the_rod_trades_lead(drawing.dimensions, Setting { rod: 0, eccentric })
   reversed_means_trailing(drawing.dimensions, Setting { rod: 0, eccentric }, drawing.limits())
 }
 
@@ -90,9 +89,7 @@ pub fn Drawing.best(self) -> Angle {
 
   var best: Angle = 0
   for eccentric in 1..180 {
-    invariant best < eccentric
     invariant every other in 0..eccentric { @off_middle(best) <= @off_middle(other) }
-    invariant every other in 0..best { @off_middle(best) < @off_middle(other) }
 
     if @off_middle(eccentric) < @off_middle(best) { best = eccentric }
   }

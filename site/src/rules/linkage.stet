@@ -140,9 +140,7 @@ proof fn each_degree_moves_it(throw: Int, angle: Angle) {
   if angle % 180 < 2 or angle % 180 >= 178 {
     prove if angle < 180 { next < now } else { next > now } by { cases angle }
   } else {
-    prove (from >= 0 and to >= 0) or (from <= 0 and to <= 0)
     prove if angle < 180 { from - to >= 500 } else { to - from >= 500 }
-    mul_monotonic(500, (from - to).abs(), throw)
   }
 }
 

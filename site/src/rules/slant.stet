@@ -21,9 +21,7 @@ pub proof fn piston_mirrors(dimensions: Dimensions, crank: Angle) {
 
   mirrors(crank)
   spec (pin, mirror) = (crank_pin(dimensions, crank), crank_pin(dimensions, 360 - crank))
-  prove dimensions.crank_throw * sine(360 - crank) == -(dimensions.crank_throw * sine(crank))
   prove mirror.along == pin.along and mirror.up == -pin.up
-  prove mirror.up * mirror.up == pin.up * pin.up
 }
 
 // How far the connecting rod reaches along the stroke.
@@ -64,7 +62,6 @@ proof fn square_is_near(throw: Int, ratio: Int, length: Int) {
   claim (unit * unit * (length * length) - (throw * ratio) * (throw * ratio)).abs()
     <= 2 * unit * unit * throw
 
-  product_is_bounded(throw, ratio, throw, unit)
   product_is_bounded(
     unit * length - throw * ratio,
     unit * length + throw * ratio,
@@ -79,7 +76,6 @@ proof fn circle_scales(throw: Int, x: Int, y: Int) {
     (throw * x) * (throw * x) + (throw * y) * (throw * y) - unit * unit * (throw * throw)
   ).abs() <= unit * unit * throw
 
-  product_is_bounded(throw, throw, 50_000, throw)
   product_is_bounded(throw * throw, x * x + y * y - unit * unit, 50_000 * throw, 2 * unit)
 }
 
@@ -88,35 +84,20 @@ proof fn run_is_long(throw: Int, rod: Int, up: Int, reach: Int) {
   require 0 < 3 * throw <= rod and up.abs() <= throw
   require reach >= 0 and rod * rod < (reach + 1) * (reach + 1) + up * up
   claim 5 * (reach + 1) > 14 * throw
-
-  product_is_bounded(up, up, throw, throw)
-  product_is_bounded(3 * throw, 3 * throw, rod, rod)
-  if 5 * (reach + 1) <= 14 * throw {
-    product_is_bounded(5 * (reach + 1), 5 * (reach + 1), 14 * throw, 14 * throw)
-  }
 }
 
 proof fn squares_differ(a: Int, b: Int, throw: Int) {
   require a.abs() <= throw and b.abs() <= throw
   claim a * a - b * b <= 2 * ((a - b).abs() * throw)
-
-  product_is_bounded(a - b, a + b, (a - b).abs(), 2 * throw)
 }
 
 proof fn roots_are_close(throw: Int, long: Int, short: Int, moved: Int) {
   require throw > 0 and moved >= 0 and long >= 0 and 5 * short > 14 * throw
   require long * long - short * short <= 2 * (moved * throw) + 10 * throw
   claim 28 * (long - short) <= 10 * moved + 50
-
-  if 28 * (long - short) > 10 * moved + 50 {
-    product_is_bounded(10 * moved + 51, 28 * throw, 28 * (long - short), 5 * (long + short))
-  }
 }
 
 proof fn product_is_bounded(a: Int, b: Int, most_a: Int, most_b: Int) {
   require a.abs() <= most_a and b.abs() <= most_b
   claim -(most_a * most_b) <= a * b <= most_a * most_b
-
-  mul_monotonic(a.abs(), most_a, b.abs())
-  mul_monotonic(b.abs(), most_b, most_a)
 }

@@ -129,6 +129,7 @@ pub proof fn balance_ignores_the_eccentric(
   claim judge(leads(dimensions, Setting { ..setting, eccentric }), limits).balance
     == judge(leads(dimensions, setting), limits).balance
 
+  // At both angles, the leads differ by just what the rod makes them.
   the_rod_trades_lead(dimensions, setting)
   the_rod_trades_lead(dimensions, Setting { ..setting, eccentric })
 }
