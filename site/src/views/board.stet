@@ -60,7 +60,7 @@ pub view Board() {
 
   <main class="board">
     <form class="panel" aria-label="Figures" on.submit={await save()}>
-      <h2 id="job-title" tabindex="-1">{own_title}</h2>
+      <h2 id="job-title" tabindex="-1" autofocus>{own_title}</h2>
       <p class="muted">
         "Take each figure from your own drawing, in millimeters. The widest opening is half the "
         "travel less the steam lap, or the port width if that's smaller."
