@@ -25,6 +25,8 @@ pub const standard = Dimensions {
   port_width: 3_000,
 }
 
+claim standard.travel() == 10_000
+
 pub fn Dimensions.stroke(self) -> Int { 2 * @crank_throw }
 
 pub fn Dimensions.travel(self) -> Int { 2 * @eccentric_throw }
