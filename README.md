@@ -6,7 +6,7 @@ Practice the last adjustment of a model steam engine, in a web page with no serv
 2. **Set the valve.** Turn to each mark and measure the *lead*, which is how far that end's port is open. Even the two leads with the valve rod, and size them with the eccentric. The notebook will do the sums if you ask.
 3. **Run on air.** Watch and listen. The debrief then shows admission and exhaust round a full turn, names each fault, and explains any limp.
 
-There are five engines, and the last is different each time it's started over. The browser remembers which have passed, and keeps each one's marks, readings and adjustments until it's started over. Tabs share them.
+Five engines share one set of dimensions, and the fifth is different each time it's started over. The sixth is your own. The browser remembers which have passed, and keeps each one's marks, readings and adjustments until it's started over. Tabs share them.
 
     stet run --watch    # serves it at http://127.0.0.1:8080
     stet test           # needs Node 22.15 or later, and Chromium
@@ -50,14 +50,23 @@ The sixth engine is made from your own drawing. Its figures are in millimeters, 
 - The valve events are named for a forward turn, even on an engine that runs backward.
 - A reversed engine's debrief says which leads are closing, and gives the shorter turn of the eccentric to "Well set".
 
+For My engine:
+- It opens on the form until figures have been saved, and then on the bench, with a button for the figures and the card. A visit still begins at the first of the five that hasn't passed.
+- A comma is taken for a decimal point. A steam lap of half the travel or more is refused beside the lap, since it leaves no opening. Declining to save different figures puts the saved ones back in the form.
+- A widest opening that ends in half a hundredth is rounded up on the card, as the gauge would read it.
+- The piston's rule reads to 0.01 mm, unless the dimensions are those of the five. The scribing bands go by what it reads.
+- The notebook aims at the card's best angle. Where the gauge reads alike at several angles it stops short, and may need another round. If readings from a mark by eye show neither fault and still don't pass, it says to scribe.
+- The stroke is always drawn the same length, with the connecting rod in proportion. The valve gear has a scale of its own, since a valve may travel further than its piston. The bridges and the exhaust port aren't among the figures, and are drawn to suit.
+- The figures give no bore or flywheel, so the run keeps the five's. It follows the rod's slant and the ports' openings, and not the engine's size. One that doesn't get round once in the run has stalled.
+
 ## The rules, and how they're checked
 
-The proofs are about the files in rules/, and say nothing of a call that panics. What the page draws and says, and which function each control calls, is only tested.
+The proofs are about the files in rules/, and say nothing of a call that panics. They cover all six engines, and any figures that are accepted, unless they say otherwise. What the page draws and says, and which function each control calls, is only tested.
 
 **Valve and piston positions always follow from the linkage.** Neither is stored: both are worked out from the crank's angle and the two adjustments.
 - Proved: the table of sines goes once round a circle by steps of a degree, to within its rounding. The crank pin and the eccentric's center are at their own throws and angles, the connecting rod keeps its length, and the valve follows the eccentric's center, each to a micrometer.
-- Proved: the piston reaches its ends only at the two dead centers. The valve travels 10 mm, evenly about a middle that only the rod sets, and advancing the eccentric makes it do everything just that much sooner. No port is open to the air and the exhaust at once, and the two ends never take air together.
-- Only tested: the engine's other dimensions, that both positions match the textbook's formulas, and that the drawing puts the parts there.
+- Proved: the piston is at its ends at the two dead centers, and on the five engines nowhere else. The valve goes its whole travel, which on the five is 10 mm, evenly about a middle that only the rod sets, and advancing the eccentric makes it do everything just that much sooner. No port is open to the air and the exhaust at once, and the two ends never take air together.
+- Only tested: the five's other dimensions, that both positions match the textbook's formulas, and that the drawing puts the parts there.
 
 **A full turn in whole degrees returns them exactly.**
 - Proved: turns add up without error, any number of full turns gives the same two positions, and turning changes nothing but the crank's angle.
@@ -65,43 +74,53 @@ The proofs are about the files in rules/, and say nothing of a call that panics.
 
 **Unequal openings and wrong timing are diagnosed separately.**
 - Proved: the finding about the openings is the same at every angle of the eccentric, and the finding about the timing is the same at every length of the rod. The openings are called unequal just when they differ by more than the limit, and the end that's called wider is the one that the rod favors.
-- Proved: the timing is called *reversed* just when the eccentric doesn't lead the crank. In each of the five jobs, a *late* eccentric is behind every angle that can pass, an *early* one is ahead of them all, and one that's on time passes once the rod is right.
+- Proved: the timing is called *reversed* just when the eccentric doesn't lead the crank. A *late* eccentric is behind every angle that can pass, an *early* one is ahead of them all, and one that's on time passes once the rod is right.
 - Proved: the notebook's advice never moves a part for the other's fault, and moves nothing if the readings pass. From true readings, one move puts an unequal rod exactly right.
 - Proved: with both ends scribed, the notebook leaves a part alone only if it's right as the engine is now set, however old the readings are.
-- Only tested: which way and how far the advice turns the eccentric. From each of the 21,960 settings, two rounds of advice on true readings pass each job.
+- Only tested: which way and how far the advice turns the eccentric on the five engines. From each of the 21,960 settings, two rounds of advice on true readings pass each job. So is the turn that a reversed engine's debrief gives.
 
 **The engine passes only when both ends meet the job's limits.**
-- Proved: it passes just when both true leads are in range, opening, and close enough. In each of the five jobs, it passes just when neither fault is named, and some setting does pass. That isn't so for all limits, so a new job has to be proved again.
-- Only tested: the figures in each job's limits, and that every passing setting runs forward with an even beat.
+- Proved: it passes just when both true leads are in range, opening, and close enough. It passes just when neither fault is named, and its "Well set" setting does pass. That isn't so for all limits, so a new job has to be proved again.
+- Proved: My engine is judged by your own range, with leads within 0.05 mm, and is late or early just when they're opening and average outside it.
+- Only tested: the figures in the five jobs' limits, and that every passing setting of theirs runs forward with an even beat.
+
+**Any figures that are accepted give an engine that can be passed.**
+- Proved: figures are accepted just when they're in bounds and some whole degree gives a lead in their range, and the engine has just those figures. A refusal has an objection beside some figure, and the leads that it gives as nearest are the nearest.
+- Proved: the card's angles are just those that pass with a right rod, and its best passes and is nearest the middle, or the smaller on a tie. The engine arrives 0.25 to 0.60 mm and 5° to 12° out.
+- Proved: both ends can be scribed, 40° either side. With both scribed and measured, the notebook's targets are the advice on the true leads, and following that round after round ends in a pass, from any setting.
+- Only tested: that it takes three rounds at most, reading what's typed, which figure an objection is put beside and the bounds that it gives, and the card's widest opening and cut-offs.
 
 **A pass is shown and saved only for the engine and the setting that earned it.** A pass that has been saved stays, whatever is done to the engine later.
 - Proved: a run is judged by its own engine's limits. It's said to speak for the bench only if that has the same engine, set the same way. Entering a run in the list of passes adds its own job just if it passed, and changes no other job's entry.
-- Checked by the compiler: no handler writes to the browser's storage except through `logbook.record` and `workshop.save_bench`.
-- Only tested: that `logbook.record` saves just that list, and is called when a run ends or the air is shut off. After every event in every page test, any debrief that's showing is checked against the bench, and so is any run that's under way.
+- Proved: My engine's pass is for the saved figures alone, and is gained just when a run with them passes. Different figures clear it and the work, the same figures change nothing, saving work never changes it, and work on other figures is never saved over them.
+- Checked by the compiler: no handler writes to the browser's storage except through `logbook.record`, and the workshop's `save_bench`, `save_drawing` and `record_own`.
+- Only tested: that those save just what the rules give them, that a pass is recorded when a run ends or the air is shut off, and that different figures are asked about first. After every event in every page test, any debrief that's showing is checked against the bench, and so is any run that's under way.
 
 **A limp is put down to its cause.**
 - Proved: an engine that keeps going, forward or backward, is said to limp just when the run gives one end 54% of the work or more, and that's the end that's named.
-- Proved: a limp that's put down to the rod goes when the rod is put right. That holds because the debrief makes a second run with a right rod. If that one doesn't run evenly, the timing shares the blame. The rod is given a part just when the finding about the openings favors the strong end.
-- Only tested, at every setting: no run panics, a limp that's put down to the timing is from air that comes late for the way that it runs, and goes when the eccentric is put right, the timing shares the blame only when it's wrong, and an engine that keeps going runs backward just when it's reversed.
-- Only tested, at every setting: an engine that's said to run never turns back and has the speed that's given, one that's said to stall is seen to stop, and the debrief owns up to a much louder puff.
-- The run itself, and so each end's share of the work, is only tested. So are the valve events and the charts. The tests check that the sound plays without an error, but not how it sounds.
+- Proved: a limp that's put down to the rod goes when the rod is put right. That holds because the debrief makes a second run with a right rod. On the five engines, the timing shares the blame if that one doesn't run evenly, and the rod is given a part just when the finding about the openings favors the strong end.
+- Proved: on My engine, neither part is blamed for a limp unless it's found to be wrong, and a limp at a passing setting is put down to the proportions.
+- Only tested, on generated figures: no run panics, a limp goes when the parts that are blamed are put right, the proportions are blamed for a limp only if a passing setting isn't even either, and they're blamed for a stall at a passing setting.
+- Only tested, at every setting of the five: no run panics, a limp that's put down to the timing is from air that comes late for the way that it runs, and goes when the eccentric is put right, the timing shares the blame only when it's wrong, and an engine that keeps going runs backward just when it's reversed.
+- Only tested, at every setting of the five: an engine that's said to run never turns back and has the speed that's given, one that's said to stall is seen to stop, and the debrief owns up to a much louder puff.
+- The run itself, and so each end's share of the work, is only tested. So are the valve events, what's said of a port that never opens, and the charts. The tests check that the sound plays without an error, but not how it sounds.
 
 **What you measure can be trusted.**
-- Proved: a first scribe is accepted just when it's in the band, and a second just when it's at another place with the same reading. The bench then keeps the exact dead center, for the end that the piston is near, and leaves the other end's mark alone. A mark by eye is where the wheel stands, within 15° of its dead center. A refusal changes nothing.
+- Proved: a first scribe is accepted just when it's in the band, and a second just when it's at another place with the same reading. The bench then keeps the exact dead center, for the end that the piston is near, and leaves the other end's mark alone. A mark by eye is where the wheel stands, and on the five engines that's within 15° of its dead center. A refusal changes nothing.
 - Proved: measuring at a mark always gives a lead, and loses no earlier reading. A lead that the bench calls current is what the gauge would read at that mark, as the engine is now set. With both ends scribed, those are the leads that the engine is judged on. Each figure in the notebook is what the gauge would read at that end's present mark, with that line's setting.
-- Only tested: that the rule reads the piston's place, that every first scribe has a partner, and that the notebook lists all of its readings in order.
+- Only tested: that the rule reads the piston's place, that the bands are 5% to 30% and 1.25% of the stroke, that every first scribe has a partner, and that the notebook lists all of its readings in order.
 
 **Your work isn't lost.**
 - Only tested: marks, readings and adjustments outlast a reload or a closed tab, and carry over to another tab. After every event in every page test, an engine's saved copy is checked against the bench. A turn of the wheel alone isn't saved until you change engines.
-- Only tested: if there's no room to save, the page says so and keeps the work for that visit. If a saved reading, scribed mark or rod length can't be true, all five engines start afresh, and the passes stay.
+- Only tested: if there's no room to save, the page says so and keeps the work for that visit. If a saved reading, scribed mark or rod length can't be true, all five engines start afresh, and the passes stay. My engine is saved apart: if its record can't be true, its figures, work and pass go together, and the five lose nothing.
 
 ## The code
 
 | In site/src | |
 |-|-|
-| rules/ | The linkage, the verdict, the bench, the run on air and whose pass it is, with their claims. There are no vars or views here. |
+| rules/ | The linkage, the verdict, a drawing and its figures, the bench, the run on air and whose pass it is, with their claims. There are no vars or views here. |
 | workshop.stet | The page's state, what a person can do to it, and the saved engines |
 | logbook.stet, sound.stet | The saved passes, and the exhaust's puff |
 | app.stet, views/ | What's drawn |
 
-The page uses Stet's look, icons, tabs, dialogs, shortcuts and data table. It leaves out extra/zoomable, since dragging the picture has to turn the flywheel, and the valve has a close-up of its own. It leaves out toasts, since a refused scribe is explained beside its button until the next move.
+The page uses Stet's look, icons, tabs, dialogs, shortcuts and data table. It leaves out extra/zoomable, since dragging the picture has to turn the flywheel, and the valve has a close-up of its own. It leaves out toasts, since a refused scribe is explained beside its button until the next move, and a refused figure beside its field. The setting card is a list of names and values, and not a table.
