@@ -34,7 +34,8 @@ The sixth engine is made from your own drawing. Its figures are in millimeters, 
 - **The setting card** gives the eccentric's angles that pass, and the best: the one whose gauged lead is nearest the middle of the range, or the smaller on a tie. For that it gives the lead, the widest opening and each end's cut-off. It's the debrief's "Well set".
 - **The work.** The engine arrives with its rod 0.25 to 0.60 mm out and its eccentric 5° to 12° from the best, drawn afresh at each start over. Scribes go 5% to 30% of the stroke from an end, and marks by eye within 1.25%.
 - **The verdict.** It passes when both gauged leads are in your range, opening, and within 0.05 mm of each other. Unless it's reversed, it's late or early just when their average is below or above that range. The debrief says so if a port never opens. If it limps or stalls at a passing setting, the pass stands, and the drawing's proportions get the blame.
-- **Keeping it.** Figures, work and pass outlast a reload, and tabs share them. Starting over keeps the figures and the pass. Saving different figures asks first, and then clears this engine's work and its pass. Saving the same figures changes nothing.
+- **Keeping it.** Figures, work and pass outlast a reload, and tabs share them. Starting over keeps the figures and the pass. Saving a change to any of the first six figures asks first, and then clears this engine's work and its passes. Saving the same figures changes nothing.
+- **Another range of leads.** If the leads are all that differ, saving asks nothing. The flywheel, both adjustments, the marks, a waiting scribe and the notebook stay as they are, and adjustments are still counted from how the engine arrived. The card, the bench and the advice follow the new range at once, in every tab. The next start over draws the engine about the new best angle.
 
 ## Choices that the brief left open
 
@@ -56,6 +57,8 @@ For My engine:
 - A widest opening that ends in half a hundredth is rounded up on the card, as the gauge would read it.
 - The piston's rule reads to 0.01 mm, unless the dimensions are those of the five. The scribing bands go by what it reads.
 - The notebook aims at the card's best angle. Where the gauge reads alike at several angles it stops short, and may need another round. If readings from a mark by eye show neither fault and still don't pass, it says to scribe.
+- A pass belongs to the range that it was run with. After a change of leads, even to a wider range, My engine shows as passed only once a run has passed with that range. The earlier pass isn't lost, and shows again when its range is saved again.
+- A change of leads leaves each tab at its step, and puts away a debrief for the old range. A run that's under way in another tab is shut off, and earns nothing.
 - The stroke is always drawn the same length, with the connecting rod in proportion. The valve gear has a scale of its own, since a valve may travel further than its piston. The bridges and the exhaust port aren't among the figures, and are drawn to suit.
 - The figures give no bore or flywheel, so the run keeps the five's. It follows the rod's slant and the ports' openings, and not the engine's size. One that doesn't get round once in the run has stalled.
 
