@@ -80,19 +80,23 @@ pub fn open_with_figures(figures: Str) -> BrowserTab {
   tab
 }
 
-// For an engine that's as it arrived, with each part no more than 12 steps out.
 pub fn follow_the_notebook(tab: BrowserTab) {
   tab.click("What do the readings say?")
-  follow_advice(tab, "rod", "Lengthen the rod 0.05 mm", "Shorten the rod 0.05 mm")
-  follow_advice(tab, "eccentric", "Advance the eccentric 1°", "Retard the eccentric 1°")
+  follow_advice(tab, "rod", 5, "Lengthen the rod 0.05 mm", "Shorten the rod 0.05 mm")
+  follow_advice(tab, "eccentric", 1, "Advance the eccentric 1°", "Retard the eccentric 1°")
 }
 
-fn follow_advice(tab: BrowserTab, part: Str, more: Str, less: Str) {
+fn follow_advice(tab: BrowserTab, part: Str, step: Int, more: Str, less: Str) {
   target = text(tab, "#{part}-advice b").replace("to ", "")
-  for _ in 0..12 {
-    if text(tab, "#{part}-change") == target { return }
-    tab.click(if target.starts_with("+") { more } else { less })
-  }
+  if target.is_empty() { return }
+  steps = (adjustment(target) - adjustment(text(tab, "#{part}-change"))) / step
+  for _ in 0..steps.abs() { tab.click(if steps > 0 { more } else { less }) }
+}
+
+// Reads an adjustment such as "−0.25 mm" or "+7°", in hundredths or in degrees.
+pub fn adjustment(shown: Str) -> Int {
+  digits = shown.replace("−", "-").replace(".", "").replace(" mm", "").replace("°", "")
+  digits.to_int() else panic("that isn't an adjustment")
 }
 
 // What the scale reads at the head end, on an engine whose crank has arrived 95° after it.

@@ -88,9 +88,16 @@ pub fn save_drawing(drawing: Drawing) {
   catch_up()
 }
 
-// Takes up another tab's work on this engine, which the next save here would otherwise undo.
+// Takes up new figures, or another tab's work, which the next save here would otherwise undo.
 fn catch_up() {
   kept = kept_for(@bench.engine.job) else return
+
+  // New leads alone leave this tab's wheel and step where they are, though neither has been saved.
+  if kept.engine.job.differs_only_in_leads(@bench.engine.job) {
+    @bench = @bench.with_leads_of(kept.engine.job)
+    shut_off_air()
+  }
+
   if not kept.has_same_work(@bench) { put_on_bench(kept) }
 }
 

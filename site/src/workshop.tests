@@ -255,7 +255,6 @@ test "a passing run that's left for the figures counts for those that it ran wit
   tab.click("Figures and setting card")
   expect tab.is_visible("My engine, passed")
   save_figures(tab, "19.05 44.45 4.76 1 0 1.6 0.10 0.21")
-  tab.click("Save the new figures")
   tab.click("Go to the bench")
   tab.click("3. Run on air")
   expect tab.count(css("#verdict")) == 0 and not tab.is_visible("My engine, passed")

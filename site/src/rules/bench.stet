@@ -5,7 +5,7 @@ import ./dead_centers {
   Mark, by_eye, check_first_scribe, halfway, is_a_pair, is_in_scribing_band, nearer_end,
 }
 import ./dimensions { Dimensions }
-import ./jobs { Engine }
+import ./jobs { Engine, Job }
 import ./linkage { End, Notches, Setting, most_notches }
 import ./verdict { Leads, Reading, gauge, leads }
 
@@ -56,6 +56,21 @@ pub fn Bench.turn(edit self, degrees: Int) {
 // Whether two benches differ in nothing but where the wheel stands.
 pub fn Bench.has_same_work(self, other: Bench) -> Bool {
   Bench { ..self, crank: other.crank } == other
+}
+
+// Whether `now` is `was` under this job, with the same arrival, wheel, setting, marks and notes.
+pub spec fn is_carried_over(was: Bench, now: Bench, job: Job) -> Bool {
+  now.engine == Engine { ..was.engine, job }
+    and (now.crank, now.setting, now.scribe) == (was.crank, was.setting, was.scribe)
+    and (now.head_mark, now.crank_mark) == (was.head_mark, was.crank_mark)
+    and now.notes == was.notes
+}
+
+pub fn Bench.with_leads_of(self, job: Job) -> Bench {
+  require job.differs_only_in_leads(@engine.job)
+  claim is_carried_over(self, result, job)
+
+  Bench { ..self, engine: Engine { ..@engine, job } }
 }
 
 // What the scale on the flywheel's rim reads when the crank is at this angle.

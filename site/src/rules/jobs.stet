@@ -56,6 +56,11 @@ pub fn Job.dimensions(self) -> Dimensions {
   if self is :mine(drawing) { drawing.dimensions } else { standard }
 }
 
+// Whether two jobs are one engine from a drawing, with two different ranges of leads.
+pub fn Job.differs_only_in_leads(self, other: Job) -> Bool {
+  self is :mine(_) and other is :mine(_) and self != other and @dimensions() == other.dimensions()
+}
+
 pub fn Job.well_set(self) -> Setting {
   claim judge(leads(@dimensions(), result), @limits()).passes  // Every job can be passed.
 

@@ -1,13 +1,18 @@
 // All that's kept of the engine from someone's own drawing. Its figures, its work and its pass are
 // one value, so that no save can leave a pass beside figures that didn't earn it.
 import json { Json }
-import ./bench { Bench }
+import ./bench { Bench, is_carried_over }
 import ./drawing { Drawing }
 import ./jobs { Job }
 import ./trial { Trial }
 import ./verdict { judge, leads }
 
-pub type OwnEngine { pub readonly bench: Bench? = none, is_passed: Bool = false }
+pub type OwnEngine {
+  pub readonly bench: Bench? = none,
+  is_passed: Bool = false,
+  // The ranges of leads that had passed when they were left for another.
+  passes_set_aside: List<Job> = [],
+}
   claim if @bench is some(kept) { kept.engine.job is :mine(_) } else { not @is_passed }
 
 pub OwnEngine is Json
@@ -26,22 +31,42 @@ pub fn OwnEngine.has_passed(self, job: Job) -> Bool {
   @is_passed and @is_for(job)
 }
 
-// Takes up the figures of a new engine. If they're the same, nothing changes.
+// Whether these figures have a pass, either on show or set aside.
+spec fn holds_pass(own: OwnEngine, job: Job) -> Bool {
+  own.has_passed(job) or own.passes_set_aside.has(job)
+}
+
+// Takes up the figures of a new engine. If they're the same, nothing changes, and if only the leads
+// differ, the engine that's here is kept in its place.
 pub fn OwnEngine.redraw(edit self, fresh: Bench) {
   require fresh.engine.job is :mine(_)
   claim if old @is_for(fresh.engine.job) {
     identical(self, old self)
+  } else if old @bench is some(was) and fresh.engine.job.differs_only_in_leads(was.engine.job) {
+    @bench is some(now)
+      and is_carried_over(was, now, fresh.engine.job)
+      and @has_passed(fresh.engine.job) == holds_pass(old self, fresh.engine.job)
+      and every job: Job { holds_pass(self, job) == holds_pass(old self, job) }
   } else {
-    @bench == fresh and every job: Job { not @has_passed(job) }
+    @bench == fresh and every job: Job { not holds_pass(self, job) }
   }
 
-  if not @is_for(fresh.engine.job) { self = OwnEngine { bench: fresh } }
+  next = fresh.engine.job
+  if @bench is some(kept) and next.differs_only_in_leads(kept.engine.job) {
+    left = kept.engine.job
+    if @is_passed and not @passes_set_aside.has(left) { @passes_set_aside.push(left) }
+    @is_passed = @passes_set_aside.has(next)
+    @bench = kept.with_leads_of(next)
+  } else if not @is_for(next) {
+    self = OwnEngine { bench: fresh }
+  }
 }
 
 // Work from a tab that hasn't yet heard of new figures is dropped.
 pub fn OwnEngine.keep(edit self, latest: Bench) {
   require latest.engine.job is :mine(_)
   claim every job: Job { @has_passed(job) == (old self).has_passed(job) }
+  claim @passes_set_aside == old @passes_set_aside
   claim if old @bench is none or old @is_for(latest.engine.job) {
     @bench == latest
   } else {
@@ -52,7 +77,7 @@ pub fn OwnEngine.keep(edit self, latest: Bench) {
 }
 
 pub fn OwnEngine.record(edit self, ended: Trial) {
-  claim @bench == old @bench
+  claim @bench == old @bench and @passes_set_aside == old @passes_set_aside
 
   // Figures gain a pass just when they're the saved ones, and a run with them has earned it.
   claim every job: Job {

@@ -3,6 +3,7 @@ import ./jobs { engine_for }
 
 const small = Job.mine(small_engine)
 const other = Job.mine(drawing_of([1905, 4445, 476, 90, 0, 160, 10, 20]))
+const more_lead = Job.mine(drawing_of([1905, 4445, 476, 100, 0, 160, 20, 30]))
 
 fn arrived(job: Job) -> Bench { Bench(engine_for(job, 0)) }
 
@@ -46,4 +47,21 @@ test "a tab that's behind can save neither its work nor its pass under new figur
   own.record(Trial(cured(small)))
   own.record(Trial(arrived(other)))
   expect own == OwnEngine { bench: arrived(other) }
+}
+
+test "other leads keep the work, and set the pass aside until its own leads are back" {
+  var own = passed()
+  own.redraw(arrived(more_lead))
+  expect own.bench?.setting == cured(small).setting
+  expect own.bench?.engine == jobs.Engine { ..arrived(small).engine, job: more_lead }
+  expect not own.has_passed(more_lead) and not own.has_passed(small)
+  expect json.try_decode<OwnEngine>(json.encode(own)) == own
+  own.redraw(arrived(small))
+  expect own.bench == cured(small) and own.has_passed(small)
+}
+
+test "new dimensions clear a pass that was set aside" {
+  var own = passed()
+  for job in [more_lead, other, more_lead, small] { own.redraw(arrived(job)) }
+  expect not own.has_passed(small)
 }

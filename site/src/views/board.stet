@@ -50,8 +50,9 @@ pub view Board() {
       return Window.focus("figure-{(first else panic("a refusal is explained")).name}")
     }
 
-    is_different = workshop.own_drawing is some(saved) and saved != drawing
-    is_agreed = not is_different or await ask_to_replace()
+    is_another_engine =
+      workshop.own_drawing is some(saved) and saved.dimensions != drawing.dimensions
+    is_agreed = not is_another_engine or await ask_to_replace()
     @typed.clear()
     if not is_agreed { return }
     workshop.save_drawing(drawing)
@@ -75,6 +76,10 @@ pub view Board() {
           />
         }
       </div>
+      <p id="about-leads" class="muted">
+        "The two leads can be changed without starting again. Your marks, readings and adjustments "
+        "are kept, and each range earns its own pass."
+      </p>
       <footer>
         <button class.primary={workshop.own_drawing is none or not @typed.is_empty()}>
           "Save the figures"

@@ -1,0 +1,135 @@
+// Trying another range of leads on My engine.
+import test_tabs { BrowserTab, css }
+import ./helpers {
+  adjustment, follow_the_notebook, form, head_end, measure_both_ends, open_and_set,
+  open_with_figures, run_on_air, save_figures, set_my_engine, small_figures, text, turn_to, wheel,
+}
+
+with test_tabs
+
+// The small engine with a right rod and its eccentric at 119°, measured twice and never run.
+fn open_at_the_start() -> BrowserTab {
+  tab = open_and_set(small_figures)
+  measure_both_ends(tab)
+  expect text(tab, ".lead b") == "0.15 mm|0.15 mm" and tab.count(css(".notebook td")) == 8
+  tab
+}
+
+fn save_leads(tab: BrowserTab, least: Str, most: Str) {
+  tab.click("Figures and setting card")
+  tab.type("Least lead", least)
+  tab.type("Most lead", most)
+  tab.click("Save the figures")
+  expect tab.count(css("dialog")) == 0
+}
+
+fn change_leads(tab: BrowserTab, least: Str, most: Str) {
+  save_leads(tab, least, most)
+  tab.click("Go to the bench")
+}
+
+// The marks, adjustments and readings. This leaves the tab at the second step.
+fn work(tab: BrowserTab) -> List<Text> {
+  tab.click("1. Find the ends")
+  marks = text(tab, ".marks li")
+  tab.click("2. Set the valve")
+  [marks, text(tab, "output"), text(tab, ".lead b"), text(tab, ".notebook td")]
+}
+
+const no_work: List<Text> = [
+  "Head end: not found yet|Crank end: not found yet",
+  "0.00 mm|0°",
+  "?|?",
+  "",
+]
+
+fn range(tab: BrowserTab) -> Text { tab.texts(css("#limits b"))[0] }
+
+test "new leads are saved unasked, and change the card but not the wheel or the work" {
+  tab = open_at_the_start()
+  tab.click("Forward 10°")  // A turn of the wheel isn't saved, and has to stay all the same.
+  before = (wheel(tab), work(tab))
+  save_leads(tab, "0.20", "0.30")
+  expect tab.has_text(css("#about-leads"), "can be changed without starting again")
+  expect text(tab, "#card dd")
+    == "121° to 123°|122°|0.26 mm|1.38 mm|82% of the stroke|74% of the stroke"
+  tab.click("Go to the bench")
+  expect range(tab) == "from 0.20 to 0.30 mm" and (wheel(tab), work(tab)) == before
+}
+
+test "the old readings are judged by the new leads, and the notebook goes on to a pass" {
+  tab = open_at_the_start()
+  (rod, eccentric) = (text(tab, "#rod-change"), adjustment(text(tab, "#eccentric-change")))
+  change_leads(tab, "0.20", "0.30")
+  expect text(tab, ".lead b") == "0.15 mm|0.15 mm"
+  expect text(tab, ".lead small") == "Too little|Too little"
+  follow_the_notebook(tab)
+  expect text(tab, "#rod-advice").ends_with("leave the rod alone.")
+  expect text(tab, "#rod-change") == rod
+  expect adjustment(text(tab, "#eccentric-change")) == eccentric + 3
+  measure_both_ends(tab)
+  expect text(tab, ".lead b") == "0.26 mm|0.26 mm"
+  run_on_air(tab)
+  expect text(tab, "#verdict") == "Passed at both ends" and tab.is_visible("My engine, passed")
+  expect text(tab, "td:last-child").starts_with("7° before|124° after|")
+}
+
+test "a first scribe finds its partner after a change of leads" {
+  tab = open_with_figures(small_figures)
+  tab.click("Go to the bench")
+  zero = head_end(tab)
+  turn_to(tab, zero + 40)
+  tab.click("Scribe the flywheel")
+  save_leads(tab, "0.10", "0.30")
+  expect text(tab, "#card dd").starts_with("118° to 123°|120°|")
+  tab.click("Go to the bench")
+  turn_to(tab, zero - 40)
+  tab.click("Scribe the flywheel")
+  expect text(tab, ".marks li").starts_with("Head end: {zero.floor_mod(360)}°, scribed|")
+}
+
+test "leads that are refused leave the range and the work alone" {
+  tab = open_at_the_start()
+  before = work(tab)
+  save_leads(tab, "0.13", "0.14")
+  expect text(tab, "#about-most_lead").ends_with("The nearest leads are 0.12 mm and 0.15 mm.")
+  tab.click("Go to the bench")
+  expect range(tab) == "from 0.10 to 0.20 mm" and work(tab) == before
+}
+
+test "new leads with a new lap are asked about, and clear the engine" {
+  figures = "19.05 44.45 4.76 0.90 0 1.60 0.20 0.30"
+  tab = open_at_the_start()
+  before = work(tab)
+  tab.click("Figures and setting card")
+  save_figures(tab, figures)
+  tab.click("Keep the old figures")
+  expect form(tab) == "19.05 44.45 4.76 1.00 0.00 1.60 0.10 0.20"
+  tab.click("Go to the bench")
+  expect range(tab) == "from 0.10 to 0.20 mm" and work(tab) == before
+
+  tab.click("Figures and setting card")
+  save_figures(tab, figures)
+  tab.click("Save the new figures")
+  expect text(tab, "#card dd").contains("|119°|0.25 mm|")
+  tab.click("Go to the bench")
+  expect work(tab) == no_work
+}
+
+test "a start over keeps the new leads, and draws the engine about their best angle" {
+  set_time_limit(120s)
+
+  // The second range's best is 147°, so far from 119° that no draw could be near them both.
+  (least, most, best_lead) = each(("0.20", "0.30", "0.26"), ("0.99", "1.01", "1.00"))
+  tab = open_at_the_start()
+  change_leads(tab, least, most)
+  tab.click("Start this job over")
+  tab.click(css("dialog .danger"))
+  expect work(tab) == no_work and range(tab) == "from {least} to {most} mm"
+  tab.click("1. Find the ends")
+  set_my_engine(tab)
+  measure_both_ends(tab)
+  expect text(tab, ".lead b") == "{best_lead} mm|{best_lead} mm"
+  expect 25 <= adjustment(text(tab, "#rod-change")).abs() <= 60
+  expect 5 <= adjustment(text(tab, "#eccentric-change")).abs() <= 12
+}
