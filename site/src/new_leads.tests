@@ -1,8 +1,9 @@
 // Trying another range of leads on My engine.
-import test_tabs { BrowserTab, css }
+import test_tabs { BrowserTab, css, open_tab, wait }
 import ./helpers {
   adjustment, follow_the_notebook, form, head_end, measure_both_ends, open_and_set,
-  open_with_figures, run_on_air, save_figures, set_my_engine, small_figures, text, turn_to, wheel,
+  open_with_figures, run_on_air, save_figures, set_my_engine, small_figures, start_a_run, text,
+  turn_to, wheel,
 }
 
 with test_tabs
@@ -132,4 +133,92 @@ test "a start over keeps the new leads, and draws the engine about their best an
   expect text(tab, ".lead b") == "{best_lead} mm|{best_lead} mm"
   expect 25 <= adjustment(text(tab, "#rod-change")).abs() <= 60
   expect 5 <= adjustment(text(tab, "#eccentric-change")).abs() <= 12
+}
+
+fn open_my_engine() -> BrowserTab {
+  tab = open_tab("/")
+  tab.click("My engine")
+  tab
+}
+
+test "another tab takes up new leads where it stands, and both have them after a reload" {
+  tab = open_at_the_start()
+  before = work(tab)
+  second = open_my_engine()
+  second.click("Back 10°")
+  second.click("1. Find the ends")
+  turned = wheel(second)
+  change_leads(tab, "0.20", "0.30")
+  expect wheel(second) == turned and second.is_visible("Scribe the flywheel")
+  expect work(second) == before and range(second) == "from 0.20 to 0.30 mm"
+  for shown in [tab, second] {
+    shown.reload()
+    shown.click("My engine")
+    expect work(shown) == before and range(shown) == "from 0.20 to 0.30 mm"
+  }
+}
+
+test "a run that's under way when another tab changes the leads is shut off, and earns nothing" {
+  running = open_at_the_start()
+  before = work(running)
+  other = open_my_engine()
+  start_a_run(running)
+  wait(1s)
+  expect running.is_visible("Shut off the air")
+  change_leads(other, "0.20", "0.30")
+  expect running.is_visible("Turn on the air")
+  wait(10s)
+  expect running.count(css("#verdict")) == 0 and not running.is_visible("My engine, passed")
+  expect work(running) == before
+}
+
+test "a pass and its debrief aren't shown under other leads, and the pass comes back with its own" {
+  tab = open_at_the_start()
+  run_on_air(tab)
+  expect text(tab, "#verdict") == "Passed at both ends"
+  change_leads(tab, "0.20", "0.30")
+  expect tab.is_visible("Turn on the air") and tab.count(css("#verdict")) == 0
+  expect not tab.is_visible("My engine, passed")
+  tab.reload()
+  tab.click("My engine")
+  change_leads(tab, "0.10", "0.20")
+  expect tab.is_visible("My engine, passed")
+}
+
+// The page wrote this before leads could be changed alone.
+const old_record =
+  `{"bench":{"engine":{"job":{"mine":{"dimensions":{"crank_throw":9525,"connecting_rod":44450,`
+    + `"eccentric_throw":2380,"steam_lap":1000,"exhaust_lap":0,"port_width":1600},"least":10,`
+    + `"most":20}},"setting":{"rod":9,"eccentric":130},"wheel_zero":242,"crank":95},"crank":180,`
+    + `"setting":{"rod":0,"eccentric":119},"head_mark":{"end":"head","crank":0,"method":"scribed"},`
+    + `"crank_mark":{"end":"crank","crank":180,"method":"scribed"},"notes":[{"setting":{"rod":9,`
+    + `"eccentric":130},"crank":0,"end":"head","reading":{"gap":8,"is_opening":true}},{"setting":`
+    + `{"rod":9,"eccentric":130},"crank":180,"end":"crank","reading":{"gap":98,"is_opening":true}},`
+    + `{"setting":{"rod":0,"eccentric":119},"crank":0,"end":"head","reading":{"gap":15,`
+    + `"is_opening":true}},{"setting":{"rod":0,"eccentric":119},"crank":180,"end":"crank",`
+    + `"reading":{"gap":15,"is_opening":true}}]},"is_passed":true}`
+
+test "an engine that the old page saved opens with its work and pass, and takes new leads" {
+  saved: List<Text> = [
+    "Head end: 242°, scribed|Crank end: 62°, scribed",
+    "−0.45 mm|−11°",
+    "0.15 mm|0.15 mm",
+    "0.00 mm|0°|0.08 mm|0.98 mm|−0.45 mm|−11°|0.15 mm|0.15 mm",
+  ]
+
+  tab = open_tab("/")
+  tab.store(:local, "slide-valve-my-engine", old_record)
+  tab.reload()
+  tab.click("My engine, passed")
+  expect work(tab) == saved
+  change_leads(tab, "0.20", "0.30")
+  expect work(tab) == saved and range(tab) == "from 0.20 to 0.30 mm"
+}
+
+test "new leads for an engine with the five's dimensions leave their limits alone" {
+  tab = open_with_figures("40 80 10 2.5 0.3 3 0.40 0.55")
+  save_figures(tab, "40 80 10 2.5 0.3 3 0.10 0.20")
+  tab.click("The limp")
+  tab.click("2. Set the valve")
+  expect range(tab) == "from 0.25 to 0.70 mm"
 }

@@ -3,7 +3,7 @@
 import json { Json }
 import ./bench { Bench, is_carried_over }
 import ./drawing { Drawing }
-import ./jobs { Job }
+import ./jobs { Engine, Job }
 import ./trial { Trial }
 import ./verdict { judge, leads }
 
@@ -62,18 +62,33 @@ pub fn OwnEngine.redraw(edit self, fresh: Bench) {
   }
 }
 
-// Work from a tab that hasn't yet heard of new figures is dropped.
+// Whether this is the engine that's kept, as it was before its leads were changed.
+fn OwnEngine.has_new_leads_for(self, engine: Engine) -> Bool {
+  @bench is some(kept)
+    and kept.engine.job.differs_only_in_leads(engine.job)
+    and kept.engine == Engine { ..engine, job: kept.engine.job }
+}
+
+// A tab may not yet have heard of new figures. If those are only new leads, its work is kept under
+// them. Otherwise it's dropped, and so is an engine that it has drawn afresh for the old leads.
 pub fn OwnEngine.keep(edit self, latest: Bench) {
   require latest.engine.job is :mine(_)
   claim every job: Job { @has_passed(job) == (old self).has_passed(job) }
   claim @passes_set_aside == old @passes_set_aside
+  claim if old @bench is not none { @drawing() == old @drawing() }
   claim if old @bench is none or old @is_for(latest.engine.job) {
     @bench == latest
+  } else if old @bench is some(was) and old @has_new_leads_for(latest.engine) {
+    @bench is some(now) and is_carried_over(latest, now, was.engine.job)
   } else {
     identical(self, old self)
   }
 
-  if @bench is none or @is_for(latest.engine.job) { @bench = latest }
+  if @bench is none or @is_for(latest.engine.job) {
+    @bench = latest
+  } else if @bench is some(kept) and @has_new_leads_for(latest.engine) {
+    @bench = latest.with_leads_of(kept.engine.job)
+  }
 }
 
 pub fn OwnEngine.record(edit self, ended: Trial) {

@@ -65,3 +65,13 @@ test "new dimensions clear a pass that was set aside" {
   for job in [more_lead, other, more_lead, small] { own.redraw(arrived(job)) }
   expect not own.has_passed(small)
 }
+
+test "a tab that hasn't heard of new leads keeps its work, but not its pass or a start over" {
+  var own = OwnEngine()
+  own.redraw(arrived(small))
+  own.redraw(arrived(more_lead))
+  own.keep(cured(small))
+  own.record(Trial(cured(small)))
+  own.keep(Bench(engine_for(small, 1)))
+  expect own == OwnEngine { bench: cured(small).with_leads_of(more_lead) }
+}
