@@ -34,6 +34,15 @@ fn x_of(degree: Int) -> F64 {
   @layout.left + @layout.per_degree * F64(degree - first_degree)
 }
 
+// The speed's figures are written at the foot of the chart, either side of this degree.
+const middle_degree = first_degree + 180
+
+// A line down the chart, which stops short where it would strike through those figures.
+fn line_at(degree: Int) -> Text {
+  is_over_figures = (x_of(degree) - x_of(middle_degree)).abs() < 60.0
+  "M {x_of(degree)} 0 V {if is_over_figures { 186 } else { 208 }}"
+}
+
 // The points of a curve over the whole turn, in degrees and the curve's own unit.
 fn curve(height: fn(Angle) -> F64) -> Text {
   List
@@ -92,7 +101,7 @@ pub view TurnChart(debrief: Debrief, crank: Angle) {
       <Lane debrief={debrief} end={:head} y={36}/>
       <Lane debrief={debrief} end={:crank} y={110}/>
       <Speed debrief={debrief}/>
-      <path class="cursor" d="M {x_of(turned(crank, -first_degree) + first_degree)} 0 V 208"/>
+      <path class="cursor" d={line_at(turned(crank, -first_degree) + first_degree)}/>
     </svg>
     <small>"Dashed lines show a well-set valve. Drag across the chart to turn the engine."</small>
   </figure>
@@ -101,7 +110,7 @@ pub view TurnChart(debrief: Debrief, crank: Angle) {
 view Axis() {
   for (degree, label) in [(0, "Head end"), (90, "90°"), (180, "Crank end"), (270, "270°")]
       key degree {
-    <path class="grid" class.dead-center={degree % 180 == 0} d="M {x_of(degree)} 0 V 208"/>
+    <path class="grid" class.dead-center={degree % 180 == 0} d={line_at(degree)}/>
     <text class="axis" x={x_of(degree)} y="226">{label}</text>
   }
 }
@@ -132,7 +141,7 @@ view Speed(debrief: Debrief) {
 
   <text x="0" y="185">"Speed"</text>
   if debrief.run.gait == :stalled {
-    <text class="axis" x={x_of(135)} y="185">"It stalled."</text>
+    <text class="axis" x={x_of(middle_degree)} y="202">"It stalled."</text>
   } else {
     slowest = @samples.map(sample => sample.rpm).min() else panic("a turn has samples")
     fastest = @samples.map(sample => sample.rpm).max() else panic("a turn has samples")
@@ -142,7 +151,7 @@ view Speed(debrief: Debrief) {
         points="{first_degree},0 {curve(crank => @samples[crank].rpm)} {first_degree + 360},0"
       />
     </g>
-    <text id="speed-range" class="axis" x={x_of(135)} y="202">
+    <text id="speed-range" class="axis" x={x_of(middle_degree)} y="202">
       "{slowest.to_fixed(0)} to {fastest.to_fixed(0)} rpm"
     </text>
   }

@@ -1,5 +1,5 @@
 import test_tabs { BrowserTab, becomes_true, css, open_tab }
-import ../helpers { run_on_air, text, turn_to, wheel }
+import ../helpers { open_and_set, run_on_air, small_figures, text, turn_to, wheel }
 
 with test_tabs
 
@@ -64,4 +64,20 @@ test "on a phone the chart keeps its height and its words, and still turns the e
   tab.pointer_down()
   tab.pointer_up()
   expect wheel(tab) == "217°"
+}
+
+test "wherever the crank's line stands, it's clear of the speed's figures" {
+  set_time_limit(120s)
+  tab = open_and_set(small_figures)
+  tab.resize(each(390, 1280), 800)
+  run_on_air(tab)
+  expect text(tab, "#speed-range") == "35 to 56 rpm"
+  for _ in 0..36 {
+    tab.click("Forward 10°")
+    figures = tab.bounding_box(css("#speed-range"))
+    line = tab.bounding_box(css("#turn-chart .cursor"))
+    expect line.height > 150.0
+    expect line.y + line.height < figures.y
+      or not (figures.x - 3.0 < line.x < figures.x + figures.width + 3.0)
+  }
 }
