@@ -19,8 +19,8 @@ svg { display: block; width: 100%; user-select: none; }
 .pipe { stroke: #b06c45; stroke-width: 4.6; stroke-linecap: butt; }
 .pipe-bore { stroke: var(--admission); stroke-width: 2.4; }
 
-/* A long engine is drawn smaller, so its labels are drawn larger. */
-.engine { --label-scale: clamp(1, var(--picture-width) / 250, 1.15); }
+/* A long engine is drawn smaller, but its labels keep their size on the screen. */
+.engine { --label-scale: max(1, var(--picture-width) / 250); }
 .labels { fill: var(--chalk); font-size: calc(3.8px * var(--label-scale)); text-anchor: middle; }
 .labels path { stroke: var(--chalk); stroke-width: 0.25; opacity: 0.7; }
 .labels .arrow { fill: none; stroke-width: 0.6; stroke-linecap: round; }

@@ -11,11 +11,14 @@ const valve_rod_y = -32.6
 
 pub view EnginePicture(bench: Bench) {
   live back = setback(bench.dimensions())
-  live width = 250.0 + @back
+
+  // A long engine's labels are larger beside it, and need more room above it and to its left.
+  live room = max(@back, 0.0) / 12.0
+  live width = 250.0 + @back + @room
 
   <div class="engine" style.--picture-width={@width}>
     <svg
-      viewBox="{-195.0 - @back} -56 {@width} 112"
+      viewBox="{55.0 - @width} {-56.0 - @room} {@width} {112.0 + @room}"
       role="img"
       aria-label="The engine, with its cylinder cut open"
     >
@@ -28,7 +31,7 @@ pub view EnginePicture(bench: Bench) {
       </g>
       <PistonGear bench={bench} back={@back}/>
       <ValveGear bench={bench} back={@back}/>
-      <Labels back={@back}/>
+      <Labels back={@back} room={@room}/>
     </svg>
     <Handle bench={bench}/>
   </div>
@@ -73,8 +76,8 @@ view Frame(back: F64) {
 }
 
 view Fittings() {
-  <path class="pipe" d="M -46 -49 H -18 q 5 0 5 5 v 3"/>
-  <path class="pipe-bore" d="M -46 -49 H -18 q 5 0 5 5 v 5.5"/>
+  <path class="pipe" d="M -56 -49 H -18 q 5 0 5 5 v 3"/>
+  <path class="pipe-bore" d="M -56 -49 H -18 q 5 0 5 5 v 5.5"/>
   <rect class="brass" x="-33" y="-21" width="3" height="42" rx="1"/>
   <rect class="brass" x="30" y="-21" width="3" height="42" rx="1"/>
   <rect class="brass" x="33" y="-4" width="4" height="8" rx="0.8"/>
@@ -140,20 +143,23 @@ view ValveGear(bench: Bench, back: F64) {
   <circle class="steel joint" r="3.6"/>
 }
 
-view Labels(back: F64) {
+// As the labels grow, each moves away from the part or the edge that it would run into.
+view Labels(back: F64, room: F64) {
+  live lower = room / 3.0
+
   <g class="labels">
     <g transform="translate({-back} 0)">
-      <text x="-166" y="27">"Head"<tspan x="-166" dy="1.1em">"end"</tspan></text>
-      <text x="-134" y="27">"Crank"<tspan x="-134" dy="1.1em">"end"</tspan></text>
-      <text x="-185" y="-41">"Air in"</text>
-      <text x="-140" y="-48">"Slide valve"</text>
+      <text x="-166" y={27.0 + @lower}>"Head"<tspan x="-166" dy="1.1em">"end"</tspan></text>
+      <text x="-134" y={27.0 + @lower}>"Crank"<tspan x="-134" dy="1.1em">"end"</tspan></text>
+      <text x={-185.0 - room / 2.0} y={-41.0 + @lower}>"Air in"</text>
+      <text x={-140.0 + room} y="-48">"Slide valve"</text>
       <path d="M -144 -46.5 L -148 -35"/>
       <text x="-82" y="-42">"Valve rod"</text>
       <path d="M -82 -40.5 v 4"/>
     </g>
-    <text x="39" y="-49.5">"Forward"</text>
+    <text x={39.0 - room} y="-49.5">"Forward"</text>
     <path class="arrow" d="M 21 -46.6 A 51 51 0 0 1 44 -25.8 m -3.4 -1.4 l 3.4 1.4 l 0.4 -3.6"/>
-    <text x="0" y="33">"Eccentric"</text>
+    <text x="0" y={33.0 + @lower}>"Eccentric"</text>
     <path d="M 0 28 V 8"/>
   </g>
 }

@@ -71,4 +71,24 @@ test "the largest and the smallest engines are drawn whole on a phone, and can b
   for part in [".lane.head", ".lane.crank", ".speed"] { expect is_inside(tab, part, "#turn-chart") }
   (handle, rim) = (tab.bounding_box("Flywheel"), tab.bounding_box(css(".rim")))
   expect (handle.x + handle.width / 2.0).is_near(rim.x + rim.width / 2.0, 1.0)
+  expect (handle.y + handle.height / 2.0).is_near(rim.y + rim.height / 2.0, 1.0)
+}
+
+test "on a phone, a long engine's labels are as large as the first's, and clear of the edges" {
+  set_time_limit(120s)
+  (rod, gap) = each((50, 4.0), (35, 2.0))
+  tab = open_with_figures("10 {rod} 4 0 0 2 0 0.05")
+  tab.resize(390, 800)
+  tab.click("The limp")
+  usual = tab.bounding_boxes(css(".labels text"))
+  tab.click("My engine")
+  (labels, picture) = (tab.bounding_boxes(css(".labels text")), tab.bounding_box(css(".engine")))
+  expect labels.size == 7
+  for i, label in labels {
+    // The browser rounds a word's measurements to a fraction of a pixel.
+    expect label.width > usual[i].width - 0.1 and label.height > usual[i].height - 0.1
+    expect label.x >= picture.x + gap and label.x + label.width <= picture.x + picture.width - gap
+    expect label.y >= picture.y + gap and label.y + label.height <= picture.y + picture.height - gap
+    expect not labels[..i].any(other => other.overlaps(label))
+  }
 }

@@ -8,14 +8,15 @@
 .mark text { fill: white; font-size: 4.6px; font-weight: 700; text-anchor: middle; }
 .pointer { fill: var(--brass); }
 
-/* These follow the engine's viewBox, in which the wheel is 96 across, and 55 from the right. */
+/* In the engine's viewBox the wheel is 96 across, its middle 55 from the right, its foot 8 up. */
 .handle {
   position: absolute;
-  top: 50%;
+  bottom: 0;
   left: calc(100% - 5500% / var(--picture-width));
   width: calc(9600% / var(--picture-width));
+  margin-bottom: calc(800% / var(--picture-width));
   aspect-ratio: 1;
-  translate: -50% -50%;
+  translate: -50% 0;
   border-radius: 50%;
   cursor: grab;
   touch-action: none;
