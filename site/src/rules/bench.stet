@@ -70,6 +70,9 @@ pub fn Bench.with_leads_of(self, job: Job) -> Bench {
   require job.differs_only_in_leads(@engine.job)
   claim is_carried_over(self, result, job)
 
+  // Nothing has to be marked or measured again.
+  claim every end: End { result.mark(end) == @mark(end) and result.lead(end) == @lead(end) }
+
   Bench { ..self, engine: Engine { ..@engine, job } }
 }
 

@@ -51,6 +51,11 @@ pub fn OwnEngine.redraw(edit self, fresh: Bench) {
     @bench == fresh and every job: Job { not holds_pass(self, job) }
   }
 
+  // Whatever the leads, an engine whose parts are the same loses none of its work.
+  claim if old @bench is some(was) and was.dimensions() == fresh.dimensions() {
+    @bench is some(now) and is_carried_over(was, now, fresh.engine.job)
+  }
+
   next = fresh.engine.job
   if @bench is some(kept) and next.differs_only_in_leads(kept.engine.job) {
     left = kept.engine.job

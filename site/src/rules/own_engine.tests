@@ -1,5 +1,7 @@
-import ./helpers { drawing_of, small_engine }
-import ./jobs { engine_for }
+import ./helpers { Brief, drawing_of, small_engine }
+import ./jobs { Luck, engine_for }
+import ./linkage { End }
+import ./notebook { lines, plan_for }
 
 const small = Job.mine(small_engine)
 const other = Job.mine(drawing_of([1905, 4445, 476, 90, 0, 160, 10, 20]))
@@ -53,7 +55,7 @@ test "other leads keep the work, and set the pass aside until its own leads are 
   var own = passed()
   own.redraw(arrived(more_lead))
   expect own.bench?.setting == cured(small).setting
-  expect own.bench?.engine == jobs.Engine { ..arrived(small).engine, job: more_lead }
+  expect own.bench?.engine == Engine { ..arrived(small).engine, job: more_lead }
   expect not own.has_passed(more_lead) and not own.has_passed(small)
   expect json.try_decode<OwnEngine>(json.encode(own)) == own
   own.redraw(arrived(small))
@@ -74,4 +76,38 @@ test "a tab that hasn't heard of new leads keeps its work, but not its pass or a
   own.record(Trial(cured(small)))
   own.keep(Bench(engine_for(small, 1)))
   expect own == OwnEngine { bench: cured(small).with_leads_of(more_lead) }
+}
+
+// Measures both ends, and puts both parts where the notebook says.
+fn go_round(edit bench: Bench) {
+  for end in End.all {
+    bench.turn(end.dead_center - bench.crank)
+    bench.measure(end)
+  }
+
+  plan = plan_for(bench) else panic("both ends were measured")
+  if plan.rod is some(rod) { bench.lengthen_rod(i8(rod - bench.setting.rod)) }
+  if plan.eccentric is some(angle) { bench.advance_eccentric(angle - bench.setting.eccentric) }
+}
+
+test "from any range to any other, the notebook keeps its lines and ends in a pass" (
+  first: Brief,
+  second: Brief,
+  luck: Luck,
+) {
+  var bench = Bench(engine_for(:mine(first.drawing()), luck))
+  for crank in [40, -40, 220, 140] {
+    bench.turn(crank - bench.crank)
+    bench.scribe_here()
+  }
+
+  go_round(edit bench)
+  next = Job.mine(Brief { ..second, sketch: first.sketch }.drawing())
+  var own = OwnEngine { bench }
+  own.redraw(arrived(next))
+  var carried = copy own.bench else panic("the engine is kept")
+  expect lines(carried) == lines(bench)
+  for _ in 0..3 { go_round(edit carried) }
+  own.record(Trial(carried))
+  expect own.has_passed(next)
 }
