@@ -90,14 +90,15 @@ The proofs are about the files in rules/, and say nothing of a call that panics.
 **Any figures that are accepted give an engine that can be passed.**
 - Proved: figures are accepted just when they're in bounds and some whole degree gives a lead in their range, and the engine has just those figures. A refusal has an objection beside some figure, and the leads that it gives as nearest are the nearest.
 - Proved: the card's angles are just those that pass with a right rod, and its best passes and is nearest the middle, or the smaller on a tie. The engine arrives 0.25 to 0.60 mm and 5° to 12° out.
-- Proved: both ends can be scribed, 40° either side. With both scribed and measured, the notebook's targets are the advice on the true leads, and following that round after round ends in a pass, from any setting.
+- Proved: both ends can be scribed, 40° either side. With both scribed and measured, the notebook's targets are the advice on the true leads, and following that round after round ends in a pass, from any setting. That includes the one that a change of leads leaves it at.
 - Only tested: that it takes three rounds at most, reading what's typed, which figure an objection is put beside and the bounds that it gives, and the card's widest opening and cut-offs.
 
 **A pass is shown and saved only for the engine and the setting that earned it.** A pass that has been saved stays, whatever is done to the engine later.
 - Proved: a run is judged by its own engine's limits. It's said to speak for the bench only if that has the same engine, set the same way. Entering a run in the list of passes adds its own job just if it passed, and changes no other job's entry.
-- Proved: My engine's pass is for the saved figures alone, and is gained just when a run with them passes. Different figures clear it and the work, the same figures change nothing, saving work never changes it, and work on other figures is never saved over them.
+- Proved: My engine's pass is for the saved figures alone, leads included, and is gained just when a run with them passes. A change of leads neither makes a pass nor loses one, and the new range shows as passed just if it had passed before.
+- Proved: a change to any other figure clears the passes and the work, and the same figures change nothing. Saving work never changes a pass or the saved figures, and work on other dimensions is never saved over them.
 - Checked by the compiler: no handler writes to the browser's storage except through `logbook.record`, and the workshop's `save_bench`, `save_drawing` and `record_own`.
-- Only tested: that those save just what the rules give them, that a pass is recorded when a run ends or the air is shut off, and that different figures are asked about first. After every event in every page test, any debrief that's showing is checked against the bench, and so is any run that's under way.
+- Only tested: that those save just what the rules give them, that a pass is recorded when a run ends or the air is shut off, and that different dimensions are asked about first, and different leads aren't. After every event in every page test, any debrief that's showing is checked against the bench, and so is any run that's under way.
 
 **A limp is put down to its cause.**
 - Proved: an engine that keeps going, forward or backward, is said to limp just when the run gives one end 54% of the work or more, and that's the end that's named.
@@ -114,6 +115,8 @@ The proofs are about the files in rules/, and say nothing of a call that panics.
 - Only tested: that the rule reads the piston's place, that the bands are 5% to 30% and 1.25% of the stroke, that every first scribe has a partner, and that the notebook lists all of its readings in order.
 
 **Your work isn't lost.**
+- Proved: saving figures with the same dimensions gives the engine the new range, and keeps its wheel and scale, both adjustments, how it arrived, both marks, a waiting scribe and every reading. A lead that was current still is. Work on that engine from a tab that hasn't yet heard of the new range is saved under it, though a start over from such a tab is dropped.
+- Only tested: that each tab takes up the new range, and keeps its own wheel and step.
 - Only tested: marks, readings and adjustments outlast a reload or a closed tab, and carry over to another tab. After every event in every page test, an engine's saved copy is checked against the bench. A turn of the wheel alone isn't saved until you change engines.
 - Only tested: if there's no room to save, the page says so and keeps the work for that visit. If a saved reading, scribed mark or rod length can't be true, all five engines start afresh, and the passes stay. My engine is saved apart: if its record can't be true, its figures, work and pass go together, and the five lose nothing.
 
