@@ -90,7 +90,9 @@ fn follow_advice(tab: BrowserTab, part: Str, step: Int, more: Str, less: Str) {
   target = text(tab, "#{part}-advice b").replace("to ", "")
   if target.is_empty() { return }
   steps = (adjustment(target) - adjustment(text(tab, "#{part}-change"))) / step
-  for _ in 0..steps.abs() { tab.click(if steps > 0 { more } else { less }) }
+  for _ in 0..steps.abs() {
+    tab.click(if steps > 0 { more } else { less })
+  }
 }
 
 // Reads an adjustment such as "−0.25 mm" or "+7°", in hundredths or in degrees.

@@ -71,7 +71,9 @@ pub fn Bench.with_leads_of(self, job: Job) -> Bench {
   claim is_carried_over(self, result, job)
 
   // Nothing has to be marked or measured again.
-  claim every end: End { result.mark(end) == @mark(end) and result.lead(end) == @lead(end) }
+  claim every end: End {
+    result.mark(end) == @mark(end) and result.lead(end) == @lead(end)
+  }
 
   Bench { ..self, engine: Engine { ..@engine, job } }
 }
