@@ -64,7 +64,7 @@ For My engine:
 
 ## The rules, and how they're checked
 
-The proofs are about the files in rules/, and say nothing of a call that panics. They cover all six engines, and any figures that are accepted, unless they say otherwise. What the page draws and says, and which function each control calls, is only tested.
+The proofs are about the files in rules/, and say nothing of a call that panics. They cover all six engines, and any figures that are accepted, unless they say otherwise. What the page draws and says, and which function each control calls, is only tested. Below, the *true leads* are what the gauge reads at the exact dead centers, and a *job* is one of the six engines with its limits.
 
 **Valve and piston positions always follow from the linkage.** Neither is stored: both are worked out from the crank's angle and the two adjustments.
 - Proved: the table of sines goes once round a circle by steps of a degree, to within its rounding. The crank pin and the eccentric's center are at their own throws and angles, the connecting rod keeps its length, and the valve follows the eccentric's center, each to a micrometer.
@@ -78,32 +78,36 @@ The proofs are about the files in rules/, and say nothing of a call that panics.
 **Unequal openings and wrong timing are diagnosed separately.**
 - Proved: the finding about the openings is the same at every angle of the eccentric, and the finding about the timing is the same at every length of the rod. The openings are called unequal just when they differ by more than the limit, and the end that's called wider is the one that the rod favors.
 - Proved: the timing is called *reversed* just when the eccentric doesn't lead the crank. A *late* eccentric is behind every angle that can pass, an *early* one is ahead of them all, and one that's on time passes once the rod is right.
-- Proved: the notebook's advice never moves a part for the other's fault, and moves nothing if the readings pass. From true readings, one move puts an unequal rod exactly right.
-- Proved: with both ends scribed, the notebook leaves a part alone only if it's right as the engine is now set, however old the readings are.
-- Only tested: which way and how far the advice turns the eccentric on the five engines. From each of the 21,960 settings, two rounds of advice on true readings pass each job. So is the turn that a reversed engine's debrief gives.
+- Proved, with both ends scribed and freshly measured: the notebook never moves a part for the other's fault, and moves nothing if the leads pass. If the openings are unequal, its one move puts the rod exactly right.
+- Proved, with both ends scribed: the notebook leaves a part alone only if it's right as the engine is now set, however old the readings are.
+- Only tested: where the notebook sends a part when a mark is by eye, or when the engine has been adjusted since it was measured.
+- Only tested: which way and how far the notebook turns the eccentric on the five engines, and the turn that a reversed engine's debrief gives. On the five, two rounds of advice on the true leads give a pass from each of the 21,960 settings.
 
 **The engine passes only when both ends meet the job's limits.**
-- Proved: it passes just when both true leads are in range, opening, and close enough. It passes just when neither fault is named, and its "Well set" setting does pass. That isn't so for all limits, so a new job has to be proved again.
+- Proved: it passes just when both true leads are in range, opening, and close enough. It passes just when neither fault is named, and its "Well set" setting does pass. A job with other limits would need those two proved again.
 - Proved: My engine is judged by your own range, with leads within 0.05 mm, and is late or early just when they're opening and average outside it.
 - Only tested: the figures in the five jobs' limits, and that every passing setting of theirs runs forward with an even beat.
 
 **Any figures that are accepted give an engine that can be passed.**
 - Proved: figures are accepted just when they're in bounds and some whole degree gives a lead in their range, and the engine has just those figures. A refusal has an objection beside some figure, and the leads that it gives as nearest are the nearest.
 - Proved: the card's angles are just those that pass with a right rod, and its best passes and is nearest the middle, or the smaller on a tie. The engine arrives 0.25 to 0.60 mm and 5° to 12° out.
-- Proved: both ends can be scribed, 40° either side. With both scribed and measured, the notebook's targets are the advice on the true leads, and following that round after round ends in a pass, from any setting. That includes the one that a change of leads leaves it at.
+- Proved: both ends can be scribed, 40° either side. After that, measuring both ends and following the notebook, round after round, ends in a pass. That holds from any setting, and so after a change of leads.
 - Only tested: that it takes three rounds at most, reading what's typed, which figure an objection is put beside and the bounds that it gives, and the card's widest opening and cut-offs.
 
-**A pass is shown and saved only for the engine and the setting that earned it.** A pass that has been saved stays, whatever is done to the engine later.
-- Proved: a run is judged by its own engine's limits. It's said to speak for the bench only if that has the same engine, set the same way. Entering a run in the list of passes adds its own job just if it passed, and changes no other job's entry.
+**A pass is shown and saved only for the engine and the setting that earned it.** Adjusting an engine or starting it over doesn't take away a saved pass. Changing My engine's dimensions does.
+- Proved: a run is judged by its own engine's limits, and its debrief applies only to that engine, set the same way. One of the five gains a pass just when its own run passes, and no run takes a pass away.
 - Proved: My engine's pass is for the saved figures alone, leads included, and is gained just when a run with them passes. A change of leads neither makes a pass nor loses one, and the new range shows as passed just if it had passed before.
-- Proved: a change to any other figure clears the passes and the work, and the same figures change nothing. Saving work never changes a pass or the saved figures, and work on other dimensions is never saved over them.
+- Proved: saving figures that count as a different engine clears the passes and the work, and saving the same figures changes nothing. Saving work never changes a pass or the saved figures.
+- Only tested: that other dimensions count as a different engine, so that its work and passes are never mixed with the old one's.
 - Checked by the compiler: no handler writes to the browser's storage except through `logbook.record`, and the workshop's `save_bench`, `save_drawing` and `record_own`.
 - Only tested: that those save just what the rules give them, that a pass is recorded when a run ends or the air is shut off, and that different dimensions are asked about first, and different leads aren't. After every event in every page test, any debrief that's showing is checked against the bench, and so is any run that's under way.
 
 **A limp is put down to its cause.**
-- Proved: an engine that keeps going, forward or backward, is said to limp just when the run gives one end 54% of the work or more, and that's the end that's named.
-- Proved: a limp that's put down to the rod goes when the rod is put right. That holds because the debrief makes a second run with a right rod. On the five engines, the timing shares the blame if that one doesn't run evenly, and the rod is given a part just when the finding about the openings favors the strong end.
+- Proved: an engine that keeps going, forward or backward, is said to limp just when one end does too much of the work, and that's the end that's named. That "too much" is 54% or more is only tested.
+- Proved: a limp that's put down to the rod goes when the rod is put right. That holds because the debrief makes a second run with a right rod.
+- Proved: on the five engines, the rod is blamed just when the openings are unequal in the strong end's favor. The timing shares that blame if the second run isn't even.
 - Proved: on My engine, neither part is blamed for a limp unless it's found to be wrong, and a limp at a passing setting is put down to the proportions.
+- Neither proved nor tested: that the rod has no part in a limp when My engine's debrief says "the valve rod isn't why". It sometimes has, as REVIEWS.md shows.
 - Only tested, on generated figures: no run panics, a limp goes when the parts that are blamed are put right, the proportions are blamed for a limp only if a passing setting isn't even either, and they're blamed for a stall at a passing setting.
 - Only tested, at every setting of the five: no run panics, a limp that's put down to the timing is from air that comes late for the way that it runs, and goes when the eccentric is put right, the timing shares the blame only when it's wrong, and an engine that keeps going runs backward just when it's reversed.
 - Only tested, at every setting of the five: an engine that's said to run never turns back and has the speed that's given, one that's said to stall is seen to stop, and the debrief owns up to a much louder puff.
@@ -115,8 +119,8 @@ The proofs are about the files in rules/, and say nothing of a call that panics.
 - Only tested: that the rule reads the piston's place, that the bands are 5% to 30% and 1.25% of the stroke, that every first scribe has a partner, and that the notebook lists all of its readings in order.
 
 **Your work isn't lost.**
-- Proved: saving figures with the same dimensions gives the engine the new range, and keeps its wheel and scale, both adjustments, how it arrived, both marks, a waiting scribe and every reading. A lead that was current still is. Work on that engine from a tab that hasn't yet heard of the new range is saved under it, though a start over from such a tab is dropped.
-- Only tested: that each tab takes up the new range, and keeps its own wheel and step.
+- Proved: changing only the leads gives the saved engine the new range, and keeps its wheel and scale, both adjustments, how it arrived, both marks, a waiting scribe and every reading. Nothing has to be measured again.
+- Only tested: each tab takes up the new range, and keeps its own wheel and step. If a tab hasn't yet heard of the new range, its work is still saved, but a start over from it is dropped.
 - Only tested: marks, readings and adjustments outlast a reload or a closed tab, and carry over to another tab. After every event in every page test, an engine's saved copy is checked against the bench. A turn of the wheel alone isn't saved until you change engines.
 - Only tested: if there's no room to save, the page says so and keeps the work for that visit. If a saved reading, scribed mark or rod length can't be true, all five engines start afresh, and the passes stay. My engine is saved apart: if its record can't be true, its figures, work and pass go together, and the five lose nothing.
 
