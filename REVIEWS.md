@@ -48,3 +48,33 @@ In a scratch copy, `stet prove` still passed with all four of these slips. READM
 - Work from a tab that hasn't heard of new leads is always dropped.
 - The notebook gives a wrong target for the rod, from a mark by eye or from older readings.
 - A limp starts at 64% of the work.
+
+## 2027-01-09, a second review, of d0e088c
+
+One new bug, a minor one in the notebook. I found no wrong verdict, no panic and no lost work. The code hasn't changed since the review above, so its two bugs stand. I use its terms here.
+
+### Bugs
+
+**1. After one move, the notebook drops the latest readings for older ones, and finds a fault in a part that's right.**
+- Input: on The limp, scribe both ends and measure them. Retard the eccentric 10° and measure both. Advance it 10°, back to where it was, and measure both. The notebook rightly says to move the rod to +0.80 mm, and "They average 0.44 mm, so leave the eccentric alone." Now lengthen the rod 0.25 mm, as it asks.
+- It said: "They average −0.31 mm, which is late. Turn the eccentric to +1°." It still said so with the rod at +0.80 mm, where a run passes with "The eccentric is right".
+- Right answer: leave the eccentric alone. It hasn't moved since the latest readings found it right, and −0.31 mm is from the trial that was undone. SPEC.md has the two faults diagnosed separately, and here a move of the rod alone changes what's said of the timing.
+- It happens the other way round too. On The sluggard, scribe and measure, lengthen the rod 0.25 mm and measure, and shorten it again and measure. Advance the eccentric 1°, and "leave the rod alone" becomes "The leads differ by 0.50 mm. Move the rod by half of that, to 0.00 mm", which is where it is.
+- On The limp, following the wrong advice still passed.
+
+### For the owner to decide
+
+I saw each of these. README.md allows the first two, but they could hurt.
+- **A small drawing's "proportions" are blamed for its size.** Set 19.05, 44.45, 4.76, 1.60, 0, 1.60, 0.10, 0.20, and run it. It passes and stalls, and "the drawing's proportions are to blame". Double all eight figures, and at the same 137° it runs evenly at 51 rpm. Even the five's own proportions get the blame for a limp at two fifths of their size: 16, 32, 4, 1.00, 0.12, 1.20, 0.16, 0.22. README.md says that the run keeps the five's bore and flywheel, but the page doesn't, so someone could doubt a sound drawing that he has spent a year building.
+- **With a mark by eye, the notebook can hop between two angles for ever.** Save 50.80, 127, 12.70, 3.18, 0, 3.18, 0.35, 0.40. Mark the head end by eye 1° past its dead center and the crank end exactly, and keep measuring and following the notebook. The leads average 0.32 mm, "late", then 0.41 mm, "early", and so on. It never says to scribe, though the debrief does. The small engine does the same with leads of 0.15 to 0.15, and its rule reads 0.00 mm at that mark. I found no such loop on The limp, Fresh from the bench or Show day.
+- **On a screen 320 wide,** step 2 spills out of its panel, and the right-hand buttons run just off the screen. They're on the screen at 344.
+
+### What I tried
+
+All on the released site in Chromium, apart from the searches, which called the rules.
+- Work and passes saved by builds of 22a17d0 and 97a37f4, from before My engine and before the change of leads. All of it opened unchanged.
+- Going back to a setting that had been measured, and a search of marks by eye, up to 12° out, for advice that never ends.
+- Drawings that differ only in scale. Searches for the rod being blamed for a limp that it lessens, and for a dying engine that's said to run, found none.
+- Storage blocked altogether, and a second tab on the five engines that was frozen, came back by the Back button, or made an adjustment during a run.
+- Double clicks on six sizes of screen, keys under an open dialog, a full turn by touch, and taps on the chart.
+- Numbers of 400 digits, fractions, units and full-width digits in the form.
