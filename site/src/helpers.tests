@@ -58,6 +58,12 @@ pub fn cure_the_limp(tab: BrowserTab) {
   tab.click("Lengthen the rod 0.05 mm")
 }
 
+pub fn advance_eccentric(tab: BrowserTab, degrees: Int) {
+  way = if degrees < 0 { "Retard" } else { "Advance" }
+  for _ in 0..degrees.abs() / 10 { tab.click("{way} the eccentric 10°") }
+  for _ in 0..degrees.abs() % 10 { tab.click("{way} the eccentric 1°") }
+}
+
 pub const small_figures = "19.05 44.45 4.76 1.00 0 1.60 0.10 0.20"
 
 const figure_labels: List<Text> = [

@@ -1,6 +1,7 @@
 import test_tabs { css, open_tab, wait }
 import ../helpers {
-  cure_the_limp, open_and_set, run_on_air, small_figures, start_a_run, text, turn_to, wheel,
+  advance_eccentric, cure_the_limp, open_and_set, run_on_air, save_figures, small_figures,
+  start_a_run, text, turn_to, wheel,
 }
 
 with test_tabs
@@ -317,4 +318,43 @@ test "a reversed engine from a drawing is sent to its own best angle" {
   for _ in 0..10 { tab.click("Advance the eccentric 10°") }
   run_on_air(tab)
   expect tab.has_text(css("#finding-timing p"), "Retard the eccentric by 100°")
+}
+
+const stock_parts =
+  "The pretend run uses a stock bore and flywheel, which may not suit this engine, "
+    + "so the real one may run differently."
+
+test "an engine that stalls or limps at the card's best passes, and its drawing isn't blamed" {
+  (figures, beat) = each(
+    (
+      "19.05 44.45 4.76 1.60 0 1.60 0.10 0.20",
+      "It won't keep going. The air doesn't carry the piston through both ends of its stroke.",
+    ),
+    ("16 32 4 1.00 0.12 1.20 0.16 0.22", "It limps at 30 rpm. The crank end does 54% of the work."),
+  )
+
+  tab = open_and_set(figures)
+  run_on_air(tab)
+  expect text(tab, "#verdict") == "Passed at both ends" and tab.is_visible("My engine, passed")
+  expect text(tab, "#beat") == "{beat} {stock_parts}"
+}
+
+test "an engine that passes and stalls is sent to the card's best, if it runs evenly there" {
+  tab = open_and_set(small_figures)
+  tab.click("Figures and setting card")
+  save_figures(tab, "19.05 44.45 4.76 1.00 0 1.60 0.10 1.10")
+  tab.click("Go to the bench")
+  advance_eccentric(tab, 28)
+  run_on_air(tab)
+  expect text(tab, "#verdict") == "Passed at both ends"
+  expect text(tab, "#true-leads .success") == "Head end 1.00 mm|Crank end 1.00 mm"
+  expect text(tab, "#beat")
+    == "It won't keep going. The air doesn't carry the piston through both ends of its stroke. "
+      + "It runs evenly at the card's best setting. To get there, retard the eccentric by 15°."
+  tab.click("2. Set the valve")
+  advance_eccentric(tab, -15)
+  run_on_air(tab)
+  expect text(tab, "#verdict") == "Passed at both ends"
+  expect text(tab, "#true-leads .success") == "Head end 0.59 mm|Crank end 0.59 mm"
+  expect text(tab, "#beat") == "It runs at 44 rpm with an even beat."
 }
