@@ -58,3 +58,35 @@ test "at any drawing's passing settings, the beat is even or the proportions are
     expect debrief.verdict.passes and beat_story(debrief).ends_with(ending)
   }
 }
+
+// The turn of the eccentric that a story gives, where forward is positive.
+fn turn_in(story: Str) -> Int? {
+  (before, after) = story.cut_text(" the eccentric by ")
+  degrees = try (try after).cut_text("°").0.to_int()
+  if before.ends_with("retard") { -degrees } else { degrees }
+}
+
+test "no drawing is blamed, and what's said of its best setting is true" (brief: Brief) {
+  drawing = brief.drawing()
+  (job, best, passing) = (Job.mine(drawing), drawing.best(), drawing.passing_angles())
+  is_best_even = Debrief(job, job.well_set()).beat == :even
+  for rod in [0, -4, 9] {
+    for eccentric in [passing[0], best, passing[passing.size - 1], best - 20, best + 10] {
+      debrief = Debrief(job, Setting { rod, eccentric })
+      story = beat_story(debrief)
+      expect not story.contains("drawing") and not story.contains("proportions")
+
+      has_stock_parts = story.contains("stock bore and flywheel")
+      if has_stock_parts { expect not is_best_even }
+      if turn_in(story) is some(turn) {
+        expect is_best_even and turn != 0 and turned(eccentric, turn) == best
+        expect story.contains("put the rod right") == (rod != 0)
+      }
+
+      // An engine that passes and doesn't run evenly is always told one or the other.
+      if debrief.verdict.passes {
+        expect (has_stock_parts or turn_in(story) is not none) == (debrief.beat != :even)
+      }
+    }
+  }
+}
