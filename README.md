@@ -33,7 +33,8 @@ The sixth engine is made from your own drawing. Its figures are in millimeters, 
 - **The figures.** The widest opening is half the travel less the steam lap, or the port width if that's smaller. Figures that no whole degree of the eccentric can pass are refused, with the nearest leads either side. A refusal says beside the figure what's allowed, keeps what was typed, and changes nothing.
 - **The setting card** gives the eccentric's angles that pass, and the best: the one whose gauged lead is nearest the middle of the range, or the smaller on a tie. For that it gives the lead, the widest opening and each end's cut-off. It's the debrief's "Well set".
 - **The work.** The engine arrives with its rod 0.25 to 0.60 mm out and its eccentric 5° to 12° from the best, drawn afresh at each start over. Scribes go 5% to 30% of the stroke from an end, and marks by eye within 1.25%.
-- **The verdict.** It passes when both gauged leads are in your range, opening, and within 0.05 mm of each other. Unless it's reversed, it's late or early just when their average is below or above that range. The debrief says so if a port never opens. If it limps or stalls at a passing setting, the pass stands, and the drawing's proportions get the blame.
+- **The verdict.** It passes when both gauged leads are in your range, opening, and within 0.05 mm of each other. Unless it's reversed, it's late or early just when their average is below or above that range. The debrief says so if a port never opens. If it limps or stalls at a passing setting, the pass stands.
+- **A stall or a limp that the adjustments don't explain.** The drawing is never blamed. If the card's best setting runs evenly, the debrief says so, and gives the eccentric's turn to it. Otherwise it says that the real engine may run differently. **The pretend run uses a stock bore and flywheel, which may not suit your engine,** so it can't settle how the real one will run.
 - **Keeping it.** Figures, work and pass outlast a reload, and tabs share them. Starting over keeps the figures and the pass. Saving a change to any of the first six figures asks first, and then clears this engine's work and its passes. Saving the same figures changes nothing.
 - **Another range of leads.** If the leads are all that differ, saving asks nothing. The flywheel, both adjustments, the marks, a waiting scribe and the notebook stay as they are, and adjustments are still counted from how the engine arrived. The card, the bench and the advice follow the new range at once, in every tab. The next start over draws the engine about the new best angle.
 
@@ -106,9 +107,10 @@ The proofs are about the files in rules/, and say nothing of a call that panics.
 - Proved: an engine that keeps going, forward or backward, is said to limp just when one end does too much of the work, and that's the end that's named. That "too much" is 54% or more is only tested.
 - Proved: a limp that's put down to the rod goes when the rod is put right. That holds because the debrief makes a second run with a right rod.
 - Proved: on the five engines, the rod is blamed just when the openings are unequal in the strong end's favor. The timing shares that blame if the second run isn't even.
-- Proved: on My engine, neither part is blamed for a limp unless it's found to be wrong, and a limp at a passing setting is put down to the proportions.
+- Proved: on My engine, neither part is blamed for a limp unless it's found to be wrong, and neither is blamed for one at a passing setting.
+- Proved: when My engine passes and doesn't run evenly, the card's best setting is tried. It's said to run evenly just when a run there does.
 - Neither proved nor tested: that the rod has no part in a limp when My engine's debrief says "the valve rod isn't why". It sometimes has, as REVIEWS.md shows.
-- Only tested, on generated figures: no run panics, a limp goes when the parts that are blamed are put right, the proportions are blamed for a limp only if a passing setting isn't even either, and they're blamed for a stall at a passing setting.
+- Only tested, on generated figures: no run panics, a limp goes when the parts that are blamed are put right, a limp has no cause named only if a passing setting isn't even either, the turn that's given ends at the card's best, and the words never blame the drawing.
 - Only tested, at every setting of the five: no run panics, a limp that's put down to the timing is from air that comes late for the way that it runs, and goes when the eccentric is put right, the timing shares the blame only when it's wrong, and an engine that keeps going runs backward just when it's reversed.
 - Only tested, at every setting of the five: an engine that's said to run never turns back and has the speed that's given, one that's said to stall is seen to stop, and the debrief owns up to a much louder puff.
 - The run itself, and so each end's share of the work, is only tested. So are the valve events, what's said of a port that never opens, and the charts. The tests check that the sound plays without an error, but not how it sounds.

@@ -9,12 +9,15 @@ import ./verdict { Leads, Verdict, judge, leads }
 // An end that does this much of the work, in percent, can be heard to.
 const limping_share = 54
 
-// With `both`, righting the rod alone wouldn't give an even beat. With `proportions`, the engine
+// With `both`, righting the rod alone wouldn't give an even beat. With `unknown`, the engine
 // doesn't have one even at a setting that passes.
-pub type Cause = rod | timing | both | proportions
+pub type Cause = rod | timing | both | unknown
 
 // An engine has a beat whichever way it runs.
 pub type Beat = even | limp(strong: End, cause: Cause) | stalled
+
+// How an engine runs at the best setting on its card.
+pub type AtBest = even | uneven
 
 pub type Debrief {
   pub readonly job: Job,
@@ -23,6 +26,8 @@ pub type Debrief {
   pub readonly verdict: Verdict,
   pub readonly run: Run,
   pub readonly beat: Beat,
+  // This is tried only if the rod and the eccentric don't account for a stall or a limp.
+  pub readonly at_best: AtBest?,
 }
   // The verdict comes from the true dead centers, wherever the marks on the flywheel were put.
   claim @leads == leads(@job.dimensions(), @setting) and @verdict == judge(@leads, @job.limits())
@@ -50,7 +55,14 @@ pub fn Debrief.new(job: Job, setting: Setting) -> Debrief {
   found = leads(job.dimensions(), setting)
   verdict = judge(found, job.limits())
   run = run_on_air(job.dimensions(), setting)
-  Debrief { job, setting, leads: found, verdict, run, beat: beat_of(run, job, setting, verdict) }
+  beat = beat_of(run, job, setting, verdict)
+  is_unexplained = beat is :limp(_, :unknown) or (beat == :stalled and verdict.passes)
+  at_best: AtBest? = if is_unexplained { try_the_best(job) } else { none }
+  Debrief { job, setting, leads: found, verdict, run, beat, at_best }
+}
+
+fn try_the_best(job: Job) -> AtBest {
+  if runs_evenly(job, job.well_set()) { :even } else { :uneven }
 }
 
 fn strong_end(run: Run) -> End? { End.all.first_where(end => run.share(end) >= limping_share) }
@@ -75,9 +87,9 @@ fn runs_evenly(job: Job, setting: Setting) -> Bool {
 fn cause_by_trial(job: Job, setting: Setting, verdict: Verdict) -> Cause {
   (is_rod_out, well_set) = (verdict.balance != :equal, job.well_set())
   if is_rod_out and runs_evenly(job, Setting { ..setting, rod: 0 }) { return :rod }
-  if verdict.timing == :on_time { return :proportions }
+  if verdict.timing == :on_time { return :unknown }
   if runs_evenly(job, Setting { ..setting, eccentric: well_set.eccentric }) { return :timing }
-  if is_rod_out and runs_evenly(job, well_set) { :both } else { :proportions }
+  if is_rod_out and runs_evenly(job, well_set) { :both } else { :unknown }
 }
 
 // These say nothing of a run that panics. A test runs every setting, and none does.
@@ -91,11 +103,11 @@ pub proof fn a_limp_is_blamed_fairly(job: Job, setting: Setting) {
     }
   }
 
-  // On the five engines the proportions are never blamed, and the rod has a part in it just when
+  // On the five engines a limp always has a cause, and the rod has a part in it just when
   // the finding about the openings favors the strong end.
   claim if Debrief(job, setting) returns found {
     if job is not :mine(_) and found.beat is :limp(strong, cause) {
-      cause != :proportions and (cause != :timing) == (found.verdict.balance == :wider_at(strong))
+      cause != :unknown and (cause != :timing) == (found.verdict.balance == :wider_at(strong))
     }
   }
 }
@@ -108,7 +120,23 @@ pub proof fn a_sound_part_is_never_blamed(job: Job, setting: Setting) {
     if found.beat is :limp(_, cause) {
       (if cause is :rod | :both { found.verdict.balance != :equal })
         and (if cause is :timing | :both { found.verdict.timing != :on_time })
-        and (if found.verdict.passes { cause == :proportions })
+        and (if found.verdict.passes { cause == :unknown })
+    }
+  }
+}
+
+// An engine that passes and doesn't run evenly is always told how its best setting runs, and what's
+// said of that setting is what a run there would show.
+pub proof fn the_best_is_told_truly(job: Job, setting: Setting) {
+  require job is :mine(_)
+
+  claim if Debrief(job, setting) returns found {
+    if found.verdict.passes { (found.at_best is none) == (found.beat == :even) }
+  }
+
+  claim if Debrief(job, setting) returns found {
+    if Debrief(job, job.well_set()) returns best {
+      if found.at_best is some(said) { (said == :even) == (best.beat == :even) }
     }
   }
 }

@@ -110,10 +110,10 @@ test "on any drawing, a limp goes when what's blamed for it is put right" (brief
         :rod => Setting { rod: 0, eccentric }
         :timing => Setting { rod, eccentric: best }
         :both => job.well_set()
-        :proportions => Setting { rod: 0, eccentric: if is_on_time { eccentric } else { best } }
+        :unknown => Setting { rod: 0, eccentric: if is_on_time { eccentric } else { best } }
       }
 
-      expect (Debrief(job, righted).beat == :even) == (cause != :proportions)
+      expect (Debrief(job, righted).beat == :even) == (cause != :unknown)
     }
   }
 }

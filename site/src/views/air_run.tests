@@ -304,12 +304,12 @@ test "a port that never opens is said to, in place of its events" {
   expect tab.count(css(".ring.head .admission")) == 0 and tab.count(css(".ring .admission")) == 1
 }
 
-test "an engine that stalls at a passing setting passes, and its proportions are blamed" {
+test "an engine that stalls at a passing setting passes, and neither part is blamed" {
   tab = open_and_set("40 60 10 4 0 3 0.10 0.20")
   run_on_air(tab)
   expect text(tab, "#verdict") == "Passed at both ends" and tab.is_visible("My engine, passed")
   expect text(tab, "#beat").starts_with("It won't keep going.")
-  expect tab.has_text(css("#beat"), "the drawing's proportions are to blame")
+  expect tab.has_text(css("#beat"), stock_parts)
   expect text(tab, ".finding.good b") == "Openings: equal|Timing: right"
 }
 

@@ -1,7 +1,7 @@
 // The debrief's sentences.
 import ../rules/angle { shortest_turn }
 import ../rules/bench { Bench }
-import ../rules/debrief { Debrief }
+import ../rules/debrief { AtBest, Debrief }
 import ../rules/dimensions { Dimensions }
 import ../rules/linkage { End, Setting }
 import ../rules/ports { Cycle, cycle }
@@ -11,15 +11,32 @@ import ./figures { hundredths }
 const stalls =
   "It won't keep going. The air doesn't carry the piston through both ends of its stroke."
 
-const blame_the_drawing = "The valve is set as drawn, so the drawing's proportions are to blame, "
-  + "not the rod or the eccentric."
+const stock_parts =
+  "The pretend run uses a stock bore and flywheel, which may not suit this engine, "
+    + "so the real one may run differently."
 
 pub fn beat_story(debrief: Debrief) -> Text {
+  at_best = debrief.at_best else return how_it_ran(debrief)
+  "{how_it_ran(debrief)} {best_story(debrief, at_best)}"
+}
+
+fn best_story(debrief: Debrief, at_best: AtBest) -> Text {
+  if at_best == :uneven { return stock_parts }
+  turn = turn_to_best(debrief)
+  rod = if debrief.setting.rod == 0 { "" } else { "put the rod right and " }
+  cure = if turn < 0 { "retard" } else { "advance" }
+  "It runs evenly at the card's best setting. To get there, {rod}{cure} the eccentric by {turn.abs()}°."
+}
+
+fn turn_to_best(debrief: Debrief) -> Int {
+  shortest_turn(debrief.setting.eccentric, debrief.job.well_set().eccentric)
+}
+
+fn how_it_ran(debrief: Debrief) -> Text {
   rpm = debrief.run.rpm()
   is_backward = debrief.run.gait == :backward
   limps = "It limps {if is_backward { "backward " } else { "" }}at {rpm} rpm."
   match debrief.beat {
-    :stalled if debrief.verdict.passes => "{stalls} {blame_the_drawing}"
     :stalled => stalls
     :even if is_backward => "It runs backward, at {rpm} rpm.{even_but(debrief)}"
     :even => "It runs at {rpm} rpm with an even beat.{even_but(debrief)}"
@@ -27,10 +44,7 @@ pub fn beat_story(debrief: Debrief) -> Text {
     :limp(strong, :timing) => "{limps} {limp_from_timing(debrief, strong)}"
     :limp(strong, :both) => "{limps} {limp_from_rod(debrief, strong)} "
       + "But the timing is so far out that the rod alone won't give it an even beat."
-    :limp(strong, :proportions) if debrief.verdict.passes =>
-      "{limps} {share_of_work(debrief, strong)}. {blame_the_drawing}"
-    :limp(strong, :proportions) => "{limps} {share_of_work(debrief, strong)}. "
-      + "It doesn't run evenly at a passing setting either, so the drawing's proportions share the blame."
+    :limp(strong, :unknown) => "{limps} {share_of_work(debrief, strong)}."
   }
 }
 
@@ -124,7 +138,7 @@ pub fn timing_finding(debrief: Debrief) -> (Text, Text) {
     :early =>
       ("Timing: early", "{average}, so the air meets the piston too soon. Retard the eccentric.")
     :reversed => {
-      turn = shortest_turn(debrief.setting.eccentric, debrief.job.well_set().eccentric)
+      turn = turn_to_best(debrief)
       cure = if turn < 0 { "Retard" } else { "Advance" }
       (
         "Timing: reversed",

@@ -34,12 +34,12 @@ fn story_of(figures: [Int], rod: Int, eccentric: Int) -> Text {
   beat_story(Debrief(:mine(drawing_of(figures)), Setting { rod, eccentric }))
 }
 
-test "a stall or a limp at a passing setting is put down to the drawing" {
-  blame = "the drawing's proportions are to blame, not the rod or the eccentric."
+test "a stall or a limp at a passing setting may be down to the stock bore and flywheel" {
   stall = story_of([4000, 6000, 1000, 400, 0, 300, 10, 20], 0, 146)
-  expect stall.starts_with("It won't keep going.") and stall.ends_with(blame)
+  expect stall.starts_with("It won't keep going.") and stall.ends_with(stock_parts)
   limp = story_of([4000, 6000, 400, 50, 0, 300, 0, 20], 0, 107)
-  expect limp.starts_with("It limps at 47 rpm. The crank end does 54%") and limp.ends_with(blame)
+  expect limp.starts_with("It limps at 47 rpm. The crank end does 54%")
+    and limp.ends_with(stock_parts)
 }
 
 // With no laps, the long rod gives the crank end more air, but chokes its exhaust.
@@ -48,13 +48,16 @@ test "a limp that favors the end with less air isn't said to come from more" {
     .contains("The head end does 69% of the work, because the valve rod is out.")
 }
 
-test "at any drawing's passing settings, the beat is even or the proportions are blamed" (
+test "at any drawing's passing settings, the beat is even or its best setting is tried" (
   brief: Brief,
 ) {
   drawing = brief.drawing()
+  is_best_even = Debrief(:mine(drawing), drawing.well_set()).beat == :even
   for eccentric in drawing.passing_angles() {
     debrief = Debrief(:mine(drawing), Setting { rod: 0, eccentric })
-    ending = if debrief.beat == :even { "with an even beat." } else { blame_the_drawing }
+    to_best = "the eccentric by {(drawing.best() - eccentric).abs()}°."
+    otherwise: Str = if is_best_even { to_best } else { stock_parts }
+    ending = if debrief.beat == :even { "with an even beat." } else { otherwise }
     expect debrief.verdict.passes and beat_story(debrief).ends_with(ending)
   }
 }
