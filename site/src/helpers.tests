@@ -58,6 +58,12 @@ pub fn cure_the_limp(tab: BrowserTab) {
   tab.click("Lengthen the rod 0.05 mm")
 }
 
+pub fn lengthen_rod(tab: BrowserTab, notches: Int) {
+  way = if notches < 0 { "Shorten" } else { "Lengthen" }
+  for _ in 0..notches.abs() / 5 { tab.click("{way} the rod 0.25 mm") }
+  for _ in 0..notches.abs() % 5 { tab.click("{way} the rod 0.05 mm") }
+}
+
 pub fn advance_eccentric(tab: BrowserTab, degrees: Int) {
   way = if degrees < 0 { "Retard" } else { "Advance" }
   for _ in 0..degrees.abs() / 10 { tab.click("{way} the eccentric 10°") }

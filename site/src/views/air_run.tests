@@ -1,7 +1,7 @@
 import test_tabs { css, open_tab, wait }
 import ../helpers {
-  advance_eccentric, cure_the_limp, open_and_set, run_on_air, save_figures, small_figures,
-  start_a_run, text, turn_to, wheel,
+  advance_eccentric, cure_the_limp, lengthen_rod, open_and_set, run_on_air, save_figures,
+  small_figures, start_a_run, text, turn_to, wheel,
 }
 
 with test_tabs
@@ -357,4 +357,56 @@ test "an engine that passes and stalls is sent to the card's best, if it runs ev
   expect text(tab, "#verdict") == "Passed at both ends"
   expect text(tab, "#true-leads .success") == "Head end 0.59 mm|Crank end 0.59 mm"
   expect text(tab, "#beat") == "It runs at 44 rpm with an even beat."
+}
+
+test "a limp that a short rod adds to is put down to it and the timing, and then to the timing" {
+  tab = open_and_set(small_figures)
+  lengthen_rod(tab, -5)
+  advance_eccentric(tab, -24)
+  run_on_air(tab)
+  expect text(tab, "#beat").starts_with("It limps at 38 rpm.")
+  expect text(tab, "#beat").ends_with(
+    "the head end does 58% of the work. The valve rod has a part in that. "
+      + "The wheel surges on one stroke and drags on the other. "
+      + "But the timing is so far out that the rod alone won't give it an even beat."
+  )
+  tab.click("2. Set the valve")
+  lengthen_rod(tab, 5)
+  run_on_air(tab)
+  expect text(tab, "#beat").ends_with(
+    "The crank end does 55% of the work, and the valve rod isn't why. The connecting rod's slant "
+      + "takes the piston away from the head end faster, so late air wastes more of that stroke."
+  )
+}
+
+test "the rod's part is named on an engine that limps at the card's best too" {
+  tab = open_and_set("19.05 44.45 4.76 0.40 0 0.80 0.10 0.20")
+  lengthen_rod(tab, 7)
+  advance_eccentric(tab, 10)
+  run_on_air(tab)
+  expect text(tab, "#beat")
+    == "It limps at 22 rpm. The head end does 66% of the work. "
+      + "The valve rod has a part in that, and so has the timing. {stock_parts}"
+  tab.click("2. Set the valve")
+  lengthen_rod(tab, -7)
+  run_on_air(tab)
+  expect text(tab, "#beat").contains("The crank end does 56% of the work.")
+  expect text(tab, "#beat").ends_with(stock_parts) and not text(tab, "#beat").contains("valve rod")
+}
+
+// At 86° the crank end does 56% with a right rod.
+test "a rod that's near enough to pass isn't cleared of a limp that it adds to" {
+  tab = open_tab("/")
+  cure_the_limp(tab)
+  lengthen_rod(tab, 1)
+  advance_eccentric(tab, -40)
+  run_on_air(tab)
+  expect text(tab, "#beat").contains(
+    "The crank end does 57% of the work. The valve rod has a part in that, and so has the timing."
+  )
+  expect text(tab, "#beat").ends_with("so late air wastes more of that stroke.")
+  expect text(tab, ".finding b") == "Openings: equal|Timing: late"
+  expect text(tab, "#finding-balance p")
+    == "They differ by 0.10 mm, where 0.10 mm is allowed. "
+      + "The rod is near enough to pass, though it adds to the limp."
 }
