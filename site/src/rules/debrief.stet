@@ -13,6 +13,8 @@ const limping_share = 54
 // doesn't have one even at a setting that passes.
 pub type Cause = rod | timing | both | unknown
 
+pub fn Cause.has_rod(self) -> Bool { self is :rod | :both }
+
 // An engine has a beat whichever way it runs.
 pub type Beat = even | limp(strong: End, cause: Cause) | stalled
 
@@ -108,6 +110,17 @@ pub proof fn a_limp_is_blamed_fairly(job: Job, setting: Setting) {
   claim if Debrief(job, setting) returns found {
     if job is not :mine(_) and found.beat is :limp(strong, cause) {
       cause != :unknown and (cause != :timing) == (found.verdict.balance == :wider_at(strong))
+    }
+  }
+}
+
+// On any engine, the rod is named if the strong end would do less of the work with it put right.
+pub proof fn a_rod_that_worsens_a_limp_is_named(job: Job, setting: Setting) {
+  claim if Debrief(job, setting) returns found {
+    if Debrief(job, Setting { ..setting, rod: 0 }) returns righted {
+      if found.beat is :limp(strong, cause) and righted.beat != :stalled {
+        if righted.run.share(strong) < found.run.share(strong) { cause.has_rod() }
+      }
     }
   }
 }

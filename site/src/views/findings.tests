@@ -93,3 +93,27 @@ test "no drawing is blamed, and what's said of its best setting is true" (brief:
     }
   }
 }
+
+fn expect_the_rod_named(job: Job, eccentric: Int) {
+  righted = Debrief(job, Setting { rod: 0, eccentric })
+  if righted.beat == :stalled { return }
+  for rod in [-12, -5, -1, 1, 2, 7] {
+    debrief = Debrief(job, Setting { rod, eccentric })
+    :limp(strong, _) = debrief.beat else continue
+    if righted.run.share(strong) >= debrief.run.share(strong) { continue }
+    story = beat_story(debrief)
+    expect story.contains("valve rod has a part") or story.contains("because the valve rod is out")
+    expect not story.contains("isn't why")
+    expect not balance_finding(debrief).1.contains("The rod is right")
+  }
+}
+
+test "on the five engines, the words name a rod that adds to a limp" {
+  job = each(Job.limp, Job.show)
+  for eccentric in 0..360 by 3 { expect_the_rod_named(job, eccentric) }
+}
+
+test "on any drawing, the words name a rod that adds to a limp" (brief: Brief) {
+  drawing = brief.drawing()
+  for turn in [-24, -8, 0, 10] { expect_the_rod_named(:mine(drawing), drawing.best() + turn) }
+}
