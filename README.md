@@ -43,6 +43,7 @@ The sixth engine is made from your own drawing. Its figures are in millimeters, 
 - An engine passes when each lead is in the job's range, both ports are opening as the wheel goes forward, and the two leads are close enough to each other. It's judged on what a gauge reads to 0.01 mm at the true dead centers, wherever your marks are. The run on air illustrates that verdict, and doesn't decide it.
 - A pass goes by the gauge, and not by the true opening, so an engine that the page shows to be in range never fails. In the first two jobs, two settings pass with one lead at 0.245 mm, where the limit is 0.25.
 - A limp is one end doing 54% of the work or more. Uneven puffs alone aren't one: the debrief calls that an even beat, and says that one puff may be louder.
+- The rod has a part in a limp if the strong end's share, in whole percent, would be less with only the rod put right. That goes for a rod that's near enough to pass, too. If the engine would stall with a right rod, there's no share to compare.
 - A run doesn't count if the page is closed or reloaded during it. The setting is kept, and has to be run again.
 - Tabs take turns to save. If two save within a few milliseconds of each other, one pass or one move can be lost.
 - Readings from a mark that's a little off can pass and yet average very near a limit. The notebook leaves those alone, and doesn't call them late or early.
@@ -56,6 +57,7 @@ For My engine:
 - It opens on the form until figures have been saved, and then on the bench, with a button for the figures and the card. A visit still begins at the first of the five that hasn't passed.
 - A comma is taken for a decimal point. A steam lap of half the travel or more is refused beside the lap, since it leaves no opening. Declining to save different figures puts the saved ones back in the form.
 - A widest opening that ends in half a hundredth is rounded up on the card, as the gauge would read it.
+- If righting the rod and the eccentric wouldn't end a limp, each is still said to have a part if it's wrong and righting it alone would lessen the limp.
 - The piston's rule reads to 0.01 mm, unless the dimensions are those of the five. The scribing bands go by what it reads.
 - The notebook aims at the card's best angle. Where the gauge reads alike at several angles it stops short, and may need another round. If readings from a mark by eye show neither fault and still don't pass, it says to scribe.
 - A pass belongs to the range that it was run with. After a change of leads, even to a wider range, My engine shows as passed only once a run has passed with that range. The earlier pass isn't lost, and shows again when its range is saved again.
@@ -105,12 +107,11 @@ The proofs are about the files in rules/, and say nothing of a call that panics.
 
 **A limp is put down to its cause.**
 - Proved: an engine that keeps going, forward or backward, is said to limp just when one end does too much of the work, and that's the end that's named. That "too much" is 54% or more is only tested.
-- Proved: a limp that's put down to the rod goes when the rod is put right. That holds because the debrief makes a second run with a right rod.
-- Proved: on the five engines, the rod is blamed just when the openings are unequal in the strong end's favor. The timing shares that blame if the second run isn't even.
+- Proved: a limp that's put down to the rod alone goes when the rod is put right. If putting only the rod right would lessen the strong end's share, the rod is among the causes. Both hold because the debrief makes a second run with a right rod. That the words then name the rod, and never clear it, is only tested.
+- Proved: on the five engines, the rod is blamed when the openings are unequal in the strong end's favor, and the timing shares that blame if the second run isn't even. Any other limp is put down to the timing, and the rod is named with it just when it adds to the limp.
 - Proved: on My engine, neither part is blamed for a limp unless it's found to be wrong, and neither is blamed for one at a passing setting.
 - Proved: when My engine passes and doesn't run evenly, the card's best setting is tried. It's said to run evenly just when a run there does.
-- Neither proved nor tested: that the rod has no part in a limp when My engine's debrief says "the valve rod isn't why". It sometimes has, as REVIEWS.md shows.
-- Only tested, on generated figures: no run panics, a limp goes when the parts that are blamed are put right, a limp has no cause named only if a passing setting isn't even either, the turn that's given ends at the card's best, and the words never blame the drawing.
+- Only tested, on generated figures: no run panics, a limp goes when the parts that get all of the blame are put right, they get less only if a passing setting isn't even either, the turn that's given ends at the card's best, and the words never blame the drawing.
 - Only tested, at every setting of the five: no run panics, a limp that's put down to the timing is from air that comes late for the way that it runs, and goes when the eccentric is put right, the timing shares the blame only when it's wrong, and an engine that keeps going runs backward just when it's reversed.
 - Only tested, at every setting of the five: an engine that's said to run never turns back and has the speed that's given, one that's said to stall is seen to stop, and the debrief owns up to a much louder puff.
 - The run itself, and so each end's share of the work, is only tested. So are the valve events, what's said of a port that never opens, and the charts. The tests check that the sound plays without an error, but not how it sounds.

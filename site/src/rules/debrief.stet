@@ -9,11 +9,11 @@ import ./verdict { Leads, Verdict, judge, leads }
 // An end that does this much of the work, in percent, can be heard to.
 const limping_share = 54
 
-// With `both`, righting the rod alone wouldn't give an even beat. With `unknown`, the engine
-// doesn't have one even at a setting that passes.
-pub type Cause = rod | timing | both | unknown
+// With `both`, righting the rod alone wouldn't give an even beat. With `partly`, a part is named
+// just because the strong end would do less with it put right, and there may be none to name.
+pub type Cause = rod | timing | both | partly(rod: Bool, timing: Bool)
 
-pub fn Cause.has_rod(self) -> Bool { self is :rod | :both }
+pub fn Cause.has_rod(self) -> Bool { self is :rod | :both | :partly(true, _) }
 
 // An engine has a beat whichever way it runs.
 pub type Beat = even | limp(strong: End, cause: Cause) | stalled
@@ -28,7 +28,7 @@ pub type Debrief {
   pub readonly verdict: Verdict,
   pub readonly run: Run,
   pub readonly beat: Beat,
-  // This is tried only if the rod and the eccentric don't account for a stall or a limp.
+  // This is tried only on an engine from a drawing, if the two parts don't account for its run.
   pub readonly at_best: AtBest?,
 }
   // The verdict comes from the true dead centers, wherever the marks on the flywheel were put.
@@ -58,40 +58,58 @@ pub fn Debrief.new(job: Job, setting: Setting) -> Debrief {
   verdict = judge(found, job.limits())
   run = run_on_air(job.dimensions(), setting)
   beat = beat_of(run, job, setting, verdict)
-  is_unexplained = beat is :limp(_, :unknown) or (beat == :stalled and verdict.passes)
-  at_best: AtBest? = if is_unexplained { try_the_best(job) } else { none }
+  is_unexplained = beat is :limp(_, :partly(_, _)) or (beat == :stalled and verdict.passes)
+  at_best: AtBest? = if job is :mine(_) and is_unexplained { try_the_best(job) } else { none }
   Debrief { job, setting, leads: found, verdict, run, beat, at_best }
 }
 
 fn try_the_best(job: Job) -> AtBest {
-  if runs_evenly(job, job.well_set()) { :even } else { :uneven }
+  if is_even(run_on_air(job.dimensions(), job.well_set())) { :even } else { :uneven }
 }
 
 fn strong_end(run: Run) -> End? { End.all.first_where(end => run.share(end) >= limping_share) }
 
+fn is_even(run: Run) -> Bool { run.gait != :stalled and strong_end(run) is none }
+
+// Whether this end does less of the work after a change. An engine that stalls has no shares.
+fn is_eased(strong: End, before: Run, after: Run) -> Bool {
+  after.gait != :stalled and after.share(strong) < before.share(strong)
+}
+
 fn beat_of(run: Run, job: Job, setting: Setting, verdict: Verdict) -> Beat {
   if run.gait == :stalled { return :stalled }
   strong = strong_end(run) else return :even
-  if job is :mine(_) { return :limp(strong, cause_by_trial(job, setting, verdict)) }
-  if verdict.balance != :wider_at(strong) { return :limp(strong, :timing) }
+  if job is :mine(_) {
+    return :limp(strong, cause_by_trial(run, strong, job, setting, verdict))
+  }
 
   // Late timing makes a limp of its own, so the rod is blamed alone only if a second run clears it.
-  :limp(strong, if runs_evenly(job, Setting { ..setting, rod: 0 }) { :rod } else { :both })
-}
+  right_rod = run_on_air(job.dimensions(), Setting { ..setting, rod: 0 })
+  if verdict.balance == :wider_at(strong) {
+    return :limp(strong, if is_even(right_rod) { :rod } else { :both })
+  }
 
-fn runs_evenly(job: Job, setting: Setting) -> Bool {
-  run = run_on_air(job.dimensions(), setting)
-  run.gait != :stalled and strong_end(run) is none
+  // A rod that's near enough to pass can still add to it.
+  :limp(
+    strong,
+    if is_eased(strong, run, right_rod) { :partly(rod: true, timing: true) } else { :timing },
+  )
 }
 
 // With other proportions, the end with more lead may do less of the work, and a good setting may
-// limp. So a part is blamed only if it's wrong, and a run with it put right is even.
-fn cause_by_trial(job: Job, setting: Setting, verdict: Verdict) -> Cause {
-  (is_rod_out, well_set) = (verdict.balance != :equal, job.well_set())
-  if is_rod_out and runs_evenly(job, Setting { ..setting, rod: 0 }) { return :rod }
-  if verdict.timing == :on_time { return :unknown }
-  if runs_evenly(job, Setting { ..setting, eccentric: well_set.eccentric }) { return :timing }
-  if is_rod_out and runs_evenly(job, well_set) { :both } else { :unknown }
+// limp. So a part is blamed only if it's wrong, and a run with it put right is better.
+fn cause_by_trial(run: Run, strong: End, job: Job, setting: Setting, verdict: Verdict) -> Cause {
+  (dimensions, well_set) = (job.dimensions(), job.well_set())
+  is_rod_out = verdict.balance != :equal
+  right_rod = run_on_air(dimensions, Setting { ..setting, rod: 0 })
+  if is_rod_out and is_even(right_rod) { return :rod }
+  rod_has_part = is_eased(strong, run, right_rod)
+  if verdict.timing == :on_time { return :partly(rod: rod_has_part, timing: false) }
+
+  right_timing = run_on_air(dimensions, Setting { ..setting, eccentric: well_set.eccentric })
+  if is_even(right_timing) and not rod_has_part { return :timing }
+  if is_rod_out and is_even(run_on_air(dimensions, well_set)) { return :both }
+  :partly(rod: rod_has_part, timing: is_eased(strong, run, right_timing))
 }
 
 // These say nothing of a run that panics. A test runs every setting, and none does.
@@ -105,11 +123,24 @@ pub proof fn a_limp_is_blamed_fairly(job: Job, setting: Setting) {
     }
   }
 
-  // On the five engines a limp always has a cause, and the rod has a part in it just when
-  // the finding about the openings favors the strong end.
+  // On the five engines a limp always has a cause. The rod is blamed if the finding about the
+  // openings favors the strong end, and otherwise only with the timing, for adding to the limp.
   claim if Debrief(job, setting) returns found {
     if job is not :mine(_) and found.beat is :limp(strong, cause) {
-      cause != :unknown and (cause != :timing) == (found.verdict.balance == :wider_at(strong))
+      if found.verdict.balance == :wider_at(strong) {
+        cause is :rod | :both
+      } else {
+        cause is :timing | :partly(true, true)
+      }
+    }
+  }
+
+  // A rod that's only said to have a part does add to the limp.
+  claim if Debrief(job, setting) returns found {
+    if Debrief(job, Setting { ..setting, rod: 0 }) returns righted {
+      if found.beat is :limp(strong, :partly(true, _)) {
+        righted.beat != :stalled and righted.run.share(strong) < found.run.share(strong)
+      }
     }
   }
 }
@@ -131,9 +162,9 @@ pub proof fn a_sound_part_is_never_blamed(job: Job, setting: Setting) {
 
   claim if Debrief(job, setting) returns found {
     if found.beat is :limp(_, cause) {
-      (if cause is :rod | :both { found.verdict.balance != :equal })
-        and (if cause is :timing | :both { found.verdict.timing != :on_time })
-        and (if found.verdict.passes { cause == :unknown })
+      (if cause.has_rod() { found.verdict.balance != :equal })
+        and (if cause is :timing | :both | :partly(_, true) { found.verdict.timing != :on_time })
+        and (if found.verdict.passes { cause == :partly(rod: false, timing: false) })
     }
   }
 }

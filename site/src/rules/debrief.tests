@@ -35,13 +35,13 @@ fn timing_as_it_runs(debrief: Debrief) -> Timing {
 }
 
 // The page says that such a limp comes from late timing, and favors the crank end.
-test "a limp that isn't the rod's comes only with late timing" {
+test "a limp that isn't from unequal openings comes only with late timing" {
   set_time_limit(120s)
   var seen = 0
   for eccentric in 0..360 by 6 {
     for rod in [-8, -4, -1, 0, 1, 4] {
       debrief = Debrief(Job.limp, Setting { rod, eccentric })
-      :limp(strong, :timing) = debrief.beat else continue
+      :limp(strong, :timing | :partly(_, _)) = debrief.beat else continue
       expect timing_as_it_runs(debrief) == :late and strong == :crank
       seen += 1
     }
@@ -84,7 +84,7 @@ test "at every setting, the beat agrees with the findings" {
       timing = timing_as_it_runs(debrief)
       limps += 1
       if cause == :both { expect timing is :late | :early }
-      if cause == :timing {
+      if cause is :timing | :partly(_, _) {
         expect timing == :late and strong == :crank
         expect goes(Setting { ..setting, eccentric: 126 }, job) == (:forward, :even)
       } else {
@@ -104,16 +104,21 @@ test "on any drawing, a limp goes when what's blamed for it is put right" (brief
   for rod in [-12, 0, 5] {
     for eccentric in [best - 25, best - 8, best, best + 12, 360 - best] {
       debrief = Debrief(job, Setting { rod, eccentric })
-      :limp(_, cause) = debrief.beat else continue
+      :limp(strong, cause) = debrief.beat else continue
+      if cause is :partly(_, true) {
+        retimed = Debrief(job, Setting { rod, eccentric: best })
+        expect retimed.beat != :stalled and retimed.run.share(strong) < debrief.run.share(strong)
+      }
+
       is_on_time = debrief.verdict.timing == :on_time
       righted = match cause {
         :rod => Setting { rod: 0, eccentric }
         :timing => Setting { rod, eccentric: best }
         :both => job.well_set()
-        :unknown => Setting { rod: 0, eccentric: if is_on_time { eccentric } else { best } }
+        :partly(_, _) => Setting { rod: 0, eccentric: if is_on_time { eccentric } else { best } }
       }
 
-      expect (Debrief(job, righted).beat == :even) == (cause != :unknown)
+      expect (Debrief(job, righted).beat == :even) == (cause is not :partly(_, _))
     }
   }
 }

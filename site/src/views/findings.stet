@@ -40,12 +40,24 @@ fn how_it_ran(debrief: Debrief) -> Text {
     :stalled => stalls
     :even if is_backward => "It runs backward, at {rpm} rpm.{even_but(debrief)}"
     :even => "It runs at {rpm} rpm with an even beat.{even_but(debrief)}"
-    :limp(strong, :rod) => "{limps} {limp_from_rod(debrief, strong)}"
+    :limp(strong, :rod) =>
+      "{limps} {limp_from_rod(debrief, strong, "That's because the valve rod is out.")}"
     :limp(strong, :timing) => "{limps} {limp_from_timing(debrief, strong)}"
-    :limp(strong, :both) => "{limps} {limp_from_rod(debrief, strong)} "
-      + "But the timing is so far out that the rod alone won't give it an even beat."
-    :limp(strong, :unknown) => "{limps} {share_of_work(debrief, strong)}."
+    :limp(strong, :both) =>
+      "{limps} {limp_from_rod(debrief, strong, "The valve rod has a part in that.")} "
+        + "But the timing is so far out that the rod alone won't give it an even beat."
+    :limp(strong, :partly(rod, timing)) => {
+      why = if timing and is_from_late_air(debrief, strong) { " {late_air}" } else { "" }
+      "{limps} {share_of_work(debrief, strong)}.{parts_in_it(rod, timing)}{why}"
+    }
   }
+}
+
+table parts_in_it(rod: Bool, timing: Bool) -> Str {
+  true  | true  => " The valve rod has a part in that, and so has the timing."
+  true  | false => " The valve rod has a part in that."
+  false | true  => " The timing has a part in that."
+  false | false => ""
 }
 
 fn share_of_work(debrief: Debrief, strong: End) -> Text {
@@ -61,7 +73,7 @@ fn even_but(debrief: Debrief) -> Str {
   ""
 }
 
-fn limp_from_rod(debrief: Debrief, strong: End) -> Text {
+fn limp_from_rod(debrief: Debrief, strong: End, blame: Str) -> Text {
   weak = strong.other()
   (long, short) = (degrees_of_air(debrief, strong), degrees_of_air(debrief, weak))
   if long <= short {
@@ -71,7 +83,7 @@ fn limp_from_rod(debrief: Debrief, strong: End) -> Text {
 
   little = if short == 0 { "takes none" } else { "for only {short}°" }
   "The {strong.label} takes air for {long}° of each turn and the {weak.label} {little}, "
-    + "so the {strong.label} does {debrief.run.share(strong)}% of the work. "
+    + "so the {strong.label} does {debrief.run.share(strong)}% of the work. {blame} "
     + "The wheel surges on one stroke and drags on the other."
 }
 
@@ -79,10 +91,12 @@ fn degrees_of_air(debrief: Debrief, end: End) -> Int {
   cycle(debrief.job.dimensions(), debrief.setting, end).admission?.degrees() else 0
 }
 
+const late_air = "The connecting rod's slant takes the piston away from the head end faster, "
+  + "so late air wastes more of that stroke."
+
 fn limp_from_timing(debrief: Debrief, strong: End) -> Text {
-  why = if strong == :crank and is_air_late(debrief) {
-    "The connecting rod's slant takes the piston away from the head end faster, "
-      + "so late air wastes more of that stroke."
+  why = if is_from_late_air(debrief, strong) {
+    late_air
   } else {
     "The connecting rod's slant makes the two strokes differ, so wrong timing costs one more."
   }
@@ -90,10 +104,10 @@ fn limp_from_timing(debrief: Debrief, strong: End) -> Text {
   "{share_of_work(debrief, strong)}, and the valve rod isn't why. {why}"
 }
 
-// Whether the ports have too little lead, whichever way the engine runs.
-fn is_air_late(debrief: Debrief) -> Bool {
+// Too little lead favors the crank end, whichever way the engine runs.
+fn is_from_late_air(debrief: Debrief, strong: End) -> Bool {
   Limits { least, margin, .. } = debrief.job.limits()
-  debrief.leads.head.gap + debrief.leads.crank.gap < 2 * least + margin
+  strong == :crank and debrief.leads.head.gap + debrief.leads.crank.gap < 2 * least + margin
 }
 
 // Says which of a port's events never come.
@@ -117,11 +131,14 @@ pub fn dead_ports(dimensions: Dimensions, setting: Setting) -> List<Text> {
 pub fn balance_finding(debrief: Debrief) -> (Text, Text) {
   apart = hundredths((debrief.leads.head.gap - debrief.leads.crank.gap).abs())
   allowed = hundredths(debrief.job.limits().apart)
-  :wider_at(end) = debrief.verdict.balance
-    else return (
+  :wider_at(end) = debrief.verdict.balance else {
+    is_blamed = debrief.beat is :limp(_, cause) and cause.has_rod()
+    rod = if is_blamed { "near enough to pass, though it adds to the limp" } else { "right" }
+    return (
       "Openings: equal",
-      "They differ by {apart}, where {allowed} is allowed. The rod is right.",
+      "They differ by {apart}, where {allowed} is allowed. The rod is {rod}.",
     )
+  }
 
   cure = if end == :head { "Lengthen" } else { "Shorten" }
   (
