@@ -1,7 +1,7 @@
 import test_tabs { css, open_tab }
 import ../helpers {
-  cure_the_limp, measure_both_ends, open_and_measure, open_and_set, scribe_both_ends, small_figures,
-  text, turn_to,
+  advance_eccentric, cure_the_limp, lengthen_rod, measure_both_ends, open_and_measure, open_and_set,
+  scribe_both_ends, small_figures, text, turn_to,
 }
 
 with test_tabs
@@ -125,4 +125,50 @@ test "readings with neither fault that still don't pass are put down to a mark" 
   tab.click("What do the readings say?")
   expect text(tab, "#eccentric-advice") == "They average 0.10 mm, so leave the eccentric alone."
   expect text(tab, "#mark-advice").ends_with("a mark must be off. Scribe both ends.")
+}
+
+test "a trial of the eccentric that was undone isn't held against it when the rod is moved" {
+  tab = open_and_measure()
+  advance_eccentric(tab, -10)
+  measure_both_ends(tab)
+  advance_eccentric(tab, 10)
+  if each(false, true) { measure_both_ends(tab) }
+  tab.click("What do the readings say?")
+  for notches in [5, 11] {
+    lengthen_rod(tab, notches)
+    expect text(tab, "#rod-advice")
+      == "The leads differ by 1.60 mm. Move the rod by half of that, to +0.80 mm."
+    expect text(tab, "#eccentric-advice") == "They average 0.44 mm, so leave the eccentric alone."
+  }
+
+  expect text(tab, "#rod-change") == "+0.80 mm"
+}
+
+test "a trial of the rod that was undone isn't held against it when the eccentric is moved" {
+  tab = open_tab("/")
+  tab.click("The sluggard")
+  scribe_both_ends(tab, 292)
+  tab.click("Next: set the valve")
+  measure_both_ends(tab)
+  lengthen_rod(tab, 5)
+  measure_both_ends(tab)
+  lengthen_rod(tab, -5)
+  if each(true, false) { measure_both_ends(tab) }
+  advance_eccentric(tab, 1)
+  tab.click("What do the readings say?")
+  expect text(tab, "#rod-advice") == "The leads differ by 0.00 mm, so leave the rod alone."
+  expect text(tab, "#eccentric-advice b") == "to +18°"
+}
+
+test "a part that's moved after a trial was undone is advised from the readings taken last" {
+  tab = open_and_measure()
+  for turn in [-10, 10] {
+    advance_eccentric(tab, turn)
+    measure_both_ends(tab)
+  }
+
+  advance_eccentric(tab, 1)
+  tab.click("What do the readings say?")
+  expect text(tab, "#eccentric-advice")
+    == "They average 0.44 mm, so the eccentric was right. Turn it back to 0°."
 }
