@@ -1,6 +1,7 @@
 import ./dimensions { standard }
+import ./helpers { Brief }
 import ./jobs { Job, engine_for }
-import ./notebook { Line, lines, working_pair }
+import ./notebook { Line, lines, plan_for, working_pair }
 
 // There are few places and small adjustments, so that steps often come back to the same reading.
 type Move =
@@ -60,5 +61,41 @@ test "the bench and its notebook agree with a fitter's memory" (moves: List<Move
     whole = fitter.lines().filter(line => line.head is not none and line.crank is not none)
     best = whole.first_where(line => line.setting == bench.setting) else whole.last()
     expect working_pair(bench).map(pair => pair.0) == best.map(line => line.setting)
+  }
+}
+
+// There are few sizes of step, so that a part often comes back to where it was measured.
+type Step = measure(End) | measure_both | rod(is_up: Bool) | eccentric(is_up: Bool)
+
+fn measure_at_mark(edit bench: Bench, end: End) {
+  turn_to(edit bench, bench.mark(end)?.crank else panic("it hasn't been marked"))
+  bench.measure(end)
+}
+
+test "with scribed ends, a move of one part leaves what's said of the other" (
+  brief: Brief?,
+  steps: List<Step>,
+) {
+  job = brief.map(it => Job.mine(it.drawing())) else each(Job.limp, Job.sluggard, Job.contrary)
+  var bench = Bench(engine_for(job, 0))
+  for crank in [40, -40, 220, 140] {
+    turn_to(edit bench, crank)
+    bench.scribe_here()
+  }
+
+  for step in [Step.measure_both] + steps {
+    before = plan_for(bench)
+    match step {
+      :measure(end) => measure_at_mark(edit bench, end)
+      :measure_both => for end in End.all { measure_at_mark(edit bench, end) }
+      :rod(is_up) => {
+        bench.lengthen_rod(if is_up { 5 } else { -5 })
+        expect plan_for(bench)?.eccentric == before?.eccentric
+      }
+      :eccentric(is_up) => {
+        bench.advance_eccentric(if is_up { 10 } else { -10 })
+        expect plan_for(bench)?.rod == before?.rod
+      }
+    }
   }
 }

@@ -3,10 +3,10 @@
 import ./advice { advise, after_advice, one_move_rights_the_rod, timing_to_cure }
 import ./angle { Angle, turned }
 import ./bench { Bench }
-import ./jobs { a_pass_has_no_fault }
+import ./jobs { Job, a_pass_has_no_fault }
 import ./linkage { End, Setting }
 import ./verdict {
-  Leads, Reading, balance_ignores_the_eccentric, gauge, judge, leads, timing_ignores_the_rod,
+  Leads, Reading, Timing, balance_ignores_the_eccentric, gauge, judge, leads, timing_ignores_the_rod,
 }
 
 pub data Line { setting: Setting, head: Reading? = none, crank: Reading? = none }
@@ -55,48 +55,78 @@ pub fn working_pair(bench: Bench) -> (Setting, Leads)? {
   (line.setting, try line.leads())
 }
 
-// A pair of readings, and where they say to put each part. That's none for one that can stay where
-// it is now.
-pub data Plan { leads: Leads, rod: Int?, eccentric: Angle? }
+// All that the notebook says of each part. The target is none for one that can stay where it is now.
+pub data RodPlan { apart: Int, is_equal: Bool, target: Int? }
+pub data EccentricPlan { average: Int, timing: Timing, target: Angle? }
+pub data Plan { rod: RodPlan, eccentric: EccentricPlan }
 
 pub fn plan_for(bench: Bench) -> Plan? {
-  claim result?.leads == working_pair(bench).map(pair => pair.1)
+  claim (result is none) == (working_pair(bench) is none)
+  claim if result is some(plan) and working_pair(bench) is some((_, pair)) {
+    plan.rod.apart == (pair.head.gap - pair.crank.gap).abs()
+      and plan.eccentric.average == (pair.head.gap + pair.crank.gap) / 2
+  }
 
   // With both ends scribed, a part is left alone only if it's right as the engine is now set,
   // however old the readings are.
-  spec are_scribed =
-    bench.mark(:head)?.method == :scribed and bench.mark(:crank)?.method == :scribed
   spec now = judge(leads(bench.dimensions(), bench.setting), bench.engine.job.limits())
-  claim if are_scribed and result is some(plan) {
-    (plan.rod is not none or now.balance == :equal)
-      and (plan.eccentric is not none or now.timing == :on_time)
+  claim if is_scribed(bench) and result is some(plan) {
+    (plan.rod.target is not none or now.balance == :equal)
+      and (plan.eccentric.target is not none or now.timing == :on_time)
   }
 
   // If they've both been measured as it's now set, the plan is the advice on the true leads.
-  claim if are_scribed and bench.measured_leads() is not none {
+  spec advised = after_advice(bench.engine.job, bench.setting)
+  claim if is_scribed(bench) and bench.measured_leads() is not none {
     result is some(plan)
-      and (plan.rod else bench.setting.rod) == after_advice(bench.engine.job, bench.setting).rod
-      and (plan.eccentric else bench.setting.eccentric)
-        == after_advice(bench.engine.job, bench.setting).eccentric
+      and (plan.rod.target else bench.setting.rod) == advised.rod
+      and (plan.eccentric.target else bench.setting.eccentric) == advised.eccentric
   }
 
   (measured, pair) = try working_pair(bench)
-  limits = bench.engine.job.limits()
-  advice = advise(bench.engine.job, pair)
-  rod = measured.rod + advice.rod
-  eccentric = turned(measured.eccentric, advice.eccentric)
-
-  // A part that was right when it was measured may have been moved since.
-  rod_stays = judge(pair, limits).balance == :equal and bench.setting.rod == rod
-  eccentric_stays =
-    timing_to_cure(pair, limits) == :on_time and bench.setting.eccentric == eccentric
-  proof one_move_rights_the_rod(bench.engine.job, measured)
-  proof a_pass_has_no_fault(bench.engine.job, measured)
+  (job, limits) = (bench.engine.job, bench.engine.job.limits())
+  proof one_move_rights_the_rod(job, measured)
+  proof a_pass_has_no_fault(job, measured)
   proof balance_ignores_the_eccentric(bench.dimensions(), measured, bench.setting.eccentric, limits)
   proof timing_ignores_the_rod(bench.dimensions(), measured, bench.setting.rod, limits)
   Plan {
-    leads: pair,
-    rod: if rod_stays { none } else { rod },
-    eccentric: if eccentric_stays { none } else { eccentric },
+    rod: rod_plan(job, measured, pair, bench.setting.rod),
+    eccentric: eccentric_plan(job, measured, pair, bench.setting.eccentric),
+  }
+}
+
+fn is_scribed(bench: Bench) -> Bool {
+  bench.mark(:head)?.method == :scribed and bench.mark(:crank)?.method == :scribed
+}
+
+// A part that was right when it was measured may have been moved since, and is then sent back.
+fn rod_plan(job: Job, measured: Setting, pair: Leads, now: Int) -> RodPlan {
+  is_equal = judge(pair, job.limits()).balance == :equal
+  target = measured.rod + advise(job, pair).rod
+  RodPlan {
+    apart: (pair.head.gap - pair.crank.gap).abs(),
+    is_equal,
+    target: if is_equal and now == target { none } else { target },
+  }
+}
+
+fn eccentric_plan(job: Job, measured: Setting, pair: Leads, now: Angle) -> EccentricPlan {
+  timing = timing_to_cure(pair, job.limits())
+  target = turned(measured.eccentric, advise(job, pair).eccentric)
+  EccentricPlan {
+    average: (pair.head.gap + pair.crank.gap) / 2,
+    timing,
+    target: if timing == :on_time and now == target { none } else { target },
+  }
+}
+
+// With both ends scribed, moving one part without measuring never changes what's said of the other.
+pub proof fn each_part_is_advised_apart(was: Bench, now: Bench) {
+  require is_scribed(was) and now.mark(:head) == was.mark(:head) and now.mark(:crank) == was.mark(:crank)
+  require now.engine == was.engine and now.notes == was.notes
+
+  claim if now.setting.rod == was.setting.rod { plan_for(now)?.rod == plan_for(was)?.rod }
+  claim if now.setting.eccentric == was.setting.eccentric {
+    plan_for(now)?.eccentric == plan_for(was)?.eccentric
   }
 }

@@ -86,8 +86,10 @@ fn go_round(edit bench: Bench) {
   }
 
   plan = plan_for(bench) else panic("both ends were measured")
-  if plan.rod is some(rod) { bench.lengthen_rod(i8(rod - bench.setting.rod)) }
-  if plan.eccentric is some(angle) { bench.advance_eccentric(angle - bench.setting.eccentric) }
+  if plan.rod.target is some(rod) { bench.lengthen_rod(i8(rod - bench.setting.rod)) }
+  if plan.eccentric.target is some(angle) {
+    bench.advance_eccentric(angle - bench.setting.eccentric)
+  }
 }
 
 test "from any range to any other, the notebook keeps its lines and ends in a pass" (

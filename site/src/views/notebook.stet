@@ -1,7 +1,6 @@
 // The readings so far, and what to make of them.
 import fields
 import extra/data_table
-import ../rules/advice { timing_to_cure }
 import ../rules/angle { shortest_turn }
 import ../rules/bench { Bench }
 import ../rules/linkage { Setting }
@@ -47,15 +46,15 @@ pub view Notebook(bench: Bench) {
 
 // The targets are given as the adjusters show them, so they stay put while those are being moved.
 view Working(bench: Bench, plan: Plan) {
-  live leads = plan.leads
-  live limits = bench.engine.job.limits()
   live found = bench.engine.setting
-  live average = hundredths((@leads.head.gap + @leads.crank.gap) / 2)
+  live is_measured_out =
+    bench.measured_leads() is some(pair) and not judge(pair, bench.engine.job.limits()).passes
+  live average = hundredths(plan.eccentric.average)
 
   <p id="rod-advice">
-    "The leads differ by {hundredths((@leads.head.gap - @leads.crank.gap).abs())}"
-    if plan.rod is some(rod) {
-      if judge(@leads, @limits).balance == :equal {
+    "The leads differ by {hundredths(plan.rod.apart)}"
+    if plan.rod.target is some(rod) {
+      if plan.rod.is_equal {
         ", so the rod was right. Move it back "
       } else {
         ". Move the rod by half of that, "
@@ -66,8 +65,8 @@ view Working(bench: Bench, plan: Plan) {
     }
   </p>
   <p id="eccentric-advice">
-    if plan.eccentric is some(eccentric) {
-      match timing_to_cure(@leads, @limits) {
+    if plan.eccentric.target is some(eccentric) {
+      match plan.eccentric.timing {
         :on_time => "They average {@average}, so the eccentric was right. Turn it back "
         :late => "They average {@average}, which is late. Turn the eccentric "
         :early => "They average {@average}, which is early. Turn the eccentric "
@@ -81,7 +80,7 @@ view Working(bench: Bench, plan: Plan) {
 
   // True leads with neither fault always pass, but a drawing's limits leave no margin for bad
   // marks.
-  if plan.rod is none and plan.eccentric is none and not judge(@leads, @limits).passes {
+  if plan.rod.target is none and plan.eccentric.target is none and @is_measured_out {
     <p id="mark-advice">
       "One lead is still out of range, so a mark must be off. Scribe both ends."
     </p>
