@@ -47,6 +47,7 @@ The sixth engine is made from your own drawing. Its figures are in millimeters, 
 - A run doesn't count if the page is closed or reloaded during it. The setting is kept, and has to be run again.
 - Tabs take turns to save. If two save within a few milliseconds of each other, one pass or one move can be lost.
 - Readings from a mark that's a little off can pass and yet average very near a limit. The notebook leaves those alone, and doesn't call them late or early.
+- If the present setting hasn't been measured, the notebook advises each part from the latest readings with that part where it is now, or else from the latest of all. With a mark by eye the eccentric affects the leads' difference, so the rod's readings then have to be from the angle that was measured last.
 - The eccentric works in a slotted yoke. With the more usual strap and swinging rod, turning the eccentric also shifts the balance a little, so on a real engine expect to go round twice.
 - The run's pressures and speeds come from a simple model with made-up constants. They show what a fault does, and don't predict any real engine.
 - A run starts with a flick in the direction that the eccentric leads. If the wheel ever stops, the engine has stalled, even if it then kicks back and lurches on.
@@ -83,6 +84,7 @@ The proofs are about the files in rules/, and say nothing of a call that panics.
 - Proved: the timing is called *reversed* just when the eccentric doesn't lead the crank. A *late* eccentric is behind every angle that can pass, an *early* one is ahead of them all, and one that's on time passes once the rod is right.
 - Proved, with both ends scribed and freshly measured: the notebook never moves a part for the other's fault, and moves nothing if the leads pass. If the openings are unequal, its one move puts the rod exactly right.
 - Proved, with both ends scribed: the notebook leaves a part alone only if it's right as the engine is now set, however old the readings are.
+- Proved, with both ends scribed: moving one part without measuring never changes the figure, the finding or the target that the notebook gives for the other.
 - Only tested: where the notebook sends a part when a mark is by eye, or when the engine has been adjusted since it was measured.
 - Only tested: which way and how far the notebook turns the eccentric on the five engines, and the turn that a reversed engine's debrief gives. On the five, two rounds of advice on the true leads give a pass from each of the 21,960 settings.
 

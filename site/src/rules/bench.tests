@@ -1,7 +1,7 @@
 import ./dimensions { standard }
 import ./helpers { Brief }
 import ./jobs { Job, engine_for }
-import ./notebook { Line, lines, plan_for, working_pair }
+import ./notebook { Line, lines, plan_for, working_pairs }
 
 // There are few places and small adjustments, so that steps often come back to the same reading.
 type Move =
@@ -31,6 +31,27 @@ fn Fitter.lines(self) -> List<Line> {
   found
 }
 
+// The settings whose readings are used for the rod, and for the eccentric.
+fn Fitter.works_from(self, now: Setting, is_scribed: Bool) -> (Setting, Setting)? {
+  var whole = List<Setting>()
+  for (setting, end, crank) in @taken {
+    has_both = End.all.all(it => @reading(setting, it) is not none)
+    if has_both and @marks.get(end) == crank { whole.push(setting) }
+  }
+
+  if whole.has(now) { return (now, now) }
+  last = try whole.last()
+  var rod = last, eccentric = last
+  for setting in whole {
+    if setting.eccentric == now.eccentric { eccentric = setting }
+    if setting.rod == now.rod and (is_scribed or setting.eccentric == last.eccentric) {
+      rod = setting
+    }
+  }
+
+  (rod, eccentric)
+}
+
 test "the bench and its notebook agree with a fitter's memory" (moves: List<Move>) {
   var bench = Bench(engine_for(:sluggard, 0)), fitter = Fitter {}
   for move in [Move.scribe(:head), :scribe(:crank), :measure(:head), :measure(:crank)] + moves {
@@ -58,9 +79,8 @@ test "the bench and its notebook agree with a fitter's memory" (moves: List<Move
 
     for end in End.all { expect bench.lead(end) == fitter.reading(bench.setting, end) }
     expect lines(bench) == fitter.lines()
-    whole = fitter.lines().filter(line => line.head is not none and line.crank is not none)
-    best = whole.first_where(line => line.setting == bench.setting) else whole.last()
-    expect working_pair(bench).map(pair => pair.0) == best.map(line => line.setting)
+    expect working_pairs(bench).map(((rod, eccentric)) => (rod.setting, eccentric.setting))
+      == fitter.works_from(bench.setting, End.all.all(end => bench.mark(end)?.method == :scribed))
   }
 }
 

@@ -2,11 +2,12 @@
 // they call for.
 import ./advice { advise, after_advice, one_move_rights_the_rod, timing_to_cure }
 import ./angle { Angle, turned }
-import ./bench { Bench }
+import ./bench { Bench, Note }
 import ./jobs { Job, a_pass_has_no_fault }
 import ./linkage { End, Setting }
 import ./verdict {
-  Leads, Reading, Timing, balance_ignores_the_eccentric, gauge, judge, leads, timing_ignores_the_rod,
+  Leads, Reading, Timing, balance_ignores_the_eccentric, gauge, judge, leads, the_rod_trades_lead,
+  timing_ignores_the_rod,
 }
 
 pub data Line { setting: Setting, head: Reading? = none, crank: Reading? = none }
@@ -41,30 +42,82 @@ pub fn lines(bench: Bench) -> List<Line> {
   found.values()
 }
 
-// The readings to work from. Those for the present setting are best, but while it's being changed,
-// the last pair still says where it's going.
-pub fn working_pair(bench: Bench) -> (Setting, Leads)? {
-  claim if result is some((setting, pair)) {
-    is_true_line(bench, Line { setting, head: pair.head, crank: pair.crank })
-  }
+// Both ends' readings at one setting.
+pub data Pair { setting: Setting, leads: Leads }
 
-  claim if bench.measured_leads() is some(pair) { result == some((bench.setting, pair)) }
-
-  if bench.measured_leads() is some(pair) { return (bench.setting, pair) }
-  line = try lines(bench).last_where(line => line.leads() is not none)
-  (line.setting, try line.leads())
+spec fn is_true_pair(bench: Bench, pair: Pair) -> Bool {
+  is_true_line(bench, Line {
+    setting: pair.setting,
+    head: pair.leads.head,
+    crank: pair.leads.crank,
+  })
 }
 
-// All that the notebook says of each part. The target is none for one that can stay where it is now.
+spec fn true_pair(job: Job, setting: Setting) -> Pair {
+  Pair { setting, leads: leads(job.dimensions(), setting) }
+}
+
+// The pairs that were taken at these two marks. Each is listed whenever one of its ends was
+// measured.
+fn pairs(notes: [Note], head: Angle, crank: Angle) -> List<Pair> {
+  readings = Map.of(notes, note => ((note.setting, note.end, note.crank), note.reading))
+  notes.filter_map(note => {
+    if note.crank != (if note.end == :head { head } else { crank }) { return none }
+    Pair {
+      setting: note.setting,
+      leads: Leads {
+        head: try readings.get((note.setting, :head, head)),
+        crank: try readings.get((note.setting, :crank, crank)),
+      },
+    }
+  })
+}
+
+// The readings to work from, for the rod and for the eccentric. Those for the present setting are
+// best, and then any with that part where it is now. While a part is being moved, the pair that was
+// measured last still says where it's going.
+pub fn working_pairs(bench: Bench) -> (Pair, Pair)? {
+  claim if result is some((rod, eccentric)) {
+    is_true_pair(bench, rod) and is_true_pair(bench, eccentric)
+  }
+
+  claim if bench.measured_leads() is some(found) {
+    result is some((rod, eccentric)) and rod == eccentric and rod == Pair { setting: bench.setting, leads: found }
+  }
+
+  claim if is_scribed(bench) and result is some((rod, eccentric)) {
+    rod == true_pair(bench.engine.job, rod.setting)
+      and eccentric == true_pair(bench.engine.job, eccentric.setting)
+  }
+
+  now = bench.setting
+  if bench.measured_leads() is some(found) {
+    return (Pair { setting: now, leads: found }, Pair { setting: now, leads: found })
+  }
+
+  taken = pairs(bench.notes, try bench.mark(:head)?.crank, try bench.mark(:crank)?.crank)
+  last = try taken.last()
+
+  // At a mark that's a little off, the eccentric changes the difference between the leads too.
+  is_exact = is_scribed(bench)
+  for_rod = taken.last_where(it => {
+    it.setting.rod == now.rod and (is_exact or it.setting.eccentric == last.setting.eccentric)
+  })
+
+  (for_rod else last, taken.last_where(it => it.setting.eccentric == now.eccentric) else last)
+}
+
+// All that the notebook says of each part. The target is none for one that can stay where it is
+// now.
 pub data RodPlan { apart: Int, is_equal: Bool, target: Int? }
 pub data EccentricPlan { average: Int, timing: Timing, target: Angle? }
 pub data Plan { rod: RodPlan, eccentric: EccentricPlan }
 
 pub fn plan_for(bench: Bench) -> Plan? {
-  claim (result is none) == (working_pair(bench) is none)
-  claim if result is some(plan) and working_pair(bench) is some((_, pair)) {
-    plan.rod.apart == (pair.head.gap - pair.crank.gap).abs()
-      and plan.eccentric.average == (pair.head.gap + pair.crank.gap) / 2
+  claim (result is none) == (working_pairs(bench) is none)
+  claim if result is some(plan) and working_pairs(bench) is some((rod, eccentric)) {
+    plan.rod.apart == (rod.leads.head.gap - rod.leads.crank.gap).abs()
+      and plan.eccentric.average == (eccentric.leads.head.gap + eccentric.leads.crank.gap) / 2
   }
 
   // With both ends scribed, a part is left alone only if it's right as the engine is now set,
@@ -83,15 +136,14 @@ pub fn plan_for(bench: Bench) -> Plan? {
       and (plan.eccentric.target else bench.setting.eccentric) == advised.eccentric
   }
 
-  (measured, pair) = try working_pair(bench)
-  (job, limits) = (bench.engine.job, bench.engine.job.limits())
-  proof one_move_rights_the_rod(job, measured)
-  proof a_pass_has_no_fault(job, measured)
-  proof balance_ignores_the_eccentric(bench.dimensions(), measured, bench.setting.eccentric, limits)
-  proof timing_ignores_the_rod(bench.dimensions(), measured, bench.setting.rod, limits)
+  (for_rod, for_eccentric) = try working_pairs(bench)
+  job = bench.engine.job
+  proof one_move_rights_the_rod(job, for_rod.setting)
+  proof only_right_parts_stay(job, for_rod.setting, bench.setting)
+  proof only_right_parts_stay(job, for_eccentric.setting, bench.setting)
   Plan {
-    rod: rod_plan(job, measured, pair, bench.setting.rod),
-    eccentric: eccentric_plan(job, measured, pair, bench.setting.eccentric),
+    rod: rod_plan(job, for_rod, bench.setting.rod),
+    eccentric: eccentric_plan(job, for_eccentric, bench.setting.eccentric),
   }
 }
 
@@ -100,33 +152,104 @@ fn is_scribed(bench: Bench) -> Bool {
 }
 
 // A part that was right when it was measured may have been moved since, and is then sent back.
-fn rod_plan(job: Job, measured: Setting, pair: Leads, now: Int) -> RodPlan {
-  is_equal = judge(pair, job.limits()).balance == :equal
-  target = measured.rod + advise(job, pair).rod
+fn rod_plan(job: Job, pair: Pair, now: Int) -> RodPlan {
+  is_equal = judge(pair.leads, job.limits()).balance == :equal
+  target = pair.setting.rod + advise(job, pair.leads).rod
   RodPlan {
-    apart: (pair.head.gap - pair.crank.gap).abs(),
+    apart: (pair.leads.head.gap - pair.leads.crank.gap).abs(),
     is_equal,
     target: if is_equal and now == target { none } else { target },
   }
 }
 
-fn eccentric_plan(job: Job, measured: Setting, pair: Leads, now: Angle) -> EccentricPlan {
-  timing = timing_to_cure(pair, job.limits())
-  target = turned(measured.eccentric, advise(job, pair).eccentric)
+fn eccentric_plan(job: Job, pair: Pair, now: Angle) -> EccentricPlan {
+  timing = timing_to_cure(pair.leads, job.limits())
+  target = turned(pair.setting.eccentric, advise(job, pair.leads).eccentric)
   EccentricPlan {
-    average: (pair.head.gap + pair.crank.gap) / 2,
+    average: (pair.leads.head.gap + pair.leads.crank.gap) / 2,
     timing,
     target: if timing == :on_time and now == target { none } else { target },
   }
 }
 
+proof fn only_right_parts_stay(job: Job, measured: Setting, now: Setting) {
+  spec (pair, verdict) =
+    (true_pair(job, measured), judge(leads(job.dimensions(), now), job.limits()))
+  claim if rod_plan(job, pair, now.rod).target is none { verdict.balance == :equal }
+  claim if eccentric_plan(job, pair, now.eccentric).target is none { verdict.timing == :on_time }
+
+  a_pass_has_no_fault(job, measured)
+  balance_ignores_the_eccentric(job.dimensions(), measured, now.eccentric, job.limits())
+  timing_ignores_the_rod(job.dimensions(), measured, now.rod, job.limits())
+}
+
+// True readings say the same of a part, wherever the other part was when they were taken.
+proof fn rod_plans_agree(job: Job, one: Setting, other: Setting, now: Int) {
+  require one.rod == other.rod
+  claim rod_plan(job, true_pair(job, one), now) == rod_plan(job, true_pair(job, other), now)
+
+  the_rod_trades_lead(job.dimensions(), one)
+  the_rod_trades_lead(job.dimensions(), other)
+}
+
+proof fn eccentric_plans_agree(job: Job, one: Setting, other: Setting, now: Angle) {
+  require one.eccentric == other.eccentric
+  claim eccentric_plan(job, true_pair(job, one), now)
+    == eccentric_plan(job, true_pair(job, other), now)
+
+  the_rod_trades_lead(job.dimensions(), one)
+  the_rod_trades_lead(job.dimensions(), other)
+  a_pass_has_no_fault(job, one)
+  a_pass_has_no_fault(job, other)
+  timing_ignores_the_rod(job.dimensions(), one, other.rod, job.limits())
+}
+
+proof fn a_measured_setting_is_listed(bench: Bench) {
+  claim if bench.measured_leads() is not none and is_scribed(bench) {
+    any pair in pairs(bench.notes, 0, 180) { pair.setting == bench.setting }
+  }
+}
+
+spec fn has_only_moved(was: Bench, now: Bench) -> Bool {
+  now.engine == was.engine
+    and now.notes == was.notes
+    and now.mark(:head) == was.mark(:head)
+    and now.mark(:crank) == was.mark(:crank)
+}
+
+proof fn unmoved_parts_are_read_alike(was: Bench, now: Bench) {
+  require is_scribed(was) and has_only_moved(was, now)
+
+  claim (working_pairs(now) is none) == (working_pairs(was) is none)
+  claim if working_pairs(was) is some(before) and working_pairs(now) is some(after) {
+    (if now.setting.rod == was.setting.rod { after.0.setting.rod == before.0.setting.rod })
+      and (if now.setting.eccentric == was.setting.eccentric {
+        after.1.setting.eccentric == before.1.setting.eccentric
+      })
+  }
+
+  a_measured_setting_is_listed(was)
+  a_measured_setting_is_listed(now)
+}
+
 // With both ends scribed, moving one part without measuring never changes what's said of the other.
 pub proof fn each_part_is_advised_apart(was: Bench, now: Bench) {
-  require is_scribed(was) and now.mark(:head) == was.mark(:head) and now.mark(:crank) == was.mark(:crank)
-  require now.engine == was.engine and now.notes == was.notes
+  require is_scribed(was) and has_only_moved(was, now)
 
   claim if now.setting.rod == was.setting.rod { plan_for(now)?.rod == plan_for(was)?.rod }
   claim if now.setting.eccentric == was.setting.eccentric {
     plan_for(now)?.eccentric == plan_for(was)?.eccentric
+  }
+
+  unmoved_parts_are_read_alike(was, now)
+  if working_pairs(was) is some(before) and working_pairs(now) is some(after) {
+    spec job = was.engine.job
+    if now.setting.rod == was.setting.rod {
+      rod_plans_agree(job, before.0.setting, after.0.setting, now.setting.rod)
+    }
+
+    if now.setting.eccentric == was.setting.eccentric {
+      eccentric_plans_agree(job, before.1.setting, after.1.setting, now.setting.eccentric)
+    }
   }
 }
