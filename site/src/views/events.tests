@@ -2,8 +2,10 @@
 // port admits from -16.1° to 124.1° and exhausts from 156.7° to 311.3°. The crank port admits from
 // 185.3° to 282.7°, and exhausts from 318.3° to 149.7°. An event shows at the first whole degree
 // after it.
-import test_tabs { css, open_tab }
-import ../helpers { cure_the_limp, run_on_air, text, turn_to }
+import test_tabs { BrowserTab, css, open_tab }
+import ../helpers {
+  advance_eccentric, cure_the_limp, lengthen_rod, open_and_set, run_on_air, text, turn_to,
+}
 import ../rules/air
 import ../rules/helpers as sketches
 
@@ -15,6 +17,42 @@ test "the table counts each end's events from its own dead center" with test_tab
     "Cut-off, 125° after, 103° after, 114° after",
     "Release, 157° after, 139° after, 148° after",
     "Compression, 48° before, 30° before, 39° before",
+  ]
+}
+
+// The head end's events, the crank end's and those of a well-set valve.
+fn columns(tab: BrowserTab) -> List<Text> {
+  cells = tab.texts(css(".events td"))
+  [1, 2, 3].map(column => cells.chunks(4).map(row => Text(row[column])).join(", "))
+}
+
+test "a release that's past the far dead center reads as late" with test_tabs {
+  tab = open_tab("/")
+  tab.click("The sluggard")
+  tab.click("2. Set the valve")
+  advance_eccentric(tab, -20)
+  lengthen_rod(tab, 2)
+  run_on_air(tab)
+  expect columns(tab)[..2]
+    == ["34° after, 151° after, 185° after, 0°", "31° after, 154° after, 187° after, 2° before"]
+}
+
+// This engine's best is 91°.
+test "a cut-off that's past the far dead center reads as late" with test_tabs {
+  tab = open_and_set("10 50 4 0 0 2 0 0.05")
+  advance_eccentric(tab, -10)
+  run_on_air(tab)
+  expect columns(tab)[..2].all(events => events == "10° after, 189° after, 190° after, 9° after")
+}
+
+test "a reversed engine's own events are counted the shorter way round" with test_tabs {
+  tab = open_tab("/")
+  tab.click("The contrary engine")
+  run_on_air(tab)
+  expect columns(tab) == [
+    "113° before, 6° after, 40° after, 147° before",
+    "113° before, 6° after, 40° after, 147° before",
+    "5° before, 114° after, 148° after, 39° before",
   ]
 }
 
