@@ -8,6 +8,7 @@ import ../helpers {
 }
 import ../rules/air
 import ../rules/helpers as sketches
+import ../rules/ports { Flow, flow }
 
 test "the table counts each end's events from its own dead center" with test_tabs {
   tab = open_tab("/")
@@ -54,6 +55,31 @@ test "a reversed engine's own events are counted the shorter way round" with tes
     "113° before, 6° after, 40° after, 147° before",
     "5° before, 114° after, 148° after, 39° before",
   ]
+}
+
+// Turns the wheel forward from an end's dead center, until that end's flow starts or stops.
+fn count_forward(job: Job, setting: Setting, end: End, kind: Flow, starts: Bool) -> Text {
+  flows = List.filled_by(361, i => {
+    flow(job.dimensions(), setting, (end.dead_center + 359 + i) % 360, end) == kind
+  })
+
+  turn = every_angle.first_where(it => flows[it] != starts and flows[it + 1] == starts)
+    else return "Never opens"
+  if turn == 0 { "0°" } else { "{turn}° after" }
+}
+
+test "cut-off and release are counted forward, unless the timing is reversed" (
+  brief: sketches.Brief?,
+  setting: Setting,
+) {
+  job = brief.map(it => Job.mine(it.drawing())) else Job.limp
+  rows = event_rows(job, setting)
+  for (row, kind, starts) in [(rows[1], Flow.admission, false), (rows[2], Flow.exhaust, true)] {
+    expect row.ideal == count_forward(job, job.well_set(), :head, kind, starts)
+    if setting.eccentric >= 180 { continue }
+    expect row.head == count_forward(job, setting, :head, kind, starts)
+    expect row.crank == count_forward(job, setting, :crank, kind, starts)
+  }
 }
 
 test "the rings run between those events, by the long way where they should" with test_tabs {
