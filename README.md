@@ -51,7 +51,7 @@ The sixth engine is made from your own drawing. Its figures are in millimeters, 
 - The eccentric works in a slotted yoke. With the more usual strap and swinging rod, turning the eccentric also shifts the balance a little, so on a real engine expect to go round twice.
 - The run's pressures and speeds come from a simple model with made-up constants. They show what a fault does, and don't predict any real engine.
 - A run starts with a flick in the direction that the eccentric leads. If the wheel ever stops, the engine has stalled, even if it then kicks back and lurches on.
-- The valve events are named for a forward turn, even on an engine that runs backward.
+- The valve events are named for a forward turn, even on an engine that runs backward. Cut-off and release are counted forward from their end's dead center, even past 180°. Admission, compression and a reversed engine's own events are counted the shorter way round.
 - A reversed engine's debrief says which leads are closing, and gives the shorter turn of the eccentric to "Well set".
 
 For My engine:

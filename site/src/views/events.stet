@@ -2,12 +2,13 @@
 import fields
 import extra/data_table
 import ../rules/air { Run, supply }
-import ../rules/angle { Angle, every_angle, shortest_turn }
+import ../rules/angle { Angle, every_angle, shortest_turn, turned }
 import ../rules/debrief { Debrief }
 import ../rules/dimensions { Dimensions }
 import ../rules/jobs { Job }
 import ../rules/linkage { End, Setting, piston }
 import ../rules/ports { Cycle, Span, cycle }
+import ../rules/verdict { judge, leads }
 
 pub view Events(debrief: Debrief, crank: Angle) {
   <div class="events">
@@ -79,20 +80,33 @@ Row is fields.Fields
 
 const event_names: List<Text> = ["Admission", "Cut-off", "Release", "Compression"]
 
-// When each event comes, in the order of `event_names`.
-fn event_times(dimensions: Dimensions, setting: Setting, end: End) -> List<Text> {
-  Cycle { admission, exhaust } = cycle(dimensions, setting, end)
-  [admission?.from, admission?.to, exhaust?.from, exhaust?.to].map(crank => {
-    turn = shortest_turn(end.dead_center, crank else return "Never opens")
-    if turn == 0 { "0°" } else if turn < 0 { "{-turn}° before" } else { "{turn}° after" }
-  })
+// When each event comes, in the order of `event_names`. Cut-off and release follow the dead center
+// however late they are, unless the timing is reversed. The others may come either side of it.
+fn event_times(job: Job, setting: Setting, end: End) -> List<Text> {
+  Cycle { admission, exhaust } = cycle(job.dimensions(), setting, end)
+  is_forward = judge(leads(job.dimensions(), setting), job.limits()).timing != :reversed
+  [
+    time_of(admission?.from, end),
+    time_of(admission?.to, end, counts_forward: is_forward),
+    time_of(exhaust?.from, end, counts_forward: is_forward),
+    time_of(exhaust?.to, end),
+  ]
+}
+
+fn time_of(event: Angle?, end: End, counts_forward: Bool = false) -> Text {
+  crank = event else return "Never opens"
+  turn: Int = if counts_forward {
+    turned(crank, -end.dead_center)
+  } else {
+    shortest_turn(end.dead_center, crank)
+  }
+
+  if turn == 0 { "0°" } else if turn < 0 { "{-turn}° before" } else { "{turn}° after" }
 }
 
 fn event_rows(job: Job, setting: Setting) -> List<Row> {
-  dimensions = job.dimensions()
-  (head, crank) =
-    (event_times(dimensions, setting, :head), event_times(dimensions, setting, :crank))
-  ideal = event_times(dimensions, job.well_set(), :head)
+  (head, crank) = (event_times(job, setting, :head), event_times(job, setting, :crank))
+  ideal = event_times(job, job.well_set(), :head)
   List.filled_by(4, i => Row {
     event: event_names[i],
     head: head[i],

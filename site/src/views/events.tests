@@ -57,6 +57,15 @@ test "a reversed engine's own events are counted the shorter way round" with tes
   ]
 }
 
+// With no laps and no lead, the head port is shut only at the two dead centers.
+test "a well-set valve's release is counted forward beside a reversed engine's" with test_tabs {
+  tab = open_and_set("10 50 4 0 0 2 0 0")
+  advance_eccentric(tab, 100)
+  run_on_air(tab)
+  expect columns(tab)[0] == "99° before, 80° after, 81° after, 100° before"
+  expect columns(tab)[2] == "1° after, 180° after, 181° after, 0°"
+}
+
 // Turns the wheel forward from an end's dead center, until that end's flow starts or stops.
 fn count_forward(job: Job, setting: Setting, end: End, kind: Flow, starts: Bool) -> Text {
   flows = List.filled_by(361, i => {
