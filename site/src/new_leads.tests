@@ -172,6 +172,46 @@ test "a run that's under way when another tab changes the leads is shut off, and
   expect work(running) == before
 }
 
+fn offers_a_run_and_no_pass(tab: BrowserTab) -> Bool {
+  tab.count(css("#verdict")) == 0
+    and tab.is_visible("Turn on the air")
+    and not tab.is_visible("My engine, passed")
+}
+
+test "a run that new leads shut off has no verdict when the old leads come back" {
+  running = open_at_the_start()
+  other = open_my_engine()
+  start_a_run(running)
+  wait(1s)
+  change_leads(other, "0.20", "0.30")
+  change_leads(other, "0.10", "0.20")
+  expect offers_a_run_and_no_pass(running)
+  run_on_air(running)
+  expect text(running, "#verdict") == "Passed at both ends"
+  expect running.is_visible("My engine, passed") and other.is_visible("My engine, passed")
+}
+
+const own_key = "slide-valve-my-engine"
+
+test "a run that ends before its tab hears of new leads has no verdict" {
+  tab = open_at_the_start()
+  start_a_run(tab)
+  saved = tab.stored(:local, own_key) else panic("nothing was saved")
+  changed = saved.replace(`"least":10,"most":20`, `"least":20,"most":30`)
+  tab.store(:local, own_key, changed, is_heard: false)
+  wait(10s)
+  expect offers_a_run_and_no_pass(tab)
+  tab.store(:local, own_key, saved)
+  expect offers_a_run_and_no_pass(tab)
+}
+
+test "a run that passes after the browser's storage was cleared is in the list too" {
+  tab = open_at_the_start()
+  tab.store(:local, own_key, none)
+  run_on_air(tab)
+  expect text(tab, "#verdict") == "Passed at both ends" and tab.is_visible("My engine, passed")
+}
+
 test "a pass and its debrief aren't shown under other leads, and the pass comes back with its own" {
   tab = open_at_the_start()
   run_on_air(tab)
@@ -207,7 +247,7 @@ test "an engine that the old page saved opens with its work and pass, and takes 
   ]
 
   tab = open_tab("/")
-  tab.store(:local, "slide-valve-my-engine", old_record)
+  tab.store(:local, own_key, old_record)
   tab.reload()
   tab.click("My engine, passed")
   expect work(tab) == saved
