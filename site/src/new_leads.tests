@@ -1,4 +1,5 @@
 // Trying another range of leads on My engine.
+import random
 import test_tabs { BrowserTab, css, open_tab, wait }
 import ./helpers {
   adjustment, follow_the_notebook, form, head_end, measure_both_ends, open_and_set,
@@ -210,6 +211,32 @@ test "a run that passes after the browser's storage was cleared is in the list t
   tab.store(:local, own_key, none)
   run_on_air(tab)
   expect text(tab, "#verdict") == "Passed at both ends" and tab.is_visible("My engine, passed")
+}
+
+test "however runs and changes of leads overlap, a run that's shut off never shows a verdict" {
+  set_time_limit(120s)
+  var generator = random.new(each(0..3))
+  running = open_at_the_start()
+  other = open_my_engine()
+
+  // The engine passes with the first two ranges, and fails with the third.
+  ranges = [("0.10", "0.20"), ("0.10", "0.30"), ("0.20", "0.30")]
+  var range_now = 0, range_judged: Int? = none
+  for _ in 0..16 {
+    is_on_air = running.is_visible("Shut off the air")
+    if generator.below(5) < 3 {
+      range_now = (range_now + 1 + generator.below(2)) % 3
+      change_leads(other, ranges[range_now].0, ranges[range_now].1)
+    } else if is_on_air {
+      running.click("Shut off the air")
+      range_judged = range_now
+    } else {
+      start_a_run(running)
+      range_judged = none
+    }
+
+    expect running.count(css("#verdict")) == (if range_judged == range_now { 1 } else { 0 })
+  }
 }
 
 test "a pass and its debrief aren't shown under other leads, and the pass comes back with its own" {

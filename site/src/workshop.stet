@@ -53,6 +53,11 @@ tested claim if @debrief is some(shown) {
   shown.setting == @bench.setting and shown.job == @bench.engine.job
 }
 
+// A run that's shown to have passed has earned its engine a pass in the list.
+tested claim if @debrief is some(shown) and shown.verdict.passes {
+  if shown.job is :mine(_) { @has_own_passed } else { logbook.has_passed(shown.job) }
+}
+
 // An engine can't be adjusted or swapped while it runs.
 tested claim if @is_on_air { @is_trial_current and not @is_at_board }
 
