@@ -62,7 +62,7 @@ For My engine:
 - The piston's rule reads to 0.01 mm, unless the dimensions are those of the five. The scribing bands go by what it reads.
 - The notebook aims at the card's best angle. Where the gauge reads alike at several angles it stops short, and may need another round. If readings from a mark by eye show neither fault and still don't pass, it says to scribe.
 - A pass belongs to the range that it was run with. After a change of leads, even to a wider range, My engine shows as passed only once a run has passed with that range. The earlier pass isn't lost, and shows again when its range is saved again.
-- A change of leads leaves each tab at its step, and puts away a debrief for the old range. A run that's under way in another tab is shut off, and earns nothing.
+- A change of leads leaves each tab at its step, and puts away a debrief for the old range. A run that's under way in another tab is shut off. It earns nothing and never shows a verdict, even if its range is saved again.
 - The stroke is always drawn the same length, with the connecting rod in proportion. The valve gear has a scale of its own, since a valve may travel further than its piston. The bridges and the exhaust port aren't among the figures, and are drawn to suit.
 - The figures give no bore or flywheel, so the run keeps the five's. It follows the rod's slant and the ports' openings, and not the engine's size. One that doesn't get round once in the run has stalled.
 
@@ -105,7 +105,7 @@ The proofs are about the files in rules/, and say nothing of a call that panics.
 - Proved: saving figures that count as a different engine clears the passes and the work, and saving the same figures changes nothing. Saving work never changes a pass or the saved figures.
 - Only tested: that other dimensions count as a different engine, so that its work and passes are never mixed with the old one's.
 - Checked by the compiler: no handler writes to the browser's storage except through `logbook.record`, and the workshop's `save_bench`, `save_drawing` and `record_own`.
-- Only tested: that those save just what the rules give them, that a pass is recorded when a run ends or the air is shut off, and that different dimensions are asked about first, and different leads aren't. After every event in every page test, any debrief that's showing is checked against the bench, and so is any run that's under way.
+- Only tested: that those save just what the rules give them, that a pass is recorded when a run ends or the air is shut off, and that different dimensions are asked about first, and different leads aren't. After every event in every page test, any debrief that's showing is checked against the bench, and so is any run that's under way. A debrief that shows a pass is checked against the list of engines too.
 
 **A limp is put down to its cause.**
 - Proved: an engine that keeps going, forward or backward, is said to limp just when one end does too much of the work, and that's the end that's named. That "too much" is 54% or more is only tested.

@@ -201,7 +201,7 @@ test "a run that ends before its tab hears of new leads has no verdict" {
   changed = saved.replace(`"least":10,"most":20`, `"least":20,"most":30`)
   tab.store(:local, own_key, changed, is_heard: false)
   wait(10s)
-  expect offers_a_run_and_no_pass(tab)
+  expect offers_a_run_and_no_pass(tab) and tab.has_text(css("main"), "from 0.20 to 0.30 mm")
   tab.store(:local, own_key, saved)
   expect offers_a_run_and_no_pass(tab)
 }

@@ -218,12 +218,25 @@ pub fn shut_off_air() {
 
 fn log_result() {
   ended = @trial else return
-  if ended.engine.job is :mine(_) { record_own(ended) } else { logbook.record(ended) }
+  job = ended.engine.job
+  if job is :mine(_) { record_own(ended) } else { logbook.record(ended) }
+
+  // If the figures changed during a run it earns nothing, and has no verdict even if they come
+  // back.
+  if kept_for(job) is some(kept) and kept.engine.job != job {
+    @trial = none
+    catch_up()  // The save may be the first that this tab hears of them.
+  }
 }
 
 // A run that fails writes nothing.
 pub fn record_own(ended: Trial) {
-  if ended.debrief.verdict.passes { @own.change(it => it.record(ended)) }
+  if not ended.debrief.verdict.passes { return }
+  latest = @bench
+  @own.change(it => {
+    if it.bench is none { it.keep(latest) }  // The browser's storage may have been cleared.
+    it.record(ended)
+  })
 }
 
 // Plays a run back, slowing to a halt at its end.
