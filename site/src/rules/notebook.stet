@@ -60,6 +60,11 @@ spec fn true_pair(job: Job, setting: Setting) -> Pair {
 // The pairs that were taken at these two marks. Each is listed whenever one of its ends was
 // measured.
 fn pairs(notes: [Note], head: Angle, crank: Angle) -> List<Pair> {
+  claim every pair in result {
+    notes.has(Note { setting: pair.setting, crank: head, end: :head, reading: pair.leads.head })
+      and notes.has(Note { setting: pair.setting, crank, end: :crank, reading: pair.leads.crank })
+  }
+
   readings = Map.of(notes, note => ((note.setting, note.end, note.crank), note.reading))
   notes.filter_map(note => {
     if note.crank != (if note.end == :head { head } else { crank }) { return none }
@@ -82,7 +87,9 @@ pub fn working_pairs(bench: Bench) -> (Pair, Pair)? {
   }
 
   claim if bench.measured_leads() is some(found) {
-    result is some((rod, eccentric)) and rod == eccentric and rod == Pair { setting: bench.setting, leads: found }
+    result is some((rod, eccentric))
+      and rod == eccentric
+      and rod == Pair { setting: bench.setting, leads: found }
   }
 
   claim if is_scribed(bench) and result is some((rod, eccentric)) {
@@ -139,6 +146,8 @@ pub fn plan_for(bench: Bench) -> Plan? {
   (for_rod, for_eccentric) = try working_pairs(bench)
   job = bench.engine.job
   proof one_move_rights_the_rod(job, for_rod.setting)
+
+  // The two parts may be advised from different settings.
   proof only_right_parts_stay(job, for_rod.setting, bench.setting)
   proof only_right_parts_stay(job, for_eccentric.setting, bench.setting)
   Plan {
@@ -188,6 +197,7 @@ proof fn rod_plans_agree(job: Job, one: Setting, other: Setting, now: Int) {
   require one.rod == other.rod
   claim rod_plan(job, true_pair(job, one), now) == rod_plan(job, true_pair(job, other), now)
 
+  // At both settings, the leads differ by just what the rod makes them.
   the_rod_trades_lead(job.dimensions(), one)
   the_rod_trades_lead(job.dimensions(), other)
 }
