@@ -5,10 +5,13 @@ pub fn text(tab: BrowserTab, selector: Str) -> Text { tab.texts(css(selector)).j
 
 pub fn wheel(tab: BrowserTab) -> Text { text(tab, "#wheel-reading") }
 
+fn wheel_degrees(tab: BrowserTab) -> Int {
+  wheel(tab).replace("°", "").to_int() else panic("the wheel has no reading")
+}
+
 // Presses the buttons until the flywheel's scale reads `degrees`.
 pub fn turn_to(tab: BrowserTab, degrees: Int) {
-  now = wheel(tab).replace("°", "").to_int() else panic("the wheel has no reading")
-  turn = (degrees - now + 180).floor_mod(360) - 180
+  turn = (degrees - wheel_degrees(tab) + 180).floor_mod(360) - 180
   way = if turn < 0 { "Back" } else { "Forward" }
   for _ in 0..turn.abs() / 10 { tab.click("{way} 10°") }
   for _ in 0..turn.abs() % 10 { tab.click("{way} 1°") }
@@ -70,6 +73,46 @@ pub fn advance_eccentric(tab: BrowserTab, degrees: Int) {
   for _ in 0..degrees.abs() % 10 { tab.click("{way} the eccentric 1°") }
 }
 
+pub fn start_over(tab: BrowserTab) {
+  tab.click("Start this job over")
+  tab.click(css("dialog .danger"))
+}
+
+// All that has been done to an engine, as the page shows it.
+pub data Work { marks: Text, scribes: Int, adjustments: Text, leads: Text, notebook: Text }
+
+pub const no_work = Work {
+  marks: "Head end: not found yet|Crank end: not found yet",
+  scribes: 0,
+  adjustments: "0.00 mm|0°",
+  leads: "?|?",
+  notebook: "",
+}
+
+// The work on the engine that's on the bench. This leaves the tab at the second step.
+pub fn work(tab: BrowserTab) -> Work {
+  tab.click("1. Find the ends")
+  (marks, scribes) = (text(tab, ".marks li"), tab.count(css(".flywheel .scribe")))
+  tab.click("2. Set the valve")
+  Work {
+    marks,
+    scribes,
+    adjustments: text(tab, "output"),
+    leads: text(tab, ".lead b"),
+    notebook: text(tab, ".notebook td"),
+  }
+}
+
+pub fn work_on(tab: BrowserTab, title: Str) -> Work {
+  tab.click(title)
+  work(tab)
+}
+
+// The page's own names for these aren't used, so that a test would notice if one changed.
+pub const logbook_key = "slide-valve-logbook"
+pub const shelf_key = "slide-valve-shelf"
+pub const own_key = "slide-valve-my-engine"
+
 pub const small_figures = "19.05 44.45 4.76 1.00 0 1.60 0.10 0.20"
 
 const figure_labels: List<Text> = [
@@ -113,13 +156,11 @@ pub fn adjustment(shown: Str) -> Int {
   digits.to_int() else panic("that isn't an adjustment")
 }
 
-// What the scale reads at the head end, on an engine whose crank has arrived 95° after it.
-pub fn head_end(tab: BrowserTab) -> Int {
-  (wheel(tab).replace("°", "").to_int() else panic("the wheel has no reading")) - 95
-}
+// What the scale reads at the head end. Show day's engine and My engine arrive 95° after it.
+pub fn head_end(tab: BrowserTab) -> Int { wheel_degrees(tab) - 95 }
 
-// Takes an engine from a drawing from its arrival to a good setting.
-pub fn set_my_engine(tab: BrowserTab) {
+// Takes either of those from its arrival to a good setting.
+pub fn set_the_engine(tab: BrowserTab) {
   scribe_both_ends(tab, head_end(tab))
   tab.click("Next: set the valve")
   measure_both_ends(tab)
@@ -130,6 +171,6 @@ pub fn set_my_engine(tab: BrowserTab) {
 pub fn open_and_set(figures: Str) -> BrowserTab {
   tab = open_with_figures(figures)
   tab.click("Go to the bench")
-  set_my_engine(tab)
+  set_the_engine(tab)
   tab
 }

@@ -1,11 +1,9 @@
 import test_tabs { BrowserTab, css, open_blank_tab, open_tab, wait }
-import ./helpers { cure_the_limp, run_on_air, start_a_run, text }
+import ./helpers { cure_the_limp, logbook_key, run_on_air, start_a_run, text }
 
 with test_tabs
 
-const key = "slide-valve-logbook"
-
-fn saved_text(tab: BrowserTab) -> Text? { tab.stored(:local, key) }
+fn saved_text(tab: BrowserTab) -> Text? { tab.stored(:local, logbook_key) }
 
 fn awards(tab: BrowserTab) -> List<Text> {
   stock_jobs.filter(job => tab.is_visible("{job.title()}, passed")).map(job => Text(job.name()))
@@ -13,7 +11,7 @@ fn awards(tab: BrowserTab) -> List<Text> {
 
 fn open_with(logbook: Str) -> BrowserTab {
   tab = open_tab("/")
-  tab.store(:local, key, logbook)
+  tab.store(:local, logbook_key, logbook)
   tab.reload()
   tab
 }

@@ -2,9 +2,9 @@
 import random
 import test_tabs { BrowserTab, css, open_tab, wait }
 import ./helpers {
-  adjustment, follow_the_notebook, form, head_end, measure_both_ends, open_and_set,
-  open_with_figures, run_on_air, save_figures, set_my_engine, small_figures, start_a_run, text,
-  turn_to, wheel,
+  Work, adjustment, follow_the_notebook, form, head_end, measure_both_ends, no_work, open_and_set,
+  open_with_figures, own_key, run_on_air, save_figures, set_the_engine, small_figures, start_a_run,
+  start_over, text, turn_to, wheel, work,
 }
 
 with test_tabs
@@ -29,21 +29,6 @@ fn change_leads(tab: BrowserTab, least: Str, most: Str) {
   save_leads(tab, least, most)
   tab.click("Go to the bench")
 }
-
-// The marks, adjustments and readings. This leaves the tab at the second step.
-fn work(tab: BrowserTab) -> List<Text> {
-  tab.click("1. Find the ends")
-  marks = text(tab, ".marks li")
-  tab.click("2. Set the valve")
-  [marks, text(tab, "output"), text(tab, ".lead b"), text(tab, ".notebook td")]
-}
-
-const no_work: List<Text> = [
-  "Head end: not found yet|Crank end: not found yet",
-  "0.00 mm|0°",
-  "?|?",
-  "",
-]
 
 fn range(tab: BrowserTab) -> Text { tab.texts(css("#limits b"))[0] }
 
@@ -125,11 +110,10 @@ test "a start over keeps the new leads, and draws the engine about their best an
   (least, most, best_lead) = each(("0.20", "0.30", "0.26"), ("0.99", "1.01", "1.00"))
   tab = open_at_the_start()
   change_leads(tab, least, most)
-  tab.click("Start this job over")
-  tab.click(css("dialog .danger"))
+  start_over(tab)
   expect work(tab) == no_work and range(tab) == "from {least} to {most} mm"
   tab.click("1. Find the ends")
-  set_my_engine(tab)
+  set_the_engine(tab)
   measure_both_ends(tab)
   expect text(tab, ".lead b") == "{best_lead} mm|{best_lead} mm"
   expect 25 <= adjustment(text(tab, "#rod-change")).abs() <= 60
@@ -191,8 +175,6 @@ test "a run that new leads shut off has no verdict when the old leads come back"
   expect text(running, "#verdict") == "Passed at both ends"
   expect running.is_visible("My engine, passed") and other.is_visible("My engine, passed")
 }
-
-const own_key = "slide-valve-my-engine"
 
 test "a run that ends before its tab hears of new leads has no verdict" {
   tab = open_at_the_start()
@@ -266,12 +248,13 @@ const old_record =
     + `"reading":{"gap":15,"is_opening":true}}]},"is_passed":true}`
 
 test "an engine that the old page saved opens with its work and pass, and takes new leads" {
-  saved: List<Text> = [
-    "Head end: 242°, scribed|Crank end: 62°, scribed",
-    "−0.45 mm|−11°",
-    "0.15 mm|0.15 mm",
-    "0.00 mm|0°|0.08 mm|0.98 mm|−0.45 mm|−11°|0.15 mm|0.15 mm",
-  ]
+  saved = Work {
+    marks: "Head end: 242°, scribed|Crank end: 62°, scribed",
+    scribes: 0,
+    adjustments: "−0.45 mm|−11°",
+    leads: "0.15 mm|0.15 mm",
+    notebook: "0.00 mm|0°|0.08 mm|0.98 mm|−0.45 mm|−11°|0.15 mm|0.15 mm",
+  }
 
   tab = open_tab("/")
   tab.store(:local, own_key, old_record)

@@ -1,8 +1,9 @@
 import random
 import test_tabs { BrowserTab, css, open_tab, wait }
 import ./helpers {
-  cure_the_limp, form, open_and_measure, open_and_set, open_with_figures, run_on_air, save_figures,
-  set_my_engine, small_figures, start_a_run, text, turn_to, wheel,
+  Work, cure_the_limp, form, no_work, open_and_measure, open_and_set, open_with_figures, own_key,
+  run_on_air, save_figures, set_the_engine, shelf_key, small_figures, start_a_run, text, turn_to,
+  wheel, work_on,
 }
 
 with test_tabs
@@ -38,8 +39,8 @@ test "with no room to save, the page says so, and keeps each engine's work for t
   tab.click("The sluggard")
   tab.click("2. Set the valve")
   tab.click("Advance the eccentric 10°")
-  expect work_on(tab, "The limp")[2] == "+0.80 mm|0°"
-  expect work_on(tab, "The sluggard")[2] == "0.00 mm|+10°"
+  expect work_on(tab, "The limp").adjustments == "+0.80 mm|0°"
+  expect work_on(tab, "The sluggard").adjustments == "0.00 mm|+10°"
 }
 
 test "a saved reading, mark or rod that can't be true isn't taken up" {
@@ -50,11 +51,11 @@ test "a saved reading, mark or rod that can't be true isn't taken up" {
   )
 
   tab = open_and_measure()
-  saved = tab.stored(:local, "slide-valve-shelf") else panic("nothing was saved")
+  saved = tab.stored(:local, shelf_key) else panic("nothing was saved")
   expect saved.contains(true_part)
-  tab.store(:local, "slide-valve-shelf", saved.replace(true_part, false_part))
+  tab.store(:local, shelf_key, saved.replace(true_part, false_part))
   tab.reload()
-  expect text(tab, ".marks li") == "Head end: not found yet|Crank end: not found yet"
+  expect text(tab, ".marks li") == no_work.marks
 }
 
 // The page wrote this when it had only five engines.
@@ -66,15 +67,15 @@ const old_shelf =
 
 test "work that was saved before there was a sixth engine still opens" {
   tab = open_tab("/")
-  tab.store(:local, "slide-valve-shelf", old_shelf)
+  tab.store(:local, shelf_key, old_shelf)
   tab.reload()
-  expect work_on(tab, "The limp") == [
-    "Head end: 37°, scribed|Crank end: not found yet",
-    "1",
-    "+0.25 mm|0°",
-    "?|?",
-    "0.00 mm|0°|1.24 mm|–",
-  ]
+  expect work_on(tab, "The limp") == Work {
+    marks: "Head end: 37°, scribed|Crank end: not found yet",
+    scribes: 1,
+    adjustments: "+0.25 mm|0°",
+    leads: "?|?",
+    notebook: "0.00 mm|0°|1.24 mm|–",
+  }
 }
 
 test "a run is shut off if another tab adjusts that engine, and not if it adjusts another" {
@@ -90,7 +91,7 @@ test "a run is shut off if another tab adjusts that engine, and not if it adjust
   cure_the_limp(other)
   wait(10s)
   expect not running.is_visible("Shut off the air") and not running.is_visible("The limp, passed")
-  expect work_on(running, "The limp")[2] == "+0.80 mm|0°"
+  expect work_on(running, "The limp").adjustments == "+0.80 mm|0°"
 }
 
 type Deed = scribe(is_past: Bool) | rub_out | by_eye | measure | rod | eccentric | start_over
@@ -121,21 +122,8 @@ fn make(tab: BrowserTab, deed: Deed, title: Str, head_end: Int) {
     }
     :rod => tab.click("Lengthen the rod 0.05 mm")
     :eccentric => tab.click("Advance the eccentric 1°")
-    :start_over => {
-      tab.click("Start this job over")
-      tab.click(css("dialog .danger"))
-    }
+    :start_over => helpers.start_over(tab)
   }
-}
-
-// All that has been made on an engine, as the page shows it.
-fn work_on(tab: BrowserTab, title: Str) -> List<Text> {
-  tab.click(title)
-  tab.click("1. Find the ends")
-  found = text(tab, ".marks li")
-  scribes = "{tab.count(css(".flywheel .scribe"))}"
-  tab.click("2. Set the valve")
-  [found, scribes, text(tab, "output"), text(tab, ".lead b"), text(tab, ".notebook td")]
 }
 
 test "work that's broken off, or moves between tabs, ends as it would in one sitting" {
@@ -172,9 +160,7 @@ test "work that's broken off, or moves between tabs, ends as it would in one sit
   }
 }
 
-const own_key = "slide-valve-my-engine"
 const less_lap = "19.05 44.45 4.76 0.90 0 1.60 0.10 0.20"
-const no_marks = "Head end: not found yet|Crank end: not found yet"
 
 fn change_figures(tab: BrowserTab, figures: Str) {
   tab.click("Figures and setting card")
@@ -190,13 +176,13 @@ test "my engine's figures, work and pass last until different figures are agreed
   tab.click("My engine")
   save_figures(tab, small_figures)
   tab.click("Go to the bench")
-  set_my_engine(tab)
+  set_the_engine(tab)
   run_on_air(tab)
-  work = work_on(tab, "My engine, passed")
-  expect work[0].contains("scribed") and work[4].contains(" mm")
+  done = work_on(tab, "My engine, passed")
+  expect done.marks.contains("scribed") and done.notebook.contains(" mm")
   tab.reload()
   second = open_tab("/")
-  expect work_on(tab, "My engine, passed") == work and work_on(second, "My engine, passed") == work
+  expect work_on(tab, "My engine, passed") == done and work_on(second, "My engine, passed") == done
 
   // The same figures, spelled another way.
   tab.click("Figures and setting card")
@@ -207,11 +193,11 @@ test "my engine's figures, work and pass last until different figures are agreed
   save_figures(tab, less_lap)
   tab.click("Keep the old figures")
   expect form(tab) == "19.05 44.45 4.76 1.00 0.00 1.60 0.10 0.20"
-  expect tab.stored(:local, own_key) == saved and work_on(tab, "My engine, passed") == work
+  expect tab.stored(:local, own_key) == saved and work_on(tab, "My engine, passed") == done
 
   change_figures(tab, less_lap)
   for shown in [tab, second] {
-    expect work_on(shown, "My engine") == [no_marks, "0", "0.00 mm|0°", "?|?", ""]
+    expect work_on(shown, "My engine") == no_work
     expect shown.is_visible("The limp, passed") and not shown.is_visible("My engine, passed")
     shown.click("Figures and setting card")
     expect shown.value("Steam lap") == "0.90"
@@ -224,12 +210,11 @@ test "starting my engine over keeps its figures and its pass, and draws its faul
   tab.click("Set it again")
   var arrivals = Set<Text>()
   for _ in 0..4 {
-    expect text(tab, ".marks li") == no_marks
+    expect text(tab, ".marks li") == no_work.marks
     run_on_air(tab)
     expect text(tab, "#verdict") == "Not set yet" and tab.is_visible("My engine, passed")
     arrivals.add(text(tab, "#true-leads"))
-    tab.click("Start this job over")
-    tab.click(css("dialog .danger"))
+    helpers.start_over(tab)
   }
 
   tab.click("Figures and setting card")
@@ -244,7 +229,7 @@ test "a run that's under way when another tab changes the figures earns nothing"
   wait(1s)
   change_figures(other, less_lap)
   wait(10s)
-  expect text(running, ".marks li") == no_marks and not running.is_visible("My engine, passed")
+  expect text(running, ".marks li") == no_work.marks and not running.is_visible("My engine, passed")
   change_figures(other, small_figures)
   expect running.is_visible("My engine") and not running.is_visible("My engine, passed")
 }
@@ -285,7 +270,7 @@ test "saved figures that can't be true aren't taken up, and cost the other engin
   expect saved.contains(true_part)
   tab.store(:local, own_key, saved.replace(true_part, false_part))
   tab.reload()
-  expect work_on(tab, "The limp")[2] == "+0.80 mm|0°"
+  expect work_on(tab, "The limp").adjustments == "+0.80 mm|0°"
   tab.click("My engine")
   expect tab.value("Stroke") == "40.00" and tab.count(css("#card")) == 0
 }
@@ -297,7 +282,7 @@ test "with no room to save, my engine can still be passed during the visit" {
   save_figures(tab, small_figures)
   expect tab.has_text(css("body"), "couldn't be saved")
   tab.click("Go to the bench")
-  set_my_engine(tab)
+  set_the_engine(tab)
   run_on_air(tab)
   expect tab.is_visible("My engine, passed")
 }

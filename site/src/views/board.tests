@@ -1,5 +1,5 @@
 import test_tabs { css, open_tab }
-import ../helpers { form, open_with_figures, save_figures, small_figures, text, wheel }
+import ../helpers { form, open_with_figures, own_key, save_figures, small_figures, text, wheel }
 
 with test_tabs
 
@@ -47,19 +47,19 @@ test "a refusal is explained beside its figure, keeps what was typed, and change
   )
 
   tab = open_with_figures(small_figures)
-  before = (tab.stored(:local, "slide-valve-my-engine"), text(tab, "#card dd"))
+  before = (tab.stored(:local, own_key), text(tab, "#card dd"))
   tab.type(label, typed)
   tab.click("Save the figures")
   expect tab.count(css(".field .danger")) == 1 and tab.has_text(css("#about-{beside}"), words)
   expect tab.value(label) == typed and tab.is_focused(label) and tab.count(css("dialog")) == 0
-  expect (tab.stored(:local, "slide-valve-my-engine"), text(tab, "#card dd")) == before
+  expect (tab.stored(:local, own_key), text(tab, "#card dd")) == before
   expect before.0 is not none and tab.has_text(css("#card"), "figures that were last saved")
 }
 
 test "a range that no whole degree gives is refused with the nearest leads, until it's mended" {
   tab = open_with_figures("19.05 28.58 4.76 1.00 0 1.60 0.13 0.14")
   expect text(tab, "#about-most_lead").ends_with("The nearest leads are 0.12 mm and 0.15 mm.")
-  expect tab.stored(:local, "slide-valve-my-engine") is none and tab.count(css("#card")) == 0
+  expect tab.stored(:local, own_key) is none and tab.count(css("#card")) == 0
   save_figures(tab, "19.05 28.58 4.76 1.00 0 1.60 0.13 0.15")
   expect tab.count(css(".field .danger")) == 0 and text(tab, "#card dd").starts_with("119° only")
 }

@@ -1,5 +1,5 @@
 import test_tabs { BrowserTab, css, open_tab }
-import ../helpers { head_end, open_with_figures, run_on_air, set_my_engine, text, turn_to }
+import ../helpers { head_end, open_with_figures, run_on_air, set_the_engine, text, turn_to }
 
 with test_tabs
 
@@ -59,7 +59,7 @@ test "the largest and the smallest engines are drawn whole on a phone, and can b
   tab.resize(360, 740)
   expect not tab.overflows_horizontally(css("html"))
   tab.click("Go to the bench")
-  set_my_engine(tab)
+  set_the_engine(tab)
   expect is_inside(tab, ".instrument .valve", ".instrument svg")
   run_on_air(tab)
   expect text(tab, "#verdict") == "Passed at both ends"

@@ -1,8 +1,8 @@
 import test_tabs { BrowserTab, css, open_tab, wait }
 import ../helpers {
-  cure_the_limp, follow_the_notebook, measure_both_ends, open_and_measure, run_on_air,
+  cure_the_limp, measure_both_ends, no_work, open_and_measure, run_on_air, scribe_both_ends,
+  set_the_engine, start_a_run, start_over, text, wheel,
 }
-import ../helpers { scribe_both_ends, start_a_run, text, wheel }
 
 with test_tabs
 
@@ -54,7 +54,7 @@ test "the contrary engine has the right gaps, and runs backward until its eccent
 test "an engine that's put back on the shelf keeps its marks and readings" {
   tab = open_and_measure()
   tab.click("Show day")
-  expect text(tab, ".marks li") == "Head end: not found yet|Crank end: not found yet"
+  expect text(tab, ".marks li") == no_work.marks
   tab.click("The limp")
   expect text(tab, ".lead b") == "1.24 mm|−0.36 mm"
 }
@@ -87,20 +87,14 @@ test "starting over asks first" {
   tab.click("Start this job over")
   tab.press("escape")
   expect text(tab, ".lead b") == "1.24 mm|−0.36 mm"
-  tab.click("Start this job over")
-  tab.click(css("dialog .danger"))
-  expect text(tab, ".marks li") == "Head end: not found yet|Crank end: not found yet"
+  start_over(tab)
+  expect text(tab, ".marks li") == no_work.marks
 }
 
 test "show day can be passed from the notebook's advice, and then brings another engine" {
   tab = open_tab("/")
   tab.click("Show day")
-
-  // The crank always starts 95° after the head end, whatever the wheel reads.
-  scribe_both_ends(tab, (wheel(tab).replace("°", "").to_int() else 0) - 95)
-  tab.click("Next: set the valve")
-  measure_both_ends(tab)
-  follow_the_notebook(tab)
+  set_the_engine(tab)
   run_on_air(tab)
   expect text(tab, "#verdict") == "Passed at both ends"
   tab.click("Another engine")
