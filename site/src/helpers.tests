@@ -57,8 +57,7 @@ pub fn run_on_air(tab: BrowserTab) {
 // Cures the first engine, whose rod is 0.8 mm short.
 pub fn cure_the_limp(tab: BrowserTab) {
   tab.click("2. Set the valve")
-  for _ in 0..3 { tab.click("Lengthen the rod 0.25 mm") }
-  tab.click("Lengthen the rod 0.05 mm")
+  lengthen_rod(tab, 16)
 }
 
 pub fn lengthen_rod(tab: BrowserTab, notches: Int) {
@@ -137,17 +136,14 @@ pub fn open_with_figures(figures: Str) -> BrowserTab {
 
 pub fn follow_the_notebook(tab: BrowserTab) {
   tab.click("What do the readings say?")
-  follow_advice(tab, "rod", 5, "Lengthen the rod 0.05 mm", "Shorten the rod 0.05 mm")
-  follow_advice(tab, "eccentric", 1, "Advance the eccentric 1°", "Retard the eccentric 1°")
+  lengthen_rod(tab, advised_change(tab, "rod") / 5)  // A notch is five hundredths.
+  advance_eccentric(tab, advised_change(tab, "eccentric"))
 }
 
-fn follow_advice(tab: BrowserTab, part: Str, step: Int, more: Str, less: Str) {
+// How far a part is from the notebook's target for it.
+fn advised_change(tab: BrowserTab, part: Str) -> Int {
   target = text(tab, "#{part}-advice b").replace("to ", "")
-  if target.is_empty() { return }
-  steps = (adjustment(target) - adjustment(text(tab, "#{part}-change"))) / step
-  for _ in 0..steps.abs() {
-    tab.click(if steps > 0 { more } else { less })
-  }
+  if target.is_empty() { 0 } else { adjustment(target) - adjustment(text(tab, "#{part}-change")) }
 }
 
 // Reads an adjustment such as "−0.25 mm" or "+7°", in hundredths or in degrees.

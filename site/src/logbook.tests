@@ -1,5 +1,7 @@
 import test_tabs { BrowserTab, css, open_blank_tab, open_tab, wait }
-import ./helpers { cure_the_limp, logbook_key, run_on_air, start_a_run, text }
+import ./helpers {
+  advance_eccentric, cure_the_limp, lengthen_rod, logbook_key, run_on_air, start_a_run, text,
+}
 
 with test_tabs
 
@@ -40,13 +42,13 @@ test "a right setting that's never run earns nothing, even after a run that fail
 test "each engine is held to its own job's limits" {
   tab = open_tab("/")
   cure_the_limp(tab)
-  for _ in 0..2 { tab.click("Advance the eccentric 1°") }
+  advance_eccentric(tab, 2)
   run_on_air(tab)
   expect text(tab, "#true-leads .success") == "Head end 0.58 mm|Crank end 0.58 mm"
   tab.click("Fresh from the bench")
   tab.click("2. Set the valve")
-  for _ in 0..11 { tab.click("Shorten the rod 0.05 mm") }
-  for _ in 0..9 { tab.click("Retard the eccentric 1°") }
+  lengthen_rod(tab, -11)
+  advance_eccentric(tab, -9)
   run_on_air(tab)
   expect text(tab, "#true-leads .danger") == "Head end 0.58 mm|Crank end 0.58 mm"
   expect text(tab, "#verdict") == "Not set yet" and awards(tab) == ["limp"]
@@ -67,7 +69,7 @@ test "two tabs that run at once each save their own pass" {
   cure_the_limp(first)
   second.click("The sluggard")
   second.click("2. Set the valve")
-  for _ in 0..2 { second.click("Advance the eccentric 10°") }
+  advance_eccentric(second, 20)
   start_a_run(first)
   start_a_run(second)
   wait(10s)

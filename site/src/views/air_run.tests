@@ -63,7 +63,7 @@ test "late timing isn't blamed on the rod" {
 test "an engine that stalls is said to" {
   tab = open_tab("/")
   tab.click("2. Set the valve")
-  for _ in 0..5 { tab.click("Advance the eccentric 10°") }
+  advance_eccentric(tab, 50)
   start_a_run(tab)
   wait(5s)
   expect text(tab, "#beat").starts_with("It won't keep going.")
@@ -115,7 +115,7 @@ test "a rod that's too long is to be shortened" {
 test "a limp that would outlast the rod's cure says so, and then is put down to the timing" {
   tab = open_tab("/")
   tab.click("2. Set the valve")
-  for _ in 0..4 { tab.click("Retard the eccentric 10°") }
+  advance_eccentric(tab, -40)
   run_on_air(tab)
   expect tab.has_text(
     css("#beat"),
@@ -146,10 +146,7 @@ test "a pass is offered only when both leads are in range and close enough" {
 
   tab = open_tab("/")
   cure_the_limp(tab)
-  for _ in 0..notches.abs() {
-    tab.click("{if notches < 0 { "Shorten" } else { "Lengthen" }} the rod 0.05 mm")
-  }
-
+  lengthen_rod(tab, notches)
   run_on_air(tab)
   expect text(tab, "#true-leads .success") == in_range
   expect text(tab, "#verdict") == if passes { "Passed at both ends" } else { "Not set yet" }
@@ -207,9 +204,8 @@ test "an engine that's seen to stop isn't said to run" {
   tab = open_tab("/")
   tab.click("The sluggard")
   tab.click("2. Set the valve")
-  for _ in 0..6 { tab.click("Lengthen the rod 0.25 mm") }
-  for _ in 0..2 { tab.click("Advance the eccentric 10°") }
-  for _ in 0..2 { tab.click("Advance the eccentric 1°") }
+  lengthen_rod(tab, 30)
+  advance_eccentric(tab, 22)
   run_on_air(tab)
   expect text(tab, "#beat").starts_with("It won't keep going.")
 }
@@ -219,7 +215,7 @@ test "an engine that limps backward has its limp explained" {
   tab = open_tab("/")
   tab.click("The contrary engine")
   tab.click("2. Set the valve")
-  for _ in 0..16 { tab.click("Shorten the rod 0.05 mm") }
+  lengthen_rod(tab, -16)
   run_on_air(tab)
   expect text(tab, "#beat").starts_with(
     "It limps backward at 61 rpm. The head end takes air for 141° of each turn and the crank end "
@@ -231,8 +227,8 @@ test "an engine that limps backward has its limp explained" {
 test "a big puff and a little one aren't called too alike to hear" {
   tab = open_tab("/")
   tab.click("2. Set the valve")
-  for _ in 0..8 { tab.click("Lengthen the rod 0.05 mm") }
-  for _ in 0..3 { tab.click("Advance the eccentric 1°") }
+  lengthen_rod(tab, 8)
+  advance_eccentric(tab, 3)
   run_on_air(tab)
   expect text(tab, "#beat").ends_with(
     "The openings differ, so one puff may be louder, but both ends do nearly the same work."
@@ -248,8 +244,7 @@ test "a reversed engine's leads are said to be closing, and the turn that's give
   expect text(tab, "#finding-timing p")
     .ends_with("Retard the eccentric by 108°, so that it leads the crank.")
   tab.click("Back to the valve")
-  for _ in 0..10 { tab.click("Retard the eccentric 10°") }
-  for _ in 0..each(107, 108) - 100 { tab.click("Retard the eccentric 1°") }
+  advance_eccentric(tab, each(-107, -108))
   run_on_air(tab)
   expect text(tab, "#verdict") == "Passed at both ends"
 }
@@ -258,7 +253,7 @@ test "a reversed eccentric is sent the shorter way round" {
   tab = open_tab("/")
   tab.click("The contrary engine")
   tab.click("2. Set the valve")
-  for _ in 0..10 { tab.click("Advance the eccentric 10°") }
+  advance_eccentric(tab, 100)
   run_on_air(tab)
   expect tab.has_text(css("#finding-timing p"), "Advance the eccentric by 152°")
 }
@@ -275,15 +270,16 @@ test "the small engine is passed by following the notebook, and its best setting
 }
 
 test "the small engine's two faults are named separately" {
-  (button, presses, leads, findings, passes) = each(
-    ("Retard the eccentric 1°", 2, "0.08 mm|Crank end 0.08 mm", "equal|Timing: late", false),
-    ("Retard the eccentric 1°", 1, "0.12 mm|Crank end 0.12 mm", "equal|Timing: right", true),
-    ("Advance the eccentric 1°", 2, "0.23 mm|Crank end 0.23 mm", "equal|Timing: early", false),
-    ("Lengthen the rod 0.05 mm", 6, "−0.15 mm|Crank end 0.45 mm", "unequal|Timing: right", false),
+  (notches, degrees, leads, findings, passes) = each(
+    (0, -2, "0.08 mm|Crank end 0.08 mm", "equal|Timing: late", false),
+    (0, -1, "0.12 mm|Crank end 0.12 mm", "equal|Timing: right", true),
+    (0, 2, "0.23 mm|Crank end 0.23 mm", "equal|Timing: early", false),
+    (6, 0, "−0.15 mm|Crank end 0.45 mm", "unequal|Timing: right", false),
   )
 
   tab = open_and_set(small_figures)
-  for _ in 0..presses { tab.click(button) }
+  lengthen_rod(tab, notches)
+  advance_eccentric(tab, degrees)
   run_on_air(tab)
   expect text(tab, "#true-leads .badge") == "Head end {leads}"
   expect text(tab, ".finding b") == "Openings: {findings}"
@@ -295,7 +291,7 @@ test "the small engine's two faults are named separately" {
 // 10.1°.
 test "a port that never opens is said to, in place of its events" {
   tab = open_and_set(small_figures)
-  for _ in 0..6 { tab.click("Lengthen the rod 0.25 mm") }
+  lengthen_rod(tab, 30)
   run_on_air(tab)
   expect text(tab, ".dead-port")
     == "The head end's port never admits air, so it has no admission or cut-off."
@@ -315,7 +311,7 @@ test "an engine that stalls at a passing setting passes, and neither part is bla
 
 test "a reversed engine from a drawing is sent to its own best angle" {
   tab = open_and_set(small_figures)
-  for _ in 0..10 { tab.click("Advance the eccentric 10°") }
+  advance_eccentric(tab, 100)
   run_on_air(tab)
   expect tab.has_text(css("#finding-timing p"), "Retard the eccentric by 100°")
 }

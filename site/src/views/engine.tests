@@ -1,5 +1,7 @@
 import test_tabs { BrowserTab, css, open_tab }
-import ../helpers { head_end, open_with_figures, run_on_air, set_the_engine, text, turn_to }
+import ../helpers {
+  head_end, lengthen_rod, open_with_figures, run_on_air, set_the_engine, text, turn_to,
+}
 
 with test_tabs
 
@@ -17,7 +19,7 @@ test "at every length, both halves of the valve rod end inside its sleeve" {
   tab = open_tab("/")
   tab.click("The sluggard")
   tab.click("2. Set the valve")
-  for _ in 0..6 { tab.click("Shorten the rod 0.25 mm") }
+  lengthen_rod(tab, -30)
   for notches in -30..=30 {
     if notches > -30 { tab.click("Lengthen the rod 0.05 mm") }
     (from, to) = ends(tab, ".yoke", ".brass")

@@ -130,7 +130,7 @@ test "the indicator's loops have the areas that their labels give" with test_tab
 test "an engine that stalls has no indicator diagram" with test_tabs {
   tab = open_tab("/")
   tab.click("2. Set the valve")
-  for _ in 0..5 { tab.click("Advance the eccentric 10°") }
+  advance_eccentric(tab, 50)
   run_on_air(tab)
   expect tab.count(css("#indicator")) == 0 and tab.count(css("#rings")) == 1
 }
@@ -138,7 +138,7 @@ test "an engine that stalls has no indicator diagram" with test_tabs {
 test "a very early valve's compression stays inside the indicator diagram" with test_tabs {
   tab = open_tab("/")
   cure_the_limp(tab)
-  for _ in 0..2 { tab.click("Advance the eccentric 10°") }
+  advance_eccentric(tab, 20)
   run_on_air(tab)
   points = tab.attribute(css(".loop.head polygon"), "points") else ""
   heights = points.words().list().filter_map(point => (try point.cut(',').1).to_float())

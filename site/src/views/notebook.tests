@@ -55,8 +55,8 @@ test "a reading from a mark that has been moved is dropped, and so is its advice
 // 5 sin 33° - 2.5 + 0.05, which passes too, though the average is then very near the limit.
 test "readings that pass aren't called late" {
   tab = open_and_measure()
-  for _ in 0..3 { tab.click("Lengthen the rod 0.25 mm") }
-  for _ in 0..2 { tab.click("Retard the eccentric 1°") }
+  lengthen_rod(tab, 15)
+  advance_eccentric(tab, -2)
   tab.click("1. Find the ends")
   turn_to(tab, 36)
   tab.click("Mark by eye")

@@ -1,8 +1,8 @@
 // The first engine's lead would be 5 sin 36° - 2.5 = 0.44 mm, but its rod is 0.8 mm short.
 import test_tabs { css, open_tab, wait }
 import ../helpers {
-  cure_the_limp, measure_both_ends, open_and_measure, open_and_set, run_on_air, text, turn_to,
-  wheel,
+  advance_eccentric, cure_the_limp, lengthen_rod, measure_both_ends, open_and_measure, open_and_set,
+  run_on_air, text, turn_to, wheel,
 }
 
 with test_tabs
@@ -18,8 +18,7 @@ test "each port is measured at its own mark" {
 
 test "the rod moves lead from one end to the other" {
   tab = open_and_measure()
-  for _ in 0..3 { tab.click("Lengthen the rod 0.25 mm") }
-  tab.click("Lengthen the rod 0.05 mm")
+  lengthen_rod(tab, 16)
   expect text(tab, "#rod-change") == "+0.80 mm"
   measure_both_ends(tab)
   expect text(tab, ".lead b") == "0.44 mm|0.44 mm"
@@ -67,9 +66,9 @@ test "a nudge by hand stops the wheel on its way to a mark" {
 test "the rod stops where its thread does" {
   tab = open_tab("/")
   tab.click("2. Set the valve")
-  for _ in 0..2 { tab.click("Shorten the rod 0.25 mm") }
+  lengthen_rod(tab, -10)
   expect tab.is_disabled("Shorten the rod 0.25 mm")
-  for _ in 0..4 { tab.click("Shorten the rod 0.05 mm") }
+  lengthen_rod(tab, -4)
   expect tab.is_disabled("Shorten the rod 0.05 mm") and text(tab, "#rod-change") == "−0.70 mm"
 }
 
@@ -101,7 +100,7 @@ test "a wheel that's on its way to a mark stops for a run, or for another engine
 test "a port that's open by less than the limit has too little" {
   tab = open_and_measure()
   cure_the_limp(tab)
-  for _ in 0..3 { tab.click("Retard the eccentric 1°") }
+  advance_eccentric(tab, -3)
   measure_both_ends(tab)
   expect text(tab, ".lead b") == "0.22 mm|0.22 mm"
     and text(tab, ".lead .danger") == "Too little|Too little"

@@ -1,7 +1,7 @@
 import test_tabs { BrowserTab, css, open_tab, wait }
 import ../helpers {
-  cure_the_limp, measure_both_ends, no_work, open_and_measure, run_on_air, scribe_both_ends,
-  set_the_engine, start_a_run, start_over, text, wheel,
+  advance_eccentric, cure_the_limp, measure_both_ends, no_work, open_and_measure, run_on_air,
+  scribe_both_ends, set_the_engine, start_a_run, start_over, text, wheel,
 }
 
 with test_tabs
@@ -28,7 +28,7 @@ test "the sluggard is cured by the eccentric alone" {
   tab.click("Next: set the valve")
   measure_both_ends(tab)
   expect text(tab, ".lead b") == "−0.95 mm|−0.95 mm"
-  for _ in 0..2 { tab.click("Advance the eccentric 10°") }
+  advance_eccentric(tab, 20)
   run_on_air(tab)
   expect text(tab, "#verdict") == "Passed at both ends"
 }
@@ -45,8 +45,7 @@ test "the contrary engine has the right gaps, and runs backward until its eccent
   expect text(tab, "#beat") == "It runs backward, at 68 rpm."
   expect text(tab, ".finding b") == "Openings: equal|Timing: reversed"
   tab.click("Back to the valve")
-  for _ in 0..11 { tab.click("Retard the eccentric 10°") }
-  for _ in 0..2 { tab.click("Advance the eccentric 1°") }
+  advance_eccentric(tab, -108)
   run_on_air(tab)
   expect text(tab, "#verdict") == "Passed at both ends"
 }
@@ -76,8 +75,7 @@ test "one engine's pass isn't shown for another that's set the same way" {
   run_on_air(tab)
   tab.click("The sluggard")
   tab.click("2. Set the valve")
-  for _ in 0..2 { tab.click("Advance the eccentric 10°") }
-  for _ in 0..2 { tab.click("Retard the eccentric 1°") }
+  advance_eccentric(tab, 18)
   tab.click("3. Run on air")
   expect tab.count(css("#verdict")) == 0 and tab.is_visible("The sluggard")
 }
