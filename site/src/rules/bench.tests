@@ -1,5 +1,5 @@
 import ./dimensions { standard }
-import ./helpers { Brief }
+import ./helpers { Brief, measure_at_mark, measure_both_ends, scribe, scribe_both_ends, turn_to }
 import ./jobs { Job, engine_for }
 import ./notebook { Line, lines, plan_for, working_pairs }
 
@@ -10,8 +10,6 @@ type Move =
   | measure(End)
   | rod(is_up: Bool)
   | eccentric(is_up: Bool)
-
-fn turn_to(edit bench: Bench, crank: Int) { bench.turn(crank - bench.crank) }
 
 // A fitter who only remembers where each mark is, and what has been measured.
 data Fitter { marks: Map<End, Angle> = Map(), taken: List<(Setting, End, Angle)> = [] }
@@ -63,21 +61,21 @@ test "the bench and its notebook agree with a fitter's memory" (moves: List<Move
       }
       :scribe(end) => {
         fitter.marks[end] = end.dead_center
-        for side in [-40, 40] {
-          turn_to(edit bench, end.dead_center + side)
-          bench.scribe_here()
-        }
+        scribe(edit bench, end)
       }
       :measure(end) => {
         fitter.taken.push((bench.setting, end, fitter.marks[end]))
-        turn_to(edit bench, fitter.marks[end])
-        bench.measure(end)
+        measure_at_mark(edit bench, end)
       }
       :rod(is_up) => bench.lengthen_rod(if is_up { 1 } else { -1 })
       :eccentric(is_up) => bench.advance_eccentric(if is_up { 1 } else { -1 })
     }
 
-    for end in End.all { expect bench.lead(end) == fitter.reading(bench.setting, end) }
+    for end in End.all {
+      expect bench.mark(end)?.crank == fitter.marks.get(end)
+      expect bench.lead(end) == fitter.reading(bench.setting, end)
+    }
+
     expect lines(bench) == fitter.lines()
     expect working_pairs(bench).map(((rod, eccentric)) => (rod.setting, eccentric.setting))
       == fitter.works_from(bench.setting, End.all.all(end => bench.mark(end)?.method == :scribed))
@@ -87,27 +85,18 @@ test "the bench and its notebook agree with a fitter's memory" (moves: List<Move
 // There are few sizes of step, so that a part often comes back to where it was measured.
 type Step = measure(End) | measure_both | rod(is_up: Bool) | eccentric(is_up: Bool)
 
-fn measure_at_mark(edit bench: Bench, end: End) {
-  turn_to(edit bench, bench.mark(end)?.crank else panic("it hasn't been marked"))
-  bench.measure(end)
-}
-
 test "with scribed ends, a move of one part leaves what's said of the other" (
   brief: Brief?,
   steps: List<Step>,
 ) {
   job = brief.map(it => Job.mine(it.drawing())) else each(Job.limp, Job.sluggard, Job.contrary)
   var bench = Bench(engine_for(job, 0))
-  for crank in [40, -40, 220, 140] {
-    turn_to(edit bench, crank)
-    bench.scribe_here()
-  }
-
+  scribe_both_ends(edit bench)
   for step in [Step.measure_both] + steps {
     before = plan_for(bench)
     match step {
       :measure(end) => measure_at_mark(edit bench, end)
-      :measure_both => for end in End.all { measure_at_mark(edit bench, end) }
+      :measure_both => measure_both_ends(edit bench)
       :rod(is_up) => {
         bench.lengthen_rod(if is_up { 5 } else { -5 })
         expect plan_for(bench)?.eccentric == before?.eccentric

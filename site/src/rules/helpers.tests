@@ -1,7 +1,8 @@
 import ./angle { every_angle }
+import ./bench { Bench }
 import ./dimensions { Dimensions }
 import ./drawing { Drawing, lead_at, leading_angles }
-import ./linkage { Setting, most_notches }
+import ./linkage { End, Setting, most_notches }
 
 pub fn every_setting() -> List<Setting> {
   var settings = List<Setting>()
@@ -60,3 +61,26 @@ pub fn drawing_of(figures: [Int]) -> Drawing {
 }
 
 pub const small_engine = drawing_of([1905, 4445, 476, 100, 0, 160, 10, 20])
+
+pub fn turn_to(edit bench: Bench, crank: Int) { bench.turn(crank - bench.crank) }
+
+// Scribes 40° either side of an end's dead center.
+pub fn scribe(edit bench: Bench, end: End) {
+  for side in [-40, 40] {
+    turn_to(edit bench, end.dead_center + side)
+    bench.scribe_here()
+  }
+}
+
+pub fn scribe_both_ends(edit bench: Bench) {
+  for end in End.all { scribe(edit bench, end) }
+}
+
+pub fn measure_at_mark(edit bench: Bench, end: End) {
+  turn_to(edit bench, bench.mark(end)?.crank else panic("it hasn't been marked"))
+  bench.measure(end)
+}
+
+pub fn measure_both_ends(edit bench: Bench) {
+  for end in End.all { measure_at_mark(edit bench, end) }
+}

@@ -1,6 +1,5 @@
-import ./helpers { Brief, drawing_of, small_engine }
+import ./helpers { Brief, drawing_of, measure_both_ends, scribe_both_ends, small_engine }
 import ./jobs { Luck, engine_for }
-import ./linkage { End }
 import ./notebook { lines, plan_for }
 
 const small = Job.mine(small_engine)
@@ -80,11 +79,7 @@ test "a tab that hasn't heard of new leads keeps its work, but not its pass or a
 
 // Measures both ends, and puts both parts where the notebook says.
 fn go_round(edit bench: Bench) {
-  for end in End.all {
-    bench.turn(end.dead_center - bench.crank)
-    bench.measure(end)
-  }
-
+  measure_both_ends(edit bench)
   plan = plan_for(bench) else panic("both ends were measured")
   if plan.rod.target is some(rod) { bench.lengthen_rod(i8(rod - bench.setting.rod)) }
   if plan.eccentric.target is some(angle) {
@@ -98,11 +93,7 @@ test "from any range to any other, the notebook keeps its lines and ends in a pa
   luck: Luck,
 ) {
   var bench = Bench(engine_for(:mine(first.drawing()), luck))
-  for crank in [40, -40, 220, 140] {
-    bench.turn(crank - bench.crank)
-    bench.scribe_here()
-  }
-
+  scribe_both_ends(edit bench)
   go_round(edit bench)
   next = Job.mine(Brief { ..second, sketch: first.sketch }.drawing())
   var own = OwnEngine { bench }
