@@ -134,6 +134,22 @@ pub fn open_with_figures(figures: Str) -> BrowserTab {
   tab
 }
 
+pub fn save_leads(tab: BrowserTab, least: Str, most: Str) {
+  tab.click("Figures and setting card")
+  tab.type("Least lead", least)
+  tab.type("Most lead", most)
+  tab.click("Save the figures")
+  expect tab.count(css("dialog")) == 0
+}
+
+pub fn change_leads(tab: BrowserTab, least: Str, most: Str) {
+  save_leads(tab, least, most)
+  tab.click("Go to the bench")
+}
+
+// The leads that the second step asks for.
+pub fn range(tab: BrowserTab) -> Text { tab.texts(css("#limits b"))[0] }
+
 pub fn follow_the_notebook(tab: BrowserTab) {
   tab.click("What do the readings say?")
   lengthen_rod(tab, advised_change(tab, "rod") / 5)  // A notch is five hundredths.

@@ -1,9 +1,9 @@
 import random
 import test_tabs { BrowserTab, css, open_tab, wait }
 import ./helpers {
-  Work, cure_the_limp, form, no_work, open_and_measure, open_and_set, open_with_figures, own_key,
+  Work, change_leads, cure_the_limp, form, no_work, open_and_measure, open_and_set, own_key, range,
   run_on_air, save_figures, set_the_engine, shelf_key, small_figures, start_a_run, text, turn_to,
-  wheel, work_on,
+  wheel, work, work_on,
 }
 
 with test_tabs
@@ -160,50 +160,6 @@ test "work that's broken off, or moves between tabs, ends as it would in one sit
   }
 }
 
-const less_lap = "19.05 44.45 4.76 0.90 0 1.60 0.10 0.20"
-
-fn change_figures(tab: BrowserTab, figures: Str) {
-  tab.click("Figures and setting card")
-  save_figures(tab, figures)
-  tab.click("Save the new figures")
-  tab.click("Go to the bench")
-}
-
-test "my engine's figures, work and pass last until different figures are agreed to" {
-  tab = open_tab("/")
-  cure_the_limp(tab)
-  run_on_air(tab)
-  tab.click("My engine")
-  save_figures(tab, small_figures)
-  tab.click("Go to the bench")
-  set_the_engine(tab)
-  run_on_air(tab)
-  done = work_on(tab, "My engine, passed")
-  expect done.marks.contains("scribed") and done.notebook.contains(" mm")
-  tab.reload()
-  second = open_tab("/")
-  expect work_on(tab, "My engine, passed") == done and work_on(second, "My engine, passed") == done
-
-  // The same figures, spelled another way.
-  tab.click("Figures and setting card")
-  saved = tab.stored(:local, own_key)
-  save_figures(tab, "19.05 44.45 4.76 1 0.0 1.6 .1 .2")
-  expect tab.count(css("dialog")) == 0 and tab.stored(:local, own_key) == saved
-
-  save_figures(tab, less_lap)
-  tab.click("Keep the old figures")
-  expect form(tab) == "19.05 44.45 4.76 1.00 0.00 1.60 0.10 0.20"
-  expect tab.stored(:local, own_key) == saved and work_on(tab, "My engine, passed") == done
-
-  change_figures(tab, less_lap)
-  for shown in [tab, second] {
-    expect work_on(shown, "My engine") == no_work
-    expect shown.is_visible("The limp, passed") and not shown.is_visible("My engine, passed")
-    shown.click("Figures and setting card")
-    expect shown.value("Steam lap") == "0.90"
-  }
-}
-
 test "starting my engine over keeps its figures and its pass, and draws its faults afresh" {
   tab = open_and_set(small_figures)
   run_on_air(tab)
@@ -219,40 +175,6 @@ test "starting my engine over keeps its figures and its pass, and draws its faul
 
   tab.click("Figures and setting card")
   expect arrivals.size > 1 and form(tab) == "19.05 44.45 4.76 1.00 0.00 1.60 0.10 0.20"
-}
-
-test "a run that's under way when another tab changes the figures earns nothing" {
-  running = open_and_set(small_figures)
-  other = open_tab("/")
-  other.click("My engine")
-  start_a_run(running)
-  wait(1s)
-  change_figures(other, less_lap)
-  wait(10s)
-  expect text(running, ".marks li") == no_work.marks and not running.is_visible("My engine, passed")
-  change_figures(other, small_figures)
-  expect running.is_visible("My engine") and not running.is_visible("My engine, passed")
-}
-
-test "a passing run that's left for the figures counts for those that it ran with" {
-  tab = open_and_set(small_figures)
-  start_a_run(tab)
-  tab.click("Figures and setting card")
-  expect tab.is_visible("My engine, passed")
-  save_figures(tab, "19.05 44.45 4.76 1 0 1.6 0.10 0.21")
-  tab.click("Go to the bench")
-  tab.click("3. Run on air")
-  expect tab.count(css("#verdict")) == 0 and not tab.is_visible("My engine, passed")
-}
-
-test "a form that was opened before another tab saved follows it, and asks before replacing it" {
-  tab = open_tab("/")
-  tab.click("My engine")
-  tab.type("Port width", "2")
-  _ = open_with_figures(small_figures)
-  expect form(tab) == "19.05 44.45 4.76 1.00 0.00 2 0.10 0.20"
-  tab.click("Save the figures")
-  expect tab.is_visible("Save different figures?")
 }
 
 test "saved figures that can't be true aren't taken up, and cost the other engines nothing" {
@@ -285,4 +207,42 @@ test "with no room to save, my engine can still be passed during the visit" {
   set_the_engine(tab)
   run_on_air(tab)
   expect tab.is_visible("My engine, passed")
+}
+
+test "a run that passes after the browser's storage was cleared is in the list too" {
+  tab = open_and_set(small_figures)
+  tab.store(:local, own_key, none)
+  run_on_air(tab)
+  expect text(tab, "#verdict") == "Passed at both ends" and tab.is_visible("My engine, passed")
+}
+
+// The page wrote this before leads could be changed alone.
+const old_record =
+  `{"bench":{"engine":{"job":{"mine":{"dimensions":{"crank_throw":9525,"connecting_rod":44450,`
+    + `"eccentric_throw":2380,"steam_lap":1000,"exhaust_lap":0,"port_width":1600},"least":10,`
+    + `"most":20}},"setting":{"rod":9,"eccentric":130},"wheel_zero":242,"crank":95},"crank":180,`
+    + `"setting":{"rod":0,"eccentric":119},"head_mark":{"end":"head","crank":0,"method":"scribed"},`
+    + `"crank_mark":{"end":"crank","crank":180,"method":"scribed"},"notes":[{"setting":{"rod":9,`
+    + `"eccentric":130},"crank":0,"end":"head","reading":{"gap":8,"is_opening":true}},{"setting":`
+    + `{"rod":9,"eccentric":130},"crank":180,"end":"crank","reading":{"gap":98,"is_opening":true}},`
+    + `{"setting":{"rod":0,"eccentric":119},"crank":0,"end":"head","reading":{"gap":15,`
+    + `"is_opening":true}},{"setting":{"rod":0,"eccentric":119},"crank":180,"end":"crank",`
+    + `"reading":{"gap":15,"is_opening":true}}]},"is_passed":true}`
+
+test "an engine that the old page saved opens with its work and pass, and takes new leads" {
+  saved = Work {
+    marks: "Head end: 242°, scribed|Crank end: 62°, scribed",
+    scribes: 0,
+    adjustments: "−0.45 mm|−11°",
+    leads: "0.15 mm|0.15 mm",
+    notebook: "0.00 mm|0°|0.08 mm|0.98 mm|−0.45 mm|−11°|0.15 mm|0.15 mm",
+  }
+
+  tab = open_tab("/")
+  tab.store(:local, own_key, old_record)
+  tab.reload()
+  tab.click("My engine, passed")
+  expect work(tab) == saved
+  change_leads(tab, "0.20", "0.30")
+  expect work(tab) == saved and range(tab) == "from 0.20 to 0.30 mm"
 }

@@ -1,8 +1,5 @@
 import test_tabs { css, open_tab, wait }
-import ../helpers {
-  advance_eccentric, cure_the_limp, lengthen_rod, open_and_set, run_on_air, save_figures,
-  small_figures, start_a_run, text, turn_to, wheel,
-}
+import ../helpers { advance_eccentric, cure_the_limp, lengthen_rod, open_and_set, run_on_air, save_figures, small_figures, start_a_run, text, turn_to, wheel }
 
 with test_tabs
 

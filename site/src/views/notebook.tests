@@ -1,8 +1,5 @@
 import test_tabs { css, open_tab }
-import ../helpers {
-  advance_eccentric, cure_the_limp, lengthen_rod, measure_both_ends, open_and_measure, open_and_set,
-  scribe_both_ends, small_figures, text, turn_to,
-}
+import ../helpers { advance_eccentric, cure_the_limp, lengthen_rod, measure_both_ends, open_and_measure, open_and_set, scribe_both_ends, small_figures, text, turn_to }
 
 with test_tabs
 

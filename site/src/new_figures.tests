@@ -1,10 +1,10 @@
-// Trying another range of leads on My engine.
+// Changing My engine's figures: its dimensions, its leads alone, and either from another tab.
 import random
 import test_tabs { BrowserTab, css, open_tab, wait }
 import ./helpers {
-  Work, adjustment, follow_the_notebook, form, head_end, measure_both_ends, no_work, open_and_set,
-  open_with_figures, own_key, run_on_air, save_figures, set_the_engine, small_figures, start_a_run,
-  start_over, text, turn_to, wheel, work,
+  adjustment, change_leads, cure_the_limp, follow_the_notebook, form, head_end, measure_both_ends,
+  no_work, open_and_set, open_with_figures, own_key, range, run_on_air, save_figures, save_leads,
+  set_the_engine, small_figures, start_a_run, start_over, text, turn_to, wheel, work, work_on,
 }
 
 with test_tabs
@@ -17,20 +17,78 @@ fn open_at_the_start() -> BrowserTab {
   tab
 }
 
-fn save_leads(tab: BrowserTab, least: Str, most: Str) {
-  tab.click("Figures and setting card")
-  tab.type("Least lead", least)
-  tab.type("Most lead", most)
-  tab.click("Save the figures")
-  expect tab.count(css("dialog")) == 0
+fn open_my_engine() -> BrowserTab {
+  tab = open_tab("/")
+  tab.click("My engine")
+  tab
 }
 
-fn change_leads(tab: BrowserTab, least: Str, most: Str) {
-  save_leads(tab, least, most)
+const less_lap = "19.05 44.45 4.76 0.90 0 1.60 0.10 0.20"
+
+fn change_figures(tab: BrowserTab, figures: Str) {
+  tab.click("Figures and setting card")
+  save_figures(tab, figures)
+  tab.click("Save the new figures")
   tab.click("Go to the bench")
 }
 
-fn range(tab: BrowserTab) -> Text { tab.texts(css("#limits b"))[0] }
+// Other dimensions
+
+test "my engine's figures, work and pass last until different figures are agreed to" {
+  tab = open_tab("/")
+  cure_the_limp(tab)
+  run_on_air(tab)
+  tab.click("My engine")
+  save_figures(tab, small_figures)
+  tab.click("Go to the bench")
+  set_the_engine(tab)
+  run_on_air(tab)
+  done = work_on(tab, "My engine, passed")
+  expect done.marks.contains("scribed") and done.notebook.contains(" mm")
+  tab.reload()
+  second = open_tab("/")
+  expect work_on(tab, "My engine, passed") == done and work_on(second, "My engine, passed") == done
+
+  // The same figures, spelled another way.
+  tab.click("Figures and setting card")
+  saved = tab.stored(:local, own_key)
+  save_figures(tab, "19.05 44.45 4.76 1 0.0 1.6 .1 .2")
+  expect tab.count(css("dialog")) == 0 and tab.stored(:local, own_key) == saved
+
+  save_figures(tab, less_lap)
+  tab.click("Keep the old figures")
+  expect form(tab) == "19.05 44.45 4.76 1.00 0.00 1.60 0.10 0.20"
+  expect tab.stored(:local, own_key) == saved and work_on(tab, "My engine, passed") == done
+
+  change_figures(tab, less_lap)
+  for shown in [tab, second] {
+    expect work_on(shown, "My engine") == no_work
+    expect shown.is_visible("The limp, passed") and not shown.is_visible("My engine, passed")
+    shown.click("Figures and setting card")
+    expect shown.value("Steam lap") == "0.90"
+  }
+}
+
+test "new leads with a new lap are asked about, and clear the engine" {
+  figures = "19.05 44.45 4.76 0.90 0 1.60 0.20 0.30"
+  tab = open_at_the_start()
+  before = work(tab)
+  tab.click("Figures and setting card")
+  save_figures(tab, figures)
+  tab.click("Keep the old figures")
+  expect form(tab) == "19.05 44.45 4.76 1.00 0.00 1.60 0.10 0.20"
+  tab.click("Go to the bench")
+  expect range(tab) == "from 0.10 to 0.20 mm" and work(tab) == before
+
+  tab.click("Figures and setting card")
+  save_figures(tab, figures)
+  tab.click("Save the new figures")
+  expect text(tab, "#card dd").contains("|119°|0.25 mm|")
+  tab.click("Go to the bench")
+  expect work(tab) == no_work
+}
+
+// Other leads
 
 test "new leads are saved unasked, and change the card but not the wheel or the work" {
   tab = open_at_the_start()
@@ -84,25 +142,6 @@ test "leads that are refused leave the range and the work alone" {
   expect range(tab) == "from 0.10 to 0.20 mm" and work(tab) == before
 }
 
-test "new leads with a new lap are asked about, and clear the engine" {
-  figures = "19.05 44.45 4.76 0.90 0 1.60 0.20 0.30"
-  tab = open_at_the_start()
-  before = work(tab)
-  tab.click("Figures and setting card")
-  save_figures(tab, figures)
-  tab.click("Keep the old figures")
-  expect form(tab) == "19.05 44.45 4.76 1.00 0.00 1.60 0.10 0.20"
-  tab.click("Go to the bench")
-  expect range(tab) == "from 0.10 to 0.20 mm" and work(tab) == before
-
-  tab.click("Figures and setting card")
-  save_figures(tab, figures)
-  tab.click("Save the new figures")
-  expect text(tab, "#card dd").contains("|119°|0.25 mm|")
-  tab.click("Go to the bench")
-  expect work(tab) == no_work
-}
-
 test "a start over keeps the new leads, and draws the engine about their best angle" {
   set_time_limit(120s)
 
@@ -120,10 +159,48 @@ test "a start over keeps the new leads, and draws the engine about their best an
   expect 5 <= adjustment(text(tab, "#eccentric-change")).abs() <= 12
 }
 
-fn open_my_engine() -> BrowserTab {
+test "a pass and its debrief aren't shown under other leads, and the pass comes back with its own" {
+  tab = open_at_the_start()
+  run_on_air(tab)
+  expect text(tab, "#verdict") == "Passed at both ends"
+  change_leads(tab, "0.20", "0.30")
+  expect tab.is_visible("Turn on the air") and tab.count(css("#verdict")) == 0
+  expect not tab.is_visible("My engine, passed")
+  tab.reload()
+  tab.click("My engine")
+  change_leads(tab, "0.10", "0.20")
+  expect tab.is_visible("My engine, passed")
+}
+
+test "a passing run that's left for the figures counts for those that it ran with" {
+  tab = open_and_set(small_figures)
+  start_a_run(tab)
+  tab.click("Figures and setting card")
+  expect tab.is_visible("My engine, passed")
+  save_figures(tab, "19.05 44.45 4.76 1 0 1.6 0.10 0.21")
+  tab.click("Go to the bench")
+  tab.click("3. Run on air")
+  expect tab.count(css("#verdict")) == 0 and not tab.is_visible("My engine, passed")
+}
+
+test "new leads for an engine with the five's dimensions leave their limits alone" {
+  tab = open_with_figures("40 80 10 2.5 0.3 3 0.40 0.55")
+  save_figures(tab, "40 80 10 2.5 0.3 3 0.10 0.20")
+  tab.click("The limp")
+  tab.click("2. Set the valve")
+  expect range(tab) == "from 0.25 to 0.70 mm"
+}
+
+// Changes from another tab
+
+test "a form that was opened before another tab saved follows it, and asks before replacing it" {
   tab = open_tab("/")
   tab.click("My engine")
-  tab
+  tab.type("Port width", "2")
+  _ = open_with_figures(small_figures)
+  expect form(tab) == "19.05 44.45 4.76 1.00 0.00 2 0.10 0.20"
+  tab.click("Save the figures")
+  expect tab.is_visible("Save different figures?")
 }
 
 test "another tab takes up new leads where it stands, and both have them after a reload" {
@@ -141,6 +218,18 @@ test "another tab takes up new leads where it stands, and both have them after a
     shown.click("My engine")
     expect work(shown) == before and range(shown) == "from 0.20 to 0.30 mm"
   }
+}
+
+test "a run that's under way when another tab changes the figures earns nothing" {
+  running = open_and_set(small_figures)
+  other = open_my_engine()
+  start_a_run(running)
+  wait(1s)
+  change_figures(other, less_lap)
+  wait(10s)
+  expect text(running, ".marks li") == no_work.marks and not running.is_visible("My engine, passed")
+  change_figures(other, small_figures)
+  expect running.is_visible("My engine") and not running.is_visible("My engine, passed")
 }
 
 test "a run that's under way when another tab changes the leads is shut off, and earns nothing" {
@@ -188,13 +277,6 @@ test "a run that ends before its tab hears of new leads has no verdict" {
   expect offers_a_run_and_no_pass(tab)
 }
 
-test "a run that passes after the browser's storage was cleared is in the list too" {
-  tab = open_at_the_start()
-  tab.store(:local, own_key, none)
-  run_on_air(tab)
-  expect text(tab, "#verdict") == "Passed at both ends" and tab.is_visible("My engine, passed")
-}
-
 test "however runs and changes of leads overlap, a run that's shut off never shows a verdict" {
   set_time_limit(120s)
   var generator = random.new(each(0..3))
@@ -219,56 +301,4 @@ test "however runs and changes of leads overlap, a run that's shut off never sho
 
     expect running.count(css("#verdict")) == (if range_judged == range_now { 1 } else { 0 })
   }
-}
-
-test "a pass and its debrief aren't shown under other leads, and the pass comes back with its own" {
-  tab = open_at_the_start()
-  run_on_air(tab)
-  expect text(tab, "#verdict") == "Passed at both ends"
-  change_leads(tab, "0.20", "0.30")
-  expect tab.is_visible("Turn on the air") and tab.count(css("#verdict")) == 0
-  expect not tab.is_visible("My engine, passed")
-  tab.reload()
-  tab.click("My engine")
-  change_leads(tab, "0.10", "0.20")
-  expect tab.is_visible("My engine, passed")
-}
-
-// The page wrote this before leads could be changed alone.
-const old_record =
-  `{"bench":{"engine":{"job":{"mine":{"dimensions":{"crank_throw":9525,"connecting_rod":44450,`
-    + `"eccentric_throw":2380,"steam_lap":1000,"exhaust_lap":0,"port_width":1600},"least":10,`
-    + `"most":20}},"setting":{"rod":9,"eccentric":130},"wheel_zero":242,"crank":95},"crank":180,`
-    + `"setting":{"rod":0,"eccentric":119},"head_mark":{"end":"head","crank":0,"method":"scribed"},`
-    + `"crank_mark":{"end":"crank","crank":180,"method":"scribed"},"notes":[{"setting":{"rod":9,`
-    + `"eccentric":130},"crank":0,"end":"head","reading":{"gap":8,"is_opening":true}},{"setting":`
-    + `{"rod":9,"eccentric":130},"crank":180,"end":"crank","reading":{"gap":98,"is_opening":true}},`
-    + `{"setting":{"rod":0,"eccentric":119},"crank":0,"end":"head","reading":{"gap":15,`
-    + `"is_opening":true}},{"setting":{"rod":0,"eccentric":119},"crank":180,"end":"crank",`
-    + `"reading":{"gap":15,"is_opening":true}}]},"is_passed":true}`
-
-test "an engine that the old page saved opens with its work and pass, and takes new leads" {
-  saved = Work {
-    marks: "Head end: 242°, scribed|Crank end: 62°, scribed",
-    scribes: 0,
-    adjustments: "−0.45 mm|−11°",
-    leads: "0.15 mm|0.15 mm",
-    notebook: "0.00 mm|0°|0.08 mm|0.98 mm|−0.45 mm|−11°|0.15 mm|0.15 mm",
-  }
-
-  tab = open_tab("/")
-  tab.store(:local, own_key, old_record)
-  tab.reload()
-  tab.click("My engine, passed")
-  expect work(tab) == saved
-  change_leads(tab, "0.20", "0.30")
-  expect work(tab) == saved and range(tab) == "from 0.20 to 0.30 mm"
-}
-
-test "new leads for an engine with the five's dimensions leave their limits alone" {
-  tab = open_with_figures("40 80 10 2.5 0.3 3 0.40 0.55")
-  save_figures(tab, "40 80 10 2.5 0.3 3 0.10 0.20")
-  tab.click("The limp")
-  tab.click("2. Set the valve")
-  expect range(tab) == "from 0.25 to 0.70 mm"
 }
