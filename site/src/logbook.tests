@@ -1,5 +1,7 @@
 import test_tabs { BrowserTab, css, open_blank_tab, open_tab, wait }
-import ./helpers { advance_eccentric, cure_the_limp, lengthen_rod, logbook_key, run_on_air, start_a_run, text }
+import ./helpers {
+  advance_eccentric, cure_the_limp, lengthen_rod, logbook_key, run_on_air, start_a_run, text,
+}
 
 with test_tabs
 

@@ -69,6 +69,41 @@ test "my engine's figures, work and pass last until different figures are agreed
   }
 }
 
+test "a hundredth more on any one dimension is asked about, and clears the marks and the pass" {
+  set_time_limit(120s)
+  (label, figure) = each(
+    ("Stroke", "19.06"),
+    ("Connecting rod", "44.46"),
+    ("Valve travel", "4.77"),
+    ("Steam lap", "1.01"),
+    ("Exhaust lap", "0.01"),
+    ("Port width", "1.61"),
+  )
+
+  tab = open_and_set(small_figures)
+  run_on_air(tab)
+  tab.click("Figures and setting card")
+  tab.type(label, figure)
+  tab.click("Save the figures")
+  expect tab.is_visible("Save different figures?") and tab.is_visible("My engine, passed")
+  tab.click("Save the new figures")
+  tab.click("Go to the bench")
+  expect work(tab) == no_work and not tab.is_visible("My engine, passed")
+}
+
+test "another port width clears the passes of every range, though the old figures come back" {
+  tab = open_and_set(small_figures)
+  run_on_air(tab)
+  change_leads(tab, "0.10", "0.30")
+  run_on_air(tab)
+  expect tab.is_visible("My engine, passed")
+  change_figures(tab, "19.05 44.45 4.76 1.00 0 1.61 0.10 0.30")
+  change_figures(tab, small_figures)
+  expect not tab.is_visible("My engine, passed")
+  change_leads(tab, "0.10", "0.30")
+  expect not tab.is_visible("My engine, passed")
+}
+
 test "new leads with a new lap are asked about, and clear the engine" {
   figures = "19.05 44.45 4.76 0.90 0 1.60 0.20 0.30"
   tab = open_at_the_start()

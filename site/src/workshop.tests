@@ -3,7 +3,7 @@ import test_tabs { BrowserTab, css, open_tab, wait }
 import ./helpers {
   Work, change_leads, cure_the_limp, form, no_work, open_and_measure, open_and_set, own_key, range,
   run_on_air, save_figures, set_the_engine, shelf_key, small_figures, start_a_run, text, turn_to,
-  wheel, work, work_on,
+  wheel, work_on,
 }
 
 with test_tabs
@@ -216,33 +216,64 @@ test "a run that passes after the browser's storage was cleared is in the list t
   expect text(tab, "#verdict") == "Passed at both ends" and tab.is_visible("My engine, passed")
 }
 
-// The page wrote this before leads could be changed alone.
-const old_record =
-  `{"bench":{"engine":{"job":{"mine":{"dimensions":{"crank_throw":9525,"connecting_rod":44450,`
-    + `"eccentric_throw":2380,"steam_lap":1000,"exhaust_lap":0,"port_width":1600},"least":10,`
-    + `"most":20}},"setting":{"rod":9,"eccentric":130},"wheel_zero":242,"crank":95},"crank":180,`
+// The small engine's figures, as earlier pages saved them.
+fn old_job(least: Int, most: Int) -> Text {
+  `{"mine":{"dimensions":{"crank_throw":9525,"connecting_rod":44450,"eccentric_throw":2380,`
+    + `"steam_lap":1000,"exhaust_lap":0,"port_width":1600},"least":`
+    + "{least}"
+    + `,"most":`
+    + "{most}"
+    + `}}`
+}
+
+// What they saved once it had been set and measured again. `passes` is the record's last fields.
+fn old_record(job: Str, passes: Str) -> Text {
+  `{"bench":{"engine":{"job":`
+    + job
+    + `,"setting":{"rod":9,"eccentric":130},"wheel_zero":242,"crank":95},"crank":180,`
     + `"setting":{"rod":0,"eccentric":119},"head_mark":{"end":"head","crank":0,"method":"scribed"},`
     + `"crank_mark":{"end":"crank","crank":180,"method":"scribed"},"notes":[{"setting":{"rod":9,`
     + `"eccentric":130},"crank":0,"end":"head","reading":{"gap":8,"is_opening":true}},{"setting":`
     + `{"rod":9,"eccentric":130},"crank":180,"end":"crank","reading":{"gap":98,"is_opening":true}},`
     + `{"setting":{"rod":0,"eccentric":119},"crank":0,"end":"head","reading":{"gap":15,`
     + `"is_opening":true}},{"setting":{"rod":0,"eccentric":119},"crank":180,"end":"crank",`
-    + `"reading":{"gap":15,"is_opening":true}}]},"is_passed":true}`
+    + `"reading":{"gap":15,"is_opening":true}}]},`
+    + passes
+    + `}`
+}
 
-test "an engine that the old page saved opens with its work and pass, and takes new leads" {
-  saved = Work {
-    marks: "Head end: 242°, scribed|Crank end: 62°, scribed",
-    scribes: 0,
-    adjustments: "−0.45 mm|−11°",
-    leads: "0.15 mm|0.15 mm",
-    notebook: "0.00 mm|0°|0.08 mm|0.98 mm|−0.45 mm|−11°|0.15 mm|0.15 mm",
-  }
+const old_work = Work {
+  marks: "Head end: 242°, scribed|Crank end: 62°, scribed",
+  scribes: 0,
+  adjustments: "−0.45 mm|−11°",
+  leads: "0.15 mm|0.15 mm",
+  notebook: "0.00 mm|0°|0.08 mm|0.98 mm|−0.45 mm|−11°|0.15 mm|0.15 mm",
+}
 
+fn open_with_record(record: Str) -> BrowserTab {
   tab = open_tab("/")
-  tab.store(:local, own_key, old_record)
+  tab.store(:local, own_key, record)
   tab.reload()
-  tab.click("My engine, passed")
-  expect work(tab) == saved
+  tab
+}
+
+// The first of these is from before leads could be changed alone.
+test "an engine that an earlier page saved opens with its work and pass, and takes new leads" {
+  set_aside = each("", `,"passes_set_aside":[` + old_job(10, 20) + "]")
+  tab = open_with_record(old_record(old_job(10, 20), `"is_passed":true` + set_aside))
+  expect work_on(tab, "My engine, passed") == old_work
   change_leads(tab, "0.20", "0.30")
-  expect work(tab) == saved and range(tab) == "from 0.20 to 0.30 mm"
+  expect work_on(tab, "My engine") == old_work and range(tab) == "from 0.20 to 0.30 mm"
+  change_leads(tab, "0.10", "0.20")
+  expect tab.is_visible("My engine, passed")
+}
+
+test "a pass that an earlier page set aside shows again with its own leads" {
+  passes = `"is_passed":false,"passes_set_aside":[` + old_job(10, 20) + "]"
+  tab = open_with_record(old_record(old_job(20, 30), passes))
+  expect work_on(tab, "My engine") == old_work and not tab.is_visible("My engine, passed")
+  change_leads(tab, "0.10", "0.20")
+  expect work_on(tab, "My engine, passed") == old_work
+  tab.reload()
+  expect work_on(tab, "My engine, passed") == old_work
 }

@@ -1,5 +1,8 @@
 import test_tabs { css, open_tab, wait }
-import ../helpers { advance_eccentric, cure_the_limp, lengthen_rod, open_and_set, run_on_air, save_figures, small_figures, start_a_run, text, turn_to, wheel }
+import ../helpers {
+  advance_eccentric, cure_the_limp, lengthen_rod, open_and_set, run_on_air, save_figures,
+  small_figures, start_a_run, text, turn_to, wheel,
+}
 
 with test_tabs
 
@@ -402,4 +405,15 @@ test "a rod that's near enough to pass isn't cleared of a limp that it adds to" 
   expect text(tab, "#finding-balance p")
     == "They differ by 0.10 mm, where 0.10 mm is allowed. "
       + "The rod is near enough to pass, though it adds to the limp."
+}
+
+test "a rod that's out isn't blamed for a limp that early timing alone makes" {
+  tab = open_and_set("19.05 44.45 4.76 0.40 0 0.80 0.10 0.20")
+  lengthen_rod(tab, 1)
+  advance_eccentric(tab, 12)
+  run_on_air(tab)
+  expect text(tab, "#beat")
+    == "It limps at 29 rpm. The crank end does 54% of the work, and the valve rod isn't why. "
+      + "The connecting rod's slant makes the two strokes differ, so wrong timing costs one more."
+  expect text(tab, ".finding b") == "Openings: unequal|Timing: early"
 }

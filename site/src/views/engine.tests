@@ -1,5 +1,7 @@
 import test_tabs { BrowserTab, css, open_tab }
-import ../helpers { head_end, lengthen_rod, open_with_figures, run_on_air, set_the_engine, text, turn_to }
+import ../helpers {
+  head_end, lengthen_rod, open_with_figures, run_on_air, set_the_engine, text, turn_to,
+}
 
 with test_tabs
 

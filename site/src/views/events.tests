@@ -3,7 +3,9 @@
 // 185.3° to 282.7°, and exhausts from 318.3° to 149.7°. An event shows at the first whole degree
 // after it.
 import test_tabs { BrowserTab, css, open_tab }
-import ../helpers { advance_eccentric, cure_the_limp, lengthen_rod, open_and_set, run_on_air, text, turn_to }
+import ../helpers {
+  advance_eccentric, cure_the_limp, lengthen_rod, open_and_set, run_on_air, text, turn_to,
+}
 import ../rules/air
 import ../rules/helpers as sketches
 import ../rules/ports { Flow, flow }

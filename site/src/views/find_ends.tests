@@ -1,6 +1,6 @@
 // The first engine's dead centers are at 37° and 217° on its flywheel.
 import test_tabs { css, open_tab, role }
-import ../helpers { scribe_both_ends, text, turn_to }
+import ../helpers { head_end, open_with_figures, scribe_both_ends, small_figures, text, turn_to }
 
 with test_tabs
 
@@ -39,6 +39,29 @@ test "a scribe that's made twice, or at another reading, is refused and marks no
   expect tab.count(css(".flywheel .scribe")) == 1
   tab.click("Rub it out")
   expect tab.count(css(".flywheel .scribe")) == 0 and tab.count(css(".flywheel .mark")) == 0
+}
+
+test "a first scribe outside the band is refused with the band's own lengths" {
+  (is_mine, past_the_end, words) = each(
+    (false, 10, "The piston moves too slowly here. Stop 2.0 mm or more short of the end."),
+    (false, 90, "That's too far from either end. Come within 12.0 mm of one."),
+    (true, 10, "The piston moves too slowly here. Stop 0.96 mm or more short of the end."),
+    (true, 90, "That's too far from either end. Come within 5.71 mm of one."),
+  )
+
+  tab = if is_mine { open_with_figures(small_figures) } else { open_tab("/") }
+  if is_mine { tab.click("Go to the bench") }
+  turn_to(tab, (if is_mine { head_end(tab) } else { 37 }) + past_the_end)
+  tab.click("Scribe the flywheel")
+  expect text(tab, ".alert") == words and tab.count(css(".flywheel .scribe")) == 0
+}
+
+test "my engine's rule reads to hundredths, unless its dimensions are just those of the five" {
+  (port_width, reading) = each(("3", "3.3 mm"), ("3.01", "3.31 mm"))
+  tab = open_with_figures("40 80 10 2.5 0.3 {port_width} 0.40 0.55")
+  tab.click("Go to the bench")
+  turn_to(tab, head_end(tab) + 30)
+  expect text(tab, "#rule-reading") == reading
 }
 
 test "a mark by eye goes where the wheel stands, if the piston looks to be at an end" {

@@ -1,5 +1,8 @@
 import test_tabs { css, open_tab }
-import ../helpers { advance_eccentric, cure_the_limp, lengthen_rod, measure_both_ends, open_and_measure, open_and_set, scribe_both_ends, small_figures, text, turn_to }
+import ../helpers {
+  advance_eccentric, cure_the_limp, lengthen_rod, measure_both_ends, open_and_measure, open_and_set,
+  scribe_both_ends, small_figures, text, turn_to,
+}
 
 with test_tabs
 
@@ -168,4 +171,16 @@ test "a part that's moved after a trial was undone is advised from the readings 
   tab.click("What do the readings say?")
   expect text(tab, "#eccentric-advice")
     == "They average 0.44 mm, so the eccentric was right. Turn it back to 0°."
+}
+
+test "the two parts can be advised from two different lines" {
+  tab = open_and_measure()
+  advance_eccentric(tab, -10)
+  measure_both_ends(tab)
+  lengthen_rod(tab, 16)
+  measure_both_ends(tab)
+  advance_eccentric(tab, 10)
+  tab.click("What do the readings say?")
+  expect text(tab, "#rod-advice") == "The leads differ by 0.00 mm, so leave the rod alone."
+  expect text(tab, "#eccentric-advice") == "They average 0.44 mm, so leave the eccentric alone."
 }

@@ -1,6 +1,9 @@
 // The first engine's lead would be 5 sin 36° - 2.5 = 0.44 mm, but its rod is 0.8 mm short.
 import test_tabs { css, open_tab, wait }
-import ../helpers { advance_eccentric, cure_the_limp, lengthen_rod, measure_both_ends, open_and_measure, open_and_set, run_on_air, text, turn_to, wheel }
+import ../helpers {
+  advance_eccentric, cure_the_limp, lengthen_rod, measure_both_ends, open_and_measure, open_and_set,
+  run_on_air, text, turn_to, wheel,
+}
 
 with test_tabs
 

@@ -1,5 +1,8 @@
 import test_tabs { BrowserTab, css, open_tab, wait }
-import ../helpers { advance_eccentric, cure_the_limp, measure_both_ends, no_work, open_and_measure, run_on_air, scribe_both_ends, set_the_engine, start_a_run, start_over, text, wheel }
+import ../helpers {
+  advance_eccentric, cure_the_limp, measure_both_ends, no_work, open_and_measure, run_on_air,
+  scribe_both_ends, set_the_engine, start_a_run, start_over, text, wheel,
+}
 
 with test_tabs
 
