@@ -104,7 +104,7 @@ proof fn advice_never_overshoots(drawing: Drawing, setting: Setting) {
 // A notch takes its length from one lead and adds it to the other.
 fn notches_to_even(found: Leads) -> Int {
   closed_by_a_notch = 2 * notch / 10
-  (found.head.gap - found.crank.gap + closed_by_a_notch / 2).floor_div(closed_by_a_notch)
+  (found.difference() + closed_by_a_notch / 2).floor_div(closed_by_a_notch)
 }
 
 fn degrees_to_time(job: Job, found: Leads) -> Int {
@@ -113,7 +113,7 @@ fn degrees_to_time(job: Job, found: Leads) -> Int {
   }
 
   (dimensions, limits) = (job.dimensions(), job.limits())
-  advance = advance_for(dimensions, found.head.gap + found.crank.gap)
+  advance = advance_for(dimensions, found.sum())
   is_reversed = not (found.head.is_opening and found.crank.is_opening)
   now = if is_reversed { 180.0 - advance } else { advance }
   turn = advance_for(dimensions, limits.least + limits.most) - now
@@ -133,7 +133,7 @@ fn advance_for(dimensions: Dimensions, sum: Int) -> F64 {
 // one angle only, and its gauge may read alike at several, so that working from the sine can hop
 // to and fro over it for ever. Of the angles that fit, this takes the one that can't overshoot.
 fn eccentric_for(drawing: Drawing, found: Leads) -> Angle {
-  (dimensions, best, sum) = (drawing.dimensions, drawing.best(), found.head.gap + found.crank.gap)
+  (dimensions, best, sum) = (drawing.dimensions, drawing.best(), found.sum())
 
   // Readings from bad marks may be beyond any angle's, and then the furthest is taken.
   match judge(found, drawing.limits()).timing {

@@ -165,7 +165,7 @@ fn rod_plan(job: Job, pair: Pair, now: Int) -> RodPlan {
   is_equal = judge(pair.leads, job.limits()).balance == :equal
   target = pair.setting.rod + advise(job, pair.leads).rod
   RodPlan {
-    apart: (pair.leads.head.gap - pair.leads.crank.gap).abs(),
+    apart: pair.leads.difference().abs(),
     is_equal,
     target: if is_equal and now == target { none } else { target },
   }
@@ -175,7 +175,7 @@ fn eccentric_plan(job: Job, pair: Pair, now: Angle) -> EccentricPlan {
   timing = timing_to_cure(pair.leads, job.limits())
   target = turned(pair.setting.eccentric, advise(job, pair.leads).eccentric)
   EccentricPlan {
-    average: (pair.leads.head.gap + pair.leads.crank.gap) / 2,
+    average: pair.leads.average(),
     timing,
     target: if timing == :on_time and now == target { none } else { target },
   }

@@ -36,6 +36,14 @@ pub fn Leads.at(self, end: End) -> Reading {
   if end == :head { @head } else { @crank }
 }
 
+// Claims spell these three out for themselves, so that a slip here can't hide in them too.
+pub fn Leads.sum(self) -> Int { @head.gap + @crank.gap }
+
+pub fn Leads.average(self) -> Int { @sum() / 2 }
+
+// How much more the head end has than the crank end.
+pub fn Leads.difference(self) -> Int { @head.gap - @crank.gap }
+
 // The true leads, taken at the true dead centers.
 pub fn leads(dimensions: Dimensions, setting: Setting) -> Leads {
   Leads {
@@ -49,6 +57,11 @@ pub fn leads(dimensions: Dimensions, setting: Setting) -> Leads {
 pub data Limits { least: Hundredths, most: Hundredths, apart: Hundredths, margin: Hundredths }
 
 pub fn Limits.allow(self, lead: Reading) -> Bool { lead.is_opening and @least <= lead.gap <= @most }
+
+// Whether the leads average too little to be on time, whichever way the ports are moving.
+pub fn Leads.are_too_small(self, limits: Limits) -> Bool {
+  @sum() < 2 * limits.least + limits.margin
+}
 
 pub type Balance = equal | wider_at(End)
 pub type Timing = on_time | late | early | reversed
@@ -95,16 +108,14 @@ pub fn judge(found: Leads, limits: Limits) -> Verdict {
 }
 
 fn balance_of(found: Leads, limits: Limits) -> Balance {
-  difference = found.head.gap - found.crank.gap
-  if difference.abs() <= limits.apart { return :equal }
-  :wider_at(if difference > 0 { :head } else { :crank })
+  if found.difference().abs() <= limits.apart { return :equal }
+  :wider_at(if found.difference() > 0 { :head } else { :crank })
 }
 
 fn timing_of(found: Leads, limits: Limits) -> Timing {
   if not (found.head.is_opening and found.crank.is_opening) { return :reversed }
-  sum = found.head.gap + found.crank.gap
-  if sum < 2 * limits.least + limits.margin { return :late }
-  if sum > 2 * limits.most - limits.margin { return :early }
+  if found.are_too_small(limits) { return :late }
+  if found.sum() > 2 * limits.most - limits.margin { return :early }
   :on_time
 }
 

@@ -5,7 +5,7 @@ import ../rules/debrief { AtBest, Debrief }
 import ../rules/dimensions { Dimensions }
 import ../rules/linkage { End, Setting }
 import ../rules/ports { Cycle, cycle }
-import ../rules/verdict { Limits, gauge, leads }
+import ../rules/verdict { gauge, leads }
 import ./figures { hundredths }
 
 const stalls =
@@ -104,10 +104,10 @@ fn limp_from_timing(debrief: Debrief, strong: End) -> Text {
   "{share_of_work(debrief, strong)}, and the valve rod isn't why. {why}"
 }
 
-// Too little lead favors the crank end, whichever way the engine runs.
+// Too little lead favors the crank end, whichever way the engine runs. The verdict can't say that of
+// one that runs backward, since it calls that timing reversed, and never late.
 fn is_from_late_air(debrief: Debrief, strong: End) -> Bool {
-  Limits { least, margin, .. } = debrief.job.limits()
-  strong == :crank and debrief.leads.head.gap + debrief.leads.crank.gap < 2 * least + margin
+  strong == :crank and debrief.leads.are_too_small(debrief.job.limits())
 }
 
 // Says which of a port's events never come.
@@ -129,7 +129,7 @@ pub fn dead_ports(dimensions: Dimensions, setting: Setting) -> List<Text> {
 
 // A finding is a headline and its explanation.
 pub fn balance_finding(debrief: Debrief) -> (Text, Text) {
-  apart = hundredths((debrief.leads.head.gap - debrief.leads.crank.gap).abs())
+  apart = hundredths(debrief.leads.difference().abs())
   allowed = hundredths(debrief.job.limits().apart)
   :wider_at(end) = debrief.verdict.balance else {
     is_blamed = debrief.beat is :limp(_, cause) and cause.has_rod()
@@ -148,7 +148,7 @@ pub fn balance_finding(debrief: Debrief) -> (Text, Text) {
 }
 
 pub fn timing_finding(debrief: Debrief) -> (Text, Text) {
-  average = "The leads average {hundredths((debrief.leads.head.gap + debrief.leads.crank.gap) / 2)}"
+  average = "The leads average {hundredths(debrief.leads.average())}"
   match debrief.verdict.timing {
     :on_time => ("Timing: right", "{average}. The eccentric is right.")
     :late => ("Timing: late", "{average}, so the air comes too late. Advance the eccentric.")
