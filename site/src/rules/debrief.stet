@@ -9,11 +9,17 @@ import ./verdict { Leads, Verdict, judge, leads }
 // An end that does this much of the work, in percent, can be heard to.
 const limping_share = 54
 
-// With `both`, righting the rod alone wouldn't give an even beat. With `partly`, a part is named
-// just because the strong end would do less with it put right, and there may be none to name.
-pub type Cause = rod | timing | both | partly(rod: Bool, timing: Bool)
+pub type Parts = rod | timing | both
 
-pub fn Cause.has_rod(self) -> Bool { self is :rod | :both | :partly(true, _) }
+// What a limp is put down to.
+pub type Cause =
+  // It goes when these parts are put right. With both, the rod alone wouldn't do.
+  | wholly(Parts)
+  // The strong end would do less with any one of these put right, but the limp may stay.
+  | partly(Parts)
+  | unexplained
+
+pub fn Cause.has_rod(self) -> Bool { self is :wholly(:rod | :both) | :partly(:rod | :both) }
 
 // An engine has a beat whichever way it runs.
 pub type Beat = even | limp(strong: End, cause: Cause) | stalled
@@ -58,8 +64,8 @@ pub fn Debrief.new(job: Job, setting: Setting) -> Debrief {
   verdict = judge(found, job.limits())
   run = run_on_air(job.dimensions(), setting)
   beat = beat_of(run, job, setting, verdict)
-  is_unexplained = beat is :limp(_, :partly(_, _)) or (beat == :stalled and verdict.passes)
-  at_best: AtBest? = if job is :mine(_) and is_unexplained { try_the_best(job) } else { none }
+  is_in_doubt = beat is :limp(_, :partly(_) | :unexplained) or (beat == :stalled and verdict.passes)
+  at_best: AtBest? = if job is :mine(_) and is_in_doubt { try_the_best(job) } else { none }
   Debrief { job, setting, leads: found, verdict, run, beat, at_best }
 }
 
@@ -79,47 +85,71 @@ fn is_eased(strong: End, before: Run, after: Run) -> Bool {
 fn beat_of(run: Run, job: Job, setting: Setting, verdict: Verdict) -> Beat {
   if run.gait == :stalled { return :stalled }
   strong = strong_end(run) else return :even
-  if job is :mine(_) {
-    return :limp(strong, cause_by_trial(run, strong, job, setting, verdict))
+  cause = if job is :mine(_) {
+    cause_on_own_engine(run, strong, job, setting, verdict)
+  } else {
+    cause_on_stock_engine(run, strong, job, setting, verdict)
   }
 
-  // Late timing makes a limp of its own, so the rod is blamed alone only if a second run clears it.
+  :limp(strong, cause)
+}
+
+// On the five, a limp is from the rod if the openings favor the strong end, and otherwise from late
+// timing. That makes a limp of its own, so the rod is blamed alone only if a second run clears it.
+fn cause_on_stock_engine(
+  run: Run,
+  strong: End,
+  job: Job,
+  setting: Setting,
+  verdict: Verdict,
+) -> Cause {
   right_rod = run_on_air(job.dimensions(), Setting { ..setting, rod: 0 })
   if verdict.balance == :wider_at(strong) {
-    return :limp(strong, if is_even(right_rod) { :rod } else { :both })
+    return :wholly(if is_even(right_rod) { :rod } else { :both })
   }
 
   // A rod that's near enough to pass can still add to it.
-  :limp(
-    strong,
-    if is_eased(strong, run, right_rod) { :partly(rod: true, timing: true) } else { :timing },
-  )
+  if is_eased(strong, run, right_rod) { :partly(:both) } else { :wholly(:timing) }
 }
 
 // With other proportions, the end with more lead may do less of the work, and a good setting may
 // limp. So a part is blamed only if it's wrong, and a run with it put right is better.
-fn cause_by_trial(run: Run, strong: End, job: Job, setting: Setting, verdict: Verdict) -> Cause {
+fn cause_on_own_engine(
+  run: Run,
+  strong: End,
+  job: Job,
+  setting: Setting,
+  verdict: Verdict,
+) -> Cause {
   (dimensions, well_set) = (job.dimensions(), job.well_set())
   is_rod_out = verdict.balance != :equal
   right_rod = run_on_air(dimensions, Setting { ..setting, rod: 0 })
-  if is_rod_out and is_even(right_rod) { return :rod }
+  if is_rod_out and is_even(right_rod) { return :wholly(:rod) }
   rod_has_part = is_eased(strong, run, right_rod)
-  if verdict.timing == :on_time { return :partly(rod: rod_has_part, timing: false) }
+  if verdict.timing == :on_time { return partial_cause(rod_has_part, false) }
 
   right_timing = run_on_air(dimensions, Setting { ..setting, eccentric: well_set.eccentric })
-  if is_even(right_timing) and not rod_has_part { return :timing }
-  if is_rod_out and is_even(run_on_air(dimensions, well_set)) { return :both }
-  :partly(rod: rod_has_part, timing: is_eased(strong, run, right_timing))
+  if is_even(right_timing) and not rod_has_part { return :wholly(:timing) }
+  if is_rod_out and is_even(run_on_air(dimensions, well_set)) { return :wholly(:both) }
+  partial_cause(rod_has_part, is_eased(strong, run, right_timing))
 }
 
-// These say nothing of a run that panics. A test runs every setting, and none does.
+table partial_cause(rod_has_part: Bool, timing_has_part: Bool) -> Cause {
+  true  | true  => :partly(:both)
+  true  | false => :partly(:rod)
+  false | true  => :partly(:timing)
+  false | false => :unexplained
+}
+
+// These say nothing of a run that panics. Tests find none that does, at every setting of the five
+// and at a sample of settings on generated drawings.
 pub proof fn a_limp_is_blamed_fairly(job: Job, setting: Setting) {
   // A limp that's put down to the rod goes when the rod is put right. If the timing is said to
   // share the blame, then that wouldn't give an even beat.
   claim if Debrief(job, setting) returns found {
     if Debrief(job, Setting { ..setting, rod: 0 }) returns righted {
-      (if found.beat is :limp(_, :rod) { righted.beat == :even })
-        and (if found.beat is :limp(_, :both) { righted.beat != :even })
+      (if found.beat is :limp(_, :wholly(:rod)) { righted.beat == :even })
+        and (if found.beat is :limp(_, :wholly(:both)) { righted.beat != :even })
     }
   }
 
@@ -128,9 +158,9 @@ pub proof fn a_limp_is_blamed_fairly(job: Job, setting: Setting) {
   claim if Debrief(job, setting) returns found {
     if job is not :mine(_) and found.beat is :limp(strong, cause) {
       if found.verdict.balance == :wider_at(strong) {
-        cause is :rod | :both
+        cause is :wholly(:rod | :both)
       } else {
-        cause is :timing | :partly(true, true)
+        cause is :wholly(:timing) | :partly(:both)
       }
     }
   }
@@ -138,7 +168,7 @@ pub proof fn a_limp_is_blamed_fairly(job: Job, setting: Setting) {
   // A rod that's only said to have a part does add to the limp.
   claim if Debrief(job, setting) returns found {
     if Debrief(job, Setting { ..setting, rod: 0 }) returns righted {
-      if found.beat is :limp(strong, :partly(true, _)) {
+      if found.beat is :limp(strong, :partly(:rod | :both)) {
         righted.beat != :stalled and righted.run.share(strong) < found.run.share(strong)
       }
     }
@@ -163,8 +193,10 @@ pub proof fn a_sound_part_is_never_blamed(job: Job, setting: Setting) {
   claim if Debrief(job, setting) returns found {
     if found.beat is :limp(_, cause) {
       (if cause.has_rod() { found.verdict.balance != :equal })
-        and (if cause is :timing | :both | :partly(_, true) { found.verdict.timing != :on_time })
-        and (if found.verdict.passes { cause == :partly(rod: false, timing: false) })
+        and (if cause is :wholly(:timing | :both) | :partly(:timing | :both) {
+          found.verdict.timing != :on_time
+        })
+        and (if found.verdict.passes { cause == :unexplained })
     }
   }
 }

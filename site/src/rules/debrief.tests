@@ -14,9 +14,9 @@ fn goes(setting: Setting, job: Job) -> (Gait, Beat) {
 fn as_found(job: Job) -> (Gait, Beat) { goes(engine_for(job, 0).setting, job) }
 
 test "each engine first runs as its story says" {
-  expect as_found(:limp) == (:forward, :limp(:head, :rod))
+  expect as_found(:limp) == (:forward, :limp(:head, :wholly(:rod)))
   expect as_found(:sluggard) == (:forward, :even)
-  expect as_found(:fresh) == (:forward, :limp(:crank, :rod))
+  expect as_found(:fresh) == (:forward, :limp(:crank, :wholly(:rod)))
   expect as_found(:contrary) == (:backward, :even)
 }
 
@@ -41,7 +41,7 @@ test "a limp that isn't from unequal openings comes only with late timing" {
   for eccentric in 0..360 by 6 {
     for rod in [-8, -4, -1, 0, 1, 4] {
       debrief = Debrief(Job.limp, Setting { rod, eccentric })
-      :limp(strong, :timing | :partly(_, _)) = debrief.beat else continue
+      :limp(strong, :wholly(:timing) | :partly(_) | :unexplained) = debrief.beat else continue
       expect timing_as_it_runs(debrief) == :late and strong == :crank
       seen += 1
     }
@@ -60,12 +60,12 @@ test "a limping engine gives one big puff and one little one in each turn" {
 // Each of these was once put down to the rod alone.
 test "a limp that a right rod wouldn't cure is put down to the timing as well" {
   (rod, eccentric, strong, righted) = each(
-    (4, 88, End.crank, Beat.limp(:crank, :timing)),
-    (-16, 86, End.head, Beat.limp(:crank, :timing)),
+    (4, 88, End.crank, Beat.limp(:crank, :wholly(:timing))),
+    (-16, 86, End.head, Beat.limp(:crank, :wholly(:timing))),
     (8, 160, End.crank, Beat.stalled),
   )
 
-  expect Debrief(Job.limp, Setting { rod, eccentric }).beat == :limp(strong, :both)
+  expect Debrief(Job.limp, Setting { rod, eccentric }).beat == :limp(strong, :wholly(:both))
   expect Debrief(Job.limp, Setting { rod: 0, eccentric }).beat == righted
 }
 
@@ -83,14 +83,14 @@ test "at every setting, the beat agrees with the findings" {
       :limp(strong, cause) = debrief.beat else continue
       timing = timing_as_it_runs(debrief)
       limps += 1
-      if cause == :both { expect timing is :late | :early }
-      if cause is :timing | :partly(_, _) {
-        expect timing == :late and strong == :crank
-        expect goes(Setting { ..setting, eccentric: 126 }, job) == (:forward, :even)
-      } else {
+      if cause == :wholly(:both) { expect timing is :late | :early }
+      if cause is :wholly(:rod | :both) {
         long = cycle(standard, setting, strong).admission else panic("it never opens")
         short = cycle(standard, setting, strong.other()).admission else panic("it never opens")
         expect long.degrees() > short.degrees()
+      } else {
+        expect timing == :late and strong == :crank
+        expect goes(Setting { ..setting, eccentric: 126 }, job) == (:forward, :even)
       }
     }
   }
@@ -105,20 +105,23 @@ test "on any drawing, a limp goes when what's blamed for it is put right" (brief
     for eccentric in [best - 25, best - 8, best, best + 12, 360 - best] {
       debrief = Debrief(job, Setting { rod, eccentric })
       :limp(strong, cause) = debrief.beat else continue
-      if cause is :partly(_, true) {
+      if cause is :partly(:timing | :both) {
         retimed = Debrief(job, Setting { rod, eccentric: best })
         expect retimed.beat != :stalled and retimed.run.share(strong) < debrief.run.share(strong)
       }
 
       is_on_time = debrief.verdict.timing == :on_time
       righted = match cause {
-        :rod => Setting { rod: 0, eccentric }
-        :timing => Setting { rod, eccentric: best }
-        :both => job.well_set()
-        :partly(_, _) => Setting { rod: 0, eccentric: if is_on_time { eccentric } else { best } }
+        :wholly(:rod) => Setting { rod: 0, eccentric }
+        :wholly(:timing) => Setting { rod, eccentric: best }
+        :wholly(:both) => job.well_set()
+        :partly(_) | :unexplained => Setting {
+          rod: 0,
+          eccentric: if is_on_time { eccentric } else { best },
+        }
       }
 
-      expect (Debrief(job, righted).beat == :even) == (cause is not :partly(_, _))
+      expect (Debrief(job, righted).beat == :even) == (cause is :wholly(_))
     }
   }
 }

@@ -1,7 +1,7 @@
 // The debrief's sentences.
 import ../rules/angle { shortest_turn }
 import ../rules/bench { Bench }
-import ../rules/debrief { AtBest, Debrief }
+import ../rules/debrief { AtBest, Cause, Debrief, Parts }
 import ../rules/dimensions { Dimensions }
 import ../rules/linkage { End, Setting }
 import ../rules/ports { Cycle, cycle }
@@ -35,33 +35,14 @@ fn turn_to_best(debrief: Debrief) -> Int {
 fn how_it_ran(debrief: Debrief) -> Text {
   rpm = debrief.run.rpm()
   is_backward = debrief.run.gait == :backward
-  limps = "It limps {if is_backward { "backward " } else { "" }}at {rpm} rpm."
   match debrief.beat {
     :stalled => stalls
     :even if is_backward => "It runs backward, at {rpm} rpm.{even_but(debrief)}"
     :even => "It runs at {rpm} rpm with an even beat.{even_but(debrief)}"
-    :limp(strong, :rod) =>
-      "{limps} {limp_from_rod(debrief, strong, "That's because the valve rod is out.")}"
-    :limp(strong, :timing) => "{limps} {limp_from_timing(debrief, strong)}"
-    :limp(strong, :both) =>
-      "{limps} {limp_from_rod(debrief, strong, "The valve rod has a part in that.")} "
-        + "But the timing is so far out that the rod alone won't give it an even beat."
-    :limp(strong, :partly(rod, timing)) => {
-      why = if timing and is_from_late_air(debrief, strong) { " {late_air}" } else { "" }
-      "{limps} {share_of_work(debrief, strong)}.{parts_in_it(rod, timing)}{why}"
-    }
+    :limp(strong, cause) if is_backward =>
+      "It limps backward at {rpm} rpm. {limp_story(debrief, strong, cause)}"
+    :limp(strong, cause) => "It limps at {rpm} rpm. {limp_story(debrief, strong, cause)}"
   }
-}
-
-table parts_in_it(rod: Bool, timing: Bool) -> Str {
-  true  | true  => " The valve rod has a part in that, and so has the timing."
-  true  | false => " The valve rod has a part in that."
-  false | true  => " The timing has a part in that."
-  false | false => ""
-}
-
-fn share_of_work(debrief: Debrief, strong: End) -> Text {
-  "The {strong.label} does {debrief.run.share(strong)}% of the work"
 }
 
 fn even_but(debrief: Debrief) -> Str {
@@ -73,39 +54,63 @@ fn even_but(debrief: Debrief) -> Str {
   ""
 }
 
-fn limp_from_rod(debrief: Debrief, strong: End, blame: Str) -> Text {
+fn limp_story(debrief: Debrief, strong: End, cause: Cause) -> Text {
+  work = "{strong.label} does {debrief.run.share(strong)}% of the work"
+  match cause {
+    :wholly(:rod) => match more_air(debrief, strong) {
+      some(air) => "{air}, so the {work}. That's because the valve rod is out. {surges}"
+      none => "The {work}, {unequal_exhaust}"
+    }
+    :wholly(:both) => match more_air(debrief, strong) {
+      some(air) => "{air}, so the {work}. {has_a_part(:rod)} {surges} {timing_too}"
+      none => "The {work}, {unequal_exhaust} {timing_too}"
+    }
+    :wholly(:timing) => {
+      why = if is_from_late_air(debrief, strong) { late_air } else { wrong_timing }
+      "The {work}, and the valve rod isn't why. {why}"
+    }
+    :partly(parts) if parts != :rod and is_from_late_air(debrief, strong) =>
+      "The {work}. {has_a_part(parts)} {late_air}"
+    :partly(parts) => "The {work}. {has_a_part(parts)}"
+    :unexplained => "The {work}."
+  }
+}
+
+const surges = "The wheel surges on one stroke and drags on the other."
+
+const unequal_exhaust =
+  "because the valve rod is out. That makes the exhaust unequal, as well as the air going in."
+
+const timing_too = "But the timing is so far out that the rod alone won't give it an even beat."
+
+const late_air = "The connecting rod's slant takes the piston away from the head end faster, "
+  + "so late air wastes more of that stroke."
+
+const wrong_timing =
+  "The connecting rod's slant makes the two strokes differ, so wrong timing costs one more."
+
+table has_a_part(parts: Parts) -> Str {
+  :rod    => "The valve rod has a part in that."
+  :timing => "The timing has a part in that."
+  :both   => "The valve rod has a part in that, and so has the timing."
+}
+
+// Says that the strong end takes air for longer, if it does. A wrong rod can choke the other end's
+// exhaust instead.
+fn more_air(debrief: Debrief, strong: End) -> Text? {
   weak = strong.other()
   (long, short) = (degrees_of_air(debrief, strong), degrees_of_air(debrief, weak))
-  if long <= short {
-    return "{share_of_work(debrief, strong)}, because the valve rod is out. "
-      + "That makes the exhaust unequal, as well as the air going in."
-  }
-
+  if long <= short { return none }
   little = if short == 0 { "takes none" } else { "for only {short}°" }
-  "The {strong.label} takes air for {long}° of each turn and the {weak.label} {little}, "
-    + "so the {strong.label} does {debrief.run.share(strong)}% of the work. {blame} "
-    + "The wheel surges on one stroke and drags on the other."
+  "The {strong.label} takes air for {long}° of each turn and the {weak.label} {little}"
 }
 
 fn degrees_of_air(debrief: Debrief, end: End) -> Int {
   cycle(debrief.job.dimensions(), debrief.setting, end).admission?.degrees() else 0
 }
 
-const late_air = "The connecting rod's slant takes the piston away from the head end faster, "
-  + "so late air wastes more of that stroke."
-
-fn limp_from_timing(debrief: Debrief, strong: End) -> Text {
-  why = if is_from_late_air(debrief, strong) {
-    late_air
-  } else {
-    "The connecting rod's slant makes the two strokes differ, so wrong timing costs one more."
-  }
-
-  "{share_of_work(debrief, strong)}, and the valve rod isn't why. {why}"
-}
-
-// Too little lead favors the crank end, whichever way the engine runs. The verdict can't say that of
-// one that runs backward, since it calls that timing reversed, and never late.
+// Too little lead favors the crank end, whichever way the engine runs. The verdict can't say that
+// of one that runs backward, since it calls that timing reversed, and never late.
 fn is_from_late_air(debrief: Debrief, strong: End) -> Bool {
   strong == :crank and debrief.leads.are_too_small(debrief.job.limits())
 }

@@ -48,6 +48,13 @@ test "a limp that favors the end with less air isn't said to come from more" {
     .contains("The head end does 69% of the work, because the valve rod is out.")
 }
 
+test "such a limp that a right rod wouldn't cure is put down to the timing too" {
+  expect story_of([7903, 37855, 1454, 71, 6, 83, 1, 27], 7, 227)
+    == "It limps backward at 28 rpm. The head end does 57% of the work, because the valve rod is out. "
+      + "That makes the exhaust unequal, as well as the air going in. "
+      + "But the timing is so far out that the rod alone won't give it an even beat."
+}
+
 test "at any drawing's passing settings, the beat is even or its best setting is tried" (
   brief: Brief,
 ) {
