@@ -1,6 +1,6 @@
 // All that a run on air finds out about a setting.
 import ./air { Run, run_on_air, supply }
-import ./angle { Angle }
+import ./angle { Angle, shortest_turn }
 import ./jobs { Job }
 import ./linkage { End, Setting }
 import ./ports { flow, steam_gap }
@@ -215,6 +215,11 @@ pub proof fn the_best_is_told_truly(job: Job, setting: Setting) {
       if found.at_best is some(said) { (said == :even) == (best.beat == :even) }
     }
   }
+}
+
+// The shorter turn that takes the eccentric to where a well-set valve has it.
+pub fn Debrief.turn_to_best(self) -> Int {
+  shortest_turn(@setting.eccentric, @job.well_set().eccentric)
 }
 
 // How hard an end puffs, from 0 to 1, if its port opens to the exhaust between these two angles.

@@ -5,8 +5,9 @@ import ../rules/debrief { Debrief }
 import ../rules/jobs { Job }
 import ../rules/linkage { End }
 import ../workshop
+import ./beat { beat_story }
 import ./figures { hundredths, limits_text, reading_text }
-import ./findings { balance_finding, beat_story, dead_ports, mark_warning, timing_finding }
+import ./findings { balance_finding, dead_ports, mark_warning, timing_finding }
 
 pub view AirRun(bench: Bench) {
   <div class="step" aria-live="polite">

@@ -1,24 +1,94 @@
-import ../rules/angle { every_angle, turned }
+import test_tabs { css, open_tab }
+import ../helpers {
+  advance_eccentric, cure_the_limp, lengthen_rod, open_and_set, run_on_air, small_figures, text,
+  turn_to,
+}
 import ../rules/dimensions { standard }
-import ../rules/helpers { Brief, drawing_of }
-import ../rules/jobs { Job }
-import ../rules/linkage { Setting }
 
-test "at every setting, the debrief owns up to a puff that's half as strong again as the other" {
-  set_time_limit(120s)
-  rod = each(-30..=30)
-  for eccentric in every_angle {
-    debrief = Debrief(Job.limp, Setting { rod, eccentric })
-    if debrief.beat != :even { continue }
-    way = if debrief.run.gait == :forward { 1 } else { -1 }
-    puffs = End.all
-      .flat_map(
-        end => every_angle.filter_map(crank => debrief.puff(end, crank, turned(crank, way)))
-      )
-      .sorted_by(strength => strength)
-    expect puffs.size == 2
-    if puffs[1] > 1.5 * puffs[0] { expect beat_story(debrief).contains("louder") }
-  }
+// The rod and the eccentric
+
+// 5 sin 26° - 2.5 is -0.31.
+test "late timing isn't blamed on the rod" with test_tabs {
+  tab = open_tab("/")
+  cure_the_limp(tab)
+  tab.click("Retard the eccentric 10°")
+  run_on_air(tab)
+  expect text(tab, ".finding b") == "Openings: equal|Timing: late"
+  expect text(tab, "#finding-timing p")
+    == "The leads average −0.31 mm, so the air comes too late. Advance the eccentric."
+}
+
+test "a rod that's too long is to be shortened" with test_tabs {
+  tab = open_tab("/")
+  tab.click("Fresh from the bench")
+  run_on_air(tab)
+  expect text(tab, "#finding-balance p")
+    == "The crank end has 1.10 mm more, where 0.05 mm is allowed. Shorten the valve rod."
+  expect tab.has_text(css("#beat"), "The crank end takes air for 135° of each turn")
+}
+
+test "the small engine's two faults are named separately" with test_tabs {
+  (notches, degrees, leads, findings, passes) = each(
+    (0, -2, "0.08 mm|Crank end 0.08 mm", "equal|Timing: late", false),
+    (0, -1, "0.12 mm|Crank end 0.12 mm", "equal|Timing: right", true),
+    (0, 2, "0.23 mm|Crank end 0.23 mm", "equal|Timing: early", false),
+    (6, 0, "−0.15 mm|Crank end 0.45 mm", "unequal|Timing: right", false),
+  )
+
+  tab = open_and_set(small_figures)
+  lengthen_rod(tab, notches)
+  advance_eccentric(tab, degrees)
+  run_on_air(tab)
+  expect text(tab, "#true-leads .badge") == "Head end {leads}"
+  expect text(tab, ".finding b") == "Openings: {findings}"
+  expect tab.is_visible("Passed at both ends") == passes
+  expect tab.is_visible("My engine, passed") == passes
+}
+
+// The contrary engine's eccentric is at 234°, and passes at 126° and 127°.
+test "a reversed engine's leads are said to be closing, and the turn that's given cures it"
+    with test_tabs {
+  tab = open_tab("/")
+  tab.click("The contrary engine")
+  run_on_air(tab)
+  expect text(tab, "#true-leads .danger") == "Head end 0.44 mm, closing|Crank end 0.44 mm, closing"
+  expect text(tab, "#finding-timing p")
+    .ends_with("Retard the eccentric by 108°, so that it leads the crank.")
+  tab.click("Back to the valve")
+  advance_eccentric(tab, each(-107, -108))
+  run_on_air(tab)
+  expect text(tab, "#verdict") == "Passed at both ends"
+}
+
+test "a reversed eccentric is sent the shorter way round" with test_tabs {
+  tab = open_tab("/")
+  tab.click("The contrary engine")
+  tab.click("2. Set the valve")
+  advance_eccentric(tab, 100)
+  run_on_air(tab)
+  expect tab.has_text(css("#finding-timing p"), "Advance the eccentric by 152°")
+}
+
+test "a reversed engine from a drawing is sent to its own best angle" with test_tabs {
+  tab = open_and_set(small_figures)
+  advance_eccentric(tab, 100)
+  run_on_air(tab)
+  expect tab.has_text(css("#finding-timing p"), "Retard the eccentric by 100°")
+}
+
+// The ports
+
+// The valve is at 2.38 sin(crank + 29°) - 1.5, so the head port exhausts from 111.9° round to
+// 10.1°.
+test "a port that never opens is said to, in place of its events" with test_tabs {
+  tab = open_and_set(small_figures)
+  lengthen_rod(tab, 30)
+  run_on_air(tab)
+  expect text(tab, ".dead-port")
+    == "The head end's port never admits air, so it has no admission or cut-off."
+  expect tab.texts(css(".events td")).chunks(4).map(row => Text(row[1]))
+    == ["Never opens", "Never opens", "112° after", "11° after"]
+  expect tab.count(css(".ring.head .admission")) == 0 and tab.count(css(".ring .admission")) == 1
 }
 
 test "the debrief names each port that never opens, and no other" {
@@ -30,97 +100,27 @@ test "the debrief names each port that never opens, and no other" {
   expect dead_ports(short, Setting { rod: -27, eccentric: 119 }).is_empty()
 }
 
-fn story_of(figures: [Int], rod: Int, eccentric: Int) -> Text {
-  beat_story(Debrief(:mine(drawing_of(figures)), Setting { rod, eccentric }))
+// The marks
+
+// Three degrees short, the valve is 5 sin 33° - 2.5 + 0.8 open.
+test "the debrief points out a careless mark, and judges by the true dead center" with test_tabs {
+  tab = open_tab("/")
+  turn_to(tab, 34)
+  tab.click("Mark by eye")
+  run_on_air(tab)
+  expect text(tab, ".alert").starts_with(
+    "Your head end mark is 3° short of dead center, so the gauge reads 1.02 mm there instead of 1.24 mm."
+  )
+  expect text(tab, "#true-leads .danger").starts_with("Head end 1.24 mm")
 }
 
-test "a stall or a limp at a passing setting may be down to the stock bore and flywheel" {
-  stall = story_of([4000, 6000, 1000, 400, 0, 300, 10, 20], 0, 146)
-  expect stall.starts_with("It won't keep going.") and stall.ends_with(stock_parts)
-  limp = story_of([4000, 6000, 400, 50, 0, 300, 0, 20], 0, 107)
-  expect limp.starts_with("It limps at 47 rpm. The crank end does 54%")
-    and limp.ends_with(stock_parts)
-}
-
-// With no laps, the long rod gives the crank end more air, but chokes its exhaust.
-test "a limp that favors the end with less air isn't said to come from more" {
-  expect story_of([1000, 5000, 400, 0, 0, 200, 0, 5], 12, 103)
-    .contains("The head end does 69% of the work, because the valve rod is out.")
-}
-
-test "such a limp that a right rod wouldn't cure is put down to the timing too" {
-  expect story_of([7903, 37855, 1454, 71, 6, 83, 1, 27], 7, 227)
-    == "It limps backward at 28 rpm. The head end does 57% of the work, because the valve rod is out. "
-      + "That makes the exhaust unequal, as well as the air going in. "
-      + "But the timing is so far out that the rod alone won't give it an even beat."
-}
-
-test "at any drawing's passing settings, the beat is even or its best setting is tried" (
-  brief: Brief,
-) {
-  drawing = brief.drawing()
-  is_best_even = Debrief(:mine(drawing), drawing.well_set()).beat == :even
-  for eccentric in drawing.passing_angles() {
-    debrief = Debrief(:mine(drawing), Setting { rod: 0, eccentric })
-    to_best = "the eccentric by {(drawing.best() - eccentric).abs()}°."
-    otherwise: Str = if is_best_even { to_best } else { stock_parts }
-    ending = if debrief.beat == :even { "with an even beat." } else { otherwise }
-    expect debrief.verdict.passes and beat_story(debrief).ends_with(ending)
-  }
-}
-
-// The turn of the eccentric that a story gives, where forward is positive.
-fn turn_in(story: Str) -> Int? {
-  (before, after) = story.cut_text(" the eccentric by ")
-  degrees = try (try after).cut_text("°").0.to_int()
-  if before.ends_with("retard") { -degrees } else { degrees }
-}
-
-test "no drawing is blamed, and what's said of its best setting is true" (brief: Brief) {
-  drawing = brief.drawing()
-  (job, best, passing) = (Job.mine(drawing), drawing.best(), drawing.passing_angles())
-  is_best_even = Debrief(job, job.well_set()).beat == :even
-  for rod in [0, -4, 9] {
-    for eccentric in [passing[0], best, passing[passing.size - 1], best - 20, best + 10] {
-      debrief = Debrief(job, Setting { rod, eccentric })
-      story = beat_story(debrief)
-      expect not story.contains("drawing") and not story.contains("proportions")
-
-      has_stock_parts = story.contains("stock bore and flywheel")
-      if has_stock_parts { expect not is_best_even }
-      if turn_in(story) is some(turn) {
-        expect is_best_even and turn != 0 and turned(eccentric, turn) == best
-        expect story.contains("put the rod right") == (rod != 0)
-      }
-
-      // An engine that passes and doesn't run evenly is always told one or the other.
-      if debrief.verdict.passes {
-        expect (has_stock_parts or turn_in(story) is not none) == (debrief.beat != :even)
-      }
-    }
-  }
-}
-
-fn expect_the_rod_named(job: Job, eccentric: Int) {
-  righted = Debrief(job, Setting { rod: 0, eccentric })
-  if righted.beat == :stalled { return }
-  for rod in [-12, -5, -1, 1, 2, 7] {
-    debrief = Debrief(job, Setting { rod, eccentric })
-    :limp(strong, _) = debrief.beat else continue
-    if righted.run.share(strong) >= debrief.run.share(strong) { continue }
-    story = beat_story(debrief)
-    expect story.contains("valve rod has a part") or story.contains("because the valve rod is out")
-    expect not story.contains("isn't why")
-    expect not balance_finding(debrief).1.contains("The rod is right")
-  }
-}
-
-test "on the five engines, the words name a rod that adds to a limp" {
-  job = each(Job.limp, Job.show)
-  for eccentric in 0..360 by 3 { expect_the_rod_named(job, eccentric) }
-}
-
-test "on any drawing, the words name a rod that adds to a limp" (brief: Brief) {
-  drawing = brief.drawing()
-  for turn in [-24, -8, 0, 10] { expect_the_rod_named(:mine(drawing), drawing.best() + turn) }
+// Three degrees past, the crank port is 5 sin 39° - 2.5 - 0.8 open.
+test "the debrief says which side of dead center a mark is" with test_tabs {
+  tab = open_tab("/")
+  turn_to(tab, 220)
+  tab.click("Mark by eye")
+  run_on_air(tab)
+  expect text(tab, ".alert").starts_with(
+    "Your crank end mark is 3° past dead center, so the gauge reads −0.15 mm there instead of −0.36 mm."
+  )
 }
