@@ -41,6 +41,9 @@ pub fn Drawing.new(dimensions: Dimensions, least: Hundredths, most: Hundredths) 
   Drawing { dimensions, least, most }
 }
 
+// A change to any dimension makes another engine. The leads are only what's asked of it.
+pub fn Drawing.is_same_engine(self, other: Drawing) -> Bool { @dimensions == other.dimensions }
+
 // A range may be only one reading wide, which leaves no room for a margin.
 pub fn Drawing.limits(self) -> Limits { Limits { least: @least, most: @most, apart: 5, margin: 0 } }
 

@@ -58,7 +58,7 @@ pub fn Job.dimensions(self) -> Dimensions {
 
 // Whether two jobs are one engine from a drawing, with two different ranges of leads.
 pub fn Job.differs_only_in_leads(self, other: Job) -> Bool {
-  self is :mine(_) and other is :mine(_) and self != other and @dimensions() == other.dimensions()
+  self is :mine(one) and other is :mine(two) and one != two and one.is_same_engine(two)
 }
 
 pub fn Job.well_set(self) -> Setting {

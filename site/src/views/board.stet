@@ -50,8 +50,7 @@ pub view Board() {
       return Window.focus("figure-{(first else panic("a refusal is explained")).name}")
     }
 
-    is_another_engine =
-      workshop.own_drawing is some(saved) and saved.dimensions != drawing.dimensions
+    is_another_engine = workshop.own_drawing is some(saved) and not saved.is_same_engine(drawing)
     is_agreed = not is_another_engine or await ask_to_replace()
     @typed.clear()
     if not is_agreed { return }
