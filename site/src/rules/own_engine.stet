@@ -1,5 +1,5 @@
-// All that's kept of the engine from someone's own drawing. Its figures, its work and its pass are
-// one value, so that no save can leave a pass beside figures that didn't earn it.
+// All that's kept of the engine from someone's own drawing. Its figures, its work and its passes
+// are one value, so that no save can leave a pass beside figures that didn't earn it.
 import json { Json }
 import ./bench { Bench, is_carried_over }
 import ./drawing { Drawing }
@@ -9,13 +9,16 @@ import ./verdict { judge, leads }
 
 pub type OwnEngine {
   pub readonly bench: Bench? = none,
-  is_passed: Bool = false,
-  // The ranges of leads that had passed when they were left for another.
-  passes_set_aside: List<Job> = [],
+  // Each range of leads that this engine has passed with. Only the present one's pass is shown.
+  passes: List<Job> = [],
 }
-  claim if @bench is some(kept) { kept.engine.job is :mine(_) } else { not @is_passed }
+  claim if @bench is some(kept) { kept.engine.job is :mine(_) } else { @passes.is_empty() }
 
-pub OwnEngine is Json
+pub OwnEngine is Json {
+  is_saved = true
+  version = 2
+  fn upgrade(take old: OwnEngineV1) -> OwnEngine { old.upgraded() }
+}
 
 pub fn OwnEngine.new() -> OwnEngine { OwnEngine {} }
 
@@ -28,12 +31,7 @@ fn OwnEngine.is_for(self, job: Job) -> Bool { @bench is some(kept) and kept.engi
 pub fn OwnEngine.has_passed(self, job: Job) -> Bool {
   claim if result { job is :mine(drawing) and @drawing() == drawing }
 
-  @is_passed and @is_for(job)
-}
-
-// Whether these figures have a pass, either on show or set aside.
-spec fn holds_pass(own: OwnEngine, job: Job) -> Bool {
-  own.has_passed(job) or own.passes_set_aside.has(job)
+  @is_for(job) and @passes.has(job)
 }
 
 // Takes up the figures of a new engine. If they're the same, nothing changes, and if only the leads
@@ -45,10 +43,10 @@ pub fn OwnEngine.redraw(edit self, fresh: Bench) {
   } else if old @bench is some(was) and fresh.engine.job.differs_only_in_leads(was.engine.job) {
     @bench is some(now)
       and is_carried_over(was, now, fresh.engine.job)
-      and @has_passed(fresh.engine.job) == holds_pass(old self, fresh.engine.job)
-      and every job: Job { holds_pass(self, job) == holds_pass(old self, job) }
+      and @has_passed(fresh.engine.job) == (old @passes).has(fresh.engine.job)
+      and @passes == old @passes
   } else {
-    @bench == fresh and every job: Job { not holds_pass(self, job) }
+    @bench == fresh and @passes.is_empty()
   }
 
   // Whatever the leads, an engine whose parts are the same loses none of its work.
@@ -56,11 +54,13 @@ pub fn OwnEngine.redraw(edit self, fresh: Bench) {
     @bench is some(now) and is_carried_over(was, now, fresh.engine.job)
   }
 
+  // One with any other dimension gets none of the old one's work or passes.
+  claim if old @bench is some(was) and was.dimensions() != fresh.dimensions() {
+    @bench == fresh and @passes.is_empty()
+  }
+
   next = fresh.engine.job
   if @bench is some(kept) and next.differs_only_in_leads(kept.engine.job) {
-    left = kept.engine.job
-    if @is_passed and not @passes_set_aside.has(left) { @passes_set_aside.push(left) }
-    @is_passed = @passes_set_aside.has(next)
     @bench = kept.with_leads_of(next)
   } else if not @is_for(next) {
     self = OwnEngine { bench: fresh }
@@ -79,7 +79,7 @@ fn OwnEngine.has_new_leads_for(self, engine: Engine) -> Bool {
 pub fn OwnEngine.keep(edit self, latest: Bench) {
   require latest.engine.job is :mine(_)
   claim every job: Job { @has_passed(job) == (old self).has_passed(job) }
-  claim @passes_set_aside == old @passes_set_aside
+  claim @passes == old @passes
   claim if old @bench is not none { @drawing() == old @drawing() }
   claim if old @bench is none or old @is_for(latest.engine.job) {
     @bench == latest
@@ -97,7 +97,10 @@ pub fn OwnEngine.keep(edit self, latest: Bench) {
 }
 
 pub fn OwnEngine.record(edit self, ended: Trial) {
-  claim @bench == old @bench and @passes_set_aside == old @passes_set_aside
+  claim @bench == old @bench
+  claim every job: Job {
+    if not @is_for(job) { @passes.has(job) == (old @passes).has(job) }
+  }
 
   // Figures gain a pass just when they're the saved ones, and a run with them has earned it.
   claim every job: Job {
@@ -108,5 +111,26 @@ pub fn OwnEngine.record(edit self, ended: Trial) {
           and judge(leads(job.dimensions(), ended.debrief.setting), job.limits()).passes))
   }
 
-  if ended.debrief.verdict.passes and @is_for(ended.engine.job) { @is_passed = true }
+  job = ended.engine.job
+  if ended.debrief.verdict.passes and @is_for(job) and not @passes.has(job) { @passes.push(job) }
+}
+
+// The record as earlier pages saved it, with the present range's pass apart from the others.
+type OwnEngineV1 { bench: Bench? = none, is_passed: Bool = false, passes_set_aside: List<Job> = [] }
+  claim if @bench is some(kept) { kept.engine.job is :mine(_) } else { not @is_passed }
+
+pub OwnEngineV1 is Json
+
+fn OwnEngineV1.upgraded(self) -> OwnEngine {
+  claim result.bench == @bench
+  claim if @bench is some(kept) {
+    result.has_passed(kept.engine.job) == @is_passed and every job: Job {
+      job == kept.engine.job or result.passes.has(job) == @passes_set_aside.has(job)
+    }
+  }
+
+  kept = @bench else return OwnEngine()
+  var passes = @passes_set_aside.filter(job => job != kept.engine.job)
+  if @is_passed { passes.push(kept.engine.job) }
+  OwnEngine { bench: kept, passes }
 }

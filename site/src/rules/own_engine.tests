@@ -50,7 +50,7 @@ test "a tab that's behind can save neither its work nor its pass under new figur
   expect own == OwnEngine { bench: arrived(other) }
 }
 
-test "other leads keep the work, and set the pass aside until its own leads are back" {
+test "other leads keep the work, and hide the pass until its own leads are back" {
   var own = passed()
   own.redraw(arrived(more_lead))
   expect own.bench?.setting == cured(small).setting
@@ -61,7 +61,7 @@ test "other leads keep the work, and set the pass aside until its own leads are 
   expect own.bench == cured(small) and own.has_passed(small)
 }
 
-test "new dimensions clear a pass that was set aside" {
+test "new dimensions clear the passes of other leads too" {
   var own = passed()
   for job in [more_lead, other, more_lead, small] { own.redraw(arrived(job)) }
   expect not own.has_passed(small)
