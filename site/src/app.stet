@@ -3,7 +3,6 @@ import icons { Icon }
 import widgets/dialog
 import widgets/shortcuts
 import widgets/tabs
-import ./logbook
 import ./sound
 import ./views/air_run { AirRun }
 import ./views/board { Board }
@@ -22,8 +21,7 @@ import ./workshop { Step }
 
 // Nothing is saved but the result of a run, the work on the bench, and the figures for an engine.
 claim never uses Storage.set except [
-  logbook.record,
-  workshop.record_own,
+  workshop.log_result,
   workshop.save_bench,
   workshop.save_drawing,
 ]

@@ -3,6 +3,8 @@ import ./helpers {
   advance_eccentric, cure_the_limp, lengthen_rod, logbook_key, run_on_air, start_a_run, text,
 }
 
+import ./rules/jobs { stock_jobs }
+
 with test_tabs
 
 fn saved_text(tab: BrowserTab) -> Text? { tab.stored(:local, logbook_key) }

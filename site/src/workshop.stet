@@ -1,17 +1,14 @@
 // The page's state, and everything that a person can do to it.
-import json { Json }
-import storage
-import ./logbook
 import ./rules/air { run_ms, starting_crank }
 import ./rules/angle { Angle, shortest_turn }
 import ./rules/bench { Bench }
 import ./rules/dead_centers { Refusal }
 import ./rules/debrief { Debrief }
 import ./rules/drawing { Drawing }
-import ./rules/jobs { Job, engine_for, lucky_draws }
+import ./rules/jobs { Job, engine_for, lucky_draws, stock_jobs }
 import ./rules/linkage { End }
-import ./rules/own_engine { OwnEngine }
 import ./rules/trial { Trial }
+import ./saves { saved_engines }
 import ./sound
 
 pub table Step | title: Str {
@@ -20,18 +17,11 @@ pub table Step | title: Str {
   run          | "Run on air"
 }
 
-data Shelf { benches: Map<Job, Bench> = Map() }
-Shelf is Json
+live store = saved_engines(on.news: catch_up())
+pub live own_drawing = @store.own_drawing
+pub live has_own_passed = @own_drawing is some(drawing) and has_passed(:mine(drawing))
 
-// Each of the five engines as it was left. Every tab shares it, and it outlasts a reload.
-live shelf = storage.slot("slide-valve-shelf", Shelf {}, on.outside_change: catch_up())
-
-// The sixth is kept apart, so that nothing that happens to it can cost the five their work.
-live own = storage.slot("slide-valve-my-engine", OwnEngine(), on.outside_change: catch_up())
-pub live own_drawing = @own.value.drawing()
-pub live has_own_passed = @own_drawing is some(drawing) and @own.value.has_passed(:mine(drawing))
-
-pub var bench = bench_for(logbook.first_to_do())
+pub var bench = bench_for(first_to_do())
 
 pub var step = first_step(@bench)
 
@@ -54,48 +44,35 @@ tested claim if @debrief is some(shown) {
 }
 
 // A run that's shown to have passed has earned its engine a pass in the list.
-tested claim if @debrief is some(shown) and shown.verdict.passes {
-  if shown.job is :mine(_) { @has_own_passed } else { logbook.has_passed(shown.job) }
-}
+tested claim if @debrief is some(shown) and shown.verdict.passes { has_passed(shown.job) }
 
 // An engine can't be adjusted or swapped while it runs.
 tested claim if @is_on_air { @is_trial_current and not @is_at_board }
 
-// The shelf is never behind the bench, though a turn of the wheel isn't worth a save.
-tested claim if kept_for(@bench.engine.job) is some(kept) { kept.has_same_work(@bench) }
+// What's saved is never behind the bench, though a turn of the wheel isn't worth a save.
+tested claim if @store.bench_for(@bench.engine.job) is some(kept) { kept.has_same_work(@bench) }
+
+pub fn has_passed(job: Job) -> Bool { @store.has_passed(job) }
+
+fn first_to_do() -> Job {
+  stock_jobs.first_where(job => not has_passed(job)) else Job.show
+}
 
 fn new_bench(job: Job) -> Bench { Bench(engine_for(job, Random.below(lucky_draws))) }
 
-// There's one place for an engine from a drawing, so what's kept there may have newer figures.
-fn kept_for(job: Job) -> Bench? {
-  if job is :mine(_) { @own.value.bench } else { @shelf.value.benches.get(job) }
-}
-
-fn bench_for(job: Job) -> Bench { kept_for(job) else new_bench(job) }
+fn bench_for(job: Job) -> Bench { @store.bench_for(job) else new_bench(job) }
 
 fn first_step(start: Bench) -> Step {
   if start.has_both_marks() { :set } else { :find }
 }
 
-pub fn save_bench() {
-  latest = @bench
-  if latest.engine.job is :mine(_) {
-    @own.change(it => it.keep(latest))
-    catch_up()  // The save may be the first that this tab hears of new figures.
-  } else {
-    @shelf.change(it => it.benches[latest.engine.job] = latest)
-  }
-}
+pub fn save_bench() { @store.keep(@bench) }
 
-pub fn save_drawing(drawing: Drawing) {
-  fresh = new_bench(:mine(drawing))
-  @own.change(it => it.redraw(fresh))
-  catch_up()
-}
+pub fn save_drawing(drawing: Drawing) { @store.redraw(new_bench(:mine(drawing))) }
 
 // Takes up new figures, or another tab's work, which the next save here would otherwise undo.
 fn catch_up() {
-  kept = kept_for(@bench.engine.job) else return
+  kept = @store.bench_for(@bench.engine.job) else return
 
   // New leads alone leave this tab's wheel and step where they are, though neither has been saved.
   if kept.engine.job.differs_only_in_leads(@bench.engine.job) {
@@ -216,27 +193,14 @@ pub fn shut_off_air() {
   log_result()
 }
 
-fn log_result() {
+pub fn log_result() {
   ended = @trial else return
-  job = ended.engine.job
-  if job is :mine(_) { record_own(ended) } else { logbook.record(ended) }
+  @store.record(ended, @bench)
 
   // If the figures changed during a run it earns nothing, and has no verdict even if they come
   // back.
-  if kept_for(job) is some(kept) and kept.engine.job != job {
-    @trial = none
-    catch_up()  // The save may be the first that this tab hears of them.
-  }
-}
-
-// A run that fails writes nothing.
-pub fn record_own(ended: Trial) {
-  if not ended.debrief.verdict.passes { return }
-  latest = @bench
-  @own.change(it => {
-    if it.bench is none { it.keep(latest) }  // The browser's storage may have been cleared.
-    it.record(ended)
-  })
+  job = ended.engine.job
+  if @store.bench_for(job) is some(kept) and kept.engine.job != job { @trial = none }
 }
 
 // Plays a run back, slowing to a halt at its end.

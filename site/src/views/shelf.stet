@@ -1,7 +1,6 @@
 // The engines to choose from, and the story of the one that's on the bench.
 import icons { Icon }
 import widgets/dialog
-import ../logbook
 import ../rules/jobs { Job, own_title, stock_jobs, story }
 import ../workshop
 
@@ -11,7 +10,7 @@ pub view Shelf(chosen: Job?) {
     for job in stock_jobs key job.name() {
       <Choice
         title={job.title()}
-        has_passed={logbook.has_passed(job)}
+        has_passed={workshop.has_passed(job)}
         is_chosen={chosen == job}
         on.choose={workshop.choose(job)}
       />
