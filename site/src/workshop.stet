@@ -1,6 +1,5 @@
 // The page's state, and everything that a person can do to it.
-import ./rules/air { run_ms, starting_crank }
-import ./rules/angle { Angle, shortest_turn }
+import ./playback
 import ./rules/bench { Bench }
 import ./rules/dead_centers { Refusal }
 import ./rules/debrief { Debrief }
@@ -129,16 +128,7 @@ pub action turn_to_mark(end: End) {
   restart if running
 
   mark = @bench.mark(end) else return
-  await wind_to(mark.crank)
-}
-
-// Turns the wheel as a hand would, slowing as it arrives.
-fn wind_to(crank: Angle) {
-  while @bench.crank != crank {
-    left = shortest_turn(@bench.crank, crank)
-    @bench.turn(left / 6 + left.sign())
-    _ = await Window.next_frame()
-  }
+  await playback.wind(@bench.crank, mark.crank, degrees => @bench.turn(degrees))
 }
 
 pub fn scribe() {
@@ -181,8 +171,7 @@ pub action turn_on_air() {
   sound.wake()
   started = Trial(@bench)
   @trial = started
-  await wind_to(starting_crank)
-  await play(started.debrief)
+  await playback.play(started.debrief, @bench.crank, degrees => @bench.turn(degrees))
   log_result()
 }
 
@@ -201,25 +190,4 @@ pub fn log_result() {
   // back.
   job = ended.engine.job
   if @store.bench_for(job) is some(kept) and kept.engine.job != job { @trial = none }
-}
-
-// Plays a run back, slowing to a halt at its end.
-fn play(started: Debrief) {
-  run = started.run
-  length = F64(run.shown_ms)
-  var played = 0.0, last_frame = await Window.next_frame()
-  while played < length {
-    now = await Window.next_frame()
-    pace = ((length - played) / 500.0).clamp(0.1, 1.0)
-
-    // A hidden tab gets no frames, so a long gap counts as a short one.
-    played += pace * min(now - last_frame, 50.0)
-    last_frame = now
-    crank = run.crank_at(played.to_int_clamped(0, run_ms))
-    for end in End.all {
-      if started.puff(end, @bench.crank, crank) is some(strength) { sound.puff(strength) }
-    }
-
-    @bench.turn(shortest_turn(@bench.crank, crank))
-  }
 }
