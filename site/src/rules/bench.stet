@@ -89,6 +89,13 @@ pub fn Bench.mark(self, end: End) -> Mark? {
 
 pub fn Bench.has_both_marks(self) -> Bool { @head_mark is not none and @crank_mark is not none }
 
+// Whether both ends are scribed, so that the marks are on the true dead centers.
+pub fn Bench.is_scribed(self) -> Bool {
+  claim result == every end: End { @mark(end) is some(mark) and mark.method == :scribed }
+
+  @mark(:head)?.method == :scribed and @mark(:crank)?.method == :scribed
+}
+
 // Whether `now` is `was` with this mark made, and any first scribe used up. The other end's mark,
 // the notes and the engine are just as they were.
 spec fn has_gained(was: Bench, now: Bench, mark: Mark) -> Bool {

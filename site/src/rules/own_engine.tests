@@ -1,6 +1,7 @@
 import ./helpers { Brief, drawing_of, measure_both_ends, scribe_both_ends, small_engine }
 import ./jobs { Luck, engine_for }
-import ./notebook { lines, plan_for }
+import ./notebook { lines }
+import ./plan { plan_for }
 
 const small = Job.mine(small_engine)
 const other = Job.mine(drawing_of([1905, 4445, 476, 90, 0, 160, 10, 20]))

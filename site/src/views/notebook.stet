@@ -4,7 +4,8 @@ import extra/data_table
 import ../rules/angle { shortest_turn }
 import ../rules/bench { Bench }
 import ../rules/linkage { Setting }
-import ../rules/notebook { Line, Plan, lines, plan_for }
+import ../rules/notebook { Line, lines }
+import ../rules/plan { Plan, plan_for }
 import ../rules/verdict { Reading, judge }
 import ./figures { changes, degrees, hundredths, reading_text, rod_length }
 

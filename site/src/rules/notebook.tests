@@ -1,7 +1,6 @@
 import ./dimensions { standard }
-import ./helpers { Brief, measure_at_mark, measure_both_ends, scribe, scribe_both_ends, turn_to }
-import ./jobs { Job, engine_for }
-import ./notebook { Line, lines, plan_for, working_pairs }
+import ./helpers { measure_at_mark, scribe, turn_to }
+import ./jobs { engine_for }
 
 // There are few places and small adjustments, so that steps often come back to the same reading.
 type Move =
@@ -19,11 +18,14 @@ fn Fitter.reading(self, setting: Setting, end: End) -> Reading? {
   if @taken.has((setting, end, crank)) { gauge(standard, setting, crank, end) } else { none }
 }
 
-fn Fitter.lines(self) -> List<Line> {
-  var found = List<Line>()
+// What the notebook shows of a line.
+data Row { setting: Setting, head: Reading?, crank: Reading? }
+
+fn Fitter.lines(self) -> List<Row> {
+  var found = List<Row>()
   for (setting, end, crank) in @taken {
     if @marks.get(end) != crank or found.any(line => line.setting == setting) { continue }
-    found.push(Line { setting, head: @reading(setting, :head), crank: @reading(setting, :crank) })
+    found.push(Row { setting, head: @reading(setting, :head), crank: @reading(setting, :crank) })
   }
 
   found
@@ -76,35 +78,9 @@ test "the bench and its notebook agree with a fitter's memory" (moves: List<Move
       expect bench.lead(end) == fitter.reading(bench.setting, end)
     }
 
-    expect lines(bench) == fitter.lines()
-    expect working_pairs(bench).map(((rod, eccentric)) => (rod.setting, eccentric.setting))
+    expect lines(bench).map(it => Row { setting: it.setting, head: it.head, crank: it.crank })
+      == fitter.lines()
+    expect working_pairs(bench).map(it => (it.rod.setting, it.eccentric.setting))
       == fitter.works_from(bench.setting, End.all.all(end => bench.mark(end)?.method == :scribed))
-  }
-}
-
-// There are few sizes of step, so that a part often comes back to where it was measured.
-type Step = measure(End) | measure_both | rod(is_up: Bool) | eccentric(is_up: Bool)
-
-test "with scribed ends, a move of one part leaves what's said of the other" (
-  brief: Brief?,
-  steps: List<Step>,
-) {
-  job = brief.map(it => Job.mine(it.drawing())) else each(Job.limp, Job.sluggard, Job.contrary)
-  var bench = Bench(engine_for(job, 0))
-  scribe_both_ends(edit bench)
-  for step in [Step.measure_both] + steps {
-    before = plan_for(bench)
-    match step {
-      :measure(end) => measure_at_mark(edit bench, end)
-      :measure_both => measure_both_ends(edit bench)
-      :rod(is_up) => {
-        bench.lengthen_rod(if is_up { 5 } else { -5 })
-        expect plan_for(bench)?.eccentric == before?.eccentric
-      }
-      :eccentric(is_up) => {
-        bench.advance_eccentric(if is_up { 10 } else { -10 })
-        expect plan_for(bench)?.rod == before?.rod
-      }
-    }
   }
 }
