@@ -11,10 +11,10 @@ import ./views/engine { EnginePicture }
 import ./views/events { Events }
 import ./views/find_ends { FindEnds }
 import ./views/help { Help }
+import ./views/job_list { JobCard, JobList }
 import ./views/notebook { Notebook }
 import ./views/piston_rule { PistonRule }
 import ./views/set_valve { SetValve }
-import ./views/shelf { JobCard, Shelf }
 import ./views/turn_chart { TurnChart }
 import ./views/turning { Turning }
 import ./workshop { Step }
@@ -40,7 +40,7 @@ view Page() {
   <div class="page" on.keydown={hear(event)}>
     <header class="masthead">
       <h1>"Setting a Slide Valve"</h1>
-      <Shelf chosen={if workshop.is_at_board { none } else { workshop.bench.engine.job }}/>
+      <JobList chosen={if workshop.is_at_board { none } else { workshop.bench.engine.job }}/>
       <button
         class="ghost icon"
         aria-label={if sound.is_on { "Mute the exhaust" } else { "Hear the exhaust" }}

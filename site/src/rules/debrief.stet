@@ -187,7 +187,7 @@ pub proof fn a_rod_that_worsens_a_limp_is_named(job: Job, setting: Setting) {
 }
 
 // On an engine from a drawing, no part is blamed for a limp unless it's found to be wrong.
-pub proof fn a_sound_part_is_never_blamed(job: Job, setting: Setting) {
+pub proof fn a_limp_is_blamed_only_on_faults(job: Job, setting: Setting) {
   require job is :mine(_)
 
   claim if Debrief(job, setting) returns found {

@@ -13,7 +13,7 @@ fn card(drawing: Drawing) -> (List<Angle>, Int, Int, Int, Int, Int) {
   )
 }
 
-test "each card has the ticket's figures" {
+test "each card has the angles, lead, opening and cut-offs of its drawing" {
   expect card(drawing_of([4000, 8000, 1000, 250, 30, 300, 40, 55]))
     == ([126, 127], 126, 44, 2_500, 76, 65)
   expect card(small_engine) == ([118, 119, 120], 119, 15, 1_380, 84, 77)

@@ -131,7 +131,7 @@ fn Entries.dimensions(self) -> Dimensions? {
   }
 }
 
-// The bounds, just as the ticket gives them.
+// The bounds, just as README.md gives them under "My engine".
 spec fn are_in_bounds(entries: Entries) -> Bool {
   Entries {
     stroke: some(stroke),

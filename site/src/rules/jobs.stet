@@ -67,9 +67,7 @@ pub fn Job.well_set(self) -> Setting {
   if self is :mine(drawing) { drawing.well_set() } else { Setting { rod: 0, eccentric: 126 } }
 }
 
-pub fn Job.next(self) -> Job? {
-  stock_jobs.get((try stock_jobs.find(self)) + 1).map(job => job)
-}
+pub fn Job.next(self) -> Job? { stock_jobs.get((try stock_jobs.find(self)) + 1) }
 
 // An engine as it arrives. The flywheel is keyed on anyhow, so its scale doesn't give away the dead
 // centers: `wheel_zero` is what it reads at the head end's.

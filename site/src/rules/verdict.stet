@@ -156,8 +156,9 @@ pub proof fn timing_ignores_the_rod(
     == judge(leads(dimensions, setting), limits).timing
 }
 
-// A rod of the right length is never blamed, and nor is an eccentric that gives the middle lead.
-pub proof fn sound_parts_are_not_blamed(dimensions: Dimensions, setting: Setting, limits: Limits) {
+// The verdict finds no fault in a rod of the right length, or an eccentric that gives the middle
+// lead.
+pub proof fn right_parts_are_found_right(dimensions: Dimensions, setting: Setting, limits: Limits) {
   require 0 <= limits.apart and limits.margin <= limits.most - limits.least
 
   spec found = leads(dimensions, setting)

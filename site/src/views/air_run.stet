@@ -6,8 +6,8 @@ import ../rules/jobs { Job }
 import ../rules/linkage { End }
 import ../workshop
 import ./beat { beat_story }
-import ./figures { hundredths, limits_text, reading_text }
 import ./findings { balance_finding, dead_ports, mark_warning, timing_finding }
+import ./units { hundredths, limits_text, reading_text }
 
 pub view AirRun(bench: Bench) {
   <div class="step" aria-live="polite">

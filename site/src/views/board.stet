@@ -5,7 +5,7 @@ import ../rules/entries { Entries, Figure, Objection, figure_of, read_figure }
 import ../rules/jobs { Job, own_title }
 import ../workshop
 import ./card { Card }
-import ./figures { bare, hundredths }
+import ./units { bare, hundredths }
 
 const first_drawing =
   Drawing(Job.fresh.dimensions(), Job.fresh.limits().least, Job.fresh.limits().most)

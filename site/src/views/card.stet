@@ -2,7 +2,7 @@
 import ../rules/drawing { Drawing, lead_at }
 import ../rules/linkage { End }
 import ../workshop
-import ./figures { hundredths }
+import ./units { hundredths }
 
 fn passing_text(drawing: Drawing) -> Text {
   match drawing.passing_angles() {

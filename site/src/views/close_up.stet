@@ -1,8 +1,8 @@
 // The valve on its ports, much enlarged, with a scale at the outer edge of each.
 import ../rules/bench { Bench }
 import ../rules/linkage { End }
-import ./figures { hundredths }
 import ./scale { ValveScale }
+import ./units { hundredths }
 import ./valve_section { ValveSection, face, side }
 
 pub view CloseUp(bench: Bench) {

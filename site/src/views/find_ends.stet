@@ -7,7 +7,7 @@ import ../rules/dead_centers {
 import ../rules/dimensions { Dimensions }
 import ../rules/linkage { End }
 import ../workshop
-import ./figures { on_rule }
+import ./units { on_rule }
 
 pub view FindEnds(bench: Bench) {
   <p>

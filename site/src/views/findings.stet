@@ -5,7 +5,7 @@ import ../rules/dimensions { Dimensions }
 import ../rules/linkage { End, Setting }
 import ../rules/ports { Cycle, cycle }
 import ../rules/verdict { gauge, leads }
-import ./figures { hundredths }
+import ./units { hundredths }
 
 // Says which of a port's events never come.
 pub fn dead_ports(dimensions: Dimensions, setting: Setting) -> List<Text> {

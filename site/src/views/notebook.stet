@@ -7,7 +7,7 @@ import ../rules/linkage { Setting }
 import ../rules/notebook { Line, lines }
 import ../rules/plan { Plan, plan_for }
 import ../rules/verdict { Reading, judge }
-import ./figures { changes, degrees, hundredths, reading_text, rod_length }
+import ./units { changes, degrees, hundredths, reading_text, rod_length }
 
 data Row { rod: Text, eccentric: Text, head: Text, crank: Text }
 Row is fields.Fields

@@ -127,7 +127,7 @@ test "readings with neither fault that still don't pass are put down to a mark" 
   expect text(tab, "#mark-advice").ends_with("a mark must be off. Scribe both ends.")
 }
 
-test "a trial of the eccentric that was undone isn't held against it when the rod is moved" {
+test "a move of the eccentric that was undone isn't held against it when the rod is moved" {
   tab = open_and_measure()
   advance_eccentric(tab, -10)
   measure_both_ends(tab)
@@ -144,7 +144,7 @@ test "a trial of the eccentric that was undone isn't held against it when the ro
   expect text(tab, "#rod-change") == "+0.80 mm"
 }
 
-test "a trial of the rod that was undone isn't held against it when the eccentric is moved" {
+test "a move of the rod that was undone isn't held against it when the eccentric is moved" {
   tab = open_tab("/")
   tab.click("The sluggard")
   scribe_both_ends(tab, 292)
@@ -160,7 +160,7 @@ test "a trial of the rod that was undone isn't held against it when the eccentri
   expect text(tab, "#eccentric-advice b") == "to +18°"
 }
 
-test "a part that's moved after a trial was undone is advised from the readings taken last" {
+test "a part that's moved after another move was undone is advised from the readings taken last" {
   tab = open_and_measure()
   for turn in [-10, 10] {
     advance_eccentric(tab, turn)

@@ -3,7 +3,7 @@ import ../rules/bench { Bench }
 import ../rules/dead_centers { furthest_scribe, graduation, nearest_scribe, rule }
 import ../rules/dimensions { Dimensions }
 import ../rules/linkage { piston }
-import ./figures { on_rule }
+import ./units { on_rule }
 
 // The stroke is 400 units long in the picture, whatever its real length.
 fn x_of(dimensions: Dimensions, micrometers: Int) -> F64 {

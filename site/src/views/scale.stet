@@ -2,7 +2,7 @@
 // engine. A valve may travel further than its piston does, so the two are scaled separately.
 import ../rules/dimensions { Dimensions }
 import ../rules/linkage { most_notches, notch }
-import ./figures { mm }
+import ./units { mm }
 
 // The stroke is always drawn 40 units long, and the connecting rod in proportion to it.
 pub fn at_stroke_scale(dimensions: Dimensions, micrometers: Int) -> F64 {

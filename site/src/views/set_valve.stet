@@ -4,7 +4,7 @@ import ../rules/bench { Bench }
 import ../rules/linkage { End }
 import ../rules/verdict { Limits, Reading, judge }
 import ../workshop
-import ./figures { changes, degrees, hundredths, limits_text, rod_length }
+import ./units { changes, degrees, hundredths, limits_text, rod_length }
 
 pub view SetValve(bench: Bench) {
   live limits = bench.engine.job.limits()

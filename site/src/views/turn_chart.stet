@@ -6,7 +6,7 @@ import ../rules/dimensions { Dimensions }
 import ../rules/linkage { End, Setting, most_notches, notch }
 import ../rules/ports { Flow, flow, openings }
 import ../workshop
-import ./figures { mm }
+import ./units { mm }
 
 // The chart starts a little before the head end, so that the lead at both ends is in full view.
 const first_degree = -45

@@ -5,7 +5,7 @@ import ../rules/jobs { Job, own_title, stock_jobs, story }
 import ../workshop
 
 // `chosen` is none while the drawing board is showing.
-pub view Shelf(chosen: Job?) {
+pub view JobList(chosen: Job?) {
   <nav aria-label="Engines">
     for job in stock_jobs key job.name() {
       <Choice
