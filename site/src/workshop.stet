@@ -43,7 +43,9 @@ tested claim if @debrief is some(shown) {
 }
 
 // A run that's shown to have passed has earned its engine a pass in the list.
-tested claim if @debrief is some(shown) and shown.verdict.passes { has_passed(shown.job) }
+tested claim if @debrief is some(shown) and shown.verdict.passes {
+  has_passed(shown.job) and (shown.job is not :mine(_) or @has_own_passed)
+}
 
 // An engine can't be adjusted or swapped while it runs.
 tested claim if @is_on_air { @is_trial_current and not @is_at_board }
