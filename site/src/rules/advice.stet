@@ -96,7 +96,7 @@ proof fn advice_never_overshoots(drawing: Drawing, setting: Setting) {
   prove 2 * lead_at(drawing.dimensions, now) == found.head.gap + found.crank.gap
   prove every angle: Angle { every_angle[angle] == angle }
   prove every_angle[now] == now
-  prove now <= guess < best or best < guess <= now
+  prove now <= guess < best or best < guess <= now  // The guess is between the two.
   prove advise(:mine(drawing), found).eccentric == shortest_turn(guess, best)
   prove next == now + best - guess  // The turn falls short by as much as the guess is out.
 }

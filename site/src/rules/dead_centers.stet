@@ -162,7 +162,7 @@ proof fn band_is_clear_of_the_ends(dimensions: Dimensions, crank: Angle) {
 
   // In the middle of its swing, the pin has taken the piston more than 30% from either end.
   if crank <= 90 { pin_falls(dimensions, crank, 90) }
-  if crank >= 90 { pin_falls(dimensions, 90, crank) }
+  if crank >= 90 { pin_falls(dimensions, 90, crank) }  // The same, from the other end.
   pin_falls(dimensions, 0, crank)
   pin_falls(dimensions, crank, 180)
 }
@@ -183,8 +183,6 @@ proof fn degrees_read_apart(dimensions: Dimensions, crank: Angle, other: Angle) 
 proof fn reads_hundredths(dimensions: Dimensions, crank: Angle) {
   require dimensions != standard
   claim -5 <= piston(dimensions, crank) - 10 * rule(dimensions, crank) < 5
-
-  piston_follows_the_pin(dimensions, 0, crank)
 }
 
 proof fn pin_falls(dimensions: Dimensions, from: Angle, to: Angle) {
