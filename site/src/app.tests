@@ -1,10 +1,41 @@
 import test_tabs { BrowserTab, css, open_blank_tab, open_tab, wait }
-import ./helpers { open_and_set, run_on_air, small_figures, wheel }
+import ./helpers {
+  lengthen_rod, measure_both_ends, open_and_set, run_on_air, small_figures, text, turn_to, wheel,
+}
 
 with test_tabs
 
 fn placed(tab: BrowserTab, part: Str) -> Text {
   tab.attribute(css(".engine {part}"), "transform") else panic("{part} isn't placed")
+}
+
+test "the example in README.md runs as shown" {
+  tab = open_tab("/")
+  expect text(tab, "#job-title") == "The limp" and wheel(tab) == "107°"
+  for (degrees, reading) in [(77, "5.7 mm"), (357, "5.7 mm"), (257, "36.4 mm"), (177, "36.4 mm")] {
+    turn_to(tab, degrees)
+    expect text(tab, "#rule-reading") == reading
+    tab.click("Scribe the flywheel")
+  }
+
+  expect text(tab, ".marks li") == "Head end: 37°, scribed|Crank end: 217°, scribed"
+  tab.click("Next: set the valve")
+  measure_both_ends(tab)
+  expect text(tab, ".lead b") == "1.24 mm|−0.36 mm"
+  expect text(tab, "#limits b") == "from 0.25 to 0.70 mm|0.10 mm"
+  tab.click("What do the readings say?")
+  expect text(tab, "#rod-advice")
+    == "The leads differ by 1.60 mm. Move the rod by half of that, to +0.80 mm."
+  expect text(tab, "#eccentric-advice") == "They average 0.44 mm, so leave the eccentric alone."
+  lengthen_rod(tab, 16)
+  measure_both_ends(tab)
+  expect text(tab, ".lead b") == "0.44 mm|0.44 mm"
+  tab.click("Mute the exhaust")
+  tab.click("Next: run it on air")
+  tab.click("Turn on the air")
+  wait(10s)
+  expect text(tab, "#verdict") == "Passed at both ends"
+  expect text(tab, "#beat") == "It runs at 68 rpm with an even beat."
 }
 
 test "a full turn brings the piston and the valve back exactly" {

@@ -1,7 +1,8 @@
 import test_tabs { css, open_tab }
 import ../helpers {
-  advance_eccentric, cure_the_limp, lengthen_rod, measure_both_ends, open_and_measure, open_and_set,
-  scribe_both_ends, small_figures, text, turn_to,
+  advance_eccentric, cure_the_limp, follow_the_notebook, head_end, lengthen_rod, measure_both_ends,
+  open_and_measure, open_and_set, open_with_figures, run_on_air, scribe_both_ends, small_figures,
+  text, turn_to,
 }
 
 with test_tabs
@@ -125,6 +126,36 @@ test "readings with neither fault that still don't pass are put down to a mark" 
   tab.click("What do the readings say?")
   expect text(tab, "#eccentric-advice") == "They average 0.10 mm, so leave the eccentric alone."
   expect text(tab, "#mark-advice").ends_with("a mark must be off. Scribe both ends.")
+}
+
+// README.md gives this as a limit.
+test "a narrow range and a mark by eye can keep the advice hopping, until both ends are scribed" {
+  tab = open_with_figures("50.80 127 12.70 3.18 0 3.18 0.35 0.40")
+  tab.click("Go to the bench")
+  zero = head_end(tab)
+  for past_head_end in [1, 180] {
+    turn_to(tab, zero + past_head_end)
+    tab.click("Mark by eye")
+  }
+
+  tab.click("Next: set the valve")
+  var said = List<Text>()
+  for _ in 0..7 {
+    measure_both_ends(tab)
+    follow_the_notebook(tab)
+    said.push(text(tab, "#eccentric-advice").cut_text(". Turn").0)
+    tab.click("What do the readings say?")  // This folds it away for the next round.
+  }
+
+  (late, early) = ("They average 0.32 mm, which is late", "They average 0.41 mm, which is early")
+  expect said[3..].join("|") == "{early}|{late}|{early}|{late}"
+  tab.click("1. Find the ends")
+  scribe_both_ends(tab, zero)
+  tab.click("Next: set the valve")
+  measure_both_ends(tab)
+  follow_the_notebook(tab)
+  run_on_air(tab)
+  expect text(tab, "#verdict") == "Passed at both ends"
 }
 
 test "a move of the eccentric that was undone isn't held against it when the rod is moved" {
